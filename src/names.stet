@@ -1,0 +1,9 @@
+// The names that things are known by. Each has one spelling, so equal names are equal bytes.
+
+// Such as DE.
+pub type CountryCode = Text
+  where it.size == 2 and it.bytes.all(c => c is 'A'..='Z'), "must be two capital letters"
+
+// A name for people to read.
+pub type Label = Text
+  where it.char_count() <= 200 and not it.is_blank(), "must have 1 to 200 characters"
