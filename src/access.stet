@@ -13,16 +13,48 @@ import ./names { CountryCode, Label }
 
 // In order of rank, since the library knows a role by its number. Only an admin is `Staff`.
 pub type Role = coordinator | headquarters | admin
+pub Role is Json
+pub Role is Row
 
+// A migration adds this account, so that nobody else can take its name.
 const admin_name: Str = "admin"
 
-// The admin's token is a setting.
+data TokenOwner is Row { name: Text, role: Role }
+
+// The admin's token is a setting. Every other is stored, as its hash.
 pub fn sign_in(request: http.SignInRequest, admin_token: keys.Key) -> auth.SignIn<Text> {
   proof = auth.verify_key("ADMIN_TOKEN", request.bearer(), admin_token) catch e {
     return auth.key_unavailable(e)
   }
 
-  auth.by_proof_lookup(proof, _ => :found(copy admin_name, Int(Role.admin)))
+  if proof is not none {
+    return auth.by_proof_lookup(proof, _ => :found(copy admin_name, Int(Role.admin)))
+  }
+
+  auth.by_hash(request.bearer(), hash => {
+    owner = Accounts.whole().find_by_token<TokenOwner>("token_hash", hash) else return :unknown
+    :found(copy owner.name, Int(owner.role))
+  })
+}
+
+// Each country is a tenant, whose id is its code.
+pub type Subsidiary {}
+pub Subsidiary is auth.TenantKind { name = "country" }
+
+// ## Accounts
+
+pub type Accounts {}
+
+// Only a coordinator's account has a country.
+Accounts is tables.OfTenant {
+  Tenant = Subsidiary
+  name = "account"
+  tenant_column = "country"
+}
+
+// The admin's own is left out, so that it can't be given a token that outlasts the setting.
+pub fn accounts_for_admin(admin: Staff<Text>) -> sql.Writable<Accounts, sql.Everyone> {
+  Accounts.whole().for_staff(admin).where("role <> 'admin'")
 }
 
 // ## Countries

@@ -10,5 +10,17 @@ pub Migrations is db.Schema {
     // Another app has another id, so neither starts on the other's database.
     db.app_id("f1bc7e6af7930921"),
     db.step("create_country", "create table country (code text primary key, name text not null)"),
+    db.step(
+      "create_account",
+      """
+        create table account (
+          name text primary key,
+          role text not null check (role in ('coordinator', 'headquarters', 'admin')),
+          country text references country,
+          token_hash bytea unique,
+          check ((role = 'coordinator') = (country is not null)));
+        insert into account (name, role) values ('admin', 'admin')
+        """,
+    ),
   ]
 }

@@ -1,5 +1,6 @@
 // What the scenes share. They run the real server beside an empty database, on a simulated network
 // and clock.
+import json
 import server/db { Schema }
 import server/scenarios { Reply, TestClient, as_user }
 import server/test_db
@@ -17,6 +18,19 @@ pub fn with_token(name: Str, token: Str) -> TestClient {
 }
 
 pub fn admin() -> TestClient { with_token("admin", admin_token) }
+
+// Returns the new country's coordinator.
+pub fn add_country(code: Str, coordinator: Str) -> TestClient {
+  country = json.object().put("code", code).put("name", "Country {code}")
+  expect admin().post("/countries", country.finish()).status() == 201
+  account = json.object().put("name", coordinator).put("role", "coordinator").put("country", code)
+  with_token(coordinator, admin().post("/accounts", account.finish()).text_at("token"))
+}
+
+pub fn add_headquarters(name: Str = "hq") -> TestClient {
+  account = json.object().put("name", name).put("role", "headquarters")
+  with_token(name, admin().post("/accounts", account.finish()).text_at("token"))
+}
 
 // A refusal's status and code, as in "409 country_exists".
 pub fn refusal(reply: Reply) -> Text { "{reply.status()} {reply.text_at("code")}" }

@@ -1,4 +1,5 @@
 // The names that things are known by. Each has one spelling, so equal names are equal bytes.
+import error
 
 // Such as DE.
 pub type CountryCode = Text
@@ -7,3 +8,8 @@ pub type CountryCode = Text
 // A name for people to read.
 pub type Label = Text
   where it.char_count() <= 200 and not it.is_blank(), "must have 1 to 200 characters"
+
+// A 400 about the request's field of this name.
+pub fn bad_field(name: Str, take reason: error.Sentence) -> error.Error {
+  error.with_field(error.bad_request(reason), name)
+}
