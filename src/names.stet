@@ -5,6 +5,16 @@ import error
 pub type CountryCode = Text
   where it.size == 2 and it.bytes.all(c => c is 'A'..='Z'), "must be two capital letters"
 
+// Such as tax_id.
+pub type FieldName = Text
+  where 1 <= it.size <= 64 and it.bytes.all(c => c is 'a'..='z' | '0'..='9' | '_'),
+    "must be 1 to 64 lower-case letters, digits or underscores"
+
+// Such as MEALS.
+pub type AllowanceCode = Text
+  where 1 <= it.size <= 64 and it.bytes.all(c => c is 'A'..='Z' | '0'..='9' | '_' | '-'),
+    "must be 1 to 64 capital letters, digits, underscores or hyphens"
+
 // A name for people to read.
 pub type Label = Text
   where it.char_count() <= 200 and not it.is_blank(), "must have 1 to 200 characters"

@@ -1,0 +1,40 @@
+// Two countries and a worker, for the other tests.
+
+pub const german_rules: Str = `
+  {
+    "number_format": "DE-####",
+    "fields": {
+      "email": {"sharing": "shareable", "required": true},
+      "familienstand": {"sharing": "shareable", "formats": ["ledig", "verheiratet"]},
+      "steuer_id": {"sharing": "local", "required": true, "formats": ["###########"]},
+      "religion": {"sharing": "local"}
+    },
+    "allowances": {"ESSEN": "Meals", "BAHN": "Rail pass", "AUTO": "Company car"}
+  }
+  `
+
+// France would take a religion, under the same name, if Germany shared it.
+pub const french_rules: Str = `
+  {
+    "number_format": "F###",
+    "fields": {
+      "email": {"sharing": "shareable", "required": true},
+      "situation": {"sharing": "shareable", "formats": ["célibataire", "marié"]},
+      "nir": {"sharing": "local", "required": true, "formats": ["# ## ## #* ###"]},
+      "religion": {"sharing": "shareable"}
+    },
+    "allowances": {"REPAS": "Meals", "TRANSPORT": "Travel"}
+  }
+  `
+
+pub const german_details: Str = `
+  {
+    "fields": {
+      "email": "ada@example.com",
+      "familienstand": "verheiratet",
+      "steuer_id": "86095742719",
+      "religion": "katholisch"
+    },
+    "allowances": {"ESSEN": 120.50, "AUTO": 400}
+  }
+  `
