@@ -1,12 +1,16 @@
 // Who is calling, and which rows they may reach. A statement takes each table from one of these
 // functions, so a handler can't forget whose rows they are.
 
+import error
 import json { Json }
 import keys
 import sql { Row }
 import server/auth
-import server/http { Staff }
+import server/db { Tx }
+import server/http { SignedIn, Staff }
+import server/owned
 import server/tables
+import server/verbs
 import ./names { CountryCode, Label }
 
 // ## Callers
@@ -41,6 +45,21 @@ pub fn sign_in(request: http.SignInRequest, admin_token: keys.Key) -> auth.SignI
 pub type Subsidiary {}
 pub Subsidiary is auth.TenantKind { name = "country" }
 
+// Gives access to one country's rows.
+pub type Payroll = owned.TenantOf<Subsidiary>
+
+pub check Coordinator { pub name: Text, pub payroll: Payroll }
+
+pub Coordinator is verbs.Caller<Text> {
+  checks = ["coordinator"]
+
+  fn admit(take by: SignedIn<Text>, _given: (), edit tx: Tx) -> Coordinator {
+    payroll = Accounts.tenant_of_row(edit tx, by.owner(), "role = 'coordinator'")
+      else fail error.forbidden("only a coordinator may do that")
+    Coordinator { name: by.id, payroll }
+  }
+}
+
 // ## Accounts
 
 pub type Accounts {}
@@ -51,6 +70,8 @@ Accounts is tables.OfTenant {
   name = "account"
   tenant_column = "country"
 }
+
+Accounts is tables.Admits { member_column = "name" }
 
 // The admin's own is left out, so that it can't be given a token that outlasts the setting.
 pub fn accounts_for_admin(admin: Staff<Text>) -> sql.Writable<Accounts, sql.Everyone> {
@@ -72,3 +93,15 @@ pub fn countries() -> sql.Rows<Country> { Countries.readable() }
 pub fn countries_for_admin(admin: Staff<Text>) -> sql.Writable<Countries, sql.Everyone> {
   Countries.whole().for_staff(admin)
 }
+
+// ## A country's own rows
+
+pub type Rulebooks {}
+
+Rulebooks is tables.OfTenant {
+  Tenant = Subsidiary
+  name = "rulebook"
+  tenant_column = "country"
+}
+
+pub fn rulebook(payroll: Payroll) -> sql.Writable<Rulebooks> { Rulebooks.writable(payroll) }

@@ -22,5 +22,9 @@ pub Migrations is db.Schema {
         insert into account (name, role) values ('admin', 'admin')
         """,
     ),
+    db.step(
+      "create_rulebook",
+      "create table rulebook (country text primary key references country, rules jsonb not null)",
+    ),
   ]
 }

@@ -12,6 +12,7 @@ import ./access { Role }
 import ./accounts
 import ./countries
 import ./database
+import ./setup
 
 fn add_routes(edit router: http.Router<Text>) {
   // Unique keys already stop a repeated write from making a second of anything, and stored replies
@@ -20,6 +21,7 @@ fn add_routes(edit router: http.Router<Text>) {
 
   countries.add_routes(edit router)
   accounts.add_routes(edit router)
+  setup.add_routes(edit router)
   router.health("/healthz", () => true)
 }
 
@@ -33,7 +35,7 @@ fn main() {
     fail config.invalid("ADMIN_TOKEN", "it's under 16 bytes, so it could be guessed")
   }
 
-  http_config = http.Config { max_body: 65_536, staff_role: Int(Role.admin) }
+  http_config = http.Config { max_body: 1 << 20, staff_role: Int(Role.admin) }
 
   // Check the settings first, since a migration can't be undone.
   http_config.validate(host)
