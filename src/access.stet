@@ -105,3 +105,37 @@ Rulebooks is tables.OfTenant {
 }
 
 pub fn rulebook(payroll: Payroll) -> sql.Writable<Rulebooks> { Rulebooks.writable(payroll) }
+
+pub type Files {}
+
+Files is tables.OfTenant {
+  Tenant = Subsidiary
+  name = "payroll_file"
+  tenant_column = "country"
+}
+
+pub fn files(payroll: Payroll) -> sql.Writable<Files> { Files.writable(payroll) }
+
+pub type NumberCounters {}
+
+NumberCounters is tables.OfTenant {
+  Tenant = Subsidiary
+  name = "number_counter"
+  tenant_column = "country"
+}
+
+pub fn number_counter(payroll: Payroll) -> sql.Writable<NumberCounters> {
+  NumberCounters.writable(payroll)
+}
+
+// ## Rows that countries share
+
+pub type Workers {}
+
+Workers is tables.Shared {
+  name = "worker"
+  fixed = ["id"]
+}
+
+// Everyone's identities. Only show one along with a file or a transfer that the caller may see.
+pub fn workers() -> sql.Writable<Workers, sql.Everyone> { Workers.rows() }

@@ -1,5 +1,6 @@
 // The tables, and the rules that the database itself keeps.
 import server/db
+import server/db_rules
 
 pub type Migrations {}
 
@@ -26,5 +27,30 @@ pub Migrations is db.Schema {
       "create_rulebook",
       "create table rulebook (country text primary key references country, rules jsonb not null)",
     ),
+    // A worker's `home` is one column that has to name one of their files, so there's exactly one.
+    db.step(
+      "create_payroll_file",
+      """
+        create table worker (id text primary key, name text not null, home text not null);
+        create table payroll_file (
+          country text not null references country,
+          worker text not null references worker,
+          local_number text not null,
+          details jsonb not null,
+          primary key (country, worker),
+          constraint number_is_given_once unique (country, local_number));
+        alter table worker add constraint home_has_a_file foreign key (home, id)
+          references payroll_file (country, worker) deferrable initially deferred;
+        create table number_counter (
+          country text primary key references country,
+          next_serial bigint not null)
+        """,
+    ),
+    db_rules.on_update(
+      "number_never_changes",
+      "payroll_file",
+      "new.country = old.country and new.worker = old.worker and new.local_number = old.local_number",
+    ),
+    db_rules.on_delete("file_is_kept", "payroll_file", "false"),
   ]
 }

@@ -6,6 +6,7 @@ import server/scenarios { Reply, TestClient, as_user }
 import server/test_db
 import ./database
 import ./main
+import ./samples { french_rules, german_details, german_rules }
 
 const admin_token: Str = "the-admin-token-for-tests"
 
@@ -30,6 +31,25 @@ pub fn add_country(code: Str, coordinator: Str) -> TestClient {
 pub fn add_headquarters(name: Str = "hq") -> TestClient {
   account = json.object().put("name", name).put("role", "headquarters")
   with_token(name, admin().post("/accounts", account.finish()).text_at("token"))
+}
+
+// Returns the coordinators of Germany and France, which have the sample rulebooks.
+pub fn set_up() -> (TestClient, TestClient) {
+  (de, fr) = (add_country("DE", "dora"), add_country("FR", "fred"))
+  expect de.put("/rulebook", german_rules).status() == 200
+  expect fr.put("/rulebook", french_rules).status() == 200
+  (de, fr)
+}
+
+pub fn hire(client: TestClient, worker: Str, details: Str = german_details) -> Reply {
+  client.post(
+    "/files",
+    json.object().put("worker", worker).put("name", "Ada").raw("details", details).finish(),
+  )
+}
+
+pub fn edit_file(client: TestClient, worker: Str, details: Str) -> Reply {
+  client.put("/files/{worker}", json.object().put("name", "Ada").raw("details", details).finish())
 }
 
 // A refusal's status and code, as in "409 country_exists".

@@ -12,6 +12,7 @@ import ./access { Role }
 import ./accounts
 import ./countries
 import ./database
+import ./files
 import ./setup
 
 fn add_routes(edit router: http.Router<Text>) {
@@ -22,6 +23,7 @@ fn add_routes(edit router: http.Router<Text>) {
   countries.add_routes(edit router)
   accounts.add_routes(edit router)
   setup.add_routes(edit router)
+  files.add_routes(edit router)
   router.health("/healthz", () => true)
 }
 

@@ -5,6 +5,11 @@ import error
 pub type CountryCode = Text
   where it.size == 2 and it.bytes.all(c => c is 'A'..='Z'), "must be two capital letters"
 
+// The company's own id for a worker, which is the same in every country.
+pub type WorkerId = Text
+  where 1 <= it.size <= 64 and it.bytes.all(c => c is 'A'..='Z' | '0'..='9' | '-'),
+    "must be 1 to 64 capital letters, digits or hyphens"
+
 // Such as tax_id.
 pub type FieldName = Text
   where 1 <= it.size <= 64 and it.bytes.all(c => c is 'a'..='z' | '0'..='9' | '_'),

@@ -38,3 +38,6 @@ pub const german_details: Str = `
     "allowances": {"ESSEN": 120.50, "AUTO": 400}
   }
   `
+
+pub const french_details: Str =
+  `{"fields": {"email": "ada@example.com", "nir": "2 85 12 2A 118"}, "allowances": {"REPAS": 90}}`

@@ -13,7 +13,7 @@ pub fn add_routes(edit router: http.Router<Text>) {
 }
 
 // Fails with 409 if the country has no rulebook yet.
-pub fn load(edit tx: Tx, payroll: Payroll) -> Rulebook {
+pub fn rulebook_of(edit tx: Tx, payroll: Payroll) -> Rulebook {
   saved = tx.one<json.AsText<Rulebook>>("select rules from {access.rulebook(payroll)}")
     else fail error.conflict("that country has no rulebook yet", code: "no_rulebook")
   saved.value
@@ -27,4 +27,4 @@ fn set_rulebook(me: Coordinator, edit tx: Tx, rules: Rulebook) -> Rulebook {
   rules
 }
 
-fn show_rulebook(me: Coordinator, edit tx: Tx) -> Rulebook { load(edit tx, me.payroll) }
+fn show_rulebook(me: Coordinator, edit tx: Tx) -> Rulebook { rulebook_of(edit tx, me.payroll) }

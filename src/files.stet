@@ -1,0 +1,124 @@
+// Payroll files. A worker has one in each country that they've worked in, and one of those is their
+// home. The others are former files, which are kept as they were.
+import error
+import json { Json }
+import sql { Row }
+import server/db { Page, Tx }
+import server/http { Created }
+import server/owned
+import server/verbs { Verbs }
+import ./access { Coordinator, Payroll }
+import ./names { Label, WorkerId }
+import ./numbers
+import ./rulebook { Details, Rulebook }
+import ./setup
+
+pub fn add_routes(edit router: http.Router<Text>) {
+  router.change("POST /files", add_worker)
+  router.query("GET /files", list_files)
+  router.query("GET /files/:worker", show_file)
+  router.change("PUT /files/:worker", replace_file)
+}
+
+// Every file is written here. One that exists keeps its number.
+fn save(edit tx: Tx, payroll: Payroll, rules: Rulebook, worker: Str, details: Details) {
+  proved require rules.is_met_by(details)
+
+  files = access.files(payroll)
+  kept = tx.execute_one<Text>(
+    "update {files} set details = {json.AsText(details)} where worker = {worker} returning worker"
+  )
+
+  if kept is none {
+    number = numbers.issue(edit tx, payroll, rules.number_format)
+    tx.execute("""
+      insert into {files} (worker, local_number, details)
+      values ({worker}, {number}, {json.AsText(details)})
+      """)
+  }
+}
+
+fn error_for(fault: rulebook.Fault) -> error.Error {
+  match fault {
+    :missing_field(name) => names.bad_field("details.fields.{name}", "is required")
+    :unknown_field(name) => names.bad_field("details.fields.{name}", "isn't in the rulebook")
+    :wrong_format(name) => names.bad_field("details.fields.{name}", "doesn't fit its format")
+    :unknown_allowance(code) =>
+      names.bad_field("details.allowances.{code}", "isn't in the rulebook")
+  }
+}
+
+type Standing = home | former
+Standing is Row
+
+data Summary is Json, Row { worker: Text, name: Text, local_number: Text, standing: Standing }
+
+data File is Json, Row {
+  worker: Text,
+  name: Text,
+  local_number: Text,
+  standing: Standing,
+  details: json.AsText<Details>,
+}
+
+fn named_files(me: Coordinator) -> sql.Rows<File> {
+  """
+    select worker, name, local_number, details,
+      case when home = country then 'home' else 'former' end as standing
+    from {access.files(me.payroll)} join {access.workers()} on worker.id = payroll_file.worker
+    """
+}
+
+data Filter is http.Query { standing: Standing?, local_number: Text? }
+
+fn list_files(
+  me: Coordinator,
+  edit tx: Tx,
+  filter: Filter,
+  paging: owned.Wanted<100>,
+) -> Page<Summary> {
+  var rows = named_files(me)
+  if filter.standing is some(standing) { rows = rows.where("standing = {standing}") }
+  if filter.local_number is some(number) { rows = rows.where("local_number = {number}") }
+  tx.page<Summary>(rows, "worker", paging.page())
+}
+
+fn show_file(me: Coordinator, edit tx: Tx, worker: WorkerId) -> File {
+  error.found(tx.one<File>("select * from {named_files(me)} where worker = {worker}"))
+}
+
+data Hire is Json { worker: WorkerId, name: Label, details: Details }
+
+// Someone whom the company already knows can only come by a transfer.
+fn add_worker(me: Coordinator, edit tx: Tx, new: Hire) -> Created<File> {
+  rules = setup.rulebook_of(edit tx, me.payroll)
+  if rules.fault_in(new.details) is some(fault) { fail error_for(fault) }
+
+  _ = tx.execute_one<Text>("""
+    insert into {access.workers()} (id, name, home) values ({new.worker}, {new.name}, {me.payroll.id})
+    on conflict (id) do nothing returning id
+    """)
+    else fail error.conflict("that worker has a home payroll already", code: "worker_exists")
+
+  save(edit tx, me.payroll, rules, new.worker, new.details)
+  Created(show_file(me, edit tx, new.worker))
+}
+
+data Replacement is Json { name: Label, details: Details }
+
+fn replace_file(me: Coordinator, edit tx: Tx, worker: WorkerId, new: Replacement) -> File {
+  check_is_home(me, edit tx, worker)
+  rules = setup.rulebook_of(edit tx, me.payroll)
+  if rules.fault_in(new.details) is some(fault) { fail error_for(fault) }
+
+  tx.must_change("update {access.workers()} set name = {new.name} where id = {worker}")
+  save(edit tx, me.payroll, rules, worker, new.details)
+  show_file(me, edit tx, worker)
+}
+
+// Fails with 404 if the country has no file for the worker, and with 409 if it's a former one.
+pub fn check_is_home(me: Coordinator, edit tx: Tx, worker: WorkerId) {
+  if show_file(me, edit tx, worker).standing is :former {
+    fail error.conflict("that worker's home payroll is in another country", code: "not_home")
+  }
+}

@@ -1,0 +1,61 @@
+import tasks
+import server/scenarios
+import ./helpers { bad_field, edit_file, hire, refusal, set_up, with_server }
+import ./samples { french_details, german_details, german_rules }
+
+with scenarios
+
+test "a hire gets the next local number, and a file that meets the rulebook" {
+  with_server(() => {
+    (de, _) = set_up()
+    expect hire(de, "W1").text_at("local_number") == "DE-0001"
+    unfit = german_details.replace("86095742719", "8")
+    expect bad_field(hire(de, "W2", unfit)) == "details.fields.steuer_id"
+    expect hire(de, "W2").text_at("local_number") == "DE-0002"
+
+    expect bad_field(edit_file(de, "W1", unfit)) == "details.fields.steuer_id"
+    expect edit_file(de, "W1", german_details.replace("400", "450")).status() == 200
+    file = de.get("/files/W1")
+    expect file.json_at("details.allowances.AUTO") == "450.00"
+    expect file.text_at("local_number") == "DE-0001" and file.text_at("standing") == "home"
+    expect de.get("/files?local_number=DE-0002").text_at("items.0.worker") == "W2"
+    expect de.get("/files?standing=former").int_at("items.size") == 0
+  })
+}
+
+test "another country can't see, change or hire a worker" {
+  with_server(() => {
+    (de, fr) = set_up()
+    _ = hire(de, "W1")
+    expect fr.get("/files/W1").status() == 404 and fr.get("/files").int_at("items.size") == 0
+    expect edit_file(fr, "W1", french_details).status() == 404
+    expect refusal(hire(fr, "W1", french_details)) == "409 worker_exists"
+  })
+}
+
+test "a new format skips the numbers that are taken, and a full one refuses a hire" {
+  with_server(() => {
+    (de, _) = set_up()
+    _ = de.put("/rulebook", german_rules.replace("DE-####", "#0"))
+    for n in 1..=9 { expect hire(de, "W{n}").text_at("local_number") == "{n}0" }
+    expect refusal(hire(de, "W10")) == "409 out_of_numbers"
+
+    _ = de.put("/rulebook", german_rules.replace("DE-####", "##"))
+    expect hire(de, "W10").text_at("local_number") == "11"
+  })
+}
+
+test "hires at the same time get different numbers, and a worker gets one home" {
+  with_server(() => {
+    (de, fr) = set_up()
+    issued = tasks.map_index(4, i => hire(de, "W{i}").text_at("local_number"))
+    expect Set.of(issued).size == 4
+
+    statuses = tasks.map_index(2, i => {
+      reply = if i == 0 { hire(de, "X") } else { hire(fr, "X", french_details) }
+      reply.status()
+    })
+
+    expect statuses.sorted() == [201, 409]
+  })
+}
