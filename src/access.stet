@@ -12,6 +12,7 @@ import server/owned
 import server/tables
 import server/verbs
 import ./names { CountryCode, Label }
+import ./rulebook { Rulebook }
 
 // ## Callers
 
@@ -104,7 +105,24 @@ Rulebooks is tables.OfTenant {
   tenant_column = "country"
 }
 
-pub fn rulebook(payroll: Payroll) -> sql.Writable<Rulebooks> { Rulebooks.writable(payroll) }
+pub fn own_rulebook(payroll: Payroll) -> sql.Writable<Rulebooks> { Rulebooks.writable(payroll) }
+
+pub data RulebookRow is Row { rules: json.AsText<Rulebook> }
+
+// Any country's rulebook. Only its catalog may be shown abroad.
+pub fn rulebook_for_catalog(country: Str) -> sql.Rows<RulebookRow> {
+  Rulebooks.whole().any_owner_read<RulebookRow>("country = {country}")
+}
+
+pub type Mappings {}
+
+Mappings is tables.OfTenant {
+  Tenant = Subsidiary
+  name = "mapping"
+  tenant_column = "country"
+}
+
+pub fn mappings(payroll: Payroll) -> sql.Writable<Mappings> { Mappings.writable(payroll) }
 
 pub type Files {}
 

@@ -52,5 +52,15 @@ pub Migrations is db.Schema {
       "new.country = old.country and new.worker = old.worker and new.local_number = old.local_number",
     ),
     db_rules.on_delete("file_is_kept", "payroll_file", "false"),
+    db.step(
+      "create_mapping",
+      """
+        create table mapping (
+          country text not null references country,
+          source text not null references country check (source <> country),
+          entries jsonb not null,
+          primary key (country, source))
+        """,
+    ),
   ]
 }

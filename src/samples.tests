@@ -41,3 +41,11 @@ pub const german_details: Str = `
 
 pub const french_details: Str =
   `{"fields": {"email": "ada@example.com", "nir": "2 85 12 2A 118"}, "allowances": {"REPAS": 90}}`
+
+// It has nothing for AUTO.
+pub const german_to_french: Str = `
+  {
+    "fields": {"situation": {"from": "familienstand", "values": {"verheiratet": "marié"}}},
+    "allowances": {"ESSEN": {"to": "REPAS", "rate": 1}, "BAHN": {"to": "TRANSPORT", "rate": 0.5}}
+  }
+  `
