@@ -1,0 +1,54 @@
+import ./rulebook { Details, Rulebook }
+import ./samples { german_details, german_rules, german_to_french }
+
+// Decides one field for the sample German worker.
+fn decided(
+  name: FieldName,
+  rule: FieldRule = FieldRule { sharing: :shareable },
+  entries: Str = german_to_french,
+  former: Value? = none,
+  choice: Choice? = none,
+) -> Outcome {
+  offered =
+    border.export_of(json.decode<Rulebook>(german_rules), json.decode<Details>(german_details))
+  decide(name, rule, offered, json.decode<Mapping>(entries), former, choice)
+}
+
+const email = Imported { from: "email", value: "ada@example.com" }
+const married = Imported { from: "familienstand", value: "verheiratet" }
+const required = FieldRule { sharing: :shareable, required: true }
+const digits = FieldRule { sharing: :shareable, formats: ["###"] }
+
+test "a shareable field is carried by its name, or by a mapping" {
+  expect decided("email") == :carried(email)
+  expect decided("courriel", entries: `{"fields":{"courriel":{"from":"email"}}}`) == :carried(email)
+}
+
+test "a value is translated by the mapping's table, or else waits for someone to" {
+  expect decided("situation") == :translated(Imported { ..married, value: "marié" })
+  expect decided("situation", entries: german_to_french.replace("verheiratet", "ledig"))
+    == :needs_translating(married)
+  expect decided("situation", digits) == :needs_translating(married)
+  expect decided("email", digits) == :needs_translating(email)
+}
+
+test "a local field isn't offered, by its name or by a mapping" {
+  expect decided("religion") == :empty
+  expect decided("nir", required, `{"fields":{"nir":{"from":"steuer_id"}}}`) == :missing
+}
+
+test "a former value fills a gap, and a local one isn't replaced from abroad" {
+  before = Domestic { value: "old" }
+  expect decided("nir", former: "old") == :restored(before)
+  expect decided("nir", digits, former: "old") == :wrong_format(before)
+  expect decided("email", former: "old") == :carried(email)
+  expect decided("email", FieldRule { sharing: :local }, former: "old") == :restored(before)
+}
+
+test "the destination's choice comes first" {
+  given = Domestic { value: "new" }
+  expect decided("email", former: "old", choice: :supply(given)) == :supplied(given)
+  expect decided("email", digits, choice: :supply(given)) == :wrong_format(given)
+  expect decided("email", former: "old", choice: :leave_empty) == :empty
+  expect decided("email", required, choice: :leave_empty) == :missing
+}
