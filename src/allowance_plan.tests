@@ -1,0 +1,50 @@
+import ./samples { french_rules, german_to_french }
+
+fn converted(
+  held: Str,
+  decisions: Str = `{}`,
+  entries: Str = german_to_french,
+  rules: Str = french_rules,
+) -> Conversion {
+  convert(
+    json.decode<Map<AllowanceCode, Amount>>(held),
+    json.decode<Rulebook>(rules),
+    json.decode<Mapping>(entries),
+    json.decode<Map<AllowanceCode, Decision>>(decisions),
+  )
+}
+
+const car_replaced: Str = `{"AUTO":{"action":"replace","to":"TRANSPORT","amount":70,"by":"fred"}}`
+
+test "a mapped amount is converted, and a half cent goes to the even one" {
+  expect json.encode(converted(`{"BAHN":10.01}`).totals) == `{"TRANSPORT":5.00}`
+  expect json.encode(converted(`{"BAHN":10.03}`).totals) == `{"TRANSPORT":5.02}`
+}
+
+test "an allowance has no mapping just because it's zero, or has a code that both countries use" {
+  outcomes = converted(`{"AUTO":0,"REPAS":5}`).outcomes
+  expect outcomes.values() == [:unmapped, :unmapped]
+}
+
+test "allowances that meet under one code add up" {
+  expect json.encode(converted(`{"AUTO":400,"BAHN":10}`, car_replaced).totals)
+    == `{"TRANSPORT":75.00}`
+}
+
+test "a decision overrides a mapping, and gives nothing for an allowance that isn't held" {
+  conversion = converted(`{"ESSEN":1}`, `{"ESSEN":{"action":"drop","by":"dora"}}`)
+  expect conversion.outcomes.values() == [:dropped(Removal { by: "dora" })]
+  expect conversion.totals.is_empty() and converted(`{}`, car_replaced).totals.is_empty()
+}
+
+test "a retired code blocks both its mapping and its replacement" {
+  rules = french_rules.replace("TRANSPORT", "VELO")
+  expect converted(`{"AUTO":400,"BAHN":10}`, car_replaced, rules: rules).outcomes.values()
+    == [:unmapped, :unmapped]
+}
+
+test "an amount that grows too large blocks" {
+  entries = german_to_french.replace("0.5", each("1", "2", "10000000"))
+  outcomes = converted(`{"AUTO":400,"BAHN":1000000000000}`, car_replaced, entries).outcomes
+  expect outcomes.get("BAHN") == :too_large
+}
