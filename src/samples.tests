@@ -1,4 +1,9 @@
 // Two countries and a worker, for the other tests.
+import json
+import ./border
+import ./mapping { Mapping }
+import ./plans { Choices, Facts }
+import ./rulebook { Details, Rulebook }
 
 pub const german_rules: Str = `
   {
@@ -49,3 +54,21 @@ pub const german_to_french: Str = `
     "allowances": {"ESSEN": {"to": "REPAS", "rate": 1}, "BAHN": {"to": "TRANSPORT", "rate": 0.5}}
   }
   `
+
+// These unblock the worker's move to France.
+pub const french_choices: Str = `
+  {
+    "fields": {"nir": {"action": "supply", "value": "2 85 12 2A 118"}},
+    "allowances": {"AUTO": {"action": "drop", "by": "dora"}}
+  }
+  `
+
+pub fn facts_for_france(choices: Str = `{}`, details: Str = german_details) -> Facts {
+  Facts {
+    offered: border.export_of(json.decode<Rulebook>(german_rules), json.decode<Details>(details)),
+    rules: json.decode<Rulebook>(french_rules),
+    entries: json.decode<Mapping>(german_to_french),
+    former: Map(),
+    choices: json.decode<Choices>(choices),
+  }
+}

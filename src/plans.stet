@@ -1,0 +1,128 @@
+// Builds a transferring worker's new file, and lists what stands in its way.
+import json { Json }
+import ./allowance_plan { Decision }
+import ./border { Export }
+import ./field_plan { Choice }
+import ./mapping { Mapping }
+import ./names { AllowanceCode, FieldName }
+import ./rulebook { Amount, Details, Rulebook, Value }
+
+// What the coordinators have entered for one transfer.
+pub data Choices {
+  fields: Map<FieldName, Choice> = Map(),            // by the destination's name
+  allowances: Map<AllowanceCode, Decision> = Map(),  // by the source's code
+}
+
+pub Choices is Json
+
+// All that a plan is made from. Only `offered` comes from the source's file.
+pub data Facts {
+  offered: Export,
+  rules: Rulebook,
+  entries: Mapping,
+  former: Map<FieldName, Value>,  // It's empty unless the worker is returning.
+  choices: Choices,
+}
+
+pub data Plan {
+  fields: Map<FieldName, field_plan.Outcome>,
+  source_amounts: Map<AllowanceCode, Amount>,
+  allowances: Map<AllowanceCode, allowance_plan.Outcome>,
+  new_file: Details,
+}
+
+pub Plan is Json
+
+pub spec fn Plan.is_ready(self) -> Bool {
+  (every _, outcome in @fields { not outcome.blocks() })
+    and (every _, outcome in @allowances { not outcome.blocks() })
+}
+
+pub fn build(facts: Facts) -> Plan {
+  claim if result.is_ready() { facts.rules.is_met_by(result.new_file) }
+
+  // No allowance is lost silently.
+  claim if result.is_ready() {
+    every code, _ in facts.offered.allowances {
+      result.allowances.get(code) is some(outcome)
+        and allowance_plan.is_authorized(outcome, code, facts.entries, facts.choices.allowances)
+    }
+  }
+
+  // The new file has what the outcomes say.
+  claim every name: FieldName {
+    result.new_file.fields.get(name)
+      == if result.fields.get(name) is some(outcome) { outcome.value() } else { none }
+  }
+
+  claim every _, outcome in result.allowances {
+    if outcome.grant() is some(grant) {
+      result.new_file.allowances.get(grant.to) is some(total) and total >= grant.amount
+    }
+  }
+
+  var fields = Map<FieldName, field_plan.Outcome>(), values = Map<FieldName, Value>()
+  for name, rule in facts.rules.fields {
+    invariant every done, value in values {
+      facts.rules.fields.get(done) is some(its) and its.accepts(value)
+    }
+
+    invariant every done, its in facts.rules.fields {
+      if its.required and not _rest.has(done) {
+        values.has(done) or (fields.get(done) is some(decided) and decided.blocks())
+      }
+    }
+
+    outcome = field_plan.decide(
+      name,
+      rule,
+      facts.offered,
+      facts.entries,
+      facts.former.get(name),
+      facts.choices.fields.get(name),
+    )
+    if outcome.value() is some(value) { values[name] = value }
+    fields[name] = outcome
+  }
+
+  held = facts.offered.allowances
+  conversion = allowance_plan.convert(held, facts.rules, facts.entries, facts.choices.allowances)
+  Plan {
+    fields,
+    source_amounts: held,
+    allowances: conversion.outcomes,
+    new_file: Details { fields: values, allowances: conversion.totals },
+  }
+}
+
+// It has names, and no values.
+pub data Blockers {
+  missing_fields: List<FieldName> = [],
+  unfit_fields: List<FieldName> = [],  // They need translating, or are in the wrong format.
+  allowances: List<AllowanceCode> = [],
+}
+
+pub Blockers is Json
+
+pub fn Blockers.is_empty(self) -> Bool {
+  @missing_fields.is_empty() and @unfit_fields.is_empty() and @allowances.is_empty()
+}
+
+pub fn Plan.blockers(self) -> Blockers {
+  claim result.is_empty() == @is_ready()
+
+  var found = Blockers {}
+  for name, outcome in @fields {
+    if outcome is :missing {
+      found.missing_fields.push(name)
+    } else if outcome.blocks() {
+      found.unfit_fields.push(name)
+    }
+  }
+
+  for code, outcome in @allowances {
+    if outcome.blocks() { found.allowances.push(code) }
+  }
+
+  found
+}
