@@ -1,0 +1,53 @@
+// What the source's coordinators see of a plan. The new file is the destination's, so this has none
+// of its values or amounts.
+import json { Json }
+import ./allowance_plan
+import ./names { AllowanceCode, FieldName }
+import ./plans { Plan }
+
+pub data SourceView {
+  fields: List<Departure>,
+  stays_behind: List<FieldName>,
+  allowances: Map<AllowanceCode, Fate>,
+}
+
+pub SourceView is Json
+
+pub type Passage = carried | translated | needs_translating
+pub data Departure { from: FieldName, to: FieldName, status: Passage }
+
+pub type Status = mapped | replaced | dropped | unmapped | too_large
+pub data Fate { status: Status, to: AllowanceCode? = none, by: Text? = none }
+
+fn fate_of(outcome: allowance_plan.Outcome) -> Fate {
+  match outcome {
+    :mapped(grant) => Fate { status: :mapped, to: grant.to }
+    :replaced(replacement) => Fate { status: :replaced, to: replacement.to, by: replacement.by }
+    :dropped(removal) => Fate { status: :dropped, by: removal.by }
+    :unmapped => Fate { status: :unmapped }
+    :too_large => Fate { status: :too_large }
+  }
+}
+
+// `own_fields` are the names in the source's file.
+pub fn of(plan: Plan, own_fields: [FieldName]) -> SourceView {
+  var fields = List<Departure>()
+  for to, outcome in plan.fields {
+    fields.push(match outcome {
+      :carried(imported) => Departure { from: imported.from, to, status: :carried }
+      :translated(imported) => Departure { from: imported.from, to, status: :translated }
+      :needs_translating(imported) => Departure {
+        from: imported.from,
+        to,
+        status: :needs_translating,
+      }
+      :supplied(_) | :restored(_) | :wrong_format(_) | :missing | :empty => continue
+    })
+  }
+
+  SourceView {
+    stays_behind: own_fields.filter(name => not fields.any(field => field.from == name)),
+    fields,
+    allowances: Map.of_pairs(plan.allowances.map((code, outcome) => (code, fate_of(outcome)))),
+  }
+}

@@ -1,0 +1,13 @@
+import ./samples { facts_for_france, french_choices }
+
+test "the source sees what leaves and what stays, and nothing that the destination supplied" {
+  plan = plans.build(facts_for_france(french_choices))
+  view = of(plan, ["email", "familienstand", "steuer_id", "religion"])
+  expect view.fields == [
+    Departure { from: "email", to: "email", status: :carried },
+    Departure { from: "familienstand", to: "situation", status: :translated },
+  ]
+  expect view.stays_behind == ["steuer_id", "religion"]
+  expect view.allowances.get("AUTO") == Fate { status: :dropped, by: "dora" }
+  expect json.encode(plan).contains("2A 118") and not json.encode(view).contains("2A 118")
+}
