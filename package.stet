@@ -8,4 +8,5 @@ limits src/main.stet
   // One file says which rows a statement can reach. Plain SQL can reach any (stet doc POSTGRES).
   only src/access may use server/tables
   only src/setup may use src/access.rulebook_for_catalog
+  only src/transfers may use src/access.payroll_in_transfer
   nobody may use db.unchecked

@@ -157,3 +157,17 @@ Workers is tables.Shared {
 
 // Everyone's identities. Only show one along with a file or a transfer that the caller may see.
 pub fn workers() -> sql.Writable<Workers, sql.Everyone> { Workers.rows() }
+
+pub type Transfers {}
+
+Transfers is tables.Shared {
+  name = "transfer"
+  fixed = ["worker", "source", "destination"]
+}
+
+pub fn transfers_of(me: Coordinator) -> sql.Writable<Transfers, sql.Everyone> {
+  Transfers.rows().where_any(["source = {me.payroll.id}", "destination = {me.payroll.id}"])
+}
+
+// The payroll at either end of a stored transfer. package.stet lets only transfers.stet call this.
+pub fn payroll_in_transfer(country: Str) -> Payroll { owned.any_tenant<Subsidiary>(country) }

@@ -62,5 +62,25 @@ pub Migrations is db.Schema {
           primary key (country, source))
         """,
     ),
+    db.step(
+      "create_transfer",
+      """
+        create table transfer (
+          id uuid primary key,
+          worker text not null,
+          source text not null,
+          destination text not null references country check (destination <> source),
+          state text not null default 'open' check (state in ('open', 'completed', 'canceled')),
+          choices jsonb not null,
+          opened_at timestamptz not null default now(),
+          acted_at timestamptz not null default now(),
+          foreign key (source, worker) references payroll_file (country, worker));
+        create unique index one_open_transfer on transfer (worker) where state = 'open';
+        create index transfer_by_worker on transfer (worker);
+        create index transfer_by_source on transfer (source, opened_at, id);
+        create index transfer_by_destination on transfer (destination, opened_at, id)
+        """,
+    ),
+    db_rules.on_update("closed_transfer_is_final", "transfer", "old.state = 'open'"),
   ]
 }

@@ -6,6 +6,7 @@ import sql { Row }
 import server/db { Page, Tx }
 import server/http { Created }
 import server/owned
+import server/row
 import server/verbs { Verbs }
 import ./access { Coordinator, Payroll }
 import ./names { Label, WorkerId }
@@ -18,6 +19,16 @@ pub fn add_routes(edit router: http.Router<Text>) {
   router.query("GET /files", list_files)
   router.query("GET /files/:worker", show_file)
   router.change("PUT /files/:worker", replace_file)
+}
+
+pub fn name_of(edit tx: Tx, worker: Str) -> Text {
+  row.required(tx.one<Text>("select name from {access.workers()} where id = {worker}"))
+}
+
+pub fn details_of(edit tx: Tx, payroll: Payroll, worker: Str) -> Details? {
+  tx.one<json.AsText<Details>>(
+    "select details from {access.files(payroll)} where worker = {worker}"
+  )?.value
 }
 
 // Every file is written here. One that exists keeps its number.

@@ -6,7 +6,7 @@ import server/scenarios { Reply, TestClient, as_user }
 import server/test_db
 import ./database
 import ./main
-import ./samples { french_rules, german_details, german_rules }
+import ./samples { french_rules, german_details, german_rules, german_to_french }
 
 const admin_token: Str = "the-admin-token-for-tests"
 
@@ -50,6 +50,24 @@ pub fn hire(client: TestClient, worker: Str, details: Str = german_details) -> R
 
 pub fn edit_file(client: TestClient, worker: Str, details: Str) -> Reply {
   client.put("/files/{worker}", json.object().put("name", "Ada").raw("details", details).finish())
+}
+
+pub fn request_transfer(client: TestClient, worker: Str, destination: Str) -> Reply {
+  client.post(
+    "/transfers",
+    json.object().put("worker", worker).put("destination", destination).finish(),
+  )
+}
+
+pub fn path_of(transfer: Reply) -> Text { "/transfers/{transfer.text_at("id")}" }
+
+// Opens the transfer of the sample worker, W1. Returns both coordinators, and the transfer's path.
+pub fn open_sample_transfer() -> (TestClient, TestClient, Text) {
+  (de, fr) = set_up()
+  expect fr.put("/mappings/DE", german_to_french).status() == 200
+  expect hire(de, "W1").status() == 201
+  path = path_of(request_transfer(de, "W1", "FR"))
+  (de, fr, path)
 }
 
 // A refusal's status and code, as in "409 country_exists".

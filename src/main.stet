@@ -14,6 +14,7 @@ import ./countries
 import ./database
 import ./files
 import ./setup
+import ./transfer_routes
 
 fn add_routes(edit router: http.Router<Text>) {
   // Unique keys already stop a repeated write from making a second of anything, and stored replies
@@ -24,6 +25,7 @@ fn add_routes(edit router: http.Router<Text>) {
   accounts.add_routes(edit router)
   setup.add_routes(edit router)
   files.add_routes(edit router)
+  transfer_routes.add_routes(edit router)
   router.health("/healthz", () => true)
 }
 

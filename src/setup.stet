@@ -26,6 +26,10 @@ pub fn rulebook_of(edit tx: Tx, payroll: Payroll) -> Rulebook {
   saved.value
 }
 
+pub fn has_rulebook(edit tx: Tx, country: Str) -> Bool {
+  find_catalog(edit tx, country) is not none
+}
+
 fn set_rulebook(me: Coordinator, edit tx: Tx, rules: Rulebook) -> Rulebook {
   tx.execute("""
     insert into {access.own_rulebook(me.payroll)} (rules) values ({json.AsText(rules)})

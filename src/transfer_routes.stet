@@ -1,0 +1,130 @@
+// What the two countries' coordinators do with a transfer.
+import error
+import json { Json }
+import sql { Row }
+import uuid { Uuid }
+import server/db { Page, Tx }
+import server/http { Created }
+import server/owned
+import server/verbs { Verbs }
+import ./access { Coordinator }
+import ./files
+import ./names { CountryCode, WorkerId }
+import ./plans { Blockers, Choices, Plan }
+import ./setup
+import ./source_view { SourceView }
+import ./transfers { State, Transfer }
+
+pub fn add_routes(edit router: http.Router<Text>) {
+  router.change("POST /transfers", open_transfer)
+  router.query("GET /transfers", list_transfers)
+  router.query("GET /transfers/:id", show_transfer)
+  router.change("POST /transfers/:id/cancel", cancel)
+}
+
+// ## Looking
+
+// Another country's transfer gets 404, as if it didn't exist.
+fn find(me: Coordinator, edit tx: Tx, id: Uuid) -> Transfer {
+  error.found(tx.find<Transfer>(access.transfers_of(me), id))
+}
+
+fn find_open(me: Coordinator, edit tx: Tx, id: Uuid) -> Transfer {
+  transfer = find(me, edit tx, id)
+  if transfer.state is not :open {
+    fail error.conflict("that transfer is {transfer.state}", code: "not_open")
+  }
+
+  transfer
+}
+
+data Summary is Json, Row {
+  id: Uuid,
+  worker: Text,
+  source: Text,
+  destination: Text,
+  state: State,
+  opened_at: Moment,
+}
+
+data Filter is http.Query { state: State?, worker: WorkerId? }
+
+fn list_transfers(
+  me: Coordinator,
+  edit tx: Tx,
+  filter: Filter,
+  paging: owned.Wanted<100>,
+) -> Page<Summary> {
+  var rows = access.transfers_of(me)
+  if filter.state is some(state) { rows = rows.where("state = {state}") }
+  if filter.worker is some(worker) { rows = rows.where("worker = {worker}") }
+  tx.page<Summary>(rows, "opened_at, id", paging.page())
+}
+
+data View is Json {
+  id: Uuid,
+  worker: Text,
+  name: Text,
+  source: Text,
+  destination: Text,
+  state: State,
+  opened_at: Moment,
+  blockers: Blockers? = none,
+  outgoing: SourceView? = none,  // only for the source
+  incoming: Plan? = none,        // only for the destination
+}
+
+fn show_transfer(me: Coordinator, edit tx: Tx, id: Uuid) -> View {
+  transfer = find(me, edit tx, id)
+  Transfer { worker, source, destination, state, opened_at, .. } = transfer
+  var view = View {
+    id,
+    worker,
+    name: files.name_of(edit tx, worker),
+    source,
+    destination,
+    state,
+    opened_at,
+  }
+
+  if state is not :open { return view }
+
+  plan = plans.build(transfers.facts_of(edit tx, transfer))
+  view.blockers = plan.blockers()
+  match transfer.side_of(me.payroll.id) {
+    :source => view.outgoing = source_view.of(plan, transfers.source_field_names(edit tx, transfer))
+    :destination => view.incoming = plan
+  }
+
+  view
+}
+
+// ## Opening and canceling
+
+data NewTransfer is Json { worker: WorkerId, destination: CountryCode }
+
+fn open_transfer(me: Coordinator, edit tx: Tx, new: NewTransfer) -> Created<View> {
+  files.check_is_home(me, edit tx, new.worker)
+  if new.destination == me.payroll.id or not setup.has_rulebook(edit tx, new.destination) {
+    fail names.bad_field("destination", "must be another country, which has a rulebook")
+  }
+
+  id = tx.execute_one<Uuid>("""
+    insert into {access.transfers_of(me)} (id, worker, source, destination, choices)
+    values ({uuid.v4(Random.bytes(16))}, {new.worker}, {me.payroll.id}, {new.destination},
+      {json.AsText(Choices {})})
+    on conflict do nothing returning id
+    """)
+    else fail error.conflict("that worker has an open transfer", code: "transfer_open")
+
+  Created(show_transfer(me, edit tx, id))
+}
+
+// Either side may cancel.
+fn cancel(me: Coordinator, edit tx: Tx, id: Uuid) -> View {
+  _ = find_open(me, edit tx, id)
+  tx.must_change(
+    "update {access.transfers_of(me)} set state = 'canceled', acted_at = now() where id = {id}"
+  )
+  show_transfer(me, edit tx, id)
+}
