@@ -70,6 +70,17 @@ pub fn open_sample_transfer() -> (TestClient, TestClient, Text) {
   (de, fr, path)
 }
 
+pub fn supply(client: TestClient, path: Str, field: Str, value: Str) -> Reply {
+  client.put(
+    "{path}/fields/{field}",
+    json.object().put("action", "supply").put("value", value).finish(),
+  )
+}
+
+pub fn drop_allowance(client: TestClient, path: Str, code: Str) -> Reply {
+  client.put("{path}/allowances/{code}", `{"action":"drop"}`)
+}
+
 // A refusal's status and code, as in "409 country_exists".
 pub fn refusal(reply: Reply) -> Text { "{reply.status()} {reply.text_at("code")}" }
 

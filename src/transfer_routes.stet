@@ -8,8 +8,10 @@ import server/http { Created }
 import server/owned
 import server/verbs { Verbs }
 import ./access { Coordinator }
+import ./allowance_plan { Decision, Grant, Removal, Replacement }
+import ./field_plan { Choice }
 import ./files
-import ./names { CountryCode, WorkerId }
+import ./names { AllowanceCode, CountryCode, FieldName, WorkerId }
 import ./plans { Blockers, Choices, Plan }
 import ./setup
 import ./source_view { SourceView }
@@ -20,6 +22,10 @@ pub fn add_routes(edit router: http.Router<Text>) {
   router.query("GET /transfers", list_transfers)
   router.query("GET /transfers/:id", show_transfer)
   router.change("POST /transfers/:id/cancel", cancel)
+  router.change("PUT /transfers/:id/fields/:name", choose_field)
+  router.change("DELETE /transfers/:id/fields/:name", undo_field)
+  router.change("PUT /transfers/:id/allowances/:code", decide_allowance)
+  router.change("DELETE /transfers/:id/allowances/:code", undo_allowance)
 }
 
 // ## Looking
@@ -127,4 +133,91 @@ fn cancel(me: Coordinator, edit tx: Tx, id: Uuid) -> View {
     "update {access.transfers_of(me)} set state = 'canceled', acted_at = now() where id = {id}"
   )
   show_transfer(me, edit tx, id)
+}
+
+// ## Clearing what blocks it
+
+fn save_choices(me: Coordinator, edit tx: Tx, transfer: Transfer, choices: Choices) -> View {
+  // Repeating a choice doesn't make a stalled transfer look active.
+  if choices != transfer.choices.value {
+    tx.must_change("""
+      update {access.transfers_of(me)} set choices = {json.AsText(choices)}, acted_at = now()
+      where id = {transfer.id}
+      """)
+  }
+
+  show_transfer(me, edit tx, transfer.id)
+}
+
+fn check_is_destination(me: Coordinator, transfer: Transfer) {
+  if transfer.side_of(me.payroll.id) is not :destination {
+    fail error.forbidden("only the destination's coordinator may do that")
+  }
+}
+
+fn choose_field(me: Coordinator, edit tx: Tx, id: Uuid, name: FieldName, choice: Choice) -> View {
+  transfer = find_open(me, edit tx, id)
+  check_is_destination(me, transfer)
+  rules = setup.rulebook_of(edit tx, me.payroll)
+  rule = rules.fields.get(name) else fail error.not_found("that field isn't in the rulebook")
+  match choice {
+    :supply(given) => if not rule.accepts(given.value) {
+      fail names.bad_field("value", "doesn't fit its format")
+    }
+    :leave_empty => if rule.required {
+      fail names.bad_field("action", "can't leave a required field empty")
+    }
+  }
+
+  var choices = copy transfer.choices.value
+  choices.fields[name] = choice
+  save_choices(me, edit tx, transfer, choices)
+}
+
+fn undo_field(me: Coordinator, edit tx: Tx, id: Uuid, name: FieldName) -> View {
+  transfer = find_open(me, edit tx, id)
+  check_is_destination(me, transfer)
+  var choices = copy transfer.choices.value
+  _ = choices.fields.swap_remove(name)
+  save_choices(me, edit tx, transfer, choices)
+}
+
+type NewDecision = replace(Grant) | drop
+NewDecision is Json { tag = :member("action") }
+
+fn decide_allowance(
+  me: Coordinator,
+  edit tx: Tx,
+  id: Uuid,
+  code: AllowanceCode,
+  new: NewDecision,
+) -> View {
+  transfer = find_open(me, edit tx, id)
+  facts = transfers.facts_of(edit tx, transfer)
+  if not facts.offered.allowances.has(code) {
+    fail error.not_found("the worker doesn't have that allowance")
+  }
+
+  decision: Decision = match new {
+    :drop => :drop(Removal { by: me.name })
+    :replace(grant) => {
+      check_is_destination(me, transfer)
+      if not facts.rules.allowances.has(grant.to) {
+        fail names.bad_field("to", "isn't in the rulebook")
+      }
+
+      :replace(Replacement { to: grant.to, amount: grant.amount, by: me.name })
+    }
+  }
+
+  var choices = copy transfer.choices.value
+  choices.allowances[code] = decision
+  save_choices(me, edit tx, transfer, choices)
+}
+
+fn undo_allowance(me: Coordinator, edit tx: Tx, id: Uuid, code: AllowanceCode) -> View {
+  transfer = find_open(me, edit tx, id)
+  var choices = copy transfer.choices.value
+  _ = choices.allowances.swap_remove(code)
+  save_choices(me, edit tx, transfer, choices)
 }

@@ -1,7 +1,8 @@
 import tasks
 import server/scenarios
 import ./helpers {
-  add_country, bad_field, open_sample_transfer, refusal, request_transfer, with_server,
+  add_country, bad_field, drop_allowance, open_sample_transfer, refusal, request_transfer, supply,
+  with_server,
 }
 import ./samples { german_rules }
 
@@ -50,5 +51,40 @@ test "only the home country opens a transfer, and only one at a time" {
     expect not fr.get(path).contains("ada@example.com")
     expect tasks.map_index(3, _ => request_transfer(de, "W1", "FR").status()).sorted()
       == [201, 409, 409]
+  })
+}
+
+test "only the destination fills in a field, and the source isn't shown it" {
+  with_server(() => {
+    (de, fr, path) = open_sample_transfer()
+    expect supply(de, path, "nir", "2 85 12 2A 118").status() == 403
+    expect bad_field(supply(fr, path, "nir", "123")) == "value"
+    expect supply(fr, path, "steuer_id", "86095742719").status() == 404
+    expect bad_field(fr.put("{path}/fields/nir", `{"action":"leave_empty"}`)) == "action"
+
+    expect supply(fr, path, "nir", "2 85 12 2A 118").json_at("blockers.missing_fields") == "[]"
+    expect fr.get(path).contains("2A 118") and not de.get(path).contains("2A 118")
+    expect not fr.put("{path}/fields/situation", `{"action":"leave_empty"}`).contains("marié")
+
+    expect de.delete("{path}/fields/nir").status() == 403
+    expect fr.delete("{path}/fields/nir").json_at("blockers.missing_fields") == `["nir"]`
+  })
+}
+
+test "either side drops an allowance, and only the destination replaces one" {
+  with_server(() => {
+    (de, fr, path) = open_sample_transfer()
+    (car, replacement) =
+      ("{path}/allowances/AUTO", `{"action":"replace","to":"TRANSPORT","amount":77.25}`)
+    expect de.put(car, replacement).status() == 403
+    expect bad_field(fr.put(car, replacement.replace("TRANSPORT", "AUTO"))) == "to"
+    expect fr.put(car, replacement).json_at("incoming.new_file.allowances.TRANSPORT") == "77.25"
+    expect de.get(path).json_at("outgoing.allowances.AUTO")
+      == `{"status":"replaced","to":"TRANSPORT","by":"fred"}`
+
+    expect fr.delete(car).json_at("blockers.allowances") == `["AUTO"]`
+    expect drop_allowance(de, path, "AUTO").json_at("blockers.allowances") == "[]"
+    expect fr.get(path).text_at("incoming.allowances.AUTO.by") == "dora"
+    expect drop_allowance(de, path, "BAHN").status() == 404
   })
 }
