@@ -82,5 +82,22 @@ pub Migrations is db.Schema {
         """,
     ),
     db_rules.on_update("closed_transfer_is_final", "transfer", "old.state = 'open'"),
+    db.step(
+      "add_sign_offs",
+      """
+        alter table transfer
+          add version_secret uuid not null default gen_random_uuid(),
+          add sign_offs jsonb not null default '\{}',
+          add as_signed jsonb,
+          add constraint completed_is_signed check (state <> 'completed' or (
+            as_signed is not null
+            and (sign_offs->'source'->>'version' = sign_offs->'destination'->>'version') is true))
+        """,
+    ),
+    db_rules.always(
+      "open_transfer_is_from_home",
+      "transfer",
+      "state <> 'open' or source = (select home from worker where id = transfer.worker)",
+    ),
   ]
 }

@@ -9,6 +9,7 @@ import server/owned
 import server/row
 import server/verbs { Verbs }
 import ./access { Coordinator, Payroll }
+import ./approvals { Approval }
 import ./names { Label, WorkerId }
 import ./numbers
 import ./rulebook { Details, Rulebook }
@@ -47,6 +48,12 @@ fn save(edit tx: Tx, payroll: Payroll, rules: Rulebook, worker: Str, details: De
       values ({worker}, {number}, {json.AsText(details)})
       """)
   }
+}
+
+// Makes this country the worker's home, which turns their last home's file into a former one.
+pub fn move_in(edit tx: Tx, payroll: Payroll, worker: Str, approval: Approval) {
+  save(edit tx, payroll, approval.proposal.rules, worker, approval.proposal.plan.new_file)
+  tx.must_change("update {access.workers()} set home = {payroll.id} where id = {worker}")
 }
 
 fn error_for(fault: rulebook.Fault) -> error.Error {

@@ -81,6 +81,22 @@ pub fn drop_allowance(client: TestClient, path: Str, code: Str) -> Reply {
   client.put("{path}/allowances/{code}", `{"action":"drop"}`)
 }
 
+// Like `open_sample_transfer`, and clears what blocks it.
+pub fn ready_sample_transfer() -> (TestClient, TestClient, Text) {
+  (de, fr, path) = open_sample_transfer()
+  expect supply(fr, path, "nir", "2 85 12 2A 118").status() == 200
+  expect drop_allowance(de, path, "AUTO").status() == 200
+  (de, fr, path)
+}
+
+pub fn sign_version(client: TestClient, path: Str, version: Str) -> Reply {
+  client.post("{path}/sign-off", json.object().put("version", version).finish())
+}
+
+pub fn sign(client: TestClient, path: Str) -> Reply {
+  sign_version(client, path, client.get(path).text_at("version"))
+}
+
 // A refusal's status and code, as in "409 country_exists".
 pub fn refusal(reply: Reply) -> Text { "{reply.status()} {reply.text_at("code")}" }
 

@@ -9,6 +9,7 @@ import server/owned
 import server/verbs { Verbs }
 import ./access { Coordinator }
 import ./allowance_plan { Decision, Grant, Removal, Replacement }
+import ./approvals { SignOff, SignOffs }
 import ./field_plan { Choice }
 import ./files
 import ./names { AllowanceCode, CountryCode, FieldName, WorkerId }
@@ -26,6 +27,7 @@ pub fn add_routes(edit router: http.Router<Text>) {
   router.change("DELETE /transfers/:id/fields/:name", undo_field)
   router.change("PUT /transfers/:id/allowances/:code", decide_allowance)
   router.change("DELETE /transfers/:id/allowances/:code", undo_allowance)
+  router.change("POST /transfers/:id/sign-off", sign_off)
 }
 
 // ## Looking
@@ -75,7 +77,9 @@ data View is Json {
   destination: Text,
   state: State,
   opened_at: Moment,
+  version: Text? = none,
   blockers: Blockers? = none,
+  sign_offs: SignOffs? = none,
   outgoing: SourceView? = none,  // only for the source
   incoming: Plan? = none,        // only for the destination
 }
@@ -93,13 +97,24 @@ fn show_transfer(me: Coordinator, edit tx: Tx, id: Uuid) -> View {
     opened_at,
   }
 
-  if state is not :open { return view }
+  views = match state {
+    :canceled => return view
+    :completed => {
+      view.sign_offs = transfer.sign_offs.value
+      transfer.as_signed?.value else panic("a constraint gives each completed transfer its record")
+    }
+    :open => {
+      proposal = transfers.propose(edit tx, transfer)
+      view.version = proposal.version
+      view.blockers = proposal.plan.blockers()
+      view.sign_offs = transfer.sign_offs.value.standing(proposal)
+      transfers.views_of(edit tx, transfer, proposal.plan)
+    }
+  }
 
-  plan = plans.build(transfers.facts_of(edit tx, transfer))
-  view.blockers = plan.blockers()
   match transfer.side_of(me.payroll.id) {
-    :source => view.outgoing = source_view.of(plan, transfers.source_field_names(edit tx, transfer))
-    :destination => view.incoming = plan
+    :source => view.outgoing = views.outgoing
+    :destination => view.incoming = views.incoming
   }
 
   view
@@ -220,4 +235,40 @@ fn undo_allowance(me: Coordinator, edit tx: Tx, id: Uuid, code: AllowanceCode) -
   var choices = copy transfer.choices.value
   _ = choices.allowances.swap_remove(code)
   save_choices(me, edit tx, transfer, choices)
+}
+
+// ## Signing off
+
+data Seen is Json { version: Text }
+
+// The second sign-off moves the worker, in the same transaction.
+fn sign_off(me: Coordinator, edit tx: Tx, id: Uuid, seen: Seen) -> View {
+  transfer = find_open(me, edit tx, id)
+  proposal = transfers.propose(edit tx, transfer)
+  if seen.version != proposal.version {
+    fail error.conflict("the transfer has changed since that version", code: "changed")
+  }
+
+  if not proposal.plan.blockers().is_empty() {
+    fail error.conflict("the transfer still has blockers", code: "blocked")
+  }
+
+  // A side's first sign-off stands, so repeating it changes nothing.
+  standing = transfer.sign_offs.value.standing(proposal)
+  mine = SignOff { by: me.name, at: Clock.now(), version: seen.version }
+  sign_offs = match transfer.side_of(me.payroll.id) {
+    :source => SignOffs { ..standing, source: standing.source else mine }
+    :destination => SignOffs { ..standing, destination: standing.destination else mine }
+  }
+
+  if approvals.approve(proposal, sign_offs) is some(approval) {
+    transfers.complete(me, edit tx, transfer, approval)
+  } else if sign_offs != standing {
+    tx.must_change("""
+      update {access.transfers_of(me)} set sign_offs = {json.AsText(sign_offs)}, acted_at = now()
+      where id = {id}
+      """)
+  }
+
+  show_transfer(me, edit tx, id)
 }

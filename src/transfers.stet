@@ -1,15 +1,16 @@
 // Stored transfers. This is the one module that reaches into both countries' payrolls.
-import json
+import json { Json }
 import sql { Row }
 import uuid { Uuid }
 import server/db { Tx }
-import ./access
+import ./access { Coordinator }
+import ./approvals { Approval, Proposal, SignOffs }
 import ./border
 import ./files
-import ./names { FieldName }
-import ./plans { Choices, Facts }
+import ./plans { Choices, Facts, Plan }
 import ./rulebook { Details }
 import ./setup
+import ./source_view { SourceView }
 
 pub type State = open | completed | canceled
 pub State is Row
@@ -21,11 +22,18 @@ pub data Transfer {
   destination: Text,
   state: State,
   choices: json.AsText<Choices>,
+  version_secret: Uuid,
+  sign_offs: json.AsText<SignOffs>,
+  as_signed: json.AsText<Views>?,  // once it's completed
   opened_at: Moment,
   acted_at: Moment,  // when a coordinator last moved it along
 }
 
 pub Transfer is Row
+
+// A plan as each side sees it.
+pub data Views { outgoing: SourceView, incoming: Plan }
+pub Views is Json
 
 pub type Side = source | destination
 
@@ -56,7 +64,28 @@ pub fn facts_of(edit tx: Tx, transfer: Transfer) -> Facts {
   }
 }
 
-// The names of the fields in the source's file, which only the source may be shown.
-pub fn source_field_names(edit tx: Tx, transfer: Transfer) -> List<FieldName> {
-  source_file(edit tx, transfer).fields.keys()
+pub fn propose(edit tx: Tx, transfer: Transfer) -> Proposal {
+  name = files.name_of(edit tx, transfer.worker)
+  approvals.propose(facts_of(edit tx, transfer), name, transfer.version_secret.bytes())
+}
+
+pub fn views_of(edit tx: Tx, transfer: Transfer, plan: Plan) -> Views {
+  own_fields = source_file(edit tx, transfer).fields.keys()
+  Views { outgoing: source_view.of(plan, own_fields), incoming: plan }
+}
+
+pub fn complete(me: Coordinator, edit tx: Tx, transfer: Transfer, approval: Approval) {
+  as_signed = views_of(edit tx, transfer, approval.proposal.plan)
+  files.move_in(
+    edit tx,
+    access.payroll_in_transfer(transfer.destination),
+    transfer.worker,
+    approval,
+  )
+  tx.must_change("""
+    update {access.transfers_of(me)}
+    set state = 'completed', sign_offs = {json.AsText(approval.sign_offs)},
+      as_signed = {json.AsText(as_signed)}, acted_at = now()
+    where id = {transfer.id}
+    """)
 }

@@ -1,0 +1,130 @@
+// Transfers from their sign-offs to the new file.
+import tasks
+import server/scenarios
+import ./helpers {
+  drop_allowance, edit_file, hire, path_of, ready_sample_transfer, refusal, request_transfer, sign,
+  sign_version, with_server,
+}
+import ./samples { french_details, french_rules, german_details, german_rules }
+
+with scenarios
+
+test "the second sign-off moves the worker, and a return brings back their number" {
+  with_server(() => {
+    (de, fr, path) = ready_sample_transfer()
+    for _ in 0..2 { expect sign(de, path).text_at("state") == "open" }
+    expect fr.get("/files/W1").status() == 404
+    expect sign(fr, path).text_at("state") == "completed"
+
+    file = fr.get("/files/W1")
+    expect file.text_at("local_number") == "F001" and file.text_at("standing") == "home"
+    expect file.json_at("details.fields")
+      == `{"nir":"2 85 12 2A 118","email":"ada@example.com","situation":"marié"}`
+    expect file.json_at("details.allowances") == `{"REPAS":120.50}`
+    expect de.get("/files/W1").text_at("standing") == "former"
+    expect de.get(path).text_at("outgoing.allowances.AUTO.by") == "dora"
+    expect refusal(edit_file(de, "W1", german_details)) == "409 not_home"
+    expect refusal(request_transfer(de, "W1", "FR")) == "409 not_home"
+    expect refusal(de.post("{path}/cancel", "")) == "409 not_open"
+
+    expect hire(de, "W2").text_at("local_number") == "DE-0002"
+    _ = de.put("/rulebook", german_rules.replace("DE-####", "NEW-#####"))
+    _ = edit_file(fr, "W1", french_details.replace(".com", ".fr"))
+    back = path_of(request_transfer(fr, "W1", "DE"))
+    expect not drop_allowance(fr, back, "REPAS").contains("86095742719")
+    expect not sign(de, back).contains("2A 118")
+    expect not sign(fr, back).contains("86095742719")
+
+    returned = de.get("/files/W1")
+    expect returned.text_at("local_number") == "DE-0001" and returned.text_at("standing") == "home"
+    expect returned.text_at("details.fields.steuer_id") == "86095742719"
+    expect returned.text_at("details.fields.email") == "ada@example.fr"
+    expect returned.json_at("details.allowances") == `{}`
+  })
+}
+
+test "an unmapped allowance blocks both sign-offs" {
+  with_server(() => {
+    (de, fr, path) = ready_sample_transfer()
+    _ = de.delete("{path}/allowances/AUTO")
+    expect refusal(sign(de, path)) == "409 blocked" and refusal(sign(fr, path)) == "409 blocked"
+  })
+}
+
+test "a sign-off lapses when the plan changes, and only then" {
+  with_server(() => {
+    (de, fr, path) = ready_sample_transfer()
+    seen = sign(fr, path).text_at("version")
+    _ = edit_file(de, "W1", german_details.replace("katholisch", "keine"))
+    expect de.get(path).text_at("sign_offs.destination.by") == "fred"
+
+    _ = edit_file(de, "W1", german_details.replace("120.50", "9000"))
+    expect de.get(path).json_at("sign_offs") == `{}`
+    expect refusal(sign_version(de, path, seen)) == "409 changed"
+    expect sign(de, path).text_at("state") == "open"
+    expect sign(fr, path).text_at("state") == "completed"
+  })
+}
+
+test "a destination that has run out of numbers leaves the worker where they were" {
+  with_server(() => {
+    (de, fr, path) = ready_sample_transfer()
+    _ = fr.put("/rulebook", french_rules.replace("F###", "F#"))
+    for n in 1..=9 { expect hire(fr, "F{n}", french_details).status() == 201 }
+    _ = sign(de, path)
+    expect refusal(sign(fr, path)) == "409 out_of_numbers"
+    expect de.get("/files/W1").text_at("standing") == "home"
+
+    _ = fr.put("/rulebook", french_rules)
+    expect sign(fr, path).text_at("state") == "completed"
+  })
+}
+
+test "two sign-offs at once complete the transfer" {
+  set_time_limit(5m)
+  with_server(() => {
+    (de, fr, path) = ready_sample_transfer()
+    (version, sides) = (de.get(path).text_at("version"), [de, fr])
+    statuses = simulate(
+      only: [],
+      () => tasks.map_index(2, i => sign_version(sides[i], path, version).status()),
+    )
+    expect statuses == [200, 200]
+    expect fr.get("/files/W1").text_at("standing") == "home"
+  })
+}
+
+test "of a last sign-off and a cancel or an edit at the same time, just one wins" {
+  set_time_limit(5m)
+  is_cancel = each(true, false)
+  with_server(() => {
+    (de, fr, path) = ready_sample_transfer()
+    version = sign(de, path).text_at("version")
+    statuses = simulate(only: [], () => tasks.map_index(2, i => {
+      if i == 0 { return sign_version(fr, path, version).status() }
+      if is_cancel { return de.post("{path}/cancel", "").status() }
+      edit_file(de, "W1", german_details.replace("120.50", "9000")).status()
+    }))
+
+    expect statuses.sorted() == [200, 409]
+    has_moved = statuses[0] == 200
+    expect fr.get("/files/W1").status() == if has_moved { 200 } else { 404 }
+    expect de.get("/files/W1").text_at("standing") == if has_moved { "former" } else { "home" }
+  })
+}
+
+test "whatever fails during the last sign-off, the worker moves wholly and once" {
+  set_time_limit(5m)
+  with_server(() => {
+    (de, fr, path) = ready_sample_transfer()
+    version = sign(de, path).text_at("version")
+    first = simulate(() => sign_version(fr, path, version))
+
+    has_moved = de.get(path).text_at("state") == "completed"
+    if first.end is :status(200) { expect has_moved }
+    expect fr.get("/files/W1").status() == if has_moved { 200 } else { 404 }
+    expect sign_version(fr, path, version).status() == if has_moved { 409 } else { 200 }
+    expect fr.get("/files/W1").text_at("local_number") == "F001"
+    expect de.get("/files/W1").text_at("standing") == "former"
+  })
+}
