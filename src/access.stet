@@ -61,6 +61,17 @@ pub Coordinator is verbs.Caller<Text> {
   }
 }
 
+pub check Headquarters {}
+
+pub Headquarters is verbs.Caller<Text> {
+  checks = ["headquarters"]
+
+  fn admit(take by: SignedIn<Text>, _given: (), edit _tx: verbs.NoDatabase) -> Headquarters {
+    if by.role != Int(Role.headquarters) { fail error.forbidden("only headquarters may do that") }
+    Headquarters {}
+  }
+}
+
 // ## Accounts
 
 pub type Accounts {}
@@ -167,6 +178,10 @@ Transfers is tables.Shared {
 
 pub fn transfers_of(me: Coordinator) -> sql.Writable<Transfers, sql.Everyone> {
   Transfers.rows().where_any(["source = {me.payroll.id}", "destination = {me.payroll.id}"])
+}
+
+pub fn open_transfers(_: Headquarters) -> sql.Rows<Transfers> {
+  Transfers.rows().where("state = 'open'").read_only()
 }
 
 // The payroll at either end of a stored transfer. package.stet lets only transfers.stet call this.

@@ -99,5 +99,9 @@ pub Migrations is db.Schema {
       "transfer",
       "state <> 'open' or source = (select home from worker where id = transfer.worker)",
     ),
+    db.step(
+      "index_open_transfers",
+      "create index open_transfer_by_age on transfer (opened_at, id) where state = 'open'",
+    ),
   ]
 }

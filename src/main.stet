@@ -13,6 +13,7 @@ import ./accounts
 import ./countries
 import ./database
 import ./files
+import ./oversight
 import ./setup
 import ./transfer_routes
 
@@ -26,6 +27,7 @@ fn add_routes(edit router: http.Router<Text>) {
   setup.add_routes(edit router)
   files.add_routes(edit router)
   transfer_routes.add_routes(edit router)
+  oversight.add_routes(edit router)
   router.health("/healthz", () => true)
 }
 

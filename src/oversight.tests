@@ -1,0 +1,56 @@
+import server/scenarios { day, move_clock }
+import ./helpers {
+  add_headquarters, admin, drop_allowance, hire, open_sample_transfer, request_transfer, sign,
+  supply, with_server,
+}
+
+with scenarios
+
+test "a transfer is stalled after a week in which nobody has moved it along" {
+  with_server(() => {
+    (de, fr, path) = open_sample_transfer()
+    hq = add_headquarters()
+    move_clock(day * 7 - 1m)
+    expect hq.get("/stalled-transfers").int_at("items.size") == 0
+    move_clock(2m)
+    blocked = hq.get("/stalled-transfers")
+    expect blocked.json_at("items.0.blockers")
+      == `{"missing_fields":1,"unfit_fields":0,"allowances":1}`
+    expect blocked.json_at("items.0.waiting_for") == `["FR"]`
+    for private in ["example.com", "katholisch", "AUTO", "120.50", "nir"] {
+      expect not blocked.contains(private)
+    }
+
+    _ = supply(fr, path, "nir", "2 85 12 2A 118")
+    _ = drop_allowance(de, path, "AUTO")
+    expect hq.get("/stalled-transfers").int_at("items.size") == 0
+    expect hq.get("/stalled-transfers?days=0").json_at("items.0.waiting_for") == `["DE","FR"]`
+
+    // Repeating a step doesn't hide it.
+    _ = sign(fr, path)
+    move_clock(day * 8)
+    _ = sign(fr, path)
+    _ = drop_allowance(de, path, "AUTO")
+    expect hq.get("/stalled-transfers").json_at("items.0.waiting_for") == `["DE"]`
+
+    _ = sign(de, path)
+    expect hq.get("/stalled-transfers?days=0").int_at("items.size") == 0
+  })
+}
+
+test "the list is paged, and is all that headquarters sees" {
+  with_server(() => {
+    (de, _, path) = open_sample_transfer()
+    _ = hire(de, "W2")
+    _ = request_transfer(de, "W2", "FR")
+    hq = add_headquarters()
+    first = hq.get("/stalled-transfers?days=0&limit=1")
+    second = hq.get("/stalled-transfers?days=0&after={first.text_at("next")}")
+    expect first.text_at("items.0.worker") == "W1" and second.text_at("items.0.worker") == "W2"
+
+    for other in [de, admin()] { expect other.get("/stalled-transfers").status() == 403 }
+    for outsider in [hq, admin()] {
+      expect outsider.get(path).status() == 403 and outsider.get("/files/W1").status() == 403
+    }
+  })
+}
