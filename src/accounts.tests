@@ -19,12 +19,15 @@ test "a token stops working once it's replaced or revoked" {
   })
 }
 
-test "headquarters can't get itself a coordinator's token" {
+test "neither headquarters nor another country can get a coordinator's token" {
   with_server(() => {
     _ = add_country("DE", "dora")
-    hq = add_headquarters()
-    expect hq.post("/accounts/dora/token", "").status() == 403
-    expect hq.post("/accounts", `{"name":"x","role":"coordinator","country":"DE"}`).status() == 403
+    for other in [add_headquarters(), add_country("FR", "fred")] {
+      expect other.post("/accounts/dora/token", "").status() == 403
+      expect other.delete("/accounts/dora/token").status() == 403
+      expect other.post("/accounts", `{"name":"x","role":"coordinator","country":"DE"}`).status()
+        == 403
+    }
   })
 }
 
