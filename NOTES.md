@@ -13,5 +13,5 @@
 2. A returning worker gets their former local number back, and nobody else is ever given it.
 3. A field that's marked local never reaches another country.
 4. No allowance is lost silently. One without a mapping blocks the transfer until someone replaces or drops it.
-5. Nobody moves until the new file meets its country's rules, and both coordinators have signed off on that very file.
+5. Nobody moves until the new file meets its country's rules, and both coordinators have signed off. Nobody is held to a sign-off after what they saw has changed.
 6. A coordinator sees only their own country's files, and headquarters sees no private value.

@@ -1,33 +1,48 @@
 import ./samples { facts_for_france, french_choices, german_details }
 
 fn proposal_for(choices: Str = french_choices, details: Str = german_details) -> Proposal {
-  propose(facts_for_france(choices, details), "Ada", "secret")
+  propose(facts_for_france(choices, details), "Ada")
 }
 
-fn signed(proposal: Proposal) -> SignOff {
-  SignOff { by: "someone", at: Moment.epoch(), version: proposal.version }
+fn signed(proposal: Proposal) -> SignOffs {
+  SignOffs {
+    source: SignOff { by: "dora", at: Moment.epoch(), version: proposal.source_version },
+    destination: SignOff { by: "fred", at: Moment.epoch(), version: proposal.destination_version },
+  }
 }
 
 test "an approval takes both sign-offs on the current version" {
   now = proposal_for()
-  earlier = proposal_for(details: german_details.replace("120.50", "99"))
-  source: SignOff? = each(none, some(signed(earlier)), some(signed(now)))
-  destination: SignOff? = each(none, some(signed(earlier)), some(signed(now)))
-  is_approved = approve(now, SignOffs { source, destination }) is not none
-  expect is_approved == (source == signed(now) and destination == signed(now))
+  (fresh, stale) =
+    (signed(now), signed(proposal_for(details: german_details.replace("120.50", "99"))))
+  source: SignOff? = each(none, stale.source, fresh.destination, fresh.source)
+  destination: SignOff? = each(none, stale.destination, fresh.source, fresh.destination)
+  given = SignOffs { source, destination }
+  expect (approve(now, given) is not none) == (given == fresh)
 }
 
 test "sign-offs don't approve a blocked plan" {
   blocked = proposal_for(`{}`)
-  expect approve(blocked, SignOffs { source: signed(blocked), destination: signed(blocked) })
-    is none
+  expect approve(blocked, signed(blocked)) is none
 }
 
-test "the version follows all that was shown, and no local field" {
-  version = proposal_for().version
-  expect proposal_for(details: german_details.replace("400", "4000")).version != version
-  expect proposal_for(french_choices.replace("118", "119")).version != version
-  expect propose(facts_for_france(french_choices), "Eve", "secret").version != version
-  expect propose(facts_for_france(french_choices), "Ada", "another").version != version
-  expect proposal_for(details: german_details.replace("katholisch", "keine")).version == version
+// Whether the source's and the destination's sign-offs lapse, when the sample changes to this.
+fn lapses(changed: Proposal) -> (Bool, Bool) {
+  left = signed(proposal_for()).standing(changed)
+  (left.source is none, left.destination is none)
+}
+
+test "both sign-offs lapse when something that crosses the border changes" {
+  expect lapses(proposal_for(details: german_details.replace("400", "4000"))) == (true, true)
+  expect lapses(proposal_for(details: german_details.replace("ada@", "eve@"))) == (true, true)
+  expect lapses(
+    proposal_for(french_choices.replace(`"drop"`, `"replace", "to": "REPAS", "amount": 1`))
+  ) == (true, true)
+  expect lapses(propose(facts_for_france(french_choices), "Eve")) == (true, true)
+}
+
+test "neither side's version follows the other's local fields" {
+  expect lapses(proposal_for(details: german_details.replace("katholisch", "keine")))
+    == (false, false)
+  expect lapses(proposal_for(french_choices.replace("118", "119"))) == (false, true)
 }

@@ -86,12 +86,11 @@ pub Migrations is db.Schema {
       "add_sign_offs",
       """
         alter table transfer
-          add version_secret uuid not null default gen_random_uuid(),
           add sign_offs jsonb not null default '\{}',
           add as_signed jsonb,
           add constraint completed_is_signed check (state <> 'completed' or (
-            as_signed is not null
-            and (sign_offs->'source'->>'version' = sign_offs->'destination'->>'version') is true))
+            as_signed is not null and sign_offs->>'source' is not null
+            and sign_offs->>'destination' is not null))
         """,
     ),
     db_rules.always(

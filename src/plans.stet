@@ -99,13 +99,18 @@ pub fn build(facts: Facts) -> Plan {
 pub data Blockers {
   missing_fields: List<FieldName> = [],
   unfit_fields: List<FieldName> = [],  // They need translating, or are in the wrong format.
+  // Others that are missing or unfit, whose names the reader may not see.
+  unnamed_fields: Size = 0,
   allowances: List<AllowanceCode> = [],
 }
 
 pub Blockers is Json
 
 pub fn Blockers.is_empty(self) -> Bool {
-  @missing_fields.is_empty() and @unfit_fields.is_empty() and @allowances.is_empty()
+  @missing_fields.is_empty()
+    and @unfit_fields.is_empty()
+    and @unnamed_fields == 0
+    and @allowances.is_empty()
 }
 
 pub fn Plan.blockers(self) -> Blockers {

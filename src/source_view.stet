@@ -3,7 +3,8 @@
 import json { Json }
 import ./allowance_plan
 import ./names { AllowanceCode, FieldName }
-import ./plans { Plan }
+import ./plans { Blockers, Plan }
+import ./rulebook { Rulebook }
 
 pub data SourceView {
   fields: List<Departure>,
@@ -50,4 +51,13 @@ pub fn of(plan: Plan, own_fields: [FieldName]) -> SourceView {
     fields,
     allowances: Map.of_pairs(plan.allowances.map((code, outcome) => (code, fate_of(outcome)))),
   }
+}
+
+// To name one of the destination's local fields could tell that a former file has a value for it.
+pub fn blockers(all: Blockers, destination: Rulebook) -> Blockers {
+  missing_fields = all.missing_fields.filter(name => destination.fields[name].sharing is :shareable)
+  unfit_fields = all.unfit_fields.filter(name => destination.fields[name].sharing is :shareable)
+  unnamed_fields =
+    all.missing_fields.size + all.unfit_fields.size - missing_fields.size - unfit_fields.size
+  Blockers { missing_fields, unfit_fields, unnamed_fields, allowances: all.allowances }
 }

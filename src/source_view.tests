@@ -11,3 +11,9 @@ test "the source sees what leaves and what stays, and nothing that the destinati
   expect view.allowances.get("AUTO") == Fate { status: :dropped, by: "dora" }
   expect json.encode(plan).contains("2A 118") and not json.encode(view).contains("2A 118")
 }
+
+test "the destination's local fields are only counted among the blockers" {
+  all = Blockers { missing_fields: ["email"], unfit_fields: ["nir", "situation"] }
+  expect blockers(all, facts_for_france().rules)
+    == Blockers { missing_fields: ["email"], unfit_fields: ["situation"], unnamed_fields: 1 }
+}

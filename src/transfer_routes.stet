@@ -69,6 +69,17 @@ fn list_transfers(
   tx.page<Summary>(rows, "opened_at, id", paging.page())
 }
 
+data Signature { by: Text, at: Moment }
+data Signatures { source: Signature?, destination: Signature? }
+
+// Leaves out the versions.
+fn signatures(sign_offs: SignOffs) -> Signatures {
+  Signatures {
+    source: sign_offs.source.map(given => Signature { by: given.by, at: given.at }),
+    destination: sign_offs.destination.map(given => Signature { by: given.by, at: given.at }),
+  }
+}
+
 data View is Json {
   id: Uuid,
   worker: Text,
@@ -79,7 +90,7 @@ data View is Json {
   opened_at: Moment,
   version: Text? = none,
   blockers: Blockers? = none,
-  sign_offs: SignOffs? = none,
+  sign_offs: Signatures? = none,
   outgoing: SourceView? = none,  // only for the source
   incoming: Plan? = none,        // only for the destination
 }
@@ -97,22 +108,29 @@ fn show_transfer(me: Coordinator, edit tx: Tx, id: Uuid) -> View {
     opened_at,
   }
 
+  side = transfer.side_of(me.payroll.id)
   views = match state {
     :canceled => return view
     :completed => {
-      view.sign_offs = transfer.sign_offs.value
+      view.sign_offs = signatures(transfer.sign_offs.value)
       transfer.as_signed?.value else panic("a constraint gives each completed transfer its record")
     }
     :open => {
       proposal = transfers.propose(edit tx, transfer)
-      view.version = proposal.version
-      view.blockers = proposal.plan.blockers()
-      view.sign_offs = transfer.sign_offs.value.standing(proposal)
+      blockers = proposal.plan.blockers()
+      view.version = side.version(proposal)
+      view.blockers = if side is :source {
+        source_view.blockers(blockers, proposal.rules)
+      } else {
+        blockers
+      }
+
+      view.sign_offs = signatures(transfer.sign_offs.value.standing(proposal))
       transfers.views_of(edit tx, transfer, proposal.plan)
     }
   }
 
-  match transfer.side_of(me.payroll.id) {
+  match side {
     :source => view.outgoing = views.outgoing
     :destination => view.incoming = views.incoming
   }
@@ -245,7 +263,8 @@ data Seen is Json { version: Text }
 fn sign_off(me: Coordinator, edit tx: Tx, id: Uuid, seen: Seen) -> View {
   transfer = find_open(me, edit tx, id)
   proposal = transfers.propose(edit tx, transfer)
-  if seen.version != proposal.version {
+  side = transfer.side_of(me.payroll.id)
+  if seen.version != side.version(proposal) {
     fail error.conflict("the transfer has changed since that version", code: "changed")
   }
 
@@ -256,7 +275,7 @@ fn sign_off(me: Coordinator, edit tx: Tx, id: Uuid, seen: Seen) -> View {
   // A side's first sign-off stands, so repeating it changes nothing.
   standing = transfer.sign_offs.value.standing(proposal)
   mine = SignOff { by: me.name, at: Clock.now(), version: seen.version }
-  sign_offs = match transfer.side_of(me.payroll.id) {
+  sign_offs = match side {
     :source => SignOffs { ..standing, source: standing.source else mine }
     :destination => SignOffs { ..standing, destination: standing.destination else mine }
   }

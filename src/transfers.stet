@@ -22,7 +22,6 @@ pub data Transfer {
   destination: Text,
   state: State,
   choices: json.AsText<Choices>,
-  version_secret: Uuid,
   sign_offs: json.AsText<SignOffs>,
   as_signed: json.AsText<Views>?,  // once it's completed
   opened_at: Moment,
@@ -41,6 +40,10 @@ pub fn Transfer.side_of(self, country: Str) -> Side {
   require country == @source or country == @destination
 
   if country == @source { :source } else { :destination }
+}
+
+pub fn Side.version(self, proposal: Proposal) -> Text {
+  if self is :source { proposal.source_version } else { proposal.destination_version }
 }
 
 fn source_file(edit tx: Tx, transfer: Transfer) -> Details {
@@ -66,7 +69,7 @@ pub fn facts_of(edit tx: Tx, transfer: Transfer) -> Facts {
 
 pub fn propose(edit tx: Tx, transfer: Transfer) -> Proposal {
   name = files.name_of(edit tx, transfer.worker)
-  approvals.propose(facts_of(edit tx, transfer), name, transfer.version_secret.bytes())
+  approvals.propose(facts_of(edit tx, transfer), name)
 }
 
 pub fn views_of(edit tx: Tx, transfer: Transfer, plan: Plan) -> Views {

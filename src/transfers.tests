@@ -1,6 +1,6 @@
 // Transfers from their sign-offs to the new file.
 import tasks
-import server/scenarios
+import server/scenarios { wait }
 import ./helpers {
   drop_allowance, edit_file, hire, path_of, ready_sample_transfer, refusal, request_transfer, sign,
   sign_version, with_server,
@@ -54,7 +54,8 @@ test "an unmapped allowance blocks both sign-offs" {
 test "a sign-off lapses when the plan changes, and only then" {
   with_server(() => {
     (de, fr, path) = ready_sample_transfer()
-    seen = sign(fr, path).text_at("version")
+    _ = sign(fr, path)
+    seen = de.get(path).text_at("version")
     _ = edit_file(de, "W1", german_details.replace("katholisch", "keine"))
     expect de.get(path).text_at("sign_offs.destination.by") == "fred"
 
@@ -84,10 +85,11 @@ test "two sign-offs at once complete the transfer" {
   set_time_limit(5m)
   with_server(() => {
     (de, fr, path) = ready_sample_transfer()
-    (version, sides) = (de.get(path).text_at("version"), [de, fr])
+    sides = [de, fr]
+    versions = sides.map(side => side.get(path).text_at("version"))
     statuses = simulate(
       only: [],
-      () => tasks.map_index(2, i => sign_version(sides[i], path, version).status()),
+      () => tasks.map_index(2, i => sign_version(sides[i], path, versions[i]).status()),
     )
     expect statuses == [200, 200]
     expect fr.get("/files/W1").text_at("standing") == "home"
@@ -99,7 +101,8 @@ test "of a last sign-off and a cancel or an edit at the same time, just one wins
   is_cancel = each(true, false)
   with_server(() => {
     (de, fr, path) = ready_sample_transfer()
-    version = sign(de, path).text_at("version")
+    _ = sign(de, path)
+    version = fr.get(path).text_at("version")
     statuses = simulate(only: [], () => tasks.map_index(2, i => {
       if i == 0 { return sign_version(fr, path, version).status() }
       if is_cancel { return de.post("{path}/cancel", "").status() }
@@ -117,8 +120,10 @@ test "whatever fails during the last sign-off, the worker moves wholly and once"
   set_time_limit(5m)
   with_server(() => {
     (de, fr, path) = ready_sample_transfer()
-    version = sign(de, path).text_at("version")
+    _ = sign(de, path)
+    version = fr.get(path).text_at("version")
     first = simulate(() => sign_version(fr, path, version))
+    wait(31s)  // A request that was cut off may go on, until its time limit.
 
     has_moved = de.get(path).text_at("state") == "completed"
     if first.end is :status(200) { expect has_moved }
