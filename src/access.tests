@@ -1,0 +1,121 @@
+// These find each route by themselves, so they also cover the ones that are added later.
+import server/access_test { Customer }
+import server/request_search
+import server/scenarios { checkpoint }
+import server/two_worlds
+import ./helpers {
+  add_country, add_headquarters, drop_allowance, edit_file, hire, open_sample_transfer, path_of,
+  ready_sample_transfer, request_transfer, sign, supply, with_server,
+}
+import ./samples { french_rules, german_details, german_rules, german_to_french }
+
+with scenarios
+
+// A customer is a pair of countries, which only transfer workers to each other.
+fn set_up_pair(name: Str) -> Customer {
+  letter = if name == access_test.names[0] { "A" } else { "B" }
+  (from, to) = ("{letter}S", "{letter}D")
+  (source, destination) =
+    (add_country(from, "{name}-source"), add_country(to, "{name}-destination"))
+  _ = source.put("/rulebook", german_rules)
+  _ = destination.put("/rulebook", french_rules)
+  _ = destination.put("/mappings/{from}", german_to_french)
+  _ = destination.get("/mappings/{from}")
+  for n in 1..=2 {
+    worker = "{letter}W{n}"
+    _ = hire(source, worker, german_details.replace("ada", name))
+    _ = edit_file(source, worker, german_details.replace("ada", "{name}.new"))
+    path = path_of(request_transfer(source, worker, to))
+    _ = destination.delete("{path}/fields/nir")
+    _ = source.delete("{path}/allowances/AUTO")
+    _ = supply(destination, path, "nir", "2 85 12 2A 118")
+    _ = destination.put("{path}/fields/religion", `{"action":"leave_empty"}`)
+    _ = drop_allowance(source, path, "AUTO")
+    _ = sign(source, path)
+  }
+
+  _ = hire(source, "{letter}W3", german_details.replace("ada", name))
+  for list in ["/files", "/transfers"] {
+    _ = source.get("{list}?after={source.get("{list}?limit=1").text_at("next")}")
+  }
+
+  Customer { people: [source, destination] }
+}
+
+test "each route keeps countries apart" {
+  set_time_limit(10m)
+  access_test.run(with_server, set_up_pair, [
+    :shared("/countries/*"),
+    // No coordinator can call these, and their own tests try that.
+    :untested("POST /countries"),
+    :untested("/accounts/*"),
+    :untested("/stalled-transfers"),
+    // This test can't make these work. Another country tries them in setup.tests and
+    // transfer_routes.tests.
+    :untested("PUT /rulebook"),
+    :untested("POST /transfers"),
+  ])
+}
+
+test "no request breaks a rule of the database's, or gets a 500" (seed: request_search.Seed) {
+  set_time_limit(10m)
+
+  // Coordinators send the requests, so the search needn't go on until these have saved something.
+  for_admin = [
+    "POST /countries",
+    "POST /accounts",
+    "POST /accounts/:name/token",
+    "DELETE /accounts/:name/token",
+  ]
+  request_search.run(with_server, seed, set_up_pair, except: for_admin, requests: 300)
+}
+
+test "nobody abroad can tell whether a worker has a local field" {
+  set_time_limit(10m)
+  is_completed = each(false, true)
+  two_worlds.run(with_server, worlds => {
+    (de, fr, path) = ready_sample_transfer()
+    _ = worlds.secretly_either(
+      owner: de,
+      outsiders: [fr, add_headquarters()],
+      () => edit_file(de, "W1", german_details),
+      () => edit_file(
+        de,
+        "W1",
+        german_details
+          .replace(`"86095742719",`, `"11111111111"`)
+          .replace(`"religion": "katholisch"`, ""),
+      ),
+    )
+
+    _ = sign(fr, path)
+    if is_completed { _ = sign(de, path) }
+    worlds.also_get(["/stalled-transfers?days=0"])
+  })
+}
+
+test "headquarters can't tell a shareable value or an amount either" {
+  set_time_limit(10m)
+  two_worlds.run(with_server, worlds => {
+    (de, _, _) = open_sample_transfer()
+    _ = worlds.secretly_either(
+      owner: de,
+      outsiders: [add_headquarters()],
+      () => edit_file(de, "W1", german_details),
+      () => edit_file(de, "W1", german_details.replace("ada", "eve").replace("120.50", "7")),
+    )
+
+    worlds.also_get(["/stalled-transfers?days=0"])
+  })
+}
+
+test "a value isn't logged, even if it's refused" {
+  with_server(() => {
+    since = checkpoint()
+    (de, fr, path) = ready_sample_transfer()
+    expect edit_file(de, "W1", german_details.replace("verheiratet", "katholisch")).status() == 400
+    expect edit_file(de, "W1", german_details.replace("400", `"katholisch"`)).status() == 400
+    _ = (sign(de, path), sign(fr, path))
+    expect since.places_reached("katholisch") == [:peer("sql")]
+  })
+}
