@@ -1,0 +1,125 @@
+#!/usr/bin/env python3
+"""Runs two copies of the built server on one database, with the largest inputs and with races."""
+import json
+import os
+import secrets
+import subprocess
+import time
+import urllib.error
+import urllib.request
+from concurrent.futures import ThreadPoolExecutor
+
+PORT = int(os.environ["PORT"])
+ADMIN = secrets.token_hex(16)
+opener = urllib.request.build_opener(urllib.request.ProxyHandler({}))
+
+
+def call(token, method, path, body=None, copy=0):
+    request = urllib.request.Request(
+        f"http://127.0.0.1:{PORT + copy}{path}",
+        data=None if body is None else json.dumps(body, separators=(",", ":")).encode(),
+        headers={"Authorization": f"Bearer {token}", "Content-Type": "application/json"},
+        method=method,
+    )
+    try:
+        with opener.open(request, timeout=60) as reply:
+            return json.load(reply)
+    except urllib.error.HTTPError as refusal:
+        raise AssertionError(f"{method} {path}: {refusal.code} {refusal.read()[:300]}") from None
+
+
+def wait_until_up(copy):
+    for _ in range(600):
+        try:
+            return call(ADMIN, "GET", "/countries", copy=copy)
+        except OSError:
+            time.sleep(0.1)
+    raise AssertionError("the server didn't start")
+
+
+def add_country(code, rules):
+    call(ADMIN, "POST", "/countries", {"code": code, "name": code})
+    account = {"name": code.lower(), "role": "coordinator", "country": code}
+    token = call(ADMIN, "POST", "/accounts", account)["token"]
+    call(token, "PUT", "/rulebook", rules)
+    return token
+
+
+def open_transfer(token, worker, details, destination, copy=0):
+    call(token, "POST", "/files", {"worker": worker, "name": "Ada", "details": details}, copy)
+    opened = call(token, "POST", "/transfers", {"worker": worker, "destination": destination}, copy)
+    return f"/transfers/{opened['id']}"
+
+
+def sign(token, path, copy=0):
+    version = call(token, "GET", path, copy=copy)["version"]
+    return call(token, "POST", f"{path}/sign-off", {"version": version}, copy)
+
+
+def largest_inputs():
+    names = [f"f{n:063}" for n in range(200)]
+    codes = [f"A{n:063}" for n in range(500)]
+    formats = [f"{n:063}#" for n in range(50)]
+
+    def rules(field):
+        return {
+            "number_format": "#" * 64,
+            "fields": {name: field for name in names},
+            "allowances": {code: "t" * 200 for code in codes},
+        }
+
+    plain = rules({"sharing": "shareable", "required": True})
+    source, destination = add_country("AA", plain), add_country("BB", plain)
+    table = {"a" * 1000: "b" * 1000, "c" * 1000: "d" * 1000}
+    call(destination, "PUT", "/mappings/AA", {
+        "fields": {name: {"from": name, "values": table} for name in names},
+        "allowances": {code: {"to": code, "rate": 1} for code in codes},
+    })
+    details = {
+        "fields": {name: "a" * 1000 for name in names},
+        "allowances": {code: 10**12 for code in codes},
+    }
+    paths = [open_transfer(source, f"BIG{n}", details, "BB") for n in range(26)]
+    sign(source, paths[0])
+    sign(destination, paths[0])
+    moved = call(destination, "GET", "/files/BIG0")["details"]
+    assert moved == {**details, "fields": {name: "b" * 1000 for name in names}}
+
+    for token in source, destination:
+        call(token, "PUT", "/rulebook", rules({"sharing": "shareable", "formats": formats}))
+    assert len(call(source, "GET", "/countries/BB/catalog")["fields"]) == 200
+    hq = call(ADMIN, "POST", "/accounts", {"name": "hq", "role": "headquarters"})["token"]
+    page = call(hq, "GET", "/stalled-transfers?days=0")
+    assert [item["blockers"]["unfit_fields"] for item in page["items"]] == [200] * 25
+
+
+def races():
+    rules = {"number_format": "###", "fields": {}, "allowances": {}}
+    source, destination = add_country("DE", rules), add_country("FR", rules)
+    details = {"fields": {}, "allowances": {}}
+    with ThreadPoolExecutor(8) as pool:
+        paths = pool.map(lambda n: open_transfer(source, f"W{n}", details, "FR", n % 2), range(100))
+        sides = list(enumerate([source, destination]))
+        sign_offs = [(token, path, copy) for path in paths for copy, token in sides]
+        list(pool.map(lambda arguments: sign(*arguments), sign_offs))
+
+    for token, standing in (source, "former"), (destination, "home"):
+        files = call(token, "GET", f"/files?standing={standing}")["items"]
+        assert sorted(file["local_number"] for file in files) == [f"{n:03}" for n in range(1, 101)]
+
+
+servers = []
+try:
+    for copy in range(2):
+        settings = {**os.environ, "PORT": str(PORT + copy), "ADMIN_TOKEN": ADMIN}
+        servers.append(subprocess.Popen([os.environ["PROGRAM"]], env=settings))
+        wait_until_up(copy)
+    for part in largest_inputs, races:
+        began = time.monotonic()
+        part()
+        print(f"{part.__name__}: {time.monotonic() - began:.1f} s")
+finally:
+    for server in servers:
+        server.terminate()
+    for server in servers:
+        server.wait()
