@@ -15,3 +15,21 @@
 4. No allowance is lost silently. One without a mapping blocks the transfer until someone replaces or drops it.
 5. Nobody moves until the new file meets its country's rules, and both coordinators have signed off. Nobody is held to a sign-off after what they saw has changed.
 6. A coordinator sees only their own country's files, and headquarters sees no private value.
+
+## Other rules
+- A field of the new file takes the destination's choice, or else what the source offers, or else a returning worker's former value. In a field that the destination marks local, the former value comes before the source's.
+- A field with no mapping is offered the source's shareable field of the same name. An allowance always needs a mapping, even if both countries use its code.
+- A value that doesn't fit its format, or isn't in its mapping's table, blocks the transfer even in an optional field.
+- A returning worker's former allowances don't come back, and the new file replaces the former one.
+- A decision about an allowance overrides its mapping, and either side can undo it. A mapping or a replacement stops counting when its code leaves the destination's rulebook.
+- Amounts have two decimal places, and a half rounds to even. Allowances that end up under one code are added. An amount over a trillion blocks the transfer.
+- An open transfer follows every change to the file, the rulebooks and the mapping. A side's sign-off counts only while its version is the one that it signed. Changing a local value never changes the other side's version, unless it changes which of the source's fields are used.
+- The source isn't shown the new file's values or amounts. Of the destination's local fields, it learns how many block the transfer, and which of them take one of its own.
+- A completed transfer keeps what was signed. A canceled one shows no values.
+- Opening a transfer, changing a choice or a decision, and a new sign-off restart its idle time. Nothing else does.
+- A new rulebook leaves stored files alone until they're next saved. A field that it no longer lists is treated as local.
+- The service assigns local numbers, counting from 1. If a format runs out, a hire or a first arrival is refused until it's widened. A returning worker keeps their number even if the format has changed.
+- A worker's id and name are company-wide. Any coordinator can learn that an id is taken, and a former file shows the current name. The service can't tell if one person is entered under two ids.
+- A `PUT` replaces the whole rulebook, mapping or file, and the last one wins.
+- There are no idempotency keys. Repeating a hire, a cancel, a final sign-off or the opening of a transfer that's still open gets 409.
+- A rulebook has at most 200 fields, 50 formats for each and 500 allowance codes. A value has at most 1,000 bytes, and a request 1 MiB.
