@@ -4,6 +4,7 @@
 - **Do allowances have amounts, and in what currency?** The spec only names codes. Here each has an amount in its country's currency, and a mapping has to give the rate that converts it.
 - **Who is the "someone" who replaces or drops an allowance?** Here either of the transfer's coordinators may drop one. Only the destination's may replace one, since it's their code and their money.
 - **What is private from headquarters?** Here it's every value, amount, field name and allowance code, since a code such as DISABILITY says enough by itself. Headquarters sees the worker's id and name, and counts of what blocks the transfer.
+- **Can an allowance be local?** The spec only marks fields. So the destination sees the code and amount of each of the worker's allowances, even one that's then dropped.
 - **When is a transfer stalled?** Here it's after 7 days in which nobody has acted on it. Headquarters can ask for another number of days.
 - **When does a transfer take effect?** Here it's at the second sign-off. There are no future dates.
 - **What about a worker who leaves the company?** The spec gives each worker exactly one home, so nothing ends an employment or deletes a file.
