@@ -57,7 +57,10 @@ test "each route keeps countries apart" {
   ])
 }
 
-test "no request breaks a rule of the database's, or gets a 500" (seed: request_search.Seed) {
+// Each seed takes about a minute.
+type SearchSeed = request_search.Seed where it < 6
+
+test "no request breaks a rule of the database's, or gets a 500" (seed: SearchSeed) {
   set_time_limit(10m)
 
   // Coordinators send the requests, so the search needn't go on until these have saved something.
