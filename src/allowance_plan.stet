@@ -1,6 +1,6 @@
 // Decides what becomes of each of a transferring worker's allowances.
 import json { Json }
-import ./mapping { Mapping }
+import ./mapping { Mapping, Rate }
 import ./names { AllowanceCode }
 import ./rulebook { Amount, Money, Rulebook }
 
@@ -36,6 +36,10 @@ fn decide(
   entries: Mapping,
   decision: Decision?,
 ) -> Outcome {
+  claim if result is :mapped(grant) {
+    entries.allowances.get(code) is some(entry) and is_converted(amount, entry.rate, grant.amount)
+  }
+
   match decision {
     some(:drop(removal)) => :dropped(removal)
     some(:replace(replacement)) => if rules.allowances.has(replacement.to) {
@@ -53,10 +57,20 @@ fn decide(
   }
 }
 
-// Whether a mapping or a person stands behind an outcome that lets the transfer go on.
+// Whether `converted` is `amount` times `rate`, to the nearest cent, with a half going to the even
+// one. A unit of an amount is a cent, and a rate of 1 is 100,000,000 units.
+pub spec fn is_converted(amount: Amount, rate: Rate, converted: Amount) -> Bool {
+  gap = converted.units * 100_000_000 - amount.units * rate.units
+  -50_000_000 < gap < 50_000_000
+    or ((gap == 50_000_000 or gap == -50_000_000) and converted.units % 2 == 0)
+}
+
+// Whether a mapping or a person stands behind an outcome that lets the transfer go on, and behind
+// its amount.
 pub spec fn is_authorized(
   outcome: Outcome,
   code: AllowanceCode,
+  amount: Amount,
   entries: Mapping,
   decisions: Map<AllowanceCode, Decision>,
 ) -> Bool {
@@ -64,10 +78,67 @@ pub spec fn is_authorized(
     :mapped(grant) => not decisions.has(code)
       and entries.allowances.get(code) is some(entry)
       and entry.to == grant.to
+      and is_converted(amount, entry.rate, grant.amount)
     :replaced(replacement) =>
       decisions.get(code) is some(:replace(decided)) and decided == replacement
     :dropped(removal) => decisions.get(code) is some(:drop(decided)) and decided == removal
     :unmapped | :too_large => false
+  }
+}
+
+pub spec fn cents_under(amounts: Map<AllowanceCode, Amount>, code: AllowanceCode) -> Int {
+  if amounts.get(code) is some(amount) { amount.units } else { 0 }
+}
+
+// Whether an allowance has to block: it has nowhere to go, or it would take a total over a
+// trillion.
+pub spec fn has_to_block(
+  outcome: Outcome,
+  code: AllowanceCode,
+  amount: Amount,
+  rules: Rulebook,
+  entries: Mapping,
+  decisions: Map<AllowanceCode, Decision>,
+  totals: Map<AllowanceCode, Amount>,
+) -> Bool {
+  trillion = 100_000_000_000_000
+  match decisions.get(code) {
+    some(:drop(_)) => false
+    some(:replace(replacement)) => if rules.allowances.has(replacement.to) {
+      outcome is :too_large
+        and replacement.amount.units > trillion - cents_under(totals, replacement.to)
+    } else {
+      outcome is :unmapped
+    }
+    none => if entries.allowances.get(code) is some(entry) and rules.allowances.has(entry.to) {
+      outcome is :too_large
+        and amount.units * entry.rate.units
+          > (trillion - cents_under(totals, entry.to)) * 100_000_000
+    } else {
+      outcome is :unmapped
+    }
+  }
+}
+
+// The cents that an outcome adds under this code, or none if it has nothing to do with the code.
+// It doesn't use `grant`, so that a slip there can't change the claims too.
+pub spec fn Outcome.cents_for(self, to: AllowanceCode) -> Int? {
+  match self {
+    :mapped(grant) => if grant.to == to { grant.amount.units } else { none }
+    :replaced(replacement) => if replacement.to == to { replacement.amount.units } else { none }
+    :dropped(_) | :unmapped | :too_large => none
+  }
+}
+
+// Whether `totals` has just the codes that the outcomes grant, each with the sum of its grants.
+pub spec fn add_up_to(
+  outcomes: Map<AllowanceCode, Outcome>,
+  totals: Map<AllowanceCode, Amount>,
+) -> Bool {
+  every to: AllowanceCode {
+    cents_under(totals, to) == outcomes.values().sum(outcome => outcome.cents_for(to) else 0)
+      and totals.has(to)
+        == (outcomes.values().count(outcome => outcome.cents_for(to) is not none) > 0)
   }
 }
 
@@ -85,9 +156,15 @@ pub fn convert(
 ) -> Conversion {
   claim every code: AllowanceCode { result.outcomes.has(code) == held.has(code) }
   claim every code, outcome in result.outcomes {
-    outcome.blocks() or is_authorized(outcome, code, entries, decisions)
+    held.get(code) is some(amount)
+      and if outcome.blocks() {
+        has_to_block(outcome, code, amount, rules, entries, decisions, result.totals)
+      } else {
+        is_authorized(outcome, code, amount, entries, decisions)
+      }
   }
 
+  claim add_up_to(result.outcomes, result.totals)
   claim every code, _ in result.totals { rules.allowances.has(code) }
 
   // The worker never gets less than an outcome promises.
@@ -99,6 +176,20 @@ pub fn convert(
 
   var outcomes = Map<AllowanceCode, Outcome>(), totals = Map<AllowanceCode, Amount>()
   for code, amount in held {
+    invariant every done: AllowanceCode {
+      outcomes.has(done) == (held.has(done) and not _rest.has(done))
+    }
+
+    invariant add_up_to(outcomes, totals)
+    invariant every done, decided in outcomes {
+      held.get(done) is some(its)
+        and if decided.blocks() {
+          has_to_block(decided, done, its, rules, entries, decisions, totals)
+        } else {
+          is_authorized(decided, done, its, entries, decisions)
+        }
+    }
+
     var outcome = decide(code, amount, rules, entries, decisions.get(code))
     if outcome.grant() is some(grant) {
       so_far: Money = totals.get(grant.to) else 0

@@ -48,3 +48,11 @@ test "an amount that grows too large blocks" {
   outcomes = converted(`{"AUTO":400,"BAHN":1000000000000}`, car_replaced, entries).outcomes
   expect outcomes.get("BAHN") == :too_large
 }
+
+test "a total of exactly a trillion is allowed, and a cent more isn't" {
+  entries = german_to_french.replace("0.5", "1")
+  expect json.encode(converted(`{"AUTO":400,"BAHN":999999999930}`, car_replaced, entries).totals)
+    == `{"TRANSPORT":1000000000000.00}`
+  over = converted(`{"AUTO":400,"BAHN":999999999930.01}`, car_replaced, entries)
+  expect over.outcomes.get("BAHN") == :too_large
+}

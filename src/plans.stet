@@ -43,13 +43,20 @@ pub fn build(facts: Facts) -> Plan {
 
   // No allowance is lost silently.
   claim if result.is_ready() {
-    every code, _ in facts.offered.allowances {
+    every code, amount in facts.offered.allowances {
       result.allowances.get(code) is some(outcome)
-        and allowance_plan.is_authorized(outcome, code, facts.entries, facts.choices.allowances)
+        and allowance_plan.is_authorized(
+          outcome, code, amount, facts.entries, facts.choices.allowances,
+        )
     }
   }
 
+  // Nor is one made up.
+  claim every code, _ in result.allowances { facts.offered.allowances.has(code) }
+  claim identical(result.source_amounts, facts.offered.allowances)
+
   // The new file has what the outcomes say.
+  claim allowance_plan.add_up_to(result.allowances, result.new_file.allowances)
   claim every name: FieldName {
     result.new_file.fields.get(name)
       == if result.fields.get(name) is some(outcome) { outcome.value() } else { none }
