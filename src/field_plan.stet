@@ -55,6 +55,68 @@ fn from_source(name: FieldName, rule: FieldRule, offered: Export, entries: Mappi
   :needs_translating(original)
 }
 
+// The source's field that this one is read from.
+pub spec fn source_name(name: FieldName, entries: Mapping) -> FieldName {
+  if entries.fields.get(name) is some(entry) { entry.from } else { name }
+}
+
+// What the source's value becomes in this field, or none if the mapping's table leaves it out.
+pub spec fn converted(name: FieldName, entries: Mapping, value: Value) -> Value? {
+  if entries.fields.get(name) is some(entry) and entry.values is some(translations) {
+    translations.get(value)
+  } else {
+    value
+  }
+}
+
+// Whether an outcome has its value from the right place: the destination's choice, or else the
+// source, or else the former file. In a local field, the former file comes before the source.
+pub spec fn is_right(
+  outcome: Outcome,
+  name: FieldName,
+  rule: FieldRule,
+  offered: Export,
+  entries: Mapping,
+  former: Value?,
+  choice: Choice?,
+) -> Bool {
+  from = source_name(name, entries)
+  if choice is some(:supply(given)) {
+    return outcome
+      == if rule.accepts(given.value) { :supplied(given) } else { :wrong_format(given) }
+  }
+
+  if choice is none
+      and offered.fields.get(from) is some(original)
+      and (former is none or rule.sharing is :shareable) {
+    if converted(name, entries, original) is some(value) and rule.accepts(value) {
+      has_table = entries.fields.get(name) is some(entry) and entry.values is not none
+      imported = Imported { from, value }
+      return outcome == if has_table { :translated(imported) } else { :carried(imported) }
+    }
+
+    return outcome == :needs_translating(Imported { from, value: original })
+  }
+
+  if choice is none and former is some(value) {
+    kept = Domestic { value }
+    return outcome == if rule.accepts(value) { :restored(kept) } else { :wrong_format(kept) }
+  }
+
+  outcome == if rule.required { :missing } else { :empty }
+}
+
+// Whether an outcome lets the transfer go on, with this in the new file. It uses neither `value`
+// nor `blocks`, so that a slip there can't change the claims too.
+pub spec fn Outcome.is_settled_as(self, stored: Value?) -> Bool {
+  match self {
+    :carried(imported) | :translated(imported) => stored == imported.value
+    :supplied(domestic) | :restored(domestic) => stored == domestic.value
+    :empty => stored is none
+    :needs_translating(_) | :wrong_format(_) | :missing => false
+  }
+}
+
 pub fn decide(
   name: FieldName,
   rule: FieldRule,
@@ -63,6 +125,7 @@ pub fn decide(
   former: Value?,
   choice: Choice?,
 ) -> Outcome {
+  claim is_right(result, name, rule, offered, entries, former, choice)
   claim if result.value() is some(value) { rule.accepts(value) }
   claim if rule.required and result.value() is none { result.blocks() }
 

@@ -38,8 +38,39 @@ pub spec fn Plan.is_ready(self) -> Bool {
     and (every _, outcome in @allowances { not outcome.blocks() })
 }
 
+// The only places that a value of the new file may come from.
+pub spec fn Facts.may_give(self, name: FieldName, value: Value) -> Bool {
+  (@choices.fields.get(name) is some(:supply(given)) and given.value == value)
+    or @former.get(name) == value
+    or (@offered.fields.get(field_plan.source_name(name, @entries)) is some(original)
+      and field_plan.converted(name, @entries, original) == value)
+}
+
+pub spec fn Facts.calls_for(self, name: FieldName, outcome: field_plan.Outcome) -> Bool {
+  @rules.fields.get(name) is some(rule)
+    and field_plan.is_right(
+      outcome,
+      name,
+      rule,
+      @offered,
+      @entries,
+      @former.get(name),
+      @choices.fields.get(name),
+    )
+}
+
 pub fn build(facts: Facts) -> Plan {
   claim if result.is_ready() { facts.rules.is_met_by(result.new_file) }
+
+  // Each of the destination's fields is decided by the rules, and no value is made up.
+  claim every name, _ in facts.rules.fields { result.fields.has(name) }
+  claim every name, outcome in result.fields { facts.calls_for(name, outcome) }
+  claim every name, value in result.new_file.fields { facts.may_give(name, value) }
+
+  // A field blocks the transfer exactly if it isn't settled, so no value is lost silently.
+  claim every name, outcome in result.fields {
+    outcome.blocks() != outcome.is_settled_as(result.new_file.fields.get(name))
+  }
 
   // No allowance is lost silently.
   claim if result.is_ready() {
@@ -54,6 +85,17 @@ pub fn build(facts: Facts) -> Plan {
   // Nor is one made up.
   claim every code, _ in result.allowances { facts.offered.allowances.has(code) }
   claim identical(result.source_amounts, facts.offered.allowances)
+
+  // An allowance only blocks if it has to.
+  claim every code, outcome in result.allowances {
+    if outcome.blocks() {
+      facts.offered.allowances.get(code) is some(amount)
+        and allowance_plan.has_to_block(
+          outcome, code, amount, facts.rules, facts.entries, facts.choices.allowances,
+          result.new_file.allowances,
+        )
+    }
+  }
 
   // The new file has what the outcomes say.
   claim allowance_plan.add_up_to(result.allowances, result.new_file.allowances)
@@ -70,6 +112,8 @@ pub fn build(facts: Facts) -> Plan {
 
   var fields = Map<FieldName, field_plan.Outcome>(), values = Map<FieldName, Value>()
   for name, rule in facts.rules.fields {
+    invariant every done, decided in fields { facts.calls_for(done, decided) }
+    invariant every done, value in values { facts.may_give(done, value) }
     invariant every done, value in values {
       facts.rules.fields.get(done) is some(its) and its.accepts(value)
     }
