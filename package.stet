@@ -9,4 +9,5 @@ limits src/main.stet
   only src/access may use server/tables
   only src/setup may use src/access.rulebook_for_catalog
   only src/transfers may use src/access.payroll_in_transfer
+  only src/transfers may use src/files.details_of
   nobody may use db.unchecked

@@ -10,12 +10,21 @@ import server/db { Db }
 import server/http
 import ./access { Role }
 import ./accounts
+import ./border
 import ./countries
 import ./database
 import ./files
 import ./oversight
 import ./setup
 import ./transfer_routes
+import ./transfers
+
+// ## Rules for every route, including those that are added later
+
+// Nothing else exports a file, so `facts_of`'s claims say whose rulebook decides what leaves.
+claim never uses border.export_of except [transfers.facts_of]
+
+// ## The server
 
 fn add_routes(edit router: http.Router<Text>) {
   // Unique keys already stop a repeated write from making a second of anything, and stored replies

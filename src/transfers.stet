@@ -56,6 +56,47 @@ fn source_file(edit tx: Tx, transfer: Transfer) -> Details {
 pub fn facts_of(edit tx: Tx, transfer: Transfer) -> Facts {
   require transfer.state is :open
 
+  // What's offered is the worker's file at the source, as the source's own rulebook lets it leave.
+  claim if succeeds {
+    any setup.rulebook_of(_, author) returned rules {
+      author.id == transfer.source and any files.details_of(_, keeper, worker) returned found {
+        keeper.id == transfer.source
+          and worker == transfer.worker
+          and found is some(details)
+          and identical(result.offered, border.export_of(rules, details))
+      }
+    }
+  }
+
+  // The rest is the destination's own.
+  claim if succeeds {
+    any setup.rulebook_of(_, author) returned rules {
+      author.id == transfer.destination and identical(result.rules, rules)
+    }
+  }
+
+  claim if succeeds {
+    any setup.mapping_of(_, author, source) returned entries {
+      author.id == transfer.destination
+        and source == transfer.source
+        and identical(result.entries, entries)
+    }
+  }
+
+  claim if succeeds {
+    any files.details_of(_, keeper, worker) returned found {
+      keeper.id == transfer.destination
+        and worker == transfer.worker
+        and if found is some(details) {
+          identical(result.former, details.fields)
+        } else {
+          result.former.is_empty()
+        }
+    }
+  }
+
+  claim if succeeds { identical(result.choices, transfer.choices.value) }
+
   source_rules = setup.rulebook_of(edit tx, access.payroll_in_transfer(transfer.source))
   destination = access.payroll_in_transfer(transfer.destination)
   Facts {
