@@ -7,8 +7,12 @@ import ./plans { Facts, Plan }
 import ./rulebook { Rulebook }
 import ./source_view
 
+// Who moves, and between which countries.
+pub data Move { worker: Text, name: Text, source: Text, destination: Text }
+
 // A plan as it's put to the coordinators.
 pub type Proposal {
+  pub readonly move: Move,
   pub readonly rules: Rulebook,
   pub readonly plan: Plan,
   pub readonly source_version: Text,
@@ -20,19 +24,23 @@ fn version_of(parts: [Text]) -> Text { codec.hex(sha256.sha256(json.encode(parts
 
 // Each side's version is a hash of what that side can see, apart from what stays behind. One
 // version for both would tell the source about the destination's local fields.
-pub fn propose(facts: Facts, worker_name: Text) -> Proposal {
+pub fn propose(move: Move, facts: Facts) -> Proposal {
+  claim result.move == move and identical(result.rules, facts.rules)
+  claim identical(result.plan, plans.build(facts))
+
   plan = plans.build(facts)
   outgoing = source_view.of(plan, [])
   leaving = outgoing.fields.map(field => facts.offered.fields[field.from])
   Proposal {
+    move,
     rules: facts.rules,
     source_version: version_of([
-      worker_name,
+      move.name,
       json.encode(outgoing),
       json.encode(leaving),
       json.encode(plan.source_amounts),
     ]),
-    destination_version: version_of([worker_name, json.encode(plan)]),
+    destination_version: version_of([move.name, json.encode(plan)]),
     plan,
   }
 }
@@ -67,7 +75,9 @@ pub type Approval { pub readonly proposal: Proposal, pub readonly sign_offs: Sig
 
 pub fn approve(proposal: Proposal, sign_offs: SignOffs) -> Approval? {
   claim (result is not none) == (proposal.plan.is_ready() and sign_offs.are_both_on(proposal))
-  claim if result is some(approval) { identical(approval.proposal, proposal) }
+  claim if result is some(approval) {
+    identical(approval.proposal, proposal) and approval.sign_offs == sign_offs
+  }
 
   standing = sign_offs.standing(proposal)
   if standing.source is none or standing.destination is none { return none }

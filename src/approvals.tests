@@ -1,7 +1,7 @@
-import ./samples { facts_for_france, french_choices, german_details }
+import ./samples { facts_for_france, french_choices, german_details, to_france }
 
 fn proposal_for(choices: Str = french_choices, details: Str = german_details) -> Proposal {
-  propose(facts_for_france(choices, details), "Ada")
+  propose(to_france, facts_for_france(choices, details))
 }
 
 fn signed(proposal: Proposal) -> SignOffs {
@@ -38,7 +38,8 @@ test "both sign-offs lapse when something that crosses the border changes" {
   expect lapses(
     proposal_for(french_choices.replace(`"drop"`, `"replace", "to": "REPAS", "amount": 1`))
   ) == (true, true)
-  expect lapses(propose(facts_for_france(french_choices), "Eve")) == (true, true)
+  expect lapses(propose(Move { ..to_france, name: "Eve" }, facts_for_france(french_choices)))
+    == (true, true)
 }
 
 test "neither side's version follows the other's local fields" {

@@ -50,10 +50,25 @@ fn save(edit tx: Tx, payroll: Payroll, rules: Rulebook, worker: Str, details: De
   }
 }
 
-// Makes this country the worker's home, which turns their last home's file into a former one.
-pub fn move_in(edit tx: Tx, payroll: Payroll, worker: Str, approval: Approval) {
-  save(edit tx, payroll, approval.proposal.rules, worker, approval.proposal.plan.new_file)
-  tx.must_change("update {access.workers()} set home = {payroll.id} where id = {worker}")
+// Makes the destination the worker's home, which turns their last home's file into a former one.
+pub fn move_in(edit tx: Tx, destination: Payroll, approval: Approval) {
+  proved require destination.id == approval.proposal.move.destination
+
+  // The approved worker gets the approved file, and no other is saved.
+  claim before save(_, payroll, _, worker, details) {
+    payroll.id == approval.proposal.move.destination
+      and worker == approval.proposal.move.worker
+      and identical(details, approval.proposal.plan.new_file)
+  }
+
+  claim if succeeds { save returned _ }
+
+  move = approval.proposal.move
+  save(edit tx, destination, approval.proposal.rules, move.worker, approval.proposal.plan.new_file)
+  tx.must_change("""
+    update {access.workers()} set home = {move.destination}
+    where id = {move.worker} and home = {move.source}
+    """)
 }
 
 fn error_for(fault: rulebook.Fault) -> error.Error {

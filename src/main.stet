@@ -24,6 +24,24 @@ import ./transfers
 // Nothing else exports a file, so `facts_of`'s claims say whose rulebook decides what leaves.
 claim never uses border.export_of except [transfers.facts_of]
 
+// A worker only moves as a transfer completes, by the plan that was made for that transfer in the
+// same transaction.
+claim never uses files.move_in except [transfers.complete]
+
+claim before transfers.complete(_, _, transfer, approval) inside db.change {
+  any transfers.propose(_, planned) returned proposal {
+    identical(planned, transfer) and identical(proposal, approval.proposal)
+  }
+}
+
+// `save` only takes a file that meets the rulebook passed with it. That's the country's own, as it
+// was read in the same transaction.
+claim before files.save(_, payroll, rules, _, _) inside db.change {
+  any setup.rulebook_of(_, author) returned found {
+    author.id == payroll.id and identical(found, rules)
+  }
+}
+
 // ## The server
 
 fn add_routes(edit router: http.Router<Text>) {

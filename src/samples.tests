@@ -1,5 +1,6 @@
 // Two countries and a worker, for the other tests.
 import json
+import ./approvals { Move }
 import ./border
 import ./mapping { Mapping }
 import ./plans { Choices, Facts }
@@ -62,6 +63,8 @@ pub const french_choices: Str = `
     "allowances": {"AUTO": {"action": "drop", "by": "dora"}}
   }
   `
+
+pub const to_france = Move { worker: "W1", name: "Ada", source: "DE", destination: "FR" }
 
 pub fn facts_for_france(choices: Str = `{}`, details: Str = german_details) -> Facts {
   Facts {

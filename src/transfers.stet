@@ -4,7 +4,7 @@ import sql { Row }
 import uuid { Uuid }
 import server/db { Tx }
 import ./access { Coordinator }
-import ./approvals { Approval, Proposal, SignOffs }
+import ./approvals { Approval, Move, Proposal, SignOffs }
 import ./border
 import ./files
 import ./plans { Choices, Facts, Plan }
@@ -108,9 +108,21 @@ pub fn facts_of(edit tx: Tx, transfer: Transfer) -> Facts {
   }
 }
 
+pub spec fn Transfer.is_for(self, move: Move) -> Bool {
+  move.worker == @worker and move.source == @source and move.destination == @destination
+}
+
 pub fn propose(edit tx: Tx, transfer: Transfer) -> Proposal {
-  name = files.name_of(edit tx, transfer.worker)
-  approvals.propose(facts_of(edit tx, transfer), name)
+  claim if succeeds { transfer.is_for(result.move) }
+  claim if succeeds {
+    any facts_of(_, planned) returned facts {
+      identical(planned, transfer) and identical(result, approvals.propose(result.move, facts))
+    }
+  }
+
+  Transfer { worker, source, destination, .. } = transfer
+  move = Move { worker, name: files.name_of(edit tx, worker), source, destination }
+  approvals.propose(move, facts_of(edit tx, transfer))
 }
 
 pub fn views_of(edit tx: Tx, transfer: Transfer, plan: Plan) -> Views {
@@ -119,13 +131,10 @@ pub fn views_of(edit tx: Tx, transfer: Transfer, plan: Plan) -> Views {
 }
 
 pub fn complete(me: Coordinator, edit tx: Tx, transfer: Transfer, approval: Approval) {
+  proved require transfer.is_for(approval.proposal.move)
+
   as_signed = views_of(edit tx, transfer, approval.proposal.plan)
-  files.move_in(
-    edit tx,
-    access.payroll_in_transfer(transfer.destination),
-    transfer.worker,
-    approval,
-  )
+  files.move_in(edit tx, access.payroll_in_transfer(transfer.destination), approval)
   tx.must_change("""
     update {access.transfers_of(me)}
     set state = 'completed', sign_offs = {json.AsText(approval.sign_offs)},
