@@ -13,9 +13,9 @@ import ./approvals { SignOff, SignOffs }
 import ./field_plan { Choice }
 import ./files
 import ./names { AllowanceCode, CountryCode, FieldName, WorkerId }
-import ./plans { Blockers, Choices, Plan }
+import ./plans { Choices }
 import ./setup
-import ./source_view { SourceView }
+import ./transfer_view { View }
 import ./transfers { State, Transfer }
 
 pub fn add_routes(edit router: http.Router<Text>) {
@@ -69,73 +69,20 @@ fn list_transfers(
   tx.page<Summary>(rows, "opened_at, id", paging.page())
 }
 
-data Signature { by: Text, at: Moment }
-data Signatures { source: Signature?, destination: Signature? }
-
-// Leaves out the versions.
-fn signatures(sign_offs: SignOffs) -> Signatures {
-  Signatures {
-    source: sign_offs.source.map(given => Signature { by: given.by, at: given.at }),
-    destination: sign_offs.destination.map(given => Signature { by: given.by, at: given.at }),
-  }
-}
-
-data View is Json {
-  id: Uuid,
-  worker: Text,
-  name: Text,
-  source: Text,
-  destination: Text,
-  state: State,
-  opened_at: Moment,
-  version: Text? = none,
-  blockers: Blockers? = none,
-  sign_offs: Signatures? = none,
-  outgoing: SourceView? = none,  // only for the source
-  incoming: Plan? = none,        // only for the destination
-}
-
 fn show_transfer(me: Coordinator, edit tx: Tx, id: Uuid) -> View {
+  // Each side only gets its own part.
+  claim if succeeds {
+    result.is_only_for(if me.payroll.id == result.source { :source } else { :destination })
+  }
+
   transfer = find(me, edit tx, id)
-  Transfer { worker, source, destination, state, opened_at, .. } = transfer
-  var view = View {
-    id,
-    worker,
-    name: files.name_of(edit tx, worker),
-    source,
-    destination,
-    state,
-    opened_at,
-  }
-
   side = transfer.side_of(me.payroll.id)
-  views = match state {
-    :canceled => return view
-    :completed => {
-      view.sign_offs = signatures(transfer.sign_offs.value)
-      transfer.as_signed?.value else panic("a constraint gives each completed transfer its record")
-    }
-    :open => {
-      proposal = transfers.propose(edit tx, transfer)
-      blockers = proposal.plan.blockers()
-      view.version = side.version(proposal)
-      view.blockers = if side is :source {
-        source_view.blockers(blockers, proposal.rules)
-      } else {
-        blockers
-      }
-
-      view.sign_offs = signatures(transfer.sign_offs.value.standing(proposal))
-      transfers.views_of(edit tx, transfer, proposal.plan)
-    }
+  if transfer.state is not :open {
+    return transfer_view.of_closed(transfer, side, files.name_of(edit tx, transfer.worker))
   }
 
-  match side {
-    :source => view.outgoing = views.outgoing
-    :destination => view.incoming = views.incoming
-  }
-
-  view
+  proposal = transfers.propose(edit tx, transfer)
+  transfer_view.of_open(transfer, side, proposal, transfers.source_fields(edit tx, transfer))
 }
 
 // ## Opening and canceling

@@ -7,6 +7,7 @@ import ./access { Coordinator }
 import ./approvals { Approval, Move, Proposal, SignOffs }
 import ./border
 import ./files
+import ./names { FieldName }
 import ./plans { Choices, Facts, Plan }
 import ./rulebook { Details }
 import ./setup
@@ -125,15 +126,20 @@ pub fn propose(edit tx: Tx, transfer: Transfer) -> Proposal {
   approvals.propose(move, facts_of(edit tx, transfer))
 }
 
-pub fn views_of(edit tx: Tx, transfer: Transfer, plan: Plan) -> Views {
-  own_fields = source_file(edit tx, transfer).fields.keys()
-  Views { outgoing: source_view.of(plan, own_fields), incoming: plan }
+// It names the local fields too, so it's only for the source to see.
+pub fn source_fields(edit tx: Tx, transfer: Transfer) -> List<FieldName> {
+  source_file(edit tx, transfer).fields.keys()
 }
 
 pub fn complete(me: Coordinator, edit tx: Tx, transfer: Transfer, approval: Approval) {
   proved require transfer.is_for(approval.proposal.move)
 
-  as_signed = views_of(edit tx, transfer, approval.proposal.plan)
+  plan = approval.proposal.plan
+  as_signed = Views {
+    outgoing: source_view.of(plan, source_fields(edit tx, transfer)),
+    incoming: plan,
+  }
+
   files.move_in(edit tx, access.payroll_in_transfer(transfer.destination), approval)
   tx.must_change("""
     update {access.transfers_of(me)}
