@@ -3,9 +3,11 @@
 import codec
 import json { Json }
 import sha256
+import ./border { Export }
+import ./names { AllowanceCode, FieldName }
 import ./plans { Facts, Plan }
-import ./rulebook { Rulebook }
-import ./source_view
+import ./rulebook { Amount, Rulebook, Value }
+import ./source_view { Departure, Fate }
 
 // Who moves, and between which countries.
 pub data Move { worker: Text, name: Text, source: Text, destination: Text }
@@ -13,6 +15,7 @@ pub data Move { worker: Text, name: Text, source: Text, destination: Text }
 // A plan as it's put to the coordinators.
 pub type Proposal {
   pub readonly move: Move,
+  pub readonly offered: Export,
   pub readonly rules: Rulebook,
   pub readonly plan: Plan,
   pub readonly source_version: Text,
@@ -20,27 +23,60 @@ pub type Proposal {
 }
   claim if @plan.is_ready() { @rules.is_met_by(@plan.new_file) }
 
-fn version_of(parts: [Text]) -> Text { codec.hex(sha256.sha256(json.encode(parts))) }
+// What each side agrees to by signing, whose hash is its version. One version for both would tell
+// the source about the destination's local fields. The source's own are left out too, or the
+// destination would see a sign-off lapse when one changed.
+pub data SourceTerms is Json {
+  move: Move,
+  fields: Map<FieldName, Value>,
+  allowances: Map<AllowanceCode, Amount>,
+  departures: List<Departure>,
+  fates: Map<AllowanceCode, Fate>,
+}
 
-// Each side's version is a hash of what that side can see, apart from what stays behind. One
-// version for both would tell the source about the destination's local fields.
+pub data DestinationTerms is Json { move: Move, plan: Plan }
+
+pub fn source_terms(move: Move, offered: Export, plan: Plan) -> SourceTerms {
+  SourceTerms {
+    move,
+    fields: offered.fields,
+    allowances: offered.allowances,
+    departures: source_view.departures(plan),
+    fates: source_view.fates(plan),
+  }
+}
+
+// Different terms are never written alike, since each reads back as it was.
+pub proof fn source_terms_are_unambiguous(a: SourceTerms, b: SourceTerms) {
+  claim if json.encode(a) == json.encode(b) {
+    json.try_decode<SourceTerms>(json.encode(a)) == a and a == b
+  }
+}
+
+pub proof fn destination_terms_are_unambiguous(a: DestinationTerms, b: DestinationTerms) {
+  claim if json.encode(a) == json.encode(b) {
+    json.try_decode<DestinationTerms>(json.encode(a)) == a and a == b
+  }
+}
+
+fn hash(text: Str) -> Text { codec.hex(sha256.sha256(text)) }
+
 pub fn propose(move: Move, facts: Facts) -> Proposal {
-  claim result.move == move and identical(result.rules, facts.rules)
+  claim result.move == move
+    and identical(result.rules, facts.rules)
+    and identical(result.offered, facts.offered)
   claim identical(result.plan, plans.build(facts))
+  claim result.source_version == hash(json.encode(source_terms(move, facts.offered, result.plan)))
+  claim result.destination_version
+    == hash(json.encode(DestinationTerms { move, plan: result.plan }))
 
   plan = plans.build(facts)
-  outgoing = source_view.of(plan, [])
-  leaving = outgoing.fields.map(field => facts.offered.fields[field.from])
   Proposal {
     move,
+    offered: facts.offered,
     rules: facts.rules,
-    source_version: version_of([
-      move.name,
-      json.encode(outgoing),
-      json.encode(leaving),
-      json.encode(plan.source_amounts),
-    ]),
-    destination_version: version_of([move.name, json.encode(plan)]),
+    source_version: hash(json.encode(source_terms(move, facts.offered, plan))),
+    destination_version: hash(json.encode(DestinationTerms { move, plan })),
     plan,
   }
 }

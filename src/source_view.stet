@@ -30,8 +30,11 @@ fn fate_of(outcome: allowance_plan.Outcome) -> Fate {
   }
 }
 
-// `own_fields` are the names in the source's file.
-pub fn of(plan: Plan, own_fields: [FieldName]) -> SourceView {
+pub fn fates(plan: Plan) -> Map<AllowanceCode, Fate> {
+  Map.of_pairs(plan.allowances.map((code, outcome) => (code, fate_of(outcome))))
+}
+
+pub fn departures(plan: Plan) -> List<Departure> {
   var fields = List<Departure>()
   for to, outcome in plan.fields {
     fields.push(match outcome {
@@ -46,10 +49,16 @@ pub fn of(plan: Plan, own_fields: [FieldName]) -> SourceView {
     })
   }
 
+  fields
+}
+
+// `own_fields` are the names in the source's file.
+pub fn of(plan: Plan, own_fields: [FieldName]) -> SourceView {
+  fields = departures(plan)
   SourceView {
     stays_behind: own_fields.filter(name => not fields.any(field => field.from == name)),
     fields,
-    allowances: Map.of_pairs(plan.allowances.map((code, outcome) => (code, fate_of(outcome)))),
+    allowances: fates(plan),
   }
 }
 

@@ -1,7 +1,7 @@
 // What each side is shown of a transfer. It's made from plain values, so that claims can cover it.
 import json { Json }
 import uuid { Uuid }
-import ./approvals { Proposal, SignOffs }
+import ./approvals { DestinationTerms, Proposal, SignOffs }
 import ./names { FieldName }
 import ./plans { Blockers, Plan }
 import ./source_view { SourceView }
@@ -97,4 +97,45 @@ pub proof fn destination_sees_no_local_name(
     of_open(transfer, :destination, proposal, a),
     of_open(transfer, :destination, proposal, b),
   )
+}
+
+// Whether two views are the same, apart from who has signed which version.
+spec fn View.has_same_terms(self, other: View) -> Bool {
+  View { ..self, version: other.version, sign_offs: other.sign_offs } == other
+}
+
+// Nothing is left out of the terms that the source's version is a hash of, apart from the names of
+// its own local fields. If the terms are the same at a sign-off and at the move, so is the source's
+// view, and all of its file that may leave.
+pub proof fn source_terms_cover_its_view(
+  transfer: Transfer,
+  signed: Proposal,
+  now: Proposal,
+  source_fields: [FieldName],
+) {
+  require signed.plan.is_ready() and now.plan.is_ready()
+  require approvals.source_terms(signed.move, signed.offered, signed.plan)
+    == approvals.source_terms(now.move, now.offered, now.plan)
+
+  claim signed.move == now.move and signed.offered == now.offered
+  claim if of_open(transfer, :source, signed, source_fields) returns seen
+      and of_open(transfer, :source, now, source_fields) returns shown {
+    seen.has_same_terms(shown)
+  }
+}
+
+// The same goes for the destination's view, and the file that's saved.
+pub proof fn destination_terms_cover_its_view(
+  transfer: Transfer,
+  signed: Proposal,
+  now: Proposal,
+  source_fields: [FieldName],
+) {
+  require signed.plan.is_ready() and now.plan.is_ready()
+  require DestinationTerms { move: signed.move, plan: signed.plan }
+    == DestinationTerms { move: now.move, plan: now.plan }
+
+  claim signed.move == now.move and signed.plan.new_file == now.plan.new_file
+  claim of_open(transfer, :destination, signed, source_fields)
+    .has_same_terms(of_open(transfer, :destination, now, source_fields))
 }

@@ -3,7 +3,7 @@ import tasks
 import server/scenarios { wait }
 import ./helpers {
   drop_allowance, edit_file, hire, path_of, ready_sample_transfer, refusal, request_transfer, sign,
-  sign_version, with_server,
+  sign_version, supply, with_server,
 }
 import ./samples { french_details, french_rules, german_details, german_rules }
 
@@ -64,6 +64,33 @@ test "a sign-off lapses when the plan changes, and only then" {
     expect refusal(sign_version(de, path, seen)) == "409 changed"
     expect sign(de, path).text_at("state") == "open"
     expect sign(fr, path).text_at("state") == "completed"
+  })
+}
+
+test "the source's sign-off lapses when another shareable field would stay behind" {
+  with_server(() => {
+    (de, fr, path) = ready_sample_transfer()
+    _ = de.put(
+      "/rulebook",
+      german_rules.replace(`"email"`, `"iban": {"sharing": "shareable"}, "email"`),
+    )
+    expect sign(de, path).text_at("sign_offs.source.by") == "dora"
+
+    _ = edit_file(de, "W1", german_details.replace(`"email"`, `"iban": "DE89", "email"`))
+    expect de.get(path).json_at("outgoing.stays_behind") == `["iban","religion","steuer_id"]`
+    expect sign(fr, path).text_at("state") == "open"
+  })
+}
+
+test "a version doesn't sign off a namesake's transfer" {
+  with_server(() => {
+    (de, fr, path) = ready_sample_transfer()
+    _ = hire(de, "W2")
+    other = path_of(request_transfer(de, "W2", "FR"))
+    _ = (supply(fr, other, "nir", "2 85 12 2A 118"), drop_allowance(de, other, "AUTO"))
+    for side in [de, fr] {
+      expect refusal(sign_version(side, other, side.get(path).text_at("version"))) == "409 changed"
+    }
   })
 }
 
