@@ -11,7 +11,7 @@
 - **What about a worker who leaves the company?** The spec gives each worker exactly one home, so nothing ends an employment or deletes a file.
 
 ## Rules that must always hold
-1. A worker has exactly one home payroll at a time.
+1. A worker has exactly one home payroll at a time, and it only changes as their transfer completes.
 2. A returning worker gets their former local number back, and nobody else is ever given it.
 3. A field that's marked local never reaches another country.
 4. No allowance is lost silently. One without a mapping blocks the transfer until someone replaces or drops it.

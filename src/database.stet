@@ -102,5 +102,29 @@ pub Migrations is db.Schema {
       "index_open_transfers",
       "create index open_transfer_by_age on transfer (opened_at, id) where state = 'open'",
     ),
+    // A home changes exactly when a transfer completes. now() is the transaction's own time, so
+    // an earlier transfer between the same countries can't be used again.
+    db_rules.on_update(
+      "home_changes_by_transfer",
+      "worker",
+      """
+        new.home = old.home or exists (
+          select 1 from transfer
+          where worker = new.id and source = old.home and destination = new.home
+            and state = 'completed' and acted_at = now())
+        """,
+    ),
+    db_rules.on_update(
+      "completion_moves_the_worker",
+      "transfer",
+      "new.state <> 'completed' or new.destination = (select home from worker where id = new.worker)",
+    ),
+    db_rules.on_insert("transfer_begins_open", "transfer", "new.state = 'open'"),
+    db_rules.on_update(
+      "transfer_keeps_its_parties",
+      "transfer",
+      "new.worker = old.worker and new.source = old.source and new.destination = old.destination",
+    ),
+    db_rules.on_delete("transfer_is_kept", "transfer", "false"),
   ]
 }

@@ -2,7 +2,10 @@ import sql
 import server/db { Db }
 import server/scenarios
 import server/test_db
-import ./helpers { hire, ready_sample_transfer, request_transfer, sign, with_server }
+import ./helpers {
+  add_country, drop_allowance, hire, path_of, ready_sample_transfer, request_transfer, sign,
+  with_server,
+}
 
 with scenarios
 
@@ -44,6 +47,44 @@ test "the database itself keeps homes, numbers and sign-offs" {
     expect_refused(
       "closed_transfer_is_final",
       "update transfer set state = 'canceled' where state = 'completed'",
+    )
+  })
+}
+
+test "the database only lets a home change as its transfer completes" {
+  with_server(() => {
+    // W1 goes to France and back, so there's a completed transfer in each direction.
+    (de, fr, path) = ready_sample_transfer()
+    _ = (sign(de, path), sign(fr, path))
+    expect_refused("home_changes_by_transfer", "update worker set home = 'DE'")
+    back = path_of(request_transfer(fr, "W1", "DE"))
+    _ = (drop_allowance(fr, back, "REPAS"), sign(fr, back))
+    expect sign(de, back).text_at("state") == "completed"
+    expect_refused("home_changes_by_transfer", "update worker set home = 'FR'")
+
+    expect_refused("transfer_is_kept", "delete from transfer")
+    expect_refused(
+      "transfer_begins_open",
+      """
+        insert into transfer (id, worker, source, destination, state, choices, sign_offs, as_signed)
+        select md5(id::text)::uuid, worker, source, destination, state, choices, sign_offs, as_signed
+        from transfer
+        """,
+    )
+
+    _ = add_country("JP", "jun")
+    expect request_transfer(de, "W1", "FR").status() == 201
+    expect_refused(
+      "transfer_keeps_its_parties",
+      "update transfer set destination = 'JP' where state = 'open'",
+    )
+    expect_refused(
+      "completion_moves_the_worker",
+      """
+        update transfer set state = 'completed', as_signed = '\{}',
+          sign_offs = '\{"source": \{}, "destination": \{}}'
+        where state = 'open'
+        """,
     )
   })
 }
