@@ -4,8 +4,8 @@ import server/request_search
 import server/scenarios { checkpoint }
 import server/two_worlds
 import ./helpers {
-  add_country, add_headquarters, drop_allowance, edit_file, hire, open_sample_transfer, path_of,
-  ready_sample_transfer, request_transfer, sign, supply, with_server,
+  add_country, add_headquarters, admin, drop_allowance, edit_file, hire, open_sample_transfer,
+  path_of, ready_sample_transfer, request_transfer, sign, supply, with_server,
 }
 import ./samples { french_rules, german_details, german_rules, german_to_french }
 
@@ -17,10 +17,16 @@ fn set_up_pair(name: Str) -> Customer {
   (from, to) = ("{letter}S", "{letter}D")
   (source, destination) =
     (add_country(from, "{name}-source"), add_country(to, "{name}-destination"))
-  _ = source.put("/rulebook", german_rules)
-  _ = destination.put("/rulebook", french_rules)
+  hq = add_headquarters("{name}-hq")
+  _ = source.put("/rulebook", german_rules.replace("Meals", "Meals at {name}"))
+  _ = destination.put("/rulebook", french_rules.replace("Meals", "Meals at {name}"))
   _ = destination.put("/mappings/{from}", german_to_french)
   _ = destination.get("/mappings/{from}")
+
+  // The first transfer is the one that gets repeated, which only works once it's closed.
+  _ = hire(source, "{letter}W0", german_details.replace("ada", name))
+  _ = source.post("{path_of(request_transfer(source, "{letter}W0", to))}/cancel", "")
+
   for n in 1..=2 {
     worker = "{letter}W{n}"
     _ = hire(source, worker, german_details.replace("ada", name))
@@ -39,21 +45,29 @@ fn set_up_pair(name: Str) -> Customer {
     _ = source.get("{list}?after={source.get("{list}?limit=1").text_at("next")}")
   }
 
-  Customer { people: [source, destination] }
+  Customer {
+    people: [source, destination],
+    staff: [admin(), hq],
+    staff_only: ["POST /countries", "/accounts/*", "/stalled-transfers"],
+    refused: [
+      (admin(), "/* except /accounts/* /countries /healthz"),
+      (hq, "GET /* except /stalled-transfers /countries /healthz"),
+      (hq, "POST PUT DELETE /*"),
+    ],
+  }
 }
 
 test "each route keeps countries apart" {
   set_time_limit(10m)
+
+  // To get a fresh id for a route, the test repeats the set-up's first transfer, and a worker can
+  // only have one that's open. So the routes are tried in two halves, on servers of their own.
+  other_half: Text = each("PUT /mappings/*", "/* except /mappings/*")
   access_test.run(with_server, set_up_pair, [
     :shared("/countries/*"),
-    // No coordinator can call these, and their own tests try that.
-    :untested("POST /countries"),
-    :untested("/accounts/*"),
-    :untested("/stalled-transfers"),
-    // This test can't make these work. Another country tries them in setup.tests and
-    // transfer_routes.tests.
-    :untested("PUT /rulebook"),
-    :untested("POST /transfers"),
+    // Any country can be sent a worker.
+    :shared_input("POST /transfers", "destination"),
+    :untested(other_half),
   ])
 }
 
