@@ -1,13 +1,14 @@
 // These find each route by themselves, so they also cover the ones that are added later.
+import json
 import server/access_test { Customer }
 import server/request_search
-import server/scenarios { checkpoint }
+import server/scenarios { Reply, TestClient, checkpoint }
 import server/two_worlds
 import ./helpers {
   add_country, add_headquarters, admin, drop_allowance, edit_file, hire, open_sample_transfer,
   path_of, ready_sample_transfer, request_transfer, sign, supply, with_server,
 }
-import ./samples { french_rules, german_details, german_rules, german_to_french }
+import ./samples { french_details, french_rules, german_details, german_rules, german_to_french }
 
 with scenarios
 
@@ -71,19 +72,21 @@ test "each route keeps countries apart" {
   ])
 }
 
+// Everyone else is refused before these read anything, as the test above shows.
+const for_admin: [Str] = [
+  "POST /countries",
+  "POST /accounts",
+  "POST /accounts/:name/token",
+  "DELETE /accounts/:name/token",
+]
+
 // Each seed takes about a minute.
 type SearchSeed = request_search.Seed where it < 6
 
 test "no request breaks a rule of the database's, or gets a 500" (seed: SearchSeed) {
   set_time_limit(10m)
 
-  // Coordinators send the requests, so the search needn't go on until these have saved something.
-  for_admin = [
-    "POST /countries",
-    "POST /accounts",
-    "POST /accounts/:name/token",
-    "DELETE /accounts/:name/token",
-  ]
+  // Coordinators send the requests, so the search needn't go on until the admin's have worked.
   request_search.run(with_server, seed, set_up_pair, except: for_admin, requests: 300)
 }
 
@@ -123,6 +126,130 @@ test "headquarters can't tell a shareable value or an amount either" {
     )
 
     worlds.also_get(["/stalled-transfers?days=0"])
+  })
+}
+
+// two_worlds only looks once the scene has ended, and can't guess a secret. So at each stage the
+// outsiders also look, and try to confirm a guess.
+fn pry(outsiders: [TestClient], path: Str, field: Str, guess: Str) {
+  guessed_file =
+    json.object().object("fields", json.object().put(field, guess)).raw("allowances", `{}`).finish()
+  for outsider in outsiders {
+    _ = (outsider.get(path), outsider.get("/files/W1"), outsider.get("/stalled-transfers?days=0"))
+    _ = (supply(outsider, path, field, guess), outsider.delete("{path}/fields/{field}"))
+    _ = (edit_file(outsider, "W1", guessed_file), outsider.delete("{path}/allowances/BAHN"))
+  }
+}
+
+fn complete(source: TestClient, destination: TestClient, path: Str) {
+  _ = sign(destination, path)
+  expect sign(source, path).text_at("state") == "completed"
+}
+
+// France gives a local value, a shareable one and an amount.
+fn fill_in(fr: TestClient, path: Str, nir: Str, religion: Str, car: Int) -> Reply {
+  expect supply(fr, path, "nir", nir).status() == 200
+  expect supply(fr, path, "religion", religion).status() == 200
+  replacement = json.object().put("action", "replace").put("to", "TRANSPORT").put("amount", car)
+  fr.put("{path}/allowances/AUTO", replacement.finish())
+}
+
+test "neither the source nor headquarters can tell what the destination supplied" {
+  set_time_limit(10m)
+  is_completed = each(false, true)
+  two_worlds.run(with_server, except: for_admin, worlds => {
+    (de, fr, path) = open_sample_transfer()
+    outsiders = [de, add_headquarters()]
+    _ = worlds.secretly_either(
+      owner: fr,
+      outsiders: outsiders,
+      () => fill_in(fr, path, "2 85 12 2A 118", "aucune", 70),
+      () => fill_in(fr, path, "1 11 11 11 111", "protestante", 12_345),
+    )
+
+    expect sign(fr, path).status() == 200
+    pry(outsiders, path, "nir", "2 85 12 2A 118")
+    if is_completed { complete(de, fr, path) }
+    worlds.also_get(["/stalled-transfers?days=0"])
+  })
+}
+
+test "neither the source nor headquarters can tell what a returning worker's former file holds" {
+  set_time_limit(10m)
+  is_completed = each(false, true)
+  two_worlds.run(with_server, except: for_admin, worlds => {
+    (de, fr, path) = ready_sample_transfer()
+    complete(de, fr, path)
+
+    // Germany keeps its own value in `religion`, so France's stays behind though it's shareable.
+    outsiders = [de, add_headquarters()]
+    _ = worlds.secretly_either(
+      owner: fr,
+      outsiders: outsiders,
+      () => edit_file(fr, "W1", french_details),
+      () => edit_file(fr, "W1", french_details.replace(`118"`, `999", "religion": "aucune"`)),
+    )
+
+    back = path_of(request_transfer(fr, "W1", "DE"))
+    _ = drop_allowance(fr, back, "REPAS")
+    complete(fr, de, back)
+
+    _ = de.post("{path_of(request_transfer(de, "W1", "FR"))}/cancel", "")
+    again = path_of(request_transfer(de, "W1", "FR"))
+    expect sign(fr, again).text_at("incoming.fields.nir.status") == "restored"
+    pry(outsiders, again, "nir", "2 85 12 2A 118")
+    if is_completed { complete(de, fr, again) }
+    worlds.also_get(["/stalled-transfers?days=0"])
+  })
+}
+
+// Japan would take each of the others' local fields, under the same name.
+const japanese_rules: Str = `
+  {
+    "number_format": "J###",
+    "fields": {
+      "steuer_id": {"sharing": "shareable"},
+      "religion": {"sharing": "shareable"},
+      "nir": {"sharing": "shareable"}
+    },
+    "allowances": {}
+  }
+  `
+
+test "a local field doesn't follow a worker to a third country" {
+  set_time_limit(10m)
+  is_german = each(true, false)
+  two_worlds.run(with_server, except: for_admin, worlds => {
+    (de, fr, path) = ready_sample_transfer()
+    jp = add_country("JP", "jun")
+    _ = jp.put("/rulebook", japanese_rules)
+    _ = if is_german {
+      worlds.secretly_either(
+        owner: de,
+        outsiders: [fr, jp],
+        () => edit_file(de, "W1", german_details),
+        () => edit_file(de, "W1", german_details.replace("719", "000").replace("kath", "altkath")),
+      )
+    } else {
+      worlds.secretly_either(
+        owner: fr,
+        outsiders: [de, jp],
+        () => supply(fr, path, "nir", "1 11 11 11 111"),
+        () => supply(fr, path, "nir", "2 22 22 22 222"),
+      )
+    }
+
+    complete(de, fr, path)
+    onward = path_of(request_transfer(fr, "W1", "JP"))
+    _ = drop_allowance(jp, onward, "REPAS")
+    complete(fr, jp, onward)
+
+    // The secret is now in a former file, which Japan's transfer is planned from.
+    if is_german {
+      pry([fr, jp], path_of(request_transfer(jp, "W1", "DE")), "steuer_id", "86095742719")
+    } else {
+      pry([de, jp], path_of(request_transfer(jp, "W1", "FR")), "nir", "1 11 11 11 111")
+    }
   })
 }
 
