@@ -26,6 +26,7 @@
 - A decision about an allowance overrides its mapping, and either side can undo it. A mapping or a replacement stops counting when its code leaves the destination's rulebook.
 - Amounts have two decimal places, and a half rounds to even. Allowances that end up under one code are added. An amount over a trillion blocks the transfer.
 - An open transfer follows every change to the file, the rulebooks and the mapping. A side's sign-off counts only while its version is the one that it signed. A version is for one worker and one pair of countries, and the source's covers every shareable value, even one that the destination doesn't take. Changing a local value never changes the other side's version, unless it changes which of the source's fields are used.
+- A lapsed sign-off counts again if the change is undone before either side signs anew.
 - The source isn't shown the new file's values or amounts. Of the destination's local fields, it learns how many block the transfer, and which of them take one of its own.
 - A completed transfer keeps what was signed. A canceled one shows no values.
 - Opening a transfer, changing a choice or a decision, and a new sign-off restart its idle time. Nothing else does.

@@ -1,122 +1,371 @@
-// One worker's career across three countries, against a model that's written from the spec's words.
-import random
-import server/scenarios { TestClient }
+// One worker's career across three countries, whose rulebooks and mappings keep changing. After
+// each step, all that anyone can see has to agree with model.tests.
+import json
+import random { Rng }
+import server/scenarios { Reply, TestClient }
 import ./helpers {
-  add_country, drop_allowance, edit_file, hire, path_of, request_transfer, sign_version,
-  with_server,
+  add_country, add_headquarters, drop_allowance, edit_file, hire, path_of, request_transfer,
+  sign_version, supply, with_server,
+}
+import ./model {
+  Choices, Country, Decision, Exchange, File, Mapping, Money, Plan, Reading, Rule, Rules,
 }
 
 with scenarios
 
-const codes: [Str] = ["DE", "FR", "JP"]
+// A country is a position in `codes`. They all use the same names for fields and allowances.
+const codes: List<Text> = ["DE", "FR", "JP"]
+const field_names: List<Text> = ["bank", "grade", "tax_id"]
+const allowance_codes: List<Text> = ["CAR", "MEALS"]
 
-// Countries are positions in `codes`.
-data Move { path: Text, to: Int, dropper: Int? = none, signers: Set<Int> = Set() }
+// A version, and the terms that the model had for that side at the time.
+data Seen { version: Text, terms: Set<Text> }
+
+data Move {
+  path: Text,
+  to: Int,
+  choices: Choices = Choices {},
+  seen: Map<Int, Seen> = Map(),
+  signed: Map<Int, Set<Text>> = Map(),
+}
 
 data Career {
+  rng: Rng,
+  clients: List<TestClient>,
+  countries: List<Country>,
   home: Int = 0,
-  visited: Set<Int> = Set.of([0]),
-  has_car: Bool = true,
   move: Move? = none,
+  knowers: Map<Text, Set<Int>> = Map(),  // each value, and the countries that may know it
+  reached: Set<Text> = Set(),            // what has happened, to show that the career tests it
 }
 
-// Every country has a local field of the same name, and nobody maps the car.
-fn details_in(country: Int, car: Int) -> Text {
-  `{"fields":{"tax_id":"secret-CODE"},"allowances":{"CAR":AMOUNT}}`
-    .replace("CODE", codes[country])
-    .replace("AMOUNT", "{car}")
+// ## Making things up
+
+fn Career.pick(edit self, names: [Text]) -> Text { names[@rng.below(names.size)] }
+
+fn Career.new_amount(edit self) -> Money { Money.units(@rng.below(100_000)) }
+
+// No two are alike, so each can be traced.
+fn Career.new_value(edit self, by: Int) -> Text {
+  value = "{codes[by]}-{@knowers.size.zero_pad(4)}"
+  @knowers[value] = Set.of([by])
+  value
 }
 
-type Action = request | give_raise | drop_car | sign | cancel
+// ## What a country does at home
 
-// Takes the action on both the server and the model, which have to agree on whether it's allowed.
-fn Career.act(edit self, client: TestClient, by: Int, action: Action, other: Int, turn: Int) {
-  if action is :request {
-    reply = request_transfer(client, "W", codes[other])
-    expect (reply.status() == 201) == (by == @home and other != @home and @move is none)
-    if reply.status() == 201 { @move = Move { path: path_of(reply), to: other } }
-    return
-  }
-
-  if action is :give_raise {
-    expect (edit_file(client, "W", details_in(by, turn)).status() == 200) == (by == @home)
-    if by == @home { @has_car = true }
-    if by == @home and edit @move is some(changed) { changed.signers = Set() }
-    return
-  }
-
-  var move = @move else return
-  is_party = by == @home or by == move.to
-  if action is :cancel {
-    expect (client.post("{move.path}/cancel", "").status() == 200) == is_party
-    if is_party { @move = none }
-    return
-  }
-
-  if action is :drop_car {
-    expect (drop_allowance(client, move.path, "CAR").status() == 200) == (is_party and @has_car)
-    if is_party and @has_car and move.dropper != by {
-      move = Move { ..move, dropper: by, signers: Set() }
+fn Career.write_rulebook(edit self, by: Int) {
+  number_format = "{codes[by]}{@rng.below(100)}/#"
+  var rules = Rules { number_format, fields: Map(), allowances: Map() }
+  for name in field_names {
+    if @rng.chance(0.1) { continue }
+    rules.fields[name] = Rule {
+      sharing: if @rng.chance(0.35) { "local" } else { "shareable" },
+      required: @rng.chance(0.2),
+      formats: if @rng.chance(0.2) { ["{codes[by]}-####"] } else { [] },
     }
-  } else {
-    version: Text = if is_party { client.get(move.path).text_at("version") } else { "" }
-    may_sign = is_party and (move.dropper is not none or not @has_car)
-    expect (sign_version(client, move.path, version).status() == 200) == may_sign
-    if may_sign { move.signers.add(by) }
   }
 
-  if move.signers.size < 2 {
-    @move = move
-  } else {
-    @visited.add(move.to)
-    self = Career { home: move.to, visited: @visited, has_car: false }
+  for code in allowance_codes {
+    if @rng.chance(0.85) { rules.allowances[code] = code }
   }
+
+  expect @clients[by].put("/rulebook", json.encode(rules)).status() == 200
+  @countries[by].rules = rules
+}
+
+fn Career.write_mapping(edit self, by: Int, source: Int) {
+  (ours, theirs) = (copy @countries[by].rules, copy @countries[source])
+  var mapping = Mapping {}
+  for name, _ in ours.fields {
+    from = @pick(field_names)
+    if not theirs.shares(from) or @rng.chance(0.3) { continue }
+    mapping.fields[name] = Reading { from }
+    if theirs.file.fields.get(from) is some(value) and @rng.chance(0.6) {
+      mapping.fields[name] = Reading { from, values: Map.of_pairs([(value, @new_value(by))]) }
+    }
+  }
+
+  for code, _ in theirs.rules.allowances {
+    to = @pick(allowance_codes)
+    if ours.allowances.has(to) and @rng.chance(0.7) {
+      mapping.allowances[code] = Exchange { to, rate: 1 + @rng.below(3) }
+    }
+  }
+
+  expect @clients[by].put("/mappings/{codes[source]}", json.encode(mapping)).status() == 200
+  @countries[by].mappings[source] = mapping
+}
+
+// It often changes just one thing, so that a version which left that out would be noticed.
+fn Career.edited_file(edit self, by: Int) -> File {
+  rules = copy @countries[by].rules
+  var file = copy @countries[by].file
+  file.fields.retain((name, value) => rules.fields.get(name) is some(rule) and rule.fits(value))
+  file.allowances.retain((code, _) => rules.allowances.has(code))
+
+  changed = @pick(field_names + allowance_codes)
+  _ = (file.fields.swap_remove(changed), file.allowances.swap_remove(changed))
+  for name, rule in rules.fields {
+    if not file.fields.has(name) and (rule.required or @rng.chance(0.7)) {
+      file.fields[name] = @new_value(by)
+    }
+  }
+
+  for code, _ in rules.allowances {
+    if not file.allowances.has(code) and @rng.chance(0.8) { file.allowances[code] = @new_amount() }
+  }
+
+  file
+}
+
+fn Career.write_file(edit self, by: Int) {
+  file = @edited_file(by)
+  expect edit_file(@clients[by], "W", json.encode(file)).status() == (@not_home(by) else 200)
+  if by == @home { @countries[by].file = file }
+}
+
+// The status that refuses a country because the worker's home is elsewhere.
+fn Career.not_home(self, by: Int) -> Int? {
+  if by == @home { return none }
+  if @countries[by].number is none { 404 } else { 409 }
+}
+
+fn Career.request(edit self, by: Int, to: Int) {
+  reply = request_transfer(@clients[by], "W", codes[to])
+  at_home = if to == by { 400 } else if @move is none { 201 } else { 409 }
+  expect reply.status() == (@not_home(by) else at_home)
+  if reply.status() == 201 { @move = Move { path: path_of(reply), to } }
+}
+
+// ## What a country does with the open transfer
+
+fn Career.plan(self, move: Move) -> Plan {
+  mapping = @countries[move.to].mappings.get(@home) else Mapping {}
+  model.plan(@countries[@home], @countries[move.to], mapping, move.choices)
+}
+
+fn Career.terms(self, move: Move, side: Int) -> Set<Text> {
+  if side == @home { @plan(move).source_terms } else { @plan(move).destination_terms }
+}
+
+fn Career.has_signed(self, move: Move, side: Int) -> Bool {
+  move.signed.get(side) == @terms(move, side)
+}
+
+fn Career.choose_field(edit self, edit move: Move, by: Int) {
+  plan = @plan(move)
+  name = (plan.missing + plan.unfit).first() else @pick(field_names)
+  value: Text? = if @rng.chance(0.8) { @new_value(by) } else { none }
+  reply = if value is some(text) {
+    supply(@clients[by], move.path, name, text)
+  } else {
+    @clients[by].put("{move.path}/fields/{name}", `{"action":"leave_empty"}`)
+  }
+
+  is_allowed = by == move.to
+    and @countries[by].rules.fields.get(name) is some(rule)
+    and (value is not none or not rule.required)
+  expect (reply.status() == 200) == is_allowed
+  if is_allowed { move.choices.fields[name] = value }
+}
+
+fn Career.decide_allowance(edit self, edit move: Move, by: Int) {
+  code = @plan(move).unmapped.first() else @pick(allowance_codes)
+  var is_allowed = (by == @home or by == move.to) and @countries[@home].file.allowances.has(code)
+  var decision = Decision { by }
+  if @rng.chance(0.4) {
+    expect (drop_allowance(@clients[by], move.path, code).status() == 200) == is_allowed
+  } else {
+    (to, amount) = (@pick(allowance_codes), @new_amount())
+    decision = Decision { by, to, amount }
+    is_allowed = is_allowed and by == move.to and @countries[by].rules.allowances.has(to)
+    body = json.object().put("action", "replace").put("to", to).put("amount", amount).finish()
+    expect (@clients[by].put("{move.path}/allowances/{code}", body).status() == 200) == is_allowed
+  }
+
+  if is_allowed { move.choices.allowances[code] = decision }
+}
+
+fn Career.undo(edit self, edit move: Move, by: Int) {
+  (name, code) = (@pick(field_names), @pick(allowance_codes))
+  is_party = by == @home or by == move.to
+  expect (@clients[by].delete("{move.path}/fields/{name}").status() == 200) == (by == move.to)
+  expect (@clients[by].delete("{move.path}/allowances/{code}").status() == 200) == is_party
+  if by == move.to { _ = move.choices.fields.swap_remove(name) }
+  if is_party { _ = move.choices.allowances.swap_remove(code) }
+}
+
+// Sometimes it's of the version that the side saw when it last tried.
+fn Career.sign(edit self, edit move: Move, by: Int) {
+  if by != @home and by != move.to {
+    expect sign_version(@clients[by], move.path, "").status() == 404
+    return
+  }
+
+  terms = @terms(move, by)
+  if not move.seen.has(by) or @rng.chance(0.7) {
+    move.seen[by] = Seen { version: @clients[by].get(move.path).text_at("version"), terms }
+  }
+
+  seen = move.seen[by]
+  reply = sign_version(@clients[by], move.path, seen.version)
+  if @plan(move).is_blocked() or seen.terms != terms {
+    expect reply.status() == 409
+    @reached.add(if @plan(move).is_blocked() { "blocked" } else { "stale" })
+    return
+  }
+
+  expect reply.status() == 200
+  other = if by == @home { move.to } else { @home }
+  if not @has_signed(move, by) and not @has_signed(move, other) {
+    if move.signed.swap_remove(other) is not none { @reached.add("lapsed") }
+  }
+
+  move.signed[by] = terms
+  expect reply.text_at("state") == if @has_signed(move, other) { "completed" } else { "open" }
+}
+
+fn Career.complete(edit self, move: Move) {
+  plan = @plan(move)
+  @reached.add_all(plan.statuses)
+  edit destination = @countries[move.to]
+  destination.file = plan.file
+  destination.number = destination.number else destination.rules.number_format.replace("#", "1")
+  for side in [@home, move.to] { _ = @look(side, move.path) }
+  @home = move.to
+  @move = none
+}
+
+// Sign-offs are the commonest, so that many transfers complete.
+table Action       | weight: F64 {
+  write_rulebook   | 1.5
+  write_mapping    | 3.0
+  write_file       | 3.0
+  request          | 1.0
+  choose_field     | 2.5
+  decide_allowance | 3.0
+  undo             | 0.7
+  cancel           | 0.2
+  sign             | 8.0
+}
+
+// Takes an action on both the server and the model, which have to agree on whether it's allowed.
+fn Career.act(edit self) {
+  (by, other) = (@rng.below(3), @rng.below(3))
+  drawn = @rng.weighted(Action.all.map(action => action.weight)) else panic("there are weights")
+  action = Action.all[drawn]
+  match action {
+    :write_rulebook => return @write_rulebook(by)
+    :write_mapping => return @write_mapping(by, if by == @home { (by + 1) % 3 } else { @home })
+    :write_file => return @write_file(if @rng.chance(0.5) { @home } else { by })
+    :request => return @request(by, other)
+    else => {}
+  }
+
+  var move = @move else return @request(@home, other)
+  chooser = if @rng.chance(0.5) { move.to } else { by }
+  match action {
+    :choose_field => @choose_field(edit move, chooser)
+    :decide_allowance => @decide_allowance(edit move, chooser)
+    :undo => @undo(edit move, by)
+    :cancel => {
+      is_party = by == @home or by == move.to
+      expect (@clients[by].post("{move.path}/cancel", "").status() == 200) == is_party
+      if is_party { @move = none }
+      return
+    }
+    else => @sign(edit move, by)
+  }
+
+  if @has_signed(move, @home) and @has_signed(move, move.to) {
+    @complete(move)
+  } else {
+    @move = move
+  }
+}
+
+// ## What everyone sees
+
+// Whatever the plan is, a country is only shown a value that it wrote, or that was in a shareable
+// field while a transfer to it was open.
+fn Career.look(self, by: Int, path: Str) -> Reply {
+  reply = @clients[by].get(path)
+  for word in reply.body.split('"') {
+    if @knowers.get(word) is some(knowers) { expect knowers.has(by) }
+  }
+
+  reply
+}
+
+fn Career.check_files(self) {
+  for at, country in @countries {
+    file = @look(at, "/files/W")
+    expect file.status() == if country.number is none { 404 } else { 200 }
+    number = country.number else continue
+    expect file.text_at("local_number") == number
+    expect (file.text_at("standing") == "home") == (at == @home)
+    expect json.decode<File>(file.json_at("details")) == country.file
+  }
+}
+
+fn names_at(reply: Reply, path: Str) -> List<Text> {
+  json.decode<List<Text>>(reply.json_at(path)).sorted()
+}
+
+fn Career.check_transfer(edit self, hq: TestClient) {
+  stalled = hq.get("/stalled-transfers?days=0")
+  expect stalled.int_at("items.size") == if @move is none { 0 } else { 1 }
+  expect not stalled.body.split('"').any(word => @knowers.has(word))
+
+  move = copy @move else return
+  source = copy @countries[@home]
+  for name, value in source.file.fields {
+    if source.shares(name) { @knowers.get_or_insert(value, Set()).add(move.to) }
+  }
+
+  plan = @plan(move)
+  (leaving, arriving) = (@look(@home, move.path), @look(move.to, move.path))
+  expect json.decode<File>(arriving.json_at("incoming.new_file")) == plan.file
+  expect names_at(arriving, "blockers.missing_fields") == plan.missing.sorted()
+  expect names_at(arriving, "blockers.unfit_fields") == plan.unfit.sorted()
+  for view in [leaving, arriving] {
+    expect names_at(view, "blockers.allowances") == plan.unmapped.sorted()
+    expect view.json_at("sign_offs").contains("source") == @has_signed(move, @home)
+    expect view.json_at("sign_offs").contains("destination") == @has_signed(move, move.to)
+  }
+
+  expect stalled.int_at("items.0.blockers.missing_fields") == plan.missing.size
+  expect stalled.int_at("items.0.blockers.unfit_fields") == plan.unfit.size
+  expect stalled.int_at("items.0.blockers.allowances") == plan.unmapped.size
 }
 
 test "a random career agrees with the model" {
   set_time_limit(10m)
   seed = each(1..=3)
   with_server(() => {
-    clients = codes.map(code => add_country(code, code.lower_ascii()))
-    rules = `{"number_format":"CODE-#","fields":{"tax_id":{"sharing":"local"}},"allowances":{"CAR":"Car"}}`
-    for at, client in clients {
-      _ = client.put("/rulebook", rules.replace("CODE", codes[at]))
+    blank = Country { rules: Rules { number_format: "#", fields: Map(), allowances: Map() } }
+    var career = Career {
+      rng: random.new(seed),
+      clients: codes.map(code => add_country(code, code.lower_ascii())),
+      countries: List.filled(3, blank),
     }
 
-    _ = hire(clients[0], "W", details_in(0, 0))
+    hq = add_headquarters()
+    for at in 0..3 { career.write_rulebook(at) }
+    file = career.edited_file(0)
+    expect hire(career.clients[0], "W", json.encode(file)).status() == 201
+    career.countries[0].file = file
+    career.countries[0].number = career.countries[0].rules.number_format.replace("#", "1")
 
-    // Sign-offs are the commonest, so that many transfers complete.
-    actions: List<Action> = [
-      :request,
-      :request,
-      :request,
-      :give_raise,
-      :drop_car,
-      :drop_car,
-      :cancel,
-    ]
-    var career = Career {}, rng = random.new(u64(seed)), moves = 0
-    for turn in 1..=250 {
-      (by, home) = (rng.below(3), career.home)
-      action = actions.get(rng.below(actions.size * 2)) else Action.sign
-      career.act(clients[by], by, action, rng.below(3), turn)
-      if career.home != home { moves += 1 }
-
-      if career.move is some(move) {
-        expect not clients[move.to].get(move.path).contains("secret-{codes[career.home]}")
-        expect not clients[career.home].get(move.path).contains("secret-{codes[move.to]}")
-      }
-
-      for at, client in clients {
-        file = client.get("/files/W")
-        expect file.status() == if career.visited.has(at) { 200 } else { 404 }
-        if not career.visited.has(at) { continue }
-        expect (file.text_at("standing") == "home") == (at == career.home)
-        expect file.text_at("local_number") == "{codes[at]}-1"
-        expect codes.all(code => code == codes[at] or not file.contains("secret-{code}"))
-      }
+    for _ in 0..600 {
+      career.act()
+      career.check_transfer(hq)
+      career.check_files()
     }
 
-    expect moves >= 3  // So the worker has returned somewhere.
+    // "restored" means that the worker has returned somewhere.
+    expect career.reached.keys().sorted().join(" ")
+      == "blocked carried dropped lapsed mapped replaced restored stale supplied translated"
   })
 }

@@ -1,0 +1,128 @@
+// What a transfer should come to, written from SPEC.md and NOTES.md. It shares no code with the
+// server. Its records have the API's shapes, so that they can be sent and compared as they are.
+import json { Json }
+
+pub type Money = Decimal(2)
+
+pub data Rule { sharing: Text, required: Bool = false, formats: List<Text> = [] }
+pub data Rules is Json { number_format: Text, fields: Map<Text, Rule>, allowances: Map<Text, Text> }
+pub data File is Json { fields: Map<Text, Text> = Map(), allowances: Map<Text, Money> = Map() }
+
+pub data Reading { from: Text, values: Map<Text, Text>? = none }
+pub data Exchange { to: Text, rate: Int }
+
+pub data Mapping is Json {
+  fields: Map<Text, Reading> = Map(),
+  allowances: Map<Text, Exchange> = Map(),
+}
+
+// Each format is a country's own, as in DE-####, and each value is like DE-0017.
+pub fn Rule.fits(self, value: Str) -> Bool {
+  @formats.is_empty() or @formats[0][..2] == value[..2]
+}
+
+pub data Country {
+  rules: Rules,
+  mappings: Map<Int, Mapping> = Map(),
+  file: File = File {},
+  number: Text? = none,  // once the worker has been here
+}
+
+pub fn Country.shares(self, name: Str) -> Bool {
+  @rules.fields.get(name) is some(rule) and rule.sharing == "shareable"
+}
+
+// With no `to`, it's a drop.
+pub data Decision { by: Int, to: Text? = none, amount: Money = 0 }
+
+// A field's choice is none if it's to be left empty.
+pub data Choices { fields: Map<Text, Text?> = Map(), allowances: Map<Text, Decision> = Map() }
+
+pub data Plan {
+  file: File = File {},
+  missing: List<Text> = [],
+  unfit: List<Text> = [],
+  unmapped: List<Text> = [],
+  statuses: Set<Text> = Set(),
+  // What the source and the destination would be agreeing to, as a line for each fact.
+  source_terms: Set<Text> = Set(),
+  destination_terms: Set<Text> = Set(),
+}
+
+pub fn Plan.is_blocked(self) -> Bool { @missing.size + @unfit.size + @unmapped.size > 0 }
+
+fn Plan.fill(edit self, name: Str, rule: Rule, status: Str, value: Text?) {
+  @statuses.add(status)
+  if value is some(text) and rule.fits(text) {
+    @file.fields[name] = text
+    @destination_terms.add("{name} is {status} as {text}")
+  } else {
+    @unfit.push(name)
+  }
+}
+
+fn Plan.tell_both(edit self, fact: Str) {
+  @source_terms.add(fact)
+  @destination_terms.add(fact)
+}
+
+fn Plan.add_fields(edit self, from: Country, to: Country, mapping: Mapping, choices: Choices) {
+  for name, value in from.file.fields {
+    if from.shares(name) { @source_terms.add("{name} may leave as {value}") }
+  }
+
+  for name, rule in to.rules.fields {
+    @destination_terms.add("{name} is a field")
+    reading = mapping.fields.get(name) else Reading { from: name }
+    former = to.file.fields.get(name)
+    choice = choices.fields.get(name)
+    if choice is some(some(value)) {
+      @fill(name, rule, "supplied", value)
+    } else if choice is none
+        and from.shares(reading.from)
+        and from.file.fields.get(reading.from) is some(value)
+        and (to.shares(name) or former is none) {
+      status = if reading.values is none { "carried" } else { "translated" }
+      @fill(name, rule, status, if reading.values is some(words) { words.get(value) } else { value })
+      @tell_both("{name} is {status} from {reading.from}, and fits: {@file.fields.has(name)}")
+    } else if choice is none and former is some(value) {
+      @fill(name, rule, "restored", value)
+    } else if rule.required {
+      @missing.push(name)
+    }
+  }
+}
+
+fn Plan.grant(edit self, code: Str, status: Str, rules: Rules, to: Str, amount: Money) {
+  if not rules.allowances.has(to) { return @unmapped.push(code) }
+  @statuses.add(status)
+  @tell_both("{code} is {status} to {to}")
+  @destination_terms.add("{code} gives {amount}")
+  @file.allowances.get_or_insert(to, 0) += amount
+}
+
+fn Plan.add_allowances(edit self, from: Country, to: Country, mapping: Mapping, choices: Choices) {
+  for code, amount in from.file.allowances {
+    @tell_both("{code} is {amount}")
+    if choices.allowances.get(code) is some(decision) {
+      @tell_both("{code} is decided by {decision.by}")
+      if decision.to is some(replacement) {
+        @grant(code, "replaced", to.rules, replacement, decision.amount)
+      } else {
+        @statuses.add("dropped")
+      }
+    } else if mapping.allowances.get(code) is some(exchange) {
+      @grant(code, "mapped", to.rules, exchange.to, amount * exchange.rate)
+    } else {
+      @unmapped.push(code)
+    }
+  }
+}
+
+pub fn plan(from: Country, to: Country, mapping: Mapping, choices: Choices) -> Plan {
+  var planned = Plan {}
+  planned.add_fields(from, to, mapping, choices)
+  planned.add_allowances(from, to, mapping, choices)
+  if planned.is_blocked() { planned.destination_terms.add("it's blocked") }
+  planned
+}
