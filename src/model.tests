@@ -17,9 +17,7 @@ pub data Mapping is Json {
 }
 
 // Each format is a country's own, as in DE-####, and each value is like DE-0017.
-pub fn Rule.fits(self, value: Str) -> Bool {
-  @formats.is_empty() or @formats[0][..2] == value[..2]
-}
+pub fn Rule.fits(self, value: Str) -> Bool { @formats.is_empty() or @formats[0][..2] == value[..2] }
 
 pub data Country {
   rules: Rules,
@@ -83,7 +81,12 @@ fn Plan.add_fields(edit self, from: Country, to: Country, mapping: Mapping, choi
         and from.file.fields.get(reading.from) is some(value)
         and (to.shares(name) or former is none) {
       status = if reading.values is none { "carried" } else { "translated" }
-      @fill(name, rule, status, if reading.values is some(words) { words.get(value) } else { value })
+      @fill(
+        name,
+        rule,
+        status,
+        if reading.values is some(words) { words.get(value) } else { value },
+      )
       @tell_both("{name} is {status} from {reading.from}, and fits: {@file.fields.has(name)}")
     } else if choice is none and former is some(value) {
       @fill(name, rule, "restored", value)

@@ -30,13 +30,50 @@ fn fate_of(outcome: allowance_plan.Outcome) -> Fate {
   }
 }
 
+spec fn Fate.tells(self, outcome: allowance_plan.Outcome) -> Bool {
+  match @status {
+    :mapped => outcome is :mapped(grant) and @to == grant.to and @by is none
+    :replaced => outcome is :replaced(given) and @to == given.to and @by == given.by
+    :dropped => outcome is :dropped(removal) and @to is none and @by == removal.by
+    :unmapped => outcome is :unmapped and @to is none and @by is none
+    :too_large => outcome is :too_large and @to is none and @by is none
+  }
+}
+
 pub fn fates(plan: Plan) -> Map<AllowanceCode, Fate> {
-  Map.of_pairs(plan.allowances.map((code, outcome) => (code, fate_of(outcome))))
+  // The source is told what really becomes of each allowance.
+  claim every code: AllowanceCode {
+    if plan.allowances.get(code) is some(outcome) {
+      result.get(code) is some(fate) and fate.tells(outcome)
+    } else {
+      not result.has(code)
+    }
+  }
+
+  var told = Map<AllowanceCode, Fate>()
+  for code, outcome in plan.allowances { told[code] = fate_of(outcome) }
+  told
+}
+
+spec fn Departure.is_in(self, plan: Plan) -> Bool {
+  match @status {
+    :carried => plan.fields.get(@to) is some(:carried(taken)) and taken.from == @from
+    :translated => plan.fields.get(@to) is some(:translated(taken)) and taken.from == @from
+    :needs_translating =>
+      plan.fields.get(@to) is some(:needs_translating(taken)) and taken.from == @from
+  }
 }
 
 pub fn departures(plan: Plan) -> List<Departure> {
+  // No field leaves without the source being told, and it's told of no other.
+  claim every departure: Departure { result.has(departure) == departure.is_in(plan) }
+
   var fields = List<Departure>()
   for to, outcome in plan.fields {
+    invariant every departure: Departure {
+      fields.has(departure) == (departure.is_in(plan) and not _rest.has(departure.to))
+    }
+
     fields.push(match outcome {
       :carried(imported) => Departure { from: imported.from, to, status: :carried }
       :translated(imported) => Departure { from: imported.from, to, status: :translated }
@@ -54,6 +91,8 @@ pub fn departures(plan: Plan) -> List<Departure> {
 
 // `own_fields` are the names in the source's file.
 pub fn of(plan: Plan, own_fields: [FieldName]) -> SourceView {
+  claim result.fields == departures(plan) and result.allowances == fates(plan)
+
   fields = departures(plan)
   SourceView {
     stays_behind: own_fields.filter(name => not fields.any(field => field.from == name)),

@@ -8,6 +8,7 @@ test "the source sees what leaves and what stays, and nothing that the destinati
     Departure { from: "familienstand", to: "situation", status: :translated },
   ]
   expect view.stays_behind == ["steuer_id", "religion"]
+  expect view.allowances.get("ESSEN") == Fate { status: :mapped, to: "REPAS" }
   expect view.allowances.get("AUTO") == Fate { status: :dropped, by: "dora" }
   expect json.encode(plan).contains("2A 118") and not json.encode(view).contains("2A 118")
 }

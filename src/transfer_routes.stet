@@ -208,6 +208,16 @@ data Seen is Json { version: Text }
 
 // The second sign-off moves the worker, in the same transaction.
 fn sign_off(me: Coordinator, edit tx: Tx, id: Uuid, seen: Seen) -> View {
+  // The caller is only held to the version that they sent.
+  claim before transfers.complete(_, _, transfer, approval) {
+    seen.version
+      == if me.payroll.id == transfer.source {
+        approval.proposal.source_version
+      } else {
+        approval.proposal.destination_version
+      }
+  }
+
   transfer = find_open(me, edit tx, id)
   proposal = transfers.propose(edit tx, transfer)
   side = transfer.side_of(me.payroll.id)

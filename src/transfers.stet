@@ -134,6 +134,13 @@ pub fn source_fields(edit tx: Tx, transfer: Transfer) -> List<FieldName> {
 pub fn complete(me: Coordinator, edit tx: Tx, transfer: Transfer, approval: Approval) {
   proved require transfer.is_for(approval.proposal.move)
 
+  // Nobody signs for both sides: the other's sign-off was stored before this request.
+  proved require if me.payroll.id == transfer.source {
+    approval.sign_offs.destination == transfer.sign_offs.value.destination
+  } else {
+    approval.sign_offs.source == transfer.sign_offs.value.source
+  }
+
   plan = approval.proposal.plan
   as_signed = Views {
     outgoing: source_view.of(plan, source_fields(edit tx, transfer)),
