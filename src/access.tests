@@ -90,14 +90,27 @@ test "no request breaks a rule of the database's, or gets a 500" (seed: SearchSe
   request_search.run(with_server, seed, set_up_pair, except: for_admin, requests: 300)
 }
 
+// two_worlds only looks once the scene has ended, and can't guess a secret. So at each stage the
+// outsiders also look, and try to confirm a guess.
+fn pry(outsiders: [TestClient], path: Str, field: Str, guess: Str) {
+  guessed_file =
+    json.object().object("fields", json.object().put(field, guess)).raw("allowances", `{}`).finish()
+  for outsider in outsiders {
+    _ = (outsider.get(path), outsider.get("/files/W1"), outsider.get("/stalled-transfers?days=0"))
+    _ = (supply(outsider, path, field, guess), outsider.delete("{path}/fields/{field}"))
+    _ = (edit_file(outsider, "W1", guessed_file), outsider.delete("{path}/allowances/BAHN"))
+  }
+}
+
 test "nobody abroad can tell whether a worker has a local field" {
   set_time_limit(10m)
   is_completed = each(false, true)
   two_worlds.run(with_server, worlds => {
     (de, fr, path) = ready_sample_transfer()
+    outsiders = [fr, add_headquarters()]
     _ = worlds.secretly_either(
       owner: de,
-      outsiders: [fr, add_headquarters()],
+      outsiders: outsiders,
       () => edit_file(de, "W1", german_details),
       () => edit_file(
         de,
@@ -108,8 +121,9 @@ test "nobody abroad can tell whether a worker has a local field" {
       ),
     )
 
+    pry(outsiders, path, "religion", "katholisch")
     _ = sign(fr, path)
-    if is_completed { _ = sign(de, path) }
+    if is_completed { expect sign(de, path).text_at("state") == "completed" }
     worlds.also_get(["/stalled-transfers?days=0"])
   })
 }
@@ -127,18 +141,6 @@ test "headquarters can't tell a shareable value or an amount either" {
 
     worlds.also_get(["/stalled-transfers?days=0"])
   })
-}
-
-// two_worlds only looks once the scene has ended, and can't guess a secret. So at each stage the
-// outsiders also look, and try to confirm a guess.
-fn pry(outsiders: [TestClient], path: Str, field: Str, guess: Str) {
-  guessed_file =
-    json.object().object("fields", json.object().put(field, guess)).raw("allowances", `{}`).finish()
-  for outsider in outsiders {
-    _ = (outsider.get(path), outsider.get("/files/W1"), outsider.get("/stalled-transfers?days=0"))
-    _ = (supply(outsider, path, field, guess), outsider.delete("{path}/fields/{field}"))
-    _ = (edit_file(outsider, "W1", guessed_file), outsider.delete("{path}/allowances/BAHN"))
-  }
 }
 
 fn complete(source: TestClient, destination: TestClient, path: Str) {
