@@ -6,6 +6,7 @@
 - **What is private from headquarters?** Here it's every value, amount, field name and allowance code, since a code such as DISABILITY says enough by itself. Headquarters sees the worker's id and name, and counts of what blocks the transfer.
 - **Can an allowance be local?** The spec only marks fields. So the destination sees the code and amount of each of the worker's allowances, even one that's then dropped.
 - **Should the source's sign-off lapse when one of its own local fields is added, changed or removed?** Here it doesn't, though its list of what stays behind may change. The destination would see the lapse, and so learn of the change.
+- **Must a rate or a replacement's amount be secret from the source?** Here it's never shown. But the source sees when a total would pass a trillion, so it could work one out by trying huge allowances in its own file. The destination would be shown those allowances.
 - **When is a transfer stalled?** Here it's after 7 days in which nobody has acted on it. Headquarters can ask for another number of days.
 - **When does a transfer take effect?** Here it's at the second sign-off. There are no future dates.
 - **What about a worker who leaves the company?** The spec gives each worker exactly one home, so nothing ends an employment or deletes a file.
