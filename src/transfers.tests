@@ -1,9 +1,9 @@
 // Transfers from their sign-offs to the new file.
 import tasks
-import server/scenarios { wait }
+import server/scenarios { TestClient, wait }
 import ./helpers {
-  drop_allowance, edit_file, hire, path_of, ready_sample_transfer, refusal, request_transfer, sign,
-  sign_version, supply, with_server,
+  drop_allowance, edit_file, hire, path_of, ready_sample_transfer, refusal, request_transfer,
+  set_up, sign, sign_version, supply, with_server,
 }
 import ./samples { french_details, french_rules, german_details, german_rules }
 
@@ -40,6 +40,38 @@ test "the second sign-off moves the worker, and a return brings back their numbe
     expect returned.text_at("details.fields.steuer_id") == "86095742719"
     expect returned.text_at("details.fields.email") == "ada@example.fr"
     expect returned.json_at("details.allowances") == `{}`
+  })
+}
+
+// Moves a German worker to France, which gives them a religion, and opens their way back.
+fn open_return(de: TestClient, fr: TestClient, worker: Str, details: Str) -> Text {
+  expect hire(de, worker, details).status() == 201
+  path = path_of(request_transfer(de, worker, "FR"))
+  _ = (supply(fr, path, "nir", "2 85 12 2A 118"), supply(fr, path, "religion", "aucune"))
+  _ = (drop_allowance(de, path, "AUTO"), drop_allowance(de, path, "ESSEN"), sign(de, path))
+  expect sign(fr, path).text_at("state") == "completed"
+  path_of(request_transfer(fr, worker, "DE"))
+}
+
+test "France can't tell which returning worker's German file has a religion" {
+  religion = each(
+    `"religion": {"sharing": "local"}`,
+    `"religion": {"sharing": "local", "required": true}`,
+    `"religion": {"sharing": "local", "formats": ["@@"]}`,
+  )
+  with_server(() => {
+    (de, fr) = set_up()
+    no_religion = german_details.replace(`719",`, `719"`).replace(`"religion": "katholisch"`, "")
+    (first, second) =
+      (open_return(de, fr, "W1", german_details), open_return(de, fr, "W2", no_religion))
+    rules = german_rules.replace(`"religion": {"sharing": "local"}`, religion)
+    expect de.put("/rulebook", rules).status() == 200
+
+    for part in ["outgoing", "blockers"] {
+      expect fr.get(first).json_at(part) == fr.get(second).json_at(part)
+    }
+
+    expect sign(fr, first).status() == sign(fr, second).status()
   })
 }
 
