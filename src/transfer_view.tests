@@ -1,0 +1,75 @@
+// The source mustn't be able to tell the destination's secrets apart, whatever it puts in its own
+// file. Each test here tries every small case in two worlds, which differ only in a secret.
+import ./approvals { SignOff }
+import ./border
+import ./field_plan { Choice, Domestic }
+import ./mapping { FieldMapping, Mapping }
+import ./plans { Choices, Facts }
+import ./rulebook { Details, FieldRule, Rulebook, Value }
+import ./samples { german_rules, to_france }
+
+// What the source is shown if the destination signs, and the source then changes its file to this.
+fn shown_after_probe(facts: Facts, probe: Details) -> View {
+  version = approvals.propose(to_france, facts).destination_version
+  transfer = Transfer {
+    id: uuid.v4([0; 16]),
+    worker: "W1",
+    source: "DE",
+    destination: "FR",
+    state: :open,
+    choices: json.AsText(facts.choices),
+    sign_offs: json.AsText(SignOffs {
+      destination: SignOff { by: "fred", at: Moment.epoch(), version },
+    }),
+    as_signed: none,
+    opened_at: Moment.epoch(),
+    acted_at: Moment.epoch(),
+  }
+
+  probed = Facts { ..facts, offered: export_of(probe) }
+  of_open(transfer, :source, approvals.propose(to_france, probed), probe.fields.keys())
+}
+
+const source_rules = json.decode<Rulebook>(german_rules)
+
+fn export_of(file: Details) -> border.Export { border.export_of(source_rules, file) }
+
+// Germany shares this field, and here the destination has a local one of the same name.
+const field: FieldName = "email"
+
+// None, one that fits the format @@, or one that doesn't.
+fn any_fields() -> Map<FieldName, Value> {
+  value: Value? = each(none, "AA", "unfit")
+  var fields = Map<FieldName, Value>()
+  if value is some(text) { fields[field] = text }
+  fields
+}
+
+test "the source can't tell what a former file has in a local field, or whether it has one" {
+  var rule = FieldRule { sharing: :local, required: each(false, true) }
+  if each(false, true) { rule.formats = ["@@"] }
+
+  var entries = Mapping {}, choices = Choices {}
+  if each(false, true) {
+    entries.fields[field] = FieldMapping { from: field, values: Map.of_pairs([("AA", "BB")]) }
+  }
+
+  choice: Choice? = each(none, :leave_empty, :supply(Domestic { value: "CC" }))
+  if choice is some(made) { choices.fields[field] = made }
+
+  one = Facts {
+    offered: export_of(Details { fields: any_fields(), allowances: Map() }),
+    rules: Rulebook {
+      number_format: "#",
+      fields: Map.of_pairs([(field, rule)]),
+      allowances: Map(),
+    },
+    entries,
+    former: any_fields(),
+    choices,
+  }
+
+  other = Facts { ..one, former: any_fields() }
+  probe = Details { fields: any_fields(), allowances: Map() }
+  expect shown_after_probe(one, probe) == shown_after_probe(other, probe)
+}
