@@ -20,7 +20,7 @@
 6. A coordinator sees only their own country's files, and headquarters sees no private value.
 
 ## Other rules
-- A field of the new file takes the destination's choice, or else what the source offers, or else a returning worker's former value. In a field that the destination marks local, the former value comes before the source's.
+- A field of the new file takes the destination's choice, or else what the source offers, or else a returning worker's former value. A returning worker's local fields never take the source's value, even one that was empty.
 - A field with no mapping is offered the source's shareable field of the same name. An allowance always needs a mapping, even if both countries use its code.
 - A value that doesn't fit its format, or isn't in its mapping's table, blocks the transfer even in an optional field.
 - A returning worker's former allowances don't come back, and the new file replaces the former one.
@@ -28,7 +28,8 @@
 - Amounts have two decimal places, and a half rounds to even. Allowances that end up under one code are added. An amount over a trillion blocks the transfer.
 - An open transfer follows every change to the file, the rulebooks and the mapping. A side's sign-off counts only while its version is the one that it signed. A version is for one worker and one pair of countries, and the source's covers every shareable value, even one that the destination doesn't take. Changing a local value never changes the other side's version, unless it changes which of the source's fields are used.
 - A lapsed sign-off counts again if the change is undone before either side signs anew.
-- The source isn't shown the new file's values or amounts. Of the destination's local fields, it learns how many block the transfer, and which of them take one of its own.
+- The source isn't shown the new file's values or amounts. Of the destination's local fields, it only learns which of them take one of its own, at a first arrival.
+- A side can sign once it's shown no blockers. The source isn't shown those in the destination's local fields, so it may sign while the destination still can't.
 - A completed transfer keeps what was signed. A canceled one shows no values.
 - Opening a transfer, changing a choice or a decision, and a new sign-off restart its idle time. Nothing else does.
 - A new rulebook leaves stored files alone until they're next saved. A field that it no longer lists is treated as local.

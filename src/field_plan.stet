@@ -70,14 +70,14 @@ pub spec fn converted(name: FieldName, entries: Mapping, value: Value) -> Value?
 }
 
 // Whether an outcome has its value from the right place: the destination's choice, or else the
-// source, or else the former file. In a local field, the former file comes before the source.
+// source, or else the former file. A returning worker's local field never takes the source's.
 pub spec fn is_right(
   outcome: Outcome,
   name: FieldName,
   rule: FieldRule,
   offered: Export,
   entries: Mapping,
-  former: Value?,
+  former: Map<FieldName, Value>?,
   choice: Choice?,
 ) -> Bool {
   from = source_name(name, entries)
@@ -98,7 +98,7 @@ pub spec fn is_right(
     return outcome == :needs_translating(Imported { from, value: original })
   }
 
-  if choice is none and former is some(value) {
+  if choice is none and former is some(fields) and fields.get(name) is some(value) {
     kept = Domestic { value }
     return outcome == if rule.accepts(value) { :restored(kept) } else { :wrong_format(kept) }
   }
@@ -122,7 +122,7 @@ pub fn decide(
   rule: FieldRule,
   offered: Export,
   entries: Mapping,
-  former: Value?,
+  former: Map<FieldName, Value>?,
   choice: Choice?,
 ) -> Outcome {
   claim is_right(result, name, rule, offered, entries, former, choice)
@@ -146,12 +146,13 @@ pub fn decide(
   }
 
   // What comes from abroad is newer than a former file, but it mustn't replace a local identifier.
+  // Nor may it fill a local gap, since the source is told which of its fields are taken.
   keeps_former = rule.sharing is :local and former is not none
   if not keeps_former and from_source(name, rule, offered, entries) is some(outcome) {
     return outcome
   }
 
-  value = former else return nothing
+  value = former?.get(name) else return nothing
   if rule.accepts(value) {
     :restored(Domestic { value })
   } else {

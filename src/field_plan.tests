@@ -6,16 +6,19 @@ fn decided(
   name: FieldName,
   rule: FieldRule = FieldRule { sharing: :shareable },
   entries: Str = german_to_french,
-  former: Value? = none,
+  former: Str? = none,
   choice: Choice? = none,
 ) -> Outcome {
   offered =
     border.export_of(json.decode<Rulebook>(german_rules), json.decode<Details>(german_details))
-  decide(name, rule, offered, json.decode<Mapping>(entries), former, choice)
+  var former_fields: Map<FieldName, Value>? = none
+  if former is some(fields) { former_fields = json.decode<Map<FieldName, Value>>(fields) }
+  decide(name, rule, offered, json.decode<Mapping>(entries), former_fields, choice)
 }
 
 const email = Imported { from: "email", value: "ada@example.com" }
 const married = Imported { from: "familienstand", value: "verheiratet" }
+const old_file: Str = `{"nir":"old","email":"old"}`
 const required = FieldRule { sharing: :shareable, required: true }
 const digits = FieldRule { sharing: :shareable, formats: ["###"] }
 
@@ -39,16 +42,23 @@ test "a local field isn't offered, by its name or by a mapping" {
 
 test "a former value fills a gap, and a local one isn't replaced from abroad" {
   before = Domestic { value: "old" }
-  expect decided("nir", former: "old") == :restored(before)
-  expect decided("nir", digits, former: "old") == :wrong_format(before)
-  expect decided("email", former: "old") == :carried(email)
-  expect decided("email", FieldRule { sharing: :local }, former: "old") == :restored(before)
+  expect decided("nir", former: old_file) == :restored(before)
+  expect decided("nir", digits, former: old_file) == :wrong_format(before)
+  expect decided("email", former: old_file) == :carried(email)
+  expect decided("email", FieldRule { sharing: :local }, former: old_file) == :restored(before)
+}
+
+test "a local field takes the source's value on a first arrival, and not on a return" {
+  local = FieldRule { sharing: :local }
+  expect decided("email", local) == :carried(email)
+  expect decided("email", local, former: `{}`) == :empty
+  expect decided("email", former: `{}`) == :carried(email)
 }
 
 test "the destination's choice comes first" {
   given = Domestic { value: "new" }
-  expect decided("email", former: "old", choice: :supply(given)) == :supplied(given)
+  expect decided("email", former: old_file, choice: :supply(given)) == :supplied(given)
   expect decided("email", digits, choice: :supply(given)) == :wrong_format(given)
-  expect decided("email", former: "old", choice: :leave_empty) == :empty
+  expect decided("email", former: old_file, choice: :leave_empty) == :empty
   expect decided("email", required, choice: :leave_empty) == :missing
 }

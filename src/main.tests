@@ -210,9 +210,11 @@ fn Career.sign(edit self, edit move: Move, by: Int) {
 
   seen = move.seen[by]
   reply = sign_version(@clients[by], move.path, seen.version)
-  if @plan(move).is_blocked() or seen.terms != terms {
+  plan = @plan(move)
+  is_blocked = if by == @home { plan.blocks_source(@countries[move.to]) } else { plan.is_blocked() }
+  if is_blocked or seen.terms != terms {
     expect reply.status() == 409
-    @reached.add(if @plan(move).is_blocked() { "blocked" } else { "stale" })
+    @reached.add(if is_blocked { "blocked" } else { "stale" })
     return
   }
 

@@ -49,6 +49,10 @@ pub data Plan {
 
 pub fn Plan.is_blocked(self) -> Bool { @missing.size + @unfit.size + @unmapped.size > 0 }
 
+pub fn Plan.blocks_source(self, to: Country) -> Bool {
+  (@missing + @unfit).any(name => to.shares(name)) or not @unmapped.is_empty()
+}
+
 fn Plan.fill(edit self, name: Str, rule: Rule, status: Str, value: Text?) {
   @statuses.add(status)
   if value is some(text) and rule.fits(text) {
@@ -79,7 +83,7 @@ fn Plan.add_fields(edit self, from: Country, to: Country, mapping: Mapping, choi
     } else if choice is none
         and from.shares(reading.from)
         and from.file.fields.get(reading.from) is some(value)
-        and (to.shares(name) or former is none) {
+        and (to.shares(name) or to.number is none) {
       status = if reading.values is none { "carried" } else { "translated" }
       @fill(
         name,
@@ -87,7 +91,9 @@ fn Plan.add_fields(edit self, from: Country, to: Country, mapping: Mapping, choi
         status,
         if reading.values is some(words) { words.get(value) } else { value },
       )
-      @tell_both("{name} is {status} from {reading.from}, and fits: {@file.fields.has(name)}")
+      @tell_both(
+        "{name} is {if @file.fields.has(name) { status } else { "unfit" }} from {reading.from}"
+      )
     } else if choice is none and former is some(value) {
       @fill(name, rule, "restored", value)
     } else if rule.required {

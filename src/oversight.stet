@@ -8,7 +8,7 @@ import server/owned
 import server/verbs { Verbs }
 import ./access { Headquarters }
 import ./files
-import ./transfers { Transfer }
+import ./transfers { Side, Transfer }
 
 pub fn add_routes(edit router: http.Router<Text>) {
   router.query("GET /stalled-transfers", list_stalled)
@@ -34,9 +34,12 @@ fn describe(edit tx: Tx, transfer: Transfer) -> Stalled {
   blockers = proposal.plan.blockers()
   signed = transfer.sign_offs.value.standing(proposal)
 
-  // Nobody can sign a blocked transfer, and it's the destination that can clear every blocker.
+  // A side can't sign while it's shown a blocker, and it's the destination that can clear them all.
   var waiting_for = List<Text>()
-  if blockers.is_empty() and signed.source is none { waiting_for.push(source) }
+  if Side.source.blockers(proposal).is_empty() and signed.source is none {
+    waiting_for.push(source)
+  }
+
   if signed.destination is none { waiting_for.push(destination) }
 
   Stalled {

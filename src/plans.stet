@@ -20,7 +20,7 @@ pub data Facts {
   offered: Export,
   rules: Rulebook,
   entries: Mapping,
-  former: Map<FieldName, Value>,  // It's empty unless the worker is returning.
+  former: Map<FieldName, Value>?,  // It's none unless the worker is returning.
   choices: Choices,
 }
 
@@ -41,7 +41,7 @@ pub spec fn Plan.is_ready(self) -> Bool {
 // The only places that a value of the new file may come from.
 pub spec fn Facts.may_give(self, name: FieldName, value: Value) -> Bool {
   (@choices.fields.get(name) is some(:supply(given)) and given.value == value)
-    or @former.get(name) == value
+    or (@former is some(fields) and fields.get(name) == value)
     or (@offered.fields.get(field_plan.source_name(name, @entries)) is some(original)
       and field_plan.converted(name, @entries, original) == value)
 }
@@ -54,7 +54,7 @@ pub spec fn Facts.calls_for(self, name: FieldName, outcome: field_plan.Outcome) 
       rule,
       @offered,
       @entries,
-      @former.get(name),
+      @former,
       @choices.fields.get(name),
     )
 }
@@ -129,7 +129,7 @@ pub fn build(facts: Facts) -> Plan {
       rule,
       facts.offered,
       facts.entries,
-      facts.former.get(name),
+      facts.former,
       facts.choices.fields.get(name),
     )
     if outcome.value() is some(value) { values[name] = value }
@@ -150,18 +150,13 @@ pub fn build(facts: Facts) -> Plan {
 pub data Blockers {
   missing_fields: List<FieldName> = [],
   unfit_fields: List<FieldName> = [],  // They need translating, or are in the wrong format.
-  // Others that are missing or unfit, whose names the reader may not see.
-  unnamed_fields: Size = 0,
   allowances: List<AllowanceCode> = [],
 }
 
 pub Blockers is Json
 
 pub fn Blockers.is_empty(self) -> Bool {
-  @missing_fields.is_empty()
-    and @unfit_fields.is_empty()
-    and @unnamed_fields == 0
-    and @allowances.is_empty()
+  @missing_fields.is_empty() and @unfit_fields.is_empty() and @allowances.is_empty()
 }
 
 pub fn Plan.blockers(self) -> Blockers {

@@ -71,7 +71,7 @@ pub fn facts_for_france(choices: Str = `{}`, details: Str = german_details) -> F
     offered: border.export_of(json.decode<Rulebook>(german_rules), json.decode<Details>(details)),
     rules: json.decode<Rulebook>(french_rules),
     entries: json.decode<Mapping>(german_to_french),
-    former: Map(),
+    former: none,
     choices: json.decode<Choices>(choices),
   }
 }

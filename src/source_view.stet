@@ -101,11 +101,13 @@ pub fn of(plan: Plan, own_fields: [FieldName]) -> SourceView {
   }
 }
 
-// To name one of the destination's local fields could tell that a former file has a value for it.
+// Even a count of the destination's local fields could tell what a former file has in them.
 pub fn blockers(all: Blockers, destination: Rulebook) -> Blockers {
-  missing_fields = all.missing_fields.filter(name => destination.fields[name].sharing is :shareable)
-  unfit_fields = all.unfit_fields.filter(name => destination.fields[name].sharing is :shareable)
-  unnamed_fields =
-    all.missing_fields.size + all.unfit_fields.size - missing_fields.size - unfit_fields.size
-  Blockers { missing_fields, unfit_fields, unnamed_fields, allowances: all.allowances }
+  Blockers {
+    missing_fields: all.missing_fields.filter(
+      name => destination.fields[name].sharing is :shareable
+    ),
+    unfit_fields: all.unfit_fields.filter(name => destination.fields[name].sharing is :shareable),
+    allowances: all.allowances,
+  }
 }

@@ -13,8 +13,8 @@ test "the source sees what leaves and what stays, and nothing that the destinati
   expect json.encode(plan).contains("2A 118") and not json.encode(view).contains("2A 118")
 }
 
-test "the destination's local fields are only counted among the blockers" {
+test "the destination's local fields are left out of the source's blockers" {
   all = Blockers { missing_fields: ["email"], unfit_fields: ["nir", "situation"] }
   expect blockers(all, facts_for_france().rules)
-    == Blockers { missing_fields: ["email"], unfit_fields: ["situation"], unnamed_fields: 1 }
+    == Blockers { missing_fields: ["email"], unfit_fields: ["situation"] }
 }

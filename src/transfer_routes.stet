@@ -225,7 +225,7 @@ fn sign_off(me: Coordinator, edit tx: Tx, id: Uuid, seen: Seen) -> View {
     fail error.conflict("the transfer has changed since that version", code: "changed")
   }
 
-  if not proposal.plan.blockers().is_empty() {
+  if not side.blockers(proposal).is_empty() {
     fail error.conflict("the transfer still has blockers", code: "blocked")
   }
 

@@ -54,15 +54,10 @@ pub fn of_open(
   var view = heading(transfer, proposal.move.name)
   view.version = side.version(proposal)
   view.sign_offs = signatures(transfer.sign_offs.value.standing(proposal))
+  view.blockers = side.blockers(proposal)
   match side {
-    :source => {
-      view.blockers = source_view.blockers(proposal.plan.blockers(), proposal.rules)
-      view.outgoing = source_view.of(proposal.plan, source_fields)
-    }
-    :destination => {
-      view.blockers = proposal.plan.blockers()
-      view.incoming = proposal.plan
-    }
+    :source => view.outgoing = source_view.of(proposal.plan, source_fields)
+    :destination => view.incoming = proposal.plan
   }
 
   view
@@ -113,7 +108,7 @@ pub proof fn source_terms_cover_its_view(
   now: Proposal,
   source_fields: [FieldName],
 ) {
-  require signed.plan.is_ready() and now.plan.is_ready()
+  require Side.source.blockers(signed).is_empty() and Side.source.blockers(now).is_empty()
   require approvals.source_terms(signed.move, signed.offered, signed.plan)
     == approvals.source_terms(now.move, now.offered, now.plan)
 

@@ -8,7 +8,7 @@ import ./approvals { Approval, Move, Proposal, SignOffs }
 import ./border
 import ./files
 import ./names { FieldName }
-import ./plans { Choices, Facts, Plan }
+import ./plans { Blockers, Choices, Facts, Plan }
 import ./rulebook { Details }
 import ./setup
 import ./source_view { SourceView }
@@ -45,6 +45,12 @@ pub fn Transfer.side_of(self, country: Str) -> Side {
 
 pub fn Side.version(self, proposal: Proposal) -> Text {
   if self is :source { proposal.source_version } else { proposal.destination_version }
+}
+
+// What this side is shown of the blockers, which is also what stops it from signing.
+pub fn Side.blockers(self, proposal: Proposal) -> Blockers {
+  all = proposal.plan.blockers()
+  if self is :source { source_view.blockers(all, proposal.rules) } else { all }
 }
 
 fn source_file(edit tx: Tx, transfer: Transfer) -> Details {
@@ -88,11 +94,7 @@ pub fn facts_of(edit tx: Tx, transfer: Transfer) -> Facts {
     any files.details_of(_, keeper, worker) returned found {
       keeper.id == transfer.destination
         and worker == transfer.worker
-        and if found is some(details) {
-          identical(result.former, details.fields)
-        } else {
-          result.former.is_empty()
-        }
+        and identical(result.former, found?.fields)
     }
   }
 
@@ -104,7 +106,7 @@ pub fn facts_of(edit tx: Tx, transfer: Transfer) -> Facts {
     offered: border.export_of(source_rules, source_file(edit tx, transfer)),
     rules: setup.rulebook_of(edit tx, destination),
     entries: setup.mapping_of(edit tx, destination, transfer.source),
-    former: files.details_of(edit tx, destination, transfer.worker)?.fields else Map(),
+    former: files.details_of(edit tx, destination, transfer.worker)?.fields,
     choices: transfer.choices.value,
   }
 }

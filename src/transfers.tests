@@ -83,6 +83,17 @@ test "an unmapped allowance blocks both sign-offs" {
   })
 }
 
+test "a missing local field only stops the destination from signing" {
+  with_server(() => {
+    (de, fr, path) = ready_sample_transfer()
+    _ = fr.delete("{path}/fields/nir")
+    expect sign(de, path).text_at("state") == "open" and refusal(sign(fr, path)) == "409 blocked"
+
+    _ = supply(fr, path, "nir", "2 85 12 2A 118")
+    expect sign(fr, path).text_at("state") == "completed"
+  })
+}
+
 test "a sign-off lapses when the plan changes, and only then" {
   with_server(() => {
     (de, fr, path) = ready_sample_transfer()
