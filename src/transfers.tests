@@ -75,6 +75,25 @@ test "France can't tell which returning worker's German file has a religion" {
   })
 }
 
+test "the source can't work out a replacement's amount by trying a huge allowance" {
+  with_server(() => {
+    (de, fr, path) = ready_sample_transfer()
+    _ = edit_file(de, "W1", german_details.replace("120.50", "999999999900"))
+    replacement = `{"action":"replace","to":"REPAS","amount":100}`
+    expect fr.put("{path}/allowances/AUTO", replacement).json_at("blockers.allowances") == "[]"
+    seen = de.get(path).body
+
+    // One more cent takes the total over a trillion.
+    over = fr.put("{path}/allowances/AUTO", replacement.replace("100", "100.01"))
+    expect over.json_at("blockers.allowances") == `["ESSEN"]`
+    expect de.get(path).body == seen
+    expect sign(de, path).text_at("state") == "open" and refusal(sign(fr, path)) == "409 blocked"
+
+    _ = fr.put("{path}/allowances/AUTO", replacement)
+    expect sign(fr, path).text_at("state") == "completed"
+  })
+}
+
 test "an unmapped allowance blocks both sign-offs" {
   with_server(() => {
     (de, fr, path) = ready_sample_transfer()
