@@ -1,12 +1,14 @@
 // The source mustn't be able to tell the destination's secrets apart, whatever it puts in its own
 // file. Each test here tries every small case in two worlds, which differ only in a secret.
+import ./allowance_plan { Removal, Replacement }
 import ./approvals { SignOff }
 import ./border
 import ./field_plan { Choice, Domestic }
-import ./mapping { FieldMapping, Mapping }
+import ./mapping { AllowanceMapping, FieldMapping, Mapping, Rate }
+import ./names { AllowanceCode }
 import ./plans { Choices, Facts }
-import ./rulebook { Details, FieldRule, Rulebook, Value }
-import ./samples { german_rules, to_france }
+import ./rulebook { Amount, Details, FieldRule, Rulebook, Value }
+import ./samples { french_rules, german_rules, to_france }
 
 // What the source is shown if the destination signs, and the source then changes its file to this.
 fn shown_after_probe(facts: Facts, probe: Details) -> View {
@@ -72,4 +74,46 @@ test "the source can't tell what a former file has in a local field, or whether 
   other = Facts { ..one, former: any_fields() }
   probe = Details { fields: any_fields(), allowances: Map() }
   expect shown_after_probe(one, probe) == shown_after_probe(other, probe)
+}
+
+type Route = unmapped | mapped | replaced | dropped
+
+const codes: List<AllowanceCode> = ["AUTO", "ESSEN"]
+
+// The worker has both allowances, and each that's granted ends up under the same code.
+fn facts_with_amounts(routes: [Route], rate: Rate, amount: Amount) -> Facts {
+  var entries = Mapping {}, choices = Choices {}, held = Map<AllowanceCode, Amount>()
+  for at, code in codes {
+    held[code] = 1
+    match routes[at] {
+      :unmapped => {}
+      :mapped => entries.allowances[code] = AllowanceMapping { to: "REPAS", rate }
+      :replaced =>
+        choices.allowances[code] = :replace(Replacement { to: "REPAS", amount, by: "fred" })
+      :dropped => choices.allowances[code] = :drop(Removal { by: "fred" })
+    }
+  }
+
+  Facts {
+    offered: export_of(Details { fields: Map(), allowances: held }),
+    rules: json.decode<Rulebook>(french_rules),
+    entries,
+    former: none,
+    choices,
+  }
+}
+
+test "the source can't tell a mapping's rate or a replacement's amount" {
+  routes = [each(Route.all), each(Route.all)]
+  rate: Rate = each(0.00000001, 1, 10_000_000)
+  amount: Amount = each(0, 1, 1_000_000_000_000)
+
+  var probe = Details { fields: Map(), allowances: Map() }
+  for code in codes {
+    tried: Amount? = each(none, 1, 1_000_000_000_000)
+    if tried is some(held) { probe.allowances[code] = held }
+  }
+
+  expect shown_after_probe(facts_with_amounts(routes, rate, amount), probe)
+    == shown_after_probe(facts_with_amounts(routes, 1, 1), probe)
 }
