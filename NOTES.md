@@ -6,7 +6,6 @@
 - **What is private from headquarters?** Here it's every value, amount, field name and allowance code, since a code such as DISABILITY says enough by itself. Headquarters sees the worker's id and name, and counts of what blocks the transfer.
 - **Can an allowance be local?** The spec only marks fields. So the destination sees the code and amount of each of the worker's allowances, even one that's then dropped.
 - **Should the source's sign-off lapse when one of its own local fields is added, changed or removed?** Here it doesn't, though its list of what stays behind may change. The destination would see the lapse, and so learn of the change.
-- **Must a rate or a replacement's amount be secret from the source?** Here it's never shown. But the source sees when a total would pass a trillion, so it could work one out by trying huge allowances in its own file. The destination would be shown those allowances.
 - **When is a transfer stalled?** Here it's after 7 days in which nobody has acted on it. Headquarters can ask for another number of days.
 - **When does a transfer take effect?** Here it's at the second sign-off. There are no future dates.
 - **What about a worker who leaves the company?** The spec gives each worker exactly one home, so nothing ends an employment or deletes a file.
@@ -28,8 +27,8 @@
 - Amounts have two decimal places, and a half rounds to even. Allowances that end up under one code are added. An amount over a trillion blocks the transfer.
 - An open transfer follows every change to the file, the rulebooks and the mapping. A side's sign-off counts only while its version is the one that it signed. A version is for one worker and one pair of countries, and the source's covers every shareable value, even one that the destination doesn't take. Changing a local value never changes the other side's version, unless it changes which of the source's fields are used.
 - A lapsed sign-off counts again if the change is undone before either side signs anew.
-- The source isn't shown the new file's values or amounts. Of the destination's local fields, it only learns which of them take one of its own, at a first arrival.
-- A side can sign once it's shown no blockers. The source isn't shown those in the destination's local fields, so it may sign while the destination still can't.
+- The source isn't shown the new file's values or amounts, or a mapping's rates. Of the destination's local fields, it only learns which of them take one of its own, at a first arrival.
+- A side can sign once it's shown no blockers. The source isn't shown those in the destination's local fields, or an amount that's too large, so it may sign while the destination still can't.
 - A completed transfer keeps what was signed. A canceled one shows no values.
 - Opening a transfer, changing a choice or a decision, and a new sign-off restart its idle time. Nothing else does.
 - A new rulebook leaves stored files alone until they're next saved. A field that it no longer lists is treated as local.

@@ -14,19 +14,31 @@ pub data Removal { by: Text }
 // An allowance of the destination's, in its currency.
 pub data Grant { to: AllowanceCode, amount: Amount }
 
-pub type Outcome = mapped(Grant) | replaced(Replacement) | dropped(Removal) | unmapped | too_large
-pub Outcome is Json { tag = :member("status") }
+// Where an allowance would go if the total weren't too large. `by` is for a replacement.
+pub data Excess { to: AllowanceCode, by: Text? = none }
+
+pub type Outcome =
+  | mapped(Grant)
+  | replaced(Replacement)
+  | dropped(Removal)
+  | unmapped
+  | over_limit(Excess)
+
+pub Outcome is Json {
+  tag = :member("status")
+  removed = ["too_large"]
+}
 
 // What it adds to the new file.
 pub fn Outcome.grant(self) -> Grant? {
   match self {
     :mapped(grant) => grant
     :replaced(replacement) => Grant { to: replacement.to, amount: replacement.amount }
-    :dropped(_) | :unmapped | :too_large => none
+    :dropped(_) | :unmapped | :over_limit(_) => none
   }
 }
 
-pub fn Outcome.blocks(self) -> Bool { self is :unmapped | :too_large }
+pub fn Outcome.blocks(self) -> Bool { self is :unmapped | :over_limit(_) }
 
 // A mapping or a replacement no longer counts once the destination has retired its code.
 fn decide(
@@ -51,8 +63,9 @@ fn decide(
       entry = entries.allowances.get(code) else return :unmapped
       if not rules.allowances.has(entry.to) { return :unmapped }
       exact: Money = amount
-      converted = exact.mul(entry.rate, :half_even) else return :too_large
-      :mapped(Grant { to: entry.to, amount: Amount.of(converted) else return :too_large })
+      over_limit: Outcome = :over_limit(Excess { to: entry.to })
+      converted = exact.mul(entry.rate, :half_even) else return over_limit
+      :mapped(Grant { to: entry.to, amount: Amount.of(converted) else return over_limit })
     }
   }
 }
@@ -82,7 +95,7 @@ pub spec fn is_authorized(
     :replaced(replacement) =>
       decisions.get(code) is some(:replace(decided)) and decided == replacement
     :dropped(removal) => decisions.get(code) is some(:drop(decided)) and decided == removal
-    :unmapped | :too_large => false
+    :unmapped | :over_limit(_) => false
   }
 }
 
@@ -105,13 +118,13 @@ pub spec fn has_to_block(
   match decisions.get(code) {
     some(:drop(_)) => false
     some(:replace(replacement)) => if rules.allowances.has(replacement.to) {
-      outcome is :too_large
+      outcome == :over_limit(Excess { to: replacement.to, by: replacement.by })
         and replacement.amount.units > trillion - cents_under(totals, replacement.to)
     } else {
       outcome is :unmapped
     }
     none => if entries.allowances.get(code) is some(entry) and rules.allowances.has(entry.to) {
-      outcome is :too_large
+      outcome == :over_limit(Excess { to: entry.to })
         and amount.units * entry.rate.units
           > (trillion - cents_under(totals, entry.to)) * 100_000_000
     } else {
@@ -126,7 +139,7 @@ pub spec fn Outcome.cents_for(self, to: AllowanceCode) -> Int? {
   match self {
     :mapped(grant) => if grant.to == to { grant.amount.units } else { none }
     :replaced(replacement) => if replacement.to == to { replacement.amount.units } else { none }
-    :dropped(_) | :unmapped | :too_large => none
+    :dropped(_) | :unmapped | :over_limit(_) => none
   }
 }
 
@@ -196,7 +209,8 @@ pub fn convert(
       if Amount.of(so_far + grant.amount) is some(total) {
         totals[grant.to] = total
       } else {
-        outcome = :too_large
+        by: Text? = if outcome is :replaced(replacement) { replacement.by } else { none }
+        outcome = :over_limit(Excess { to: grant.to, by })
       }
     }
 

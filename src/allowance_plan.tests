@@ -46,7 +46,7 @@ test "a retired code blocks both its mapping and its replacement" {
 test "an amount that grows too large blocks" {
   entries = german_to_french.replace("0.5", each("1", "2", "10000000"))
   outcomes = converted(`{"AUTO":400,"BAHN":1000000000000}`, car_replaced, entries).outcomes
-  expect outcomes.get("BAHN") == :too_large
+  expect outcomes.get("BAHN") == :over_limit(Excess { to: "TRANSPORT" })
 }
 
 test "a total of exactly a trillion is allowed, and a cent more isn't" {
@@ -54,5 +54,5 @@ test "a total of exactly a trillion is allowed, and a cent more isn't" {
   expect json.encode(converted(`{"AUTO":400,"BAHN":999999999930}`, car_replaced, entries).totals)
     == `{"TRANSPORT":1000000000000.00}`
   over = converted(`{"AUTO":400,"BAHN":999999999930.01}`, car_replaced, entries)
-  expect over.outcomes.get("BAHN") == :too_large
+  expect over.outcomes.get("BAHN") == :over_limit(Excess { to: "TRANSPORT" })
 }

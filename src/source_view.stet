@@ -17,31 +17,45 @@ pub SourceView is Json
 pub type Passage = carried | translated | needs_translating
 pub data Departure { from: FieldName, to: FieldName, status: Passage }
 
-pub type Status = mapped | replaced | dropped | unmapped | too_large
+pub type Status = mapped | replaced | dropped | unmapped
+pub Status is Json { removed = ["too_large"] }
+
 pub data Fate { status: Status, to: AllowanceCode? = none, by: Text? = none }
 
+// An allowance that's too large is shown as if it weren't. Otherwise the source could work out the
+// destination's amounts, by trying huge ones in its own file.
 fn fate_of(outcome: allowance_plan.Outcome) -> Fate {
   match outcome {
     :mapped(grant) => Fate { status: :mapped, to: grant.to }
     :replaced(replacement) => Fate { status: :replaced, to: replacement.to, by: replacement.by }
     :dropped(removal) => Fate { status: :dropped, by: removal.by }
     :unmapped => Fate { status: :unmapped }
-    :too_large => Fate { status: :too_large }
+    :over_limit(excess) => Fate {
+      status: if excess.by is none { :mapped } else { :replaced },
+      to: excess.to,
+      by: excess.by,
+    }
   }
+}
+
+spec fn Fate.is_excess(self, outcome: allowance_plan.Outcome) -> Bool {
+  outcome is :over_limit(excess) and @to == excess.to and @by == excess.by
 }
 
 spec fn Fate.tells(self, outcome: allowance_plan.Outcome) -> Bool {
   match @status {
-    :mapped => outcome is :mapped(grant) and @to == grant.to and @by is none
-    :replaced => outcome is :replaced(given) and @to == given.to and @by == given.by
+    :mapped =>
+      @by is none and ((outcome is :mapped(grant) and @to == grant.to) or @is_excess(outcome))
+    :replaced => @by is not none
+      and ((outcome is :replaced(given) and @to == given.to and @by == given.by)
+        or @is_excess(outcome))
     :dropped => outcome is :dropped(removal) and @to is none and @by == removal.by
     :unmapped => outcome is :unmapped and @to is none and @by is none
-    :too_large => outcome is :too_large and @to is none and @by is none
   }
 }
 
 pub fn fates(plan: Plan) -> Map<AllowanceCode, Fate> {
-  // The source is told what really becomes of each allowance.
+  // The source is told where each allowance really goes, and on whose word.
   claim every code: AllowanceCode {
     if plan.allowances.get(code) is some(outcome) {
       result.get(code) is some(fate) and fate.tells(outcome)
@@ -101,13 +115,15 @@ pub fn of(plan: Plan, own_fields: [FieldName]) -> SourceView {
   }
 }
 
-// Even a count of the destination's local fields could tell what a former file has in them.
-pub fn blockers(all: Blockers, destination: Rulebook) -> Blockers {
+// It leaves out the allowances that are too large, and the destination's local fields. Even a count
+// of those could tell what a former file has in them.
+pub fn blockers(plan: Plan, destination: Rulebook) -> Blockers {
+  all = plan.blockers()
   Blockers {
     missing_fields: all.missing_fields.filter(
       name => destination.fields[name].sharing is :shareable
     ),
     unfit_fields: all.unfit_fields.filter(name => destination.fields[name].sharing is :shareable),
-    allowances: all.allowances,
+    allowances: all.allowances.filter(code => plan.allowances[code] is :unmapped),
   }
 }

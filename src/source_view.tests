@@ -14,7 +14,10 @@ test "the source sees what leaves and what stays, and nothing that the destinati
 }
 
 test "the destination's local fields are left out of the source's blockers" {
-  all = Blockers { missing_fields: ["email"], unfit_fields: ["nir", "situation"] }
-  expect blockers(all, facts_for_france().rules)
-    == Blockers { missing_fields: ["email"], unfit_fields: ["situation"] }
+  facts =
+    facts_for_france(details: `{"fields": {"familienstand": "ledig"}, "allowances": {"AUTO": 1}}`)
+  plan = plans.build(facts)
+  expect plan.blockers().missing_fields == ["email", "nir"]
+  expect blockers(plan, facts.rules)
+    == Blockers { missing_fields: ["email"], unfit_fields: ["situation"], allowances: ["AUTO"] }
 }

@@ -49,8 +49,10 @@ pub fn Side.version(self, proposal: Proposal) -> Text {
 
 // What this side is shown of the blockers, which is also what stops it from signing.
 pub fn Side.blockers(self, proposal: Proposal) -> Blockers {
-  all = proposal.plan.blockers()
-  if self is :source { source_view.blockers(all, proposal.rules) } else { all }
+  match self {
+    :source => source_view.blockers(proposal.plan, proposal.rules)
+    :destination => proposal.plan.blockers()
+  }
 }
 
 fn source_file(edit tx: Tx, transfer: Transfer) -> Details {
