@@ -1,8 +1,9 @@
 import server/scenarios { day, move_clock }
 import ./helpers {
-  add_headquarters, admin, drop_allowance, hire, open_sample_transfer, request_transfer, sign,
-  supply, with_server,
+  add_headquarters, admin, drop_allowance, hire, open_sample_transfer, ready_sample_transfer,
+  request_transfer, sign, supply, with_server,
 }
+import ./samples { french_details, french_rules }
 
 with scenarios
 
@@ -35,6 +36,26 @@ test "a transfer is stalled after a week in which nobody has moved it along" {
 
     _ = sign(de, path)
     expect hq.get("/stalled-transfers?days=0").int_at("items.size") == 0
+  })
+}
+
+test "a transfer waits for a destination that has run out of numbers, even if it has signed" {
+  with_server(() => {
+    (de, fr, path) = ready_sample_transfer()
+    hq = add_headquarters()
+    _ = (fr.put("/rulebook", french_rules.replace("F###", "F#")), sign(fr, path))
+    for n in 1..=9 { expect hire(fr, "F{n}", french_details).status() == 201 }
+
+    stalled = hq.get("/stalled-transfers?days=0")
+    expect stalled.json_at("items.0.waiting_for") == `["FR"]`
+    expect stalled.json_at("items.0.blockers.out_of_numbers") == "true"
+    for side in [de, fr] {
+      expect side.get(path).json_at("blockers.out_of_numbers") == "true"
+    }
+
+    _ = fr.put("/rulebook", french_rules)
+    expect hq.get("/stalled-transfers?days=0").json_at("items.0.waiting_for") == `["DE"]`
+    expect sign(de, path).text_at("state") == "completed"
   })
 }
 
