@@ -54,8 +54,17 @@ fn Career.new_value(edit self, by: Int) -> Text {
 
 // ## What a country does at home
 
+fn Career.hire_colleagues(edit self, by: Int, count: Int) {
+  expect @clients[by].put("/rulebook", json.encode(@countries[by].rules)).status() == 200
+  for n in 0..count {
+    expect hire(@clients[by], "{codes[by]}{n}", json.encode(File {})).status() == 201
+  }
+
+  @countries[by].colleagues = count
+}
+
 fn Career.write_rulebook(edit self, by: Int) {
-  number_format = "{codes[by]}{@rng.below(100)}/#"
+  number_format = "{codes[by]}{@rng.below(100)}/{@pick(["#", "##"])}"
   var rules = Rules { number_format, fields: Map(), allowances: Map() }
   for name in field_names {
     if @rng.chance(0.1) { continue }
@@ -233,7 +242,7 @@ fn Career.complete(edit self, move: Move) {
   @reached.add_all(plan.statuses)
   edit destination = @countries[move.to]
   destination.file = plan.file
-  destination.number = destination.number else destination.rules.number_format.replace("#", "1")
+  destination.number = destination.number_on_arrival()
   for side in [@home, move.to] { _ = @look(side, move.path) }
   @home = move.to
   @move = none
@@ -326,7 +335,17 @@ fn Career.check_transfer(edit self, hq: TestClient) {
     if source.shares(name) { @knowers.get_or_insert(value, Set()).add(move.to) }
   }
 
+  // Headquarters is only told to chase a side whose sign-off is needed, and which can get it done.
   plan = @plan(move)
+  var awaited = List<Text>()
+  if not @has_signed(move, @home) and not plan.blocks_source(@countries[move.to]) {
+    awaited.push(codes[@home])
+  }
+
+  if not @has_signed(move, move.to) { awaited.push(codes[move.to]) }
+  expect names_at(stalled, "items.0.waiting_for") == awaited.sorted()
+  if plan.out_of_numbers { @reached.add("numberless") }
+
   (leaving, arriving) = (@look(@home, move.path), @look(move.to, move.path))
   expect json.decode<File>(arriving.json_at("incoming.new_file")) == plan.file
   expect names_at(arriving, "blockers.missing_fields") == plan.missing.sorted()
@@ -354,11 +373,17 @@ test "a random career agrees with the model" {
     }
 
     hq = add_headquarters()
-    for at in 0..3 { career.write_rulebook(at) }
+
+    // Once the worker is hired, no country has a one-digit number left.
+    for at in 0..3 {
+      career.hire_colleagues(at, if at == 0 { 8 } else { 9 })
+      career.write_rulebook(at)
+    }
+
     file = career.edited_file(0)
     expect hire(career.clients[0], "W", json.encode(file)).status() == 201
     career.countries[0].file = file
-    career.countries[0].number = career.countries[0].rules.number_format.replace("#", "1")
+    career.countries[0].number = career.countries[0].number_on_arrival()
 
     for _ in 0..600 {
       career.act()
@@ -368,6 +393,6 @@ test "a random career agrees with the model" {
 
     // "restored" means that the worker has returned somewhere.
     expect career.reached.keys().sorted().join(" ")
-      == "blocked carried dropped lapsed mapped replaced restored stale supplied translated"
+      == "blocked carried dropped lapsed mapped numberless replaced restored stale supplied translated"
   })
 }

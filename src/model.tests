@@ -24,6 +24,15 @@ pub data Country {
   mappings: Map<Int, Mapping> = Map(),
   file: File = File {},
   number: Text? = none,  // once the worker has been here
+  colleagues: Int = 0,   // how many others have been given a number
+}
+
+// The number that the worker would have here. A format's digits are all at its end.
+pub fn Country.number_on_arrival(self) -> Text? {
+  if @number is some(number) { return number }
+  width = @rules.number_format.count("#")
+  digits = (@colleagues + 1).zero_pad(width)
+  if digits.size > width { none } else { @rules.number_format.replace("#", "") + digits }
 }
 
 pub fn Country.shares(self, name: Str) -> Bool {
@@ -41,16 +50,17 @@ pub data Plan {
   missing: List<Text> = [],
   unfit: List<Text> = [],
   unmapped: List<Text> = [],
+  out_of_numbers: Bool = false,
   statuses: Set<Text> = Set(),
   // What the source and the destination would be agreeing to, as a line for each fact.
   source_terms: Set<Text> = Set(),
   destination_terms: Set<Text> = Set(),
 }
 
-pub fn Plan.is_blocked(self) -> Bool { @missing.size + @unfit.size + @unmapped.size > 0 }
+pub fn Plan.is_blocked(self) -> Bool { @missing.size + @unfit.size + @unmapped.size > 0 or @out_of_numbers }
 
 pub fn Plan.blocks_source(self, to: Country) -> Bool {
-  (@missing + @unfit).any(name => to.shares(name)) or not @unmapped.is_empty()
+  (@missing + @unfit).any(name => to.shares(name)) or not @unmapped.is_empty() or @out_of_numbers
 }
 
 fn Plan.fill(edit self, name: Str, rule: Rule, status: Str, value: Text?) {
@@ -129,7 +139,7 @@ fn Plan.add_allowances(edit self, from: Country, to: Country, mapping: Mapping, 
 }
 
 pub fn plan(from: Country, to: Country, mapping: Mapping, choices: Choices) -> Plan {
-  var planned = Plan {}
+  var planned = Plan { out_of_numbers: to.number_on_arrival() is none }
   planned.add_fields(from, to, mapping, choices)
   planned.add_allowances(from, to, mapping, choices)
   if planned.is_blocked() { planned.destination_terms.add("it's blocked") }
