@@ -32,7 +32,7 @@
 - A completed transfer keeps what was signed. A canceled one shows no values.
 - Opening a transfer, changing a choice or a decision, and a new sign-off restart its idle time. Nothing else does.
 - A new rulebook leaves stored files alone until they're next saved. A field that it no longer lists is treated as local.
-- The service assigns local numbers, counting from 1. If a format runs out, a hire or a first arrival is refused until it's widened. A returning worker keeps their number even if the format has changed.
+- The service assigns local numbers, counting from 1. If a format runs out, a hire is refused and a first arrival is blocked until it's widened. A returning worker keeps their number even if the format has changed.
 - A worker's id and name are company-wide. Any coordinator can learn that an id is taken, and a former file shows the current name. The service can't tell if one person is entered under two ids.
 - A `PUT` replaces the whole rulebook, mapping or file, and the last one wins.
 - There are no idempotency keys. Repeating a hire, a cancel, a final sign-off or the opening of a transfer that's still open gets 409.

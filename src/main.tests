@@ -352,6 +352,7 @@ fn Career.check_transfer(edit self, hq: TestClient) {
   expect names_at(arriving, "blockers.unfit_fields") == plan.unfit.sorted()
   for view in [leaving, arriving] {
     expect names_at(view, "blockers.allowances") == plan.unmapped.sorted()
+    expect view.json_at("blockers.out_of_numbers") == "{plan.out_of_numbers}"
     expect view.json_at("sign_offs").contains("source") == @has_signed(move, @home)
     expect view.json_at("sign_offs").contains("destination") == @has_signed(move, move.to)
   }
@@ -360,6 +361,12 @@ fn Career.check_transfer(edit self, hq: TestClient) {
   expect stalled.int_at("items.0.blockers.unfit_fields") == plan.unfit.size
   expect stalled.int_at("items.0.blockers.allowances") == plan.unmapped.size
 }
+
+// A career goes on until it has had all of these. "restored" means that the worker has returned.
+const milestones: List<Text> = [
+  "blocked", "carried", "dropped", "lapsed", "mapped", "numberless", "replaced", "restored",
+  "stale", "supplied", "translated",
+]
 
 test "a random career agrees with the model" {
   set_time_limit(10m)
@@ -385,14 +392,13 @@ test "a random career agrees with the model" {
     career.countries[0].file = file
     career.countries[0].number = career.countries[0].number_on_arrival()
 
-    for _ in 0..600 {
+    for step in 0..3000 {
+      if step >= 600 and career.reached.size == milestones.size { break }
       career.act()
       career.check_transfer(hq)
       career.check_files()
     }
 
-    // "restored" means that the worker has returned somewhere.
-    expect career.reached.keys().sorted().join(" ")
-      == "blocked carried dropped lapsed mapped numberless replaced restored stale supplied translated"
+    expect career.reached.keys().sorted() == milestones
   })
 }

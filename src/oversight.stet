@@ -26,7 +26,7 @@ data Stalled is Json {
   blockers: Counts,
 }
 
-data Counts { missing_fields: Int, unfit_fields: Int, allowances: Int }
+data Counts { missing_fields: Int, unfit_fields: Int, allowances: Int, out_of_numbers: Bool }
 
 fn describe(edit tx: Tx, transfer: Transfer) -> Stalled {
   Transfer { id, worker, source, destination, opened_at, .. } = transfer
@@ -55,6 +55,7 @@ fn describe(edit tx: Tx, transfer: Transfer) -> Stalled {
       missing_fields: blockers.missing_fields.size,
       unfit_fields: blockers.unfit_fields.size,
       allowances: blockers.allowances.size,
+      out_of_numbers: blockers.out_of_numbers,
     },
   }
 }

@@ -16,7 +16,7 @@ test "a transfer is stalled after a week in which nobody has moved it along" {
     move_clock(2m)
     blocked = hq.get("/stalled-transfers")
     expect blocked.json_at("items.0.blockers")
-      == `{"missing_fields":1,"unfit_fields":0,"allowances":1}`
+      == `{"missing_fields":1,"unfit_fields":0,"allowances":1,"out_of_numbers":false}`
     expect blocked.json_at("items.0.waiting_for") == `["FR"]`
     for private in ["example.com", "katholisch", "AUTO", "120.50", "nir"] {
       expect not blocked.contains(private)

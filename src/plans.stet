@@ -22,6 +22,7 @@ pub data Facts {
   entries: Mapping,
   former: Map<FieldName, Value>?,  // It's none unless the worker is returning.
   choices: Choices,
+  out_of_numbers: Bool = false,  // The worker needs a new local number, and there's none left.
 }
 
 pub data Plan {
@@ -29,13 +30,16 @@ pub data Plan {
   source_amounts: Map<AllowanceCode, Amount>,
   allowances: Map<AllowanceCode, allowance_plan.Outcome>,
   new_file: Details,
+  out_of_numbers: Bool = false,
 }
 
-pub Plan is Json
+// A version is a hash of this text, so writing a new field's default would lapse every sign-off.
+pub Plan is Json { omits_defaults = true }
 
 pub spec fn Plan.is_ready(self) -> Bool {
   (every _, outcome in @fields { not outcome.blocks() })
     and (every _, outcome in @allowances { not outcome.blocks() })
+    and not @out_of_numbers
 }
 
 // The only places that a value of the new file may come from.
@@ -61,6 +65,7 @@ pub spec fn Facts.calls_for(self, name: FieldName, outcome: field_plan.Outcome) 
 
 pub fn build(facts: Facts) -> Plan {
   claim if result.is_ready() { facts.rules.is_met_by(result.new_file) }
+  claim result.out_of_numbers == facts.out_of_numbers
 
   // Each of the destination's fields is decided by the rules, and no value is made up.
   claim every name, _ in facts.rules.fields { result.fields.has(name) }
@@ -143,6 +148,7 @@ pub fn build(facts: Facts) -> Plan {
     source_amounts: held,
     allowances: conversion.outcomes,
     new_file: Details { fields: values, allowances: conversion.totals },
+    out_of_numbers: facts.out_of_numbers,
   }
 }
 
@@ -151,18 +157,19 @@ pub data Blockers {
   missing_fields: List<FieldName> = [],
   unfit_fields: List<FieldName> = [],  // They need translating, or are in the wrong format.
   allowances: List<AllowanceCode> = [],
+  out_of_numbers: Bool = false,  // The destination has to widen its number format.
 }
 
 pub Blockers is Json
 
 pub fn Blockers.is_empty(self) -> Bool {
-  @missing_fields.is_empty() and @unfit_fields.is_empty() and @allowances.is_empty()
+  @missing_fields.is_empty() and @unfit_fields.is_empty() and @allowances.is_empty() and not @out_of_numbers
 }
 
 pub fn Plan.blockers(self) -> Blockers {
   claim result.is_empty() == @is_ready()
 
-  var found = Blockers {}
+  var found = Blockers { out_of_numbers: @out_of_numbers }
   for name, outcome in @fields {
     if outcome is :missing {
       found.missing_fields.push(name)

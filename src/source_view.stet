@@ -125,5 +125,6 @@ pub fn blockers(plan: Plan, destination: Rulebook) -> Blockers {
     ),
     unfit_fields: all.unfit_fields.filter(name => destination.fields[name].sharing is :shareable),
     allowances: all.allowances.filter(code => plan.allowances[code] is :unmapped),
+    out_of_numbers: all.out_of_numbers,
   }
 }

@@ -14,7 +14,7 @@ test "each side sees its own part of a transfer, and a third country sees none" 
     (leaving, arriving) = (de.get(path), fr.get(path))
     expect arriving.text_at("incoming.new_file.fields.situation") == "marié"
     expect arriving.json_at("blockers")
-      == `{"missing_fields":["nir"],"unfit_fields":[],"allowances":["AUTO"]}`
+      == `{"missing_fields":["nir"],"unfit_fields":[],"allowances":["AUTO"],"out_of_numbers":false}`
     expect not arriving.contains("steuer_id") and not arriving.contains("katholisch")
     expect leaving.json_at("outgoing.stays_behind") == `["religion","steuer_id"]`
     expect not leaving.contains("incoming") and not leaving.contains("nir")

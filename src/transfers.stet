@@ -8,6 +8,7 @@ import ./approvals { Approval, Move, Proposal, SignOffs }
 import ./border
 import ./files
 import ./names { FieldName }
+import ./numbers
 import ./plans { Blockers, Choices, Facts, Plan }
 import ./rulebook { Details }
 import ./setup
@@ -104,12 +105,16 @@ pub fn facts_of(edit tx: Tx, transfer: Transfer) -> Facts {
 
   source_rules = setup.rulebook_of(edit tx, access.payroll_in_transfer(transfer.source))
   destination = access.payroll_in_transfer(transfer.destination)
+  rules = setup.rulebook_of(edit tx, destination)
+  former = files.details_of(edit tx, destination, transfer.worker)?.fields
   Facts {
     offered: border.export_of(source_rules, source_file(edit tx, transfer)),
-    rules: setup.rulebook_of(edit tx, destination),
+    rules,
     entries: setup.mapping_of(edit tx, destination, transfer.source),
-    former: files.details_of(edit tx, destination, transfer.worker)?.fields,
+    former,
     choices: transfer.choices.value,
+    out_of_numbers: former is none
+      and numbers.have_run_out(edit tx, destination, rules.number_format),
   }
 }
 

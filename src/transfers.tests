@@ -160,9 +160,9 @@ test "a destination that has run out of numbers leaves the worker where they wer
   with_server(() => {
     (de, fr, path) = ready_sample_transfer()
     _ = fr.put("/rulebook", french_rules.replace("F###", "F#"))
-    for n in 1..=9 { expect hire(fr, "F{n}", french_details).status() == 201 }
     _ = sign(de, path)
-    expect refusal(sign(fr, path)) == "409 out_of_numbers"
+    for n in 1..=9 { expect hire(fr, "F{n}", french_details).status() == 201 }
+    expect refusal(sign(fr, path)) == "409 blocked"
     expect de.get("/files/W1").text_at("standing") == "home"
 
     _ = fr.put("/rulebook", french_rules)
