@@ -57,7 +57,9 @@ pub data Plan {
   destination_terms: Set<Text> = Set(),
 }
 
-pub fn Plan.is_blocked(self) -> Bool { @missing.size + @unfit.size + @unmapped.size > 0 or @out_of_numbers }
+pub fn Plan.is_blocked(self) -> Bool {
+  @missing.size + @unfit.size + @unmapped.size > 0 or @out_of_numbers
+}
 
 pub fn Plan.blocks_source(self, to: Country) -> Bool {
   (@missing + @unfit).any(name => to.shares(name)) or not @unmapped.is_empty() or @out_of_numbers

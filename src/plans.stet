@@ -163,7 +163,10 @@ pub data Blockers {
 pub Blockers is Json
 
 pub fn Blockers.is_empty(self) -> Bool {
-  @missing_fields.is_empty() and @unfit_fields.is_empty() and @allowances.is_empty() and not @out_of_numbers
+  @missing_fields.is_empty()
+    and @unfit_fields.is_empty()
+    and @allowances.is_empty()
+    and not @out_of_numbers
 }
 
 pub fn Plan.blockers(self) -> Blockers {

@@ -101,6 +101,13 @@ pub fn facts_of(edit tx: Tx, transfer: Transfer) -> Facts {
     }
   }
 
+  // A returning worker is never held up for a number, since they have one.
+  claim if succeeds and result.out_of_numbers {
+    result.former is none and any numbers.have_run_out(_, issuer, mask) returned true {
+      issuer.id == transfer.destination and mask == result.rules.number_format
+    }
+  }
+
   claim if succeeds { identical(result.choices, transfer.choices.value) }
 
   source_rules = setup.rulebook_of(edit tx, access.payroll_in_transfer(transfer.source))
