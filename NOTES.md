@@ -6,6 +6,11 @@
 - **What is private from headquarters?** Here it's every value, amount, field name and allowance code, since a code such as DISABILITY says enough by itself. Headquarters sees the worker's id and name, and counts of what blocks the transfer.
 - **Can an allowance be local?** The spec only marks fields. So the destination sees the code and amount of each of the worker's allowances, even one that's then dropped.
 - **Should the source's sign-off lapse when one of its own local fields is added, changed or removed?** Here it doesn't, though its list of what stays behind may change. The destination would see the lapse, and so learn of the change.
+- **Should a returning worker's empty local field take the source's value?** Here it doesn't, so the destination has to supply it. The source is told which of its fields are taken, so it would learn which local fields the former file has.
+- **Should a sign-off lapse when its signer's token is revoked?** Here it stands, so the other side can still complete the transfer. To withdraw one, a coordinator has to cancel the transfer or change what was signed.
+- **Should a new number format count from 1?** Here a country's count carries on, so that DE-0001 and DE-00001 aren't two people. But after 999 hires under 2027-###, 2028-### has run out too, though none of its numbers is taken.
+- **Should a decision outlast a change to its allowance?** Here it does, even if the allowance is removed and later added again with another amount. Both sides have to sign the new amount, but nothing blocks the transfer.
+- **Is a worker's current name private?** Here it's company-wide, so a former file and a closed transfer show it, even to a destination whose transfer was canceled.
 - **When is a transfer stalled?** Here it's after 7 days in which nobody has acted on it. Headquarters can ask for another number of days.
 - **When does a transfer take effect?** Here it's at the second sign-off. There are no future dates.
 - **What about a worker who leaves the company?** The spec gives each worker exactly one home, so nothing ends an employment or deletes a file.
@@ -29,11 +34,11 @@
 - A lapsed sign-off counts again if the change is undone before either side signs anew.
 - The source isn't shown the new file's values or amounts, or a mapping's rates. Of the destination's local fields, it only learns which of them take one of its own, at a first arrival.
 - A side can sign once it's shown no blockers. The source isn't shown those in the destination's local fields, or an amount that's too large, so it may sign while the destination still can't.
-- A completed transfer keeps what was signed. A canceled one shows no values.
+- A completed transfer keeps what was signed, apart from the worker's name. A canceled one shows no values.
 - Opening a transfer, changing a choice or a decision, and a new sign-off restart its idle time. Nothing else does.
 - A new rulebook leaves stored files alone until they're next saved. A field that it no longer lists is treated as local.
-- The service assigns local numbers, counting from 1. If a format runs out, a hire is refused and a first arrival is blocked until it's widened. A returning worker keeps their number even if the format has changed.
-- A worker's id and name are company-wide. Any coordinator can learn that an id is taken, and a former file shows the current name. The service can't tell if one person is entered under two ids.
+- The service assigns local numbers, from one count for each country. If a format runs out, a hire is refused and a first arrival is blocked until it's widened. A returning worker keeps their number even if the format has changed.
+- A worker's id and name are company-wide. Any coordinator can learn that an id is taken. The service can't tell if one person is entered under two ids.
 - A `PUT` replaces the whole rulebook, mapping or file, and the last one wins.
 - There are no idempotency keys. Repeating a hire, a cancel, a final sign-off or the opening of a transfer that's still open gets 409.
 - A rulebook has at most 200 fields, 50 formats for each and 500 allowance codes. A value has at most 1,000 bytes, and a request 1 MiB.
