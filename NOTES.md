@@ -1,19 +1,8 @@
 # Notes
 
 ## Open questions
-- **Do allowances have amounts, and in what currency?** The spec only names codes. Here each has an amount in its country's currency, and a mapping has to give the rate that converts it.
-- **Who is the "someone" who replaces or drops an allowance?** Here either of the transfer's coordinators may drop one. Only the destination's may replace one, since it's their code and their money.
-- **What is private from headquarters?** Here it's every value, amount, field name and allowance code, since a code such as DISABILITY says enough by itself. Headquarters sees the worker's id and name, and counts of what blocks the transfer.
-- **Can an allowance be local?** The spec only marks fields. So the destination sees the code and amount of each of the worker's allowances, even one that's then dropped.
-- **Should the source's sign-off lapse when one of its own local fields is added, changed or removed?** Here it doesn't, though its list of what stays behind may change. The destination would see the lapse, and so learn of the change.
-- **Should a returning worker's empty local field take the source's value?** Here it doesn't, so the destination has to supply it. The source is told which of its fields are taken, so it would learn which local fields the former file has.
-- **Should a sign-off lapse when its signer's token is revoked?** Here it stands, so the other side can still complete the transfer. To withdraw one, a coordinator has to cancel the transfer or change what was signed.
 - **Should a new number format count from 1?** Here a country's count carries on, so that DE-0001 and DE-00001 aren't two people. But after 999 hires under 2027-###, 2028-### has run out too, though none of its numbers is taken.
 - **Should a decision outlast a change to its allowance?** Here it does, even if the allowance is removed and later added again with another amount. Both sides have to sign the new amount, but nothing blocks the transfer.
-- **Is a worker's current name private?** Here it's company-wide, so a former file and a closed transfer show it, even to a destination whose transfer was canceled.
-- **When is a transfer stalled?** Here it's after 7 days in which nobody has acted on it. Headquarters can ask for another number of days.
-- **When does a transfer take effect?** Here it's at the second sign-off. There are no future dates.
-- **What about a worker who leaves the company?** The spec gives each worker exactly one home, so nothing ends an employment or deletes a file.
 
 ## Rules that must always hold
 1. A worker has exactly one home payroll at a time, and it only changes as their transfer completes.
@@ -24,21 +13,28 @@
 6. A coordinator sees only their own country's files, and headquarters sees no private value.
 
 ## Other rules
-- A field of the new file takes the destination's choice, or else what the source offers, or else a returning worker's former value. A returning worker's local fields never take the source's value, even one that was empty.
+- A field of the new file takes the destination's choice, or else what the source offers, or else a returning worker's former value. A returning worker's local fields never take the source's value, even one that was empty, so the destination supplies that by hand.
 - A field with no mapping is offered the source's shareable field of the same name. An allowance always needs a mapping, even if both countries use its code.
 - A value that doesn't fit its format, or isn't in its mapping's table, blocks the transfer even in an optional field.
 - A returning worker's former allowances don't come back, and the new file replaces the former one.
+- Either side may drop an allowance, and only the destination may replace one.
 - A decision about an allowance overrides its mapping, and either side can undo it. A mapping or a replacement stops counting when its code leaves the destination's rulebook.
-- Amounts have two decimal places, and a half rounds to even. Allowances that end up under one code are added. An amount over a trillion blocks the transfer.
+- An allowance is never local. The destination sees the code and amount of each, even one that's dropped.
+- Each allowance has an amount in its country's currency, and a mapping has to give the rate that converts it. Amounts have two decimal places, and a half rounds to even. Allowances that end up under one code are added. An amount over a trillion blocks the transfer.
 - An open transfer follows every change to the file, the rulebooks and the mapping. A side's sign-off counts only while its version is the one that it signed. A version is for one worker and one pair of countries, and the source's covers every shareable value, even one that the destination doesn't take. Changing a local value never changes the other side's version, unless it changes which of the source's fields are used.
+- The source's sign-off doesn't lapse when one of its own local fields is added, changed or removed, though its list of what stays behind may change.
+- A sign-off is the country's, and stands when its signer's token is revoked or replaced.
 - A lapsed sign-off counts again if the change is undone before either side signs anew.
-- The source isn't shown the new file's values or amounts, or a mapping's rates. Of the destination's local fields, it only learns which of them take one of its own, at a first arrival.
+- The source isn't shown the new file's values or amounts, a replacement's amount or a mapping's rates. Of the destination's local fields, it only learns which of them take one of its own, at a first arrival.
+- Headquarters sees a worker's id and name, and counts of what blocks their transfer. It sees no value, amount, field name or allowance code.
 - A side can sign once it's shown no blockers. The source isn't shown those in the destination's local fields, or an amount that's too large, so it may sign while the destination still can't.
+- A transfer takes effect at the second sign-off. There are no future dates.
 - A completed transfer keeps what was signed, apart from the worker's name. A canceled one shows no values.
-- Opening a transfer, changing a choice or a decision, and a new sign-off restart its idle time. Nothing else does.
+- A transfer is stalled once it has been idle for 7 days, unless headquarters asks for another number. Opening it, changing a choice or a decision, and a new sign-off restart its idle time. Nothing else does.
 - A new rulebook leaves stored files alone until they're next saved. A field that it no longer lists is treated as local.
 - The service assigns local numbers, from one count for each country. If a format runs out, a hire is refused and a first arrival is blocked until it's widened. A returning worker keeps their number even if the format has changed.
-- A worker's id and name are company-wide. Any coordinator can learn that an id is taken. The service can't tell if one person is entered under two ids.
+- A worker's id and current name are company-wide, so a former file and a closed transfer show that name, even to a destination whose transfer was canceled. Any coordinator can learn that an id is taken. The service can't tell if one person is entered under two ids.
+- Nothing ends an employment or deletes a file.
 - A `PUT` replaces the whole rulebook, mapping or file, and the last one wins.
 - There are no idempotency keys. Repeating a hire, a cancel, a final sign-off or the opening of a transfer that's still open gets 409.
 - A rulebook has at most 200 fields, 50 formats for each and 500 allowance codes. A value has at most 1,000 bytes, and a request 1 MiB.

@@ -1,9 +1,10 @@
 // Transfers from their sign-offs to the new file.
+import json
 import tasks
 import server/scenarios { TestClient, wait }
 import ./helpers {
-  drop_allowance, edit_file, hire, path_of, ready_sample_transfer, refusal, request_transfer,
-  set_up, sign, sign_version, supply, with_server,
+  admin, drop_allowance, edit_file, hire, path_of, ready_sample_transfer, refusal, request_transfer,
+  set_up, sign, sign_version, supply, with_server, with_token,
 }
 import ./samples { french_details, french_rules, german_details, german_rules }
 
@@ -141,6 +142,47 @@ test "the source's sign-off lapses when another shareable field would stay behin
     _ = edit_file(de, "W1", german_details.replace(`"email"`, `"iban": "DE89", "email"`))
     expect de.get(path).json_at("outgoing.stays_behind") == `["iban","religion","steuer_id"]`
     expect sign(fr, path).text_at("state") == "open"
+  })
+}
+
+test "a sign-off stands when its signer's token is revoked" {
+  with_server(() => {
+    (de, fr, path) = ready_sample_transfer()
+    _ = (sign(de, path), admin().delete("/accounts/dora/token"))
+    expect de.get(path).status() == 401
+    expect fr.get(path).text_at("sign_offs.source.by") == "dora"
+    expect sign(fr, path).text_at("state") == "completed"
+  })
+}
+
+test "either country can stop a transfer that was signed with a stolen token" {
+  is_by_source = each(true, false)
+  with_server(() => {
+    (thief, fr, path) = ready_sample_transfer()
+    _ = sign(thief, path)
+    version = fr.get(path).text_at("version")
+
+    de = with_token("dora", admin().post("/accounts/dora/token", "").text_at("token"))
+    canceler = if is_by_source { de } else { fr }
+    expect canceler.post("{path}/cancel", "").text_at("state") == "canceled"
+    expect refusal(sign_version(fr, path, version)) == "409 not_open"
+
+    expect request_transfer(thief, "W1", "FR").status() == 401
+    again = request_transfer(de, "W1", "FR")
+    expect again.json_at("sign_offs") == `{}` and again.json_at("blockers.allowances") == `["AUTO"]`
+  })
+}
+
+test "a former file and a closed transfer show the worker's current name" {
+  with_server(() => {
+    (de, fr, path) = ready_sample_transfer()
+    _ = (sign(de, path), sign(fr, path))
+    back = path_of(request_transfer(fr, "W1", "DE"))
+    expect de.post("{back}/cancel", "").text_at("state") == "canceled"
+
+    renamed = json.object().put("name", "Eve").raw("details", french_details).finish()
+    expect fr.put("/files/W1", renamed).status() == 200
+    for shown in [path, back, "/files/W1"] { expect de.get(shown).text_at("name") == "Eve" }
   })
 }
 
