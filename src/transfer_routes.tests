@@ -1,8 +1,8 @@
 import tasks
-import server/scenarios
+import server/scenarios { Reply, TestClient, move_clock }
 import ./helpers {
-  add_country, bad_field, drop_allowance, open_sample_transfer, refusal, request_transfer, supply,
-  with_server,
+  add_country, add_headquarters, bad_field, drop_allowance, edit_file, hire, open_sample_transfer,
+  path_of, refusal, request_transfer, sign, supply, with_server,
 }
 import ./samples { german_rules }
 
@@ -86,5 +86,127 @@ test "either side drops an allowance, and only the destination replaces one" {
     expect drop_allowance(de, path, "AUTO").json_at("blockers.allowances") == "[]"
     expect fr.get(path).text_at("incoming.allowances.AUTO.by") == "dora"
     expect drop_allowance(de, path, "BAHN").status() == 404
+  })
+}
+
+// ## Allowances that change after a decision
+
+// W1's open transfer from Germany to France, and who can see it.
+data Scene { de: TestClient, fr: TestClient, hq: TestClient, path: Text }
+
+fn file_with(allowances: Str) -> Text {
+  json.object().raw("fields", `{}`).raw("allowances", allowances).finish()
+}
+
+// France maps ESSEN, and has nothing for AUTO.
+fn open_with(allowances: Str) -> Scene {
+  (de, fr) = (add_country("DE", "dora"), add_country("FR", "fred"))
+  rules = `{"number_format":"#","fields":{},"allowances":{"ESSEN":"Meals","AUTO":"Car"}}`
+  _ = de.put("/rulebook", rules)
+  _ = fr.put("/rulebook", rules.replace("ESSEN", "REPAS").replace("AUTO", "VOIT"))
+  _ = fr.put("/mappings/DE", `{"allowances":{"ESSEN":{"to":"REPAS","rate":1}}}`)
+  expect hire(de, "W1", file_with(allowances)).status() == 201
+  path = path_of(request_transfer(de, "W1", "FR"))
+  Scene { de, fr, hq: add_headquarters(), path }
+}
+
+fn Scene.set_allowances(self, allowances: Str) {
+  expect edit_file(@de, "W1", file_with(allowances)).status() == 200
+}
+
+// Both sides have to be shown the same one.
+fn Scene.status(self, code: Str) -> Text {
+  status = @de.get(@path).text_at("outgoing.allowances.{code}.status")
+  expect @fr.get(@path).text_at("incoming.allowances.{code}.status") == status
+  status
+}
+
+// Both sides have to be shown the same ones, and headquarters their count.
+fn Scene.blocking(self) -> List<Text> {
+  codes = json.decode<List<Text>>(@de.get(@path).json_at("blockers.allowances"))
+  expect @fr.get(@path).json_at("blockers.allowances") == json.encode(codes)
+  expect @stalled().int_at("items.0.blockers.allowances") == codes.size
+  codes
+}
+
+fn Scene.stalled(self) -> Reply { @hq.get("/stalled-transfers?days=0") }
+
+fn Scene.idle_since(self) -> Text { @stalled().text_at("items.0.idle_since") }
+
+fn Scene.planned(self) -> Text { @fr.get(@path).json_at("incoming.new_file.allowances") }
+
+// Returns the allowances in the French file.
+fn Scene.complete(self) -> Text {
+  _ = sign(@de, @path)
+  expect sign(@fr, @path).text_at("state") == "completed"
+  @fr.get("/files/W1").json_at("details.allowances")
+}
+
+test "a drop doesn't cover an allowance that comes back at another amount" {
+  with_server(() => {
+    scene = open_with(`{"AUTO":1}`)
+    _ = drop_allowance(scene.de, scene.path, "AUTO")
+    scene.set_allowances(`{}`)
+    expect scene.blocking() == []
+
+    scene.set_allowances(`{"AUTO":9000}`)
+    expect scene.blocking() == ["AUTO"] and scene.status("AUTO") == "decision_outdated"
+    for side in [scene.de, scene.fr] { expect refusal(sign(side, scene.path)) == "409 blocked" }
+
+    idle_since = scene.idle_since()
+    move_clock(1h)
+    _ = drop_allowance(scene.de, scene.path, "AUTO")
+    expect scene.blocking() == [] and scene.idle_since() > idle_since
+    expect scene.complete() == `{}`
+  })
+}
+
+test "a replacement only counts while the allowance has the amount that it was made for" {
+  with_server(() => {
+    scene = open_with(`{"AUTO":400}`)
+    (car, replacement) =
+      ("{scene.path}/allowances/AUTO", `{"action":"replace","to":"VOIT","amount":380}`)
+    _ = scene.fr.put(car, replacement)
+    scene.set_allowances(`{"AUTO":900}`)
+    expect scene.status("AUTO") == "decision_outdated" and scene.planned() == `{}`
+
+    scene.set_allowances(`{"AUTO":400.00}`)
+    expect scene.status("AUTO") == "replaced" and scene.planned() == `{"VOIT":380.00}`
+
+    scene.set_allowances(`{"AUTO":399.99}`)
+    expect scene.de.put(car, replacement).status() == 403
+    expect scene.blocking() == ["AUTO"]
+    expect scene.fr.put(car, replacement).json_at("incoming.allowances.AUTO")
+      == `{"status":"replaced","to":"VOIT","amount":380.00,"by":"fred"}`
+    expect scene.complete() == `{"VOIT":380.00}`
+  })
+}
+
+test "an outdated decision blocks a mapped allowance until it's undone" {
+  with_server(() => {
+    scene = open_with(`{"ESSEN":100}`)
+    _ = drop_allowance(scene.de, scene.path, "ESSEN")
+    scene.set_allowances(`{"ESSEN":120}`)
+    expect scene.status("ESSEN") == "decision_outdated" and scene.blocking() == ["ESSEN"]
+    expect scene.planned() == `{}`
+
+    _ = scene.de.delete("{scene.path}/allowances/ESSEN")
+    expect scene.status("ESSEN") == "mapped" and scene.planned() == `{"REPAS":120.00}`
+  })
+}
+
+test "a decision outlasts changes to the rest of the file" {
+  with_server(() => {
+    scene = open_with(`{"ESSEN":100,"AUTO":400}`)
+    _ = drop_allowance(scene.fr, scene.path, "AUTO")
+    changed = json.object().put("name", "Eve").raw("details", file_with(`{"ESSEN":150,"AUTO":400}`))
+    expect scene.de.put("/files/W1", changed.finish()).status() == 200
+    expect scene.status("AUTO") == "dropped" and scene.blocking() == []
+    expect scene.planned() == `{"REPAS":150.00}`
+
+    idle_since = scene.idle_since()
+    move_clock(1h)
+    expect drop_allowance(scene.fr, scene.path, "AUTO").status() == 200
+    expect scene.idle_since() == idle_since
   })
 }
