@@ -5,9 +5,14 @@ import ./names { AllowanceCode }
 import ./rulebook { Amount, Money, Rulebook }
 
 // What a coordinator has explicitly decided. `by` is their account's name.
-pub type Decision = replace(Replacement) | drop(Removal)
+pub type Decision = replace(DecidedReplacement) | drop(DecidedRemoval)
 pub Decision is Json { tag = :member("action") }
 
+// `made_for` is the amount that the source's file had at the time. Earlier builds didn't store it.
+pub data DecidedReplacement { to: AllowanceCode, amount: Amount, by: Text, made_for: Amount? }
+pub data DecidedRemoval { by: Text, made_for: Amount? }
+
+// What a plan shows of those.
 pub data Replacement { to: AllowanceCode, amount: Amount, by: Text }
 pub data Removal { by: Text }
 
@@ -53,9 +58,9 @@ fn decide(
   }
 
   match decision {
-    some(:drop(removal)) => :dropped(removal)
-    some(:replace(replacement)) => if rules.allowances.has(replacement.to) {
-      :replaced(replacement)
+    some(:drop(decided)) => :dropped(Removal { by: decided.by })
+    some(:replace(decided)) => if rules.allowances.has(decided.to) {
+      :replaced(Replacement { to: decided.to, amount: decided.amount, by: decided.by })
     } else {
       :unmapped
     }
@@ -79,7 +84,7 @@ pub spec fn is_converted(amount: Amount, rate: Rate, converted: Amount) -> Bool 
 }
 
 // Whether a mapping or a person stands behind an outcome that lets the transfer go on, and behind
-// its amount.
+// its amount. A person only stands behind the amount that they decided on.
 pub spec fn is_authorized(
   outcome: Outcome,
   code: AllowanceCode,
@@ -92,9 +97,12 @@ pub spec fn is_authorized(
       and entries.allowances.get(code) is some(entry)
       and entry.to == grant.to
       and is_converted(amount, entry.rate, grant.amount)
-    :replaced(replacement) =>
-      decisions.get(code) is some(:replace(decided)) and decided == replacement
-    :dropped(removal) => decisions.get(code) is some(:drop(decided)) and decided == removal
+    :replaced(replacement) => decisions.get(code) is some(:replace(decided))
+      and decided.made_for == amount
+      and replacement == Replacement { to: decided.to, amount: decided.amount, by: decided.by }
+    :dropped(removal) => decisions.get(code) is some(:drop(decided))
+      and decided.made_for == amount
+      and removal.by == decided.by
     :unmapped | :over_limit(_) => false
   }
 }

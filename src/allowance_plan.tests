@@ -14,7 +14,8 @@ fn converted(
   )
 }
 
-const car_replaced: Str = `{"AUTO":{"action":"replace","to":"TRANSPORT","amount":70,"by":"fred"}}`
+const car_replaced: Str =
+  `{"AUTO":{"action":"replace","to":"TRANSPORT","amount":70,"by":"fred","made_for":400}}`
 
 test "a mapped amount is converted, and a half cent goes to the even one" {
   expect json.encode(converted(`{"BAHN":10.01}`).totals) == `{"TRANSPORT":5.00}`
@@ -32,7 +33,7 @@ test "allowances that meet under one code add up" {
 }
 
 test "a decision overrides a mapping, and gives nothing for an allowance that isn't held" {
-  conversion = converted(`{"ESSEN":1}`, `{"ESSEN":{"action":"drop","by":"dora"}}`)
+  conversion = converted(`{"ESSEN":1}`, `{"ESSEN":{"action":"drop","by":"dora","made_for":1}}`)
   expect conversion.outcomes.values() == [:dropped(Removal { by: "dora" })]
   expect conversion.totals.is_empty() and converted(`{}`, car_replaced).totals.is_empty()
 }

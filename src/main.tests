@@ -43,7 +43,11 @@ data Career {
 
 fn Career.pick(edit self, names: [Text]) -> Text { names[@rng.below(names.size)] }
 
-fn Career.new_amount(edit self) -> Money { Money.units(@rng.below(100_000)) }
+// Half are nothing or a cent, so that an amount often comes back, or changes by the least it can.
+fn Career.new_amount(edit self) -> Money {
+  limit = if @rng.chance(0.5) { 2 } else { 100_000 }
+  Money.units(@rng.below(limit))
+}
 
 // No two are alike, so each can be traced.
 fn Career.new_value(edit self, by: Int) -> Text {
@@ -180,14 +184,15 @@ fn Career.choose_field(edit self, edit move: Move, by: Int) {
 }
 
 fn Career.decide_allowance(edit self, edit move: Move, by: Int) {
-  code = @plan(move).unmapped.first() else @pick(allowance_codes)
-  var is_allowed = (by == @home or by == move.to) and @countries[@home].file.allowances.has(code)
-  var decision = Decision { by }
+  code = @plan(move).blocking_allowances().first() else @pick(allowance_codes)
+  held = @countries[@home].file.allowances.get(code)
+  var is_allowed = (by == @home or by == move.to) and held is not none
+  var decision = Decision { by, held }
   if @rng.chance(0.4) {
     expect (drop_allowance(@clients[by], move.path, code).status() == 200) == is_allowed
   } else {
     (to, amount) = (@pick(allowance_codes), @new_amount())
-    decision = Decision { by, to, amount }
+    decision = Decision { by, held, to, amount }
     is_allowed = is_allowed and by == move.to and @countries[by].rules.allowances.has(to)
     body = json.object().put("action", "replace").put("to", to).put("amount", amount).finish()
     expect (@clients[by].put("{move.path}/allowances/{code}", body).status() == 200) == is_allowed
@@ -351,21 +356,43 @@ fn Career.check_transfer(edit self, hq: TestClient) {
   expect names_at(arriving, "blockers.missing_fields") == plan.missing.sorted()
   expect names_at(arriving, "blockers.unfit_fields") == plan.unfit.sorted()
   for view in [leaving, arriving] {
-    expect names_at(view, "blockers.allowances") == plan.unmapped.sorted()
+    expect names_at(view, "blockers.allowances") == plan.blocking_allowances()
     expect view.json_at("blockers.out_of_numbers") == "{plan.out_of_numbers}"
     expect view.json_at("sign_offs").contains("source") == @has_signed(move, @home)
     expect view.json_at("sign_offs").contains("destination") == @has_signed(move, move.to)
   }
 
+  for code, _ in source.file.allowances {
+    status = leaving.text_at("outgoing.allowances.{code}.status")
+    expect arriving.text_at("incoming.allowances.{code}.status") == status
+    expect (status == "decision_outdated") == plan.outdated.has(code)
+  }
+
+  for code in plan.outdated {
+    is_drop = move.choices.allowances[code].to is none
+    @reached.add(if is_drop { "outdated drop" } else { "outdated replacement" })
+  }
+
   expect stalled.int_at("items.0.blockers.missing_fields") == plan.missing.size
   expect stalled.int_at("items.0.blockers.unfit_fields") == plan.unfit.size
-  expect stalled.int_at("items.0.blockers.allowances") == plan.unmapped.size
+  expect stalled.int_at("items.0.blockers.allowances") == plan.blocking_allowances().size
 }
 
 // A career goes on until it has had all of these. "restored" means that the worker has returned.
 const milestones: List<Text> = [
-  "blocked", "carried", "dropped", "lapsed", "mapped", "numberless", "replaced", "restored",
-  "stale", "supplied", "translated",
+  "blocked",
+  "carried",
+  "dropped",
+  "lapsed",
+  "mapped",
+  "numberless",
+  "outdated drop",
+  "outdated replacement",
+  "replaced",
+  "restored",
+  "stale",
+  "supplied",
+  "translated",
 ]
 
 test "a random career agrees with the model" {

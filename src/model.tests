@@ -39,8 +39,8 @@ pub fn Country.shares(self, name: Str) -> Bool {
   @rules.fields.get(name) is some(rule) and rule.sharing == "shareable"
 }
 
-// With no `to`, it's a drop.
-pub data Decision { by: Int, to: Text? = none, amount: Money = 0 }
+// With no `to`, it's a drop. `held` is what the worker had when it was made.
+pub data Decision { by: Int, held: Money?, to: Text? = none, amount: Money = 0 }
 
 // A field's choice is none if it's to be left empty.
 pub data Choices { fields: Map<Text, Text?> = Map(), allowances: Map<Text, Decision> = Map() }
@@ -50,6 +50,7 @@ pub data Plan {
   missing: List<Text> = [],
   unfit: List<Text> = [],
   unmapped: List<Text> = [],
+  outdated: List<Text> = [],
   out_of_numbers: Bool = false,
   statuses: Set<Text> = Set(),
   // What the source and the destination would be agreeing to, as a line for each fact.
@@ -57,12 +58,16 @@ pub data Plan {
   destination_terms: Set<Text> = Set(),
 }
 
+pub fn Plan.blocking_allowances(self) -> List<Text> { (@unmapped + @outdated).sorted() }
+
 pub fn Plan.is_blocked(self) -> Bool {
-  @missing.size + @unfit.size + @unmapped.size > 0 or @out_of_numbers
+  @missing.size + @unfit.size + @blocking_allowances().size > 0 or @out_of_numbers
 }
 
 pub fn Plan.blocks_source(self, to: Country) -> Bool {
-  (@missing + @unfit).any(name => to.shares(name)) or not @unmapped.is_empty() or @out_of_numbers
+  (@missing + @unfit).any(name => to.shares(name))
+    or not @blocking_allowances().is_empty()
+    or @out_of_numbers
 }
 
 fn Plan.fill(edit self, name: Str, rule: Rule, status: Str, value: Text?) {
@@ -126,6 +131,11 @@ fn Plan.add_allowances(edit self, from: Country, to: Country, mapping: Mapping, 
   for code, amount in from.file.allowances {
     @tell_both("{code} is {amount}")
     if choices.allowances.get(code) is some(decision) {
+      if decision.held != amount {
+        @outdated.push(code)
+        continue
+      }
+
       @tell_both("{code} is decided by {decision.by}")
       if decision.to is some(replacement) {
         @grant(code, "replaced", to.rules, replacement, decision.amount)

@@ -60,7 +60,7 @@ pub const german_to_french: Str = `
 pub const french_choices: Str = `
   {
     "fields": {"nir": {"action": "supply", "value": "2 85 12 2A 118"}},
-    "allowances": {"AUTO": {"action": "drop", "by": "dora"}}
+    "allowances": {"AUTO": {"action": "drop", "by": "dora", "made_for": 400}}
   }
   `
 

@@ -8,7 +8,7 @@ import server/http { Created }
 import server/owned
 import server/verbs { Verbs }
 import ./access { Coordinator }
-import ./allowance_plan { Decision, Grant, Removal, Replacement }
+import ./allowance_plan { DecidedRemoval, DecidedReplacement, Decision, Grant }
 import ./approvals { SignOff, SignOffs }
 import ./field_plan { Choice }
 import ./files
@@ -174,19 +174,18 @@ fn decide_allowance(
 ) -> View {
   transfer = find_open(me, edit tx, id)
   facts = transfers.facts_of(edit tx, transfer)
-  if not facts.offered.allowances.has(code) {
-    fail error.not_found("the worker doesn't have that allowance")
-  }
+  made_for = facts.offered.allowances.get(code)
+    else fail error.not_found("the worker doesn't have that allowance")
 
   decision: Decision = match new {
-    :drop => :drop(Removal { by: me.name })
+    :drop => :drop(DecidedRemoval { by: me.name, made_for })
     :replace(grant) => {
       check_is_destination(me, transfer)
       if not facts.rules.allowances.has(grant.to) {
         fail names.bad_field("to", "isn't in the rulebook")
       }
 
-      :replace(Replacement { to: grant.to, amount: grant.amount, by: me.name })
+      :replace(DecidedReplacement { to: grant.to, amount: grant.amount, by: me.name, made_for })
     }
   }
 

@@ -1,6 +1,6 @@
 // The source mustn't be able to tell the destination's secrets apart, whatever it puts in its own
 // file. Each test here tries every small case in two worlds, which differ only in a secret.
-import ./allowance_plan { Removal, Replacement }
+import ./allowance_plan { DecidedRemoval, DecidedReplacement }
 import ./approvals { SignOff }
 import ./border
 import ./field_plan { Choice, Domestic }
@@ -88,9 +88,9 @@ fn facts_with_amounts(routes: [Route], rate: Rate, amount: Amount) -> Facts {
     match routes[at] {
       :unmapped => {}
       :mapped => entries.allowances[code] = AllowanceMapping { to: "REPAS", rate }
-      :replaced =>
-        choices.allowances[code] = :replace(Replacement { to: "REPAS", amount, by: "fred" })
-      :dropped => choices.allowances[code] = :drop(Removal { by: "fred" })
+      :replaced => choices.allowances[code] =
+        :replace(DecidedReplacement { to: "REPAS", amount, by: "fred", made_for: 1 })
+      :dropped => choices.allowances[code] = :drop(DecidedRemoval { by: "fred", made_for: 1 })
     }
   }
 
