@@ -2,13 +2,12 @@
 
 ## Open questions
 - **Should a new number format count from 1?** Here a country's count carries on, so that DE-0001 and DE-00001 aren't two people. But after 999 hires under 2027-###, 2028-### has run out too, though none of its numbers is taken.
-- **Should a decision outlast a change to its allowance?** Here it does, even if the allowance is removed and later added again with another amount. Both sides have to sign the new amount, but nothing blocks the transfer.
 
 ## Rules that must always hold
 1. A worker has exactly one home payroll at a time, and it only changes as their transfer completes.
 2. A returning worker gets their former local number back, and nobody else is ever given it.
 3. A field that's marked local never reaches another country.
-4. No allowance is lost silently. One without a mapping blocks the transfer until someone replaces or drops it.
+4. No allowance is lost silently. One without a mapping blocks the transfer until someone replaces or drops it. No worker moves on a drop or a replacement that was decided for another amount than their allowance now has.
 5. Nobody moves until the new file meets its country's rules, and both coordinators have signed off. Nobody is held to a sign-off after what they saw has changed.
 6. A coordinator sees only their own country's files, and headquarters sees no private value.
 
@@ -19,6 +18,8 @@
 - A returning worker's former allowances don't come back, and the new file replaces the former one.
 - Either side may drop an allowance, and only the destination may replace one.
 - A decision about an allowance overrides its mapping, and either side can undo it. A mapping or a replacement stops counting when its code leaves the destination's rulebook.
+- A decision is for the amount that the source's file has when it's made. While the file has that allowance at any other amount, it's `decision_outdated`: it blocks both sides, even if it has a mapping, and adds nothing to the new file. Deciding again, undoing the decision or putting the amount back clears that. An allowance that isn't in the file blocks nothing.
+- An open transfer's decision that an earlier build stored without its amount is outdated.
 - An allowance is never local. The destination sees the code and amount of each, even one that's dropped.
 - Each allowance has an amount in its country's currency, and a mapping has to give the rate that converts it. Amounts have two decimal places, and a half rounds to even. Allowances that end up under one code are added. An amount over a trillion blocks the transfer.
 - An open transfer follows every change to the file, the rulebooks and the mapping. A side's sign-off counts only while its version is the one that it signed. A version is for one worker and one pair of countries, and the source's covers every shareable value, even one that the destination doesn't take. Changing a local value never changes the other side's version, unless it changes which of the source's fields are used.
@@ -30,7 +31,7 @@
 - A side can sign once it's shown no blockers. The source isn't shown those in the destination's local fields, or an amount that's too large, so it may sign while the destination still can't.
 - A transfer takes effect at the second sign-off. There are no future dates.
 - A completed transfer keeps what was signed, apart from the worker's name. A canceled one shows no values.
-- A transfer is stalled once it has been idle for 7 days, unless headquarters asks for another number. Opening it, changing a choice or a decision, and a new sign-off restart its idle time. Nothing else does.
+- A transfer is stalled once it has been idle for 7 days, unless headquarters asks for another number. Opening it, changing a choice or a decision, making an outdated decision again, and a new sign-off restart its idle time. Nothing else does.
 - A new rulebook leaves stored files alone until they're next saved. A field that it no longer lists is treated as local.
 - The service assigns local numbers, from one count for each country. If a format runs out, a hire is refused and a first arrival is blocked until it's widened. A returning worker keeps their number even if the format has changed.
 - A worker's id and current name are company-wide, so a former file and a closed transfer show that name, even to a destination whose transfer was canceled. Any coordinator can learn that an id is taken. The service can't tell if one person is entered under two ids.

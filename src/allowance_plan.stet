@@ -12,7 +12,14 @@ pub Decision is Json { tag = :member("action") }
 pub data DecidedReplacement { to: AllowanceCode, amount: Amount, by: Text, made_for: Amount? }
 pub data DecidedRemoval { by: Text, made_for: Amount? }
 
-// What a plan shows of those.
+pub fn Decision.made_for(self) -> Amount? {
+  match self {
+    :replace(decided) => decided.made_for
+    :drop(decided) => decided.made_for
+  }
+}
+
+// What a plan shows of a decision that counts.
 pub data Replacement { to: AllowanceCode, amount: Amount, by: Text }
 pub data Removal { by: Text }
 
@@ -28,6 +35,7 @@ pub type Outcome =
   | dropped(Removal)
   | unmapped
   | over_limit(Excess)
+  | decision_outdated
 
 pub Outcome is Json {
   tag = :member("status")
@@ -39,11 +47,11 @@ pub fn Outcome.grant(self) -> Grant? {
   match self {
     :mapped(grant) => grant
     :replaced(replacement) => Grant { to: replacement.to, amount: replacement.amount }
-    :dropped(_) | :unmapped | :over_limit(_) => none
+    :dropped(_) | :unmapped | :over_limit(_) | :decision_outdated => none
   }
 }
 
-pub fn Outcome.blocks(self) -> Bool { self is :unmapped | :over_limit(_) }
+pub fn Outcome.blocks(self) -> Bool { self is :unmapped | :over_limit(_) | :decision_outdated }
 
 // A mapping or a replacement no longer counts once the destination has retired its code.
 fn decide(
@@ -58,6 +66,7 @@ fn decide(
   }
 
   match decision {
+    some(decided) if decided.made_for() != amount => :decision_outdated
     some(:drop(decided)) => :dropped(Removal { by: decided.by })
     some(:replace(decided)) => if rules.allowances.has(decided.to) {
       :replaced(Replacement { to: decided.to, amount: decided.amount, by: decided.by })
@@ -103,7 +112,7 @@ pub spec fn is_authorized(
     :dropped(removal) => decisions.get(code) is some(:drop(decided))
       and decided.made_for == amount
       and removal.by == decided.by
-    :unmapped | :over_limit(_) => false
+    :unmapped | :over_limit(_) | :decision_outdated => false
   }
 }
 
@@ -111,8 +120,8 @@ pub spec fn cents_under(amounts: Map<AllowanceCode, Amount>, code: AllowanceCode
   if amounts.get(code) is some(amount) { amount.units } else { 0 }
 }
 
-// Whether an allowance has to block: it has nowhere to go, or it would take a total over a
-// trillion.
+// Whether an allowance has to block: its decision was for another amount, it has nowhere to go, or
+// it would take a total over a trillion.
 pub spec fn has_to_block(
   outcome: Outcome,
   code: AllowanceCode,
@@ -124,7 +133,8 @@ pub spec fn has_to_block(
 ) -> Bool {
   trillion = 100_000_000_000_000
   match decisions.get(code) {
-    some(:drop(_)) => false
+    some(:drop(removal)) => removal.made_for != amount and outcome is :decision_outdated
+    some(:replace(replacement)) if replacement.made_for != amount => outcome is :decision_outdated
     some(:replace(replacement)) => if rules.allowances.has(replacement.to) {
       outcome == :over_limit(Excess { to: replacement.to, by: replacement.by })
         and replacement.amount.units > trillion - cents_under(totals, replacement.to)
@@ -147,7 +157,7 @@ pub spec fn Outcome.cents_for(self, to: AllowanceCode) -> Int? {
   match self {
     :mapped(grant) => if grant.to == to { grant.amount.units } else { none }
     :replaced(replacement) => if replacement.to == to { replacement.amount.units } else { none }
-    :dropped(_) | :unmapped | :over_limit(_) => none
+    :dropped(_) | :unmapped | :over_limit(_) | :decision_outdated => none
   }
 }
 

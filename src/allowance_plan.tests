@@ -44,6 +44,20 @@ test "a retired code blocks both its mapping and its replacement" {
     == [:unmapped, :unmapped]
 }
 
+test "a decision that's for another amount is outdated, even if its code is retired" {
+  rules = french_rules.replace("TRANSPORT", each("TRANSPORT", "VELO"))
+  held = `{"AUTO":400}`.replace("400", each("0", "399.99", "400.01", "70"))
+  conversion = converted(held, car_replaced, rules: rules)
+  expect conversion.outcomes.values() == [:decision_outdated] and conversion.totals.is_empty()
+}
+
+test "a decision with no known amount is outdated, even for an allowance of zero" {
+  decisions: Text =
+    each(`{"AUTO":{"action":"drop","by":"dora"}}`, car_replaced.replace(`,"made_for":400`, ""))
+  expect converted(each(`{"AUTO":0}`, `{"AUTO":70}`), decisions).outcomes.values()
+    == [:decision_outdated]
+}
+
 test "an amount that grows too large blocks" {
   entries = german_to_french.replace("0.5", each("1", "2", "10000000"))
   outcomes = converted(`{"AUTO":400,"BAHN":1000000000000}`, car_replaced, entries).outcomes

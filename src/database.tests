@@ -3,8 +3,8 @@ import server/db { Db }
 import server/scenarios
 import server/test_db
 import ./helpers {
-  add_country, drop_allowance, hire, path_of, ready_sample_transfer, request_transfer, sign,
-  with_server,
+  add_country, drop_allowance, hire, path_of, ready_sample_transfer, refusal, request_transfer,
+  sign, with_new_token, with_server, with_upgraded_server,
 }
 
 with scenarios
@@ -86,5 +86,28 @@ test "the database only lets a home change as its transfer completes" {
         where state = 'open'
         """,
     )
+  })
+}
+
+// ## Upgrading
+
+const early_rows: Sql = embed "early_rows.sql"
+const early_steps = 18
+
+test "an upgrade leaves a completed transfer's decisions alone, and outdates an open one's" {
+  with_upgraded_server(early_steps, early_rows, () => {
+    (de, fr) = (with_new_token("de"), with_new_token("fr"))
+    completed = "/transfers/cfbf1227-917c-45ee-ad0c-797e8c990f6c"
+    dropped = `{"AUTO":{"status":"dropped","by":"de"}}`
+    expect de.get(completed).json_at("outgoing.allowances") == dropped
+    expect fr.get(completed).json_at("incoming.allowances") == dropped
+
+    open = "/transfers/c74c448b-5bd9-4438-bf4f-47a229b1366e"
+    expect de.get(open).text_at("outgoing.allowances.AUTO.status") == "decision_outdated"
+    expect refusal(sign(fr, open)) == "409 blocked"
+
+    // Germany had signed these very terms, so its sign-off counts again.
+    expect drop_allowance(de, open, "AUTO").json_at("outgoing.allowances") == dropped
+    expect sign(fr, open).text_at("state") == "completed"
   })
 }

@@ -1,6 +1,7 @@
 // What the scenes share. They run the real server beside an empty database, on a simulated network
 // and clock.
 import json
+import sql
 import server/db { Schema }
 import server/scenarios { Reply, TestClient, as_user }
 import server/test_db
@@ -14,11 +15,26 @@ pub fn with_server(scene: fn()) {
   test_db.run(main.main, database.Migrations.steps, settings: ["ADMIN_TOKEN={admin_token}"], scene)
 }
 
+// The server starts on a database that has had only the first `steps` migrations, and has `rows`.
+pub fn with_upgraded_server(steps: Int, rows: Sql, scene: fn()) {
+  test_db.run(
+    main.main,
+    database.Migrations.steps[..steps],
+    settings: ["ADMIN_TOKEN={admin_token}"],
+    inserts: [rows],
+    scene,
+  )
+}
+
 pub fn with_token(name: Str, token: Str) -> TestClient {
   as_user(name).with_header("authorization", "Bearer {token}")
 }
 
 pub fn admin() -> TestClient { with_token("admin", admin_token) }
+
+pub fn with_new_token(name: Str) -> TestClient {
+  with_token(name, admin().post("/accounts/{name}/token", "").text_at("token"))
+}
 
 // Returns the new country's coordinator.
 pub fn add_country(code: Str, coordinator: Str) -> TestClient {

@@ -17,7 +17,7 @@ pub SourceView is Json
 pub type Passage = carried | translated | needs_translating
 pub data Departure { from: FieldName, to: FieldName, status: Passage }
 
-pub type Status = mapped | replaced | dropped | unmapped
+pub type Status = mapped | replaced | dropped | unmapped | decision_outdated
 pub Status is Json { removed = ["too_large"] }
 
 pub data Fate { status: Status, to: AllowanceCode? = none, by: Text? = none }
@@ -30,6 +30,7 @@ fn fate_of(outcome: allowance_plan.Outcome) -> Fate {
     :replaced(replacement) => Fate { status: :replaced, to: replacement.to, by: replacement.by }
     :dropped(removal) => Fate { status: :dropped, by: removal.by }
     :unmapped => Fate { status: :unmapped }
+    :decision_outdated => Fate { status: :decision_outdated }
     :over_limit(excess) => Fate {
       status: if excess.by is none { :mapped } else { :replaced },
       to: excess.to,
@@ -51,6 +52,7 @@ spec fn Fate.tells(self, outcome: allowance_plan.Outcome) -> Bool {
         or @is_excess(outcome))
     :dropped => outcome is :dropped(removal) and @to is none and @by == removal.by
     :unmapped => outcome is :unmapped and @to is none and @by is none
+    :decision_outdated => outcome is :decision_outdated and @to is none and @by is none
   }
 }
 
@@ -124,7 +126,9 @@ pub fn blockers(plan: Plan, destination: Rulebook) -> Blockers {
       name => destination.fields[name].sharing is :shareable
     ),
     unfit_fields: all.unfit_fields.filter(name => destination.fields[name].sharing is :shareable),
-    allowances: all.allowances.filter(code => plan.allowances[code] is :unmapped),
+    allowances: all.allowances.filter(
+      code => plan.allowances[code] is :unmapped | :decision_outdated
+    ),
     out_of_numbers: all.out_of_numbers,
   }
 }

@@ -172,6 +172,21 @@ fn decide_allowance(
   code: AllowanceCode,
   new: NewDecision,
 ) -> View {
+  // The decision is for the amount that the worker has now, and it renews no other.
+  claim before save_choices(_, _, transfer, choices) {
+    any transfers.facts_of(_, planned) returned facts {
+      identical(planned, transfer)
+        and choices.allowances.get(code) is some(decision)
+        and decision.made_for() == facts.offered.allowances.get(code)
+    }
+  }
+
+  claim before save_choices(_, _, transfer, choices) {
+    every other: AllowanceCode {
+      other == code or choices.allowances.get(other) == transfer.choices.value.allowances.get(other)
+    }
+  }
+
   transfer = find_open(me, edit tx, id)
   facts = transfers.facts_of(edit tx, transfer)
   made_for = facts.offered.allowances.get(code)

@@ -4,7 +4,7 @@ import tasks
 import server/scenarios { TestClient, wait }
 import ./helpers {
   admin, drop_allowance, edit_file, hire, path_of, ready_sample_transfer, refusal, request_transfer,
-  set_up, sign, sign_version, supply, with_server, with_token,
+  set_up, sign, sign_version, supply, with_new_token, with_server,
 }
 import ./samples { french_details, french_rules, german_details, german_rules }
 
@@ -162,7 +162,7 @@ test "either country can stop a transfer that was signed with a stolen token" {
     _ = sign(thief, path)
     version = fr.get(path).text_at("version")
 
-    de = with_token("dora", admin().post("/accounts/dora/token", "").text_at("token"))
+    de = with_new_token("dora")
     canceler = if is_by_source { de } else { fr }
     expect canceler.post("{path}/cancel", "").text_at("state") == "canceled"
     expect refusal(sign_version(fr, path, version)) == "409 not_open"
