@@ -62,13 +62,14 @@ fn Career.hire_colleagues(edit self, by: Int, count: Int) {
   expect @clients[by].put("/rulebook", json.encode(@countries[by].rules)).status() == 200
   for n in 0..count {
     expect hire(@clients[by], "{codes[by]}{n}", json.encode(File {})).status() == 201
+    _ = @countries[by].colleagues.give(@countries[by].rules.number_format)
   }
-
-  @countries[by].colleagues = count
 }
 
 fn Career.write_rulebook(edit self, by: Int) {
-  number_format = "{codes[by]}{@rng.below(100)}/{@pick(["#", "##"])}"
+  // With no prefix, it's the series that the colleagues were hired under.
+  prefix: Text = if @rng.chance(0.7) { "" } else { "{codes[by]}{@rng.below(100)}/" }
+  number_format = prefix + @pick(["#", "##"])
   var rules = Rules { number_format, fields: Map(), allowances: Map() }
   for name in field_names {
     if @rng.chance(0.1) { continue }

@@ -19,20 +19,44 @@ pub data Mapping is Json {
 // Each format is a country's own, as in DE-####, and each value is like DE-0017.
 pub fn Rule.fits(self, value: Str) -> Bool { @formats.is_empty() or @formats[0][..2] == value[..2] }
 
+// The local numbers that a country has given out, and how far it has counted in each series.
+pub data Numbers { given: Set<Text> = Set(), counts: Map<Text, Int> = Map() }
+
+fn shortest_form(format: Str) -> Text {
+  if format.contains("##") { shortest_form(format.replace("##", "#")) } else { format }
+}
+
+fn spell(format: Str, count: Int) -> Text? {
+  (before, rest) = format.cut_last('#')
+  after = rest else return if count == 0 { format } else { none }
+  "{try spell(before, count / 10)}{count % 10}{after}"
+}
+
+// Returns none, and changes nothing, if the format has run out.
+pub fn Numbers.give(edit self, format: Str) -> Text? {
+  var count = @counts.get(shortest_form(format)) else 0
+  loop {
+    count += 1
+    number = try spell(format, count)
+    if @given.has(number) { continue }
+    @given.add(number)
+    @counts[shortest_form(format)] = count
+    return number
+  }
+}
+
 pub data Country {
   rules: Rules,
   mappings: Map<Int, Mapping> = Map(),
   file: File = File {},
-  number: Text? = none,  // once the worker has been here
-  colleagues: Int = 0,   // how many others have been given a number
+  number: Text? = none,              // once the worker has been here
+  colleagues: Numbers = Numbers {},  // They were all hired before the worker.
 }
 
-// The number that the worker would have here. A format's digits are all at its end.
+// The number that the worker would have here.
 pub fn Country.number_on_arrival(self) -> Text? {
-  if @number is some(number) { return number }
-  width = @rules.number_format.count("#")
-  digits = (@colleagues + 1).zero_pad(width)
-  if digits.size > width { none } else { @rules.number_format.replace("#", "") + digits }
+  var numbers = copy @colleagues
+  @number else numbers.give(@rules.number_format)
 }
 
 pub fn Country.shares(self, name: Str) -> Bool {

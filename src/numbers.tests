@@ -1,6 +1,8 @@
 import json
+import random
 import server/scenarios { TestClient }
 import ./helpers { add_country, hire, path_of, refusal, request_transfer, sign, with_server }
+import ./model { Numbers }
 
 with scenarios
 
@@ -72,5 +74,48 @@ test "a new series unblocks a first arrival, and a return doesn't use it" {
     _ = moved(italy, de, path_of(request_transfer(italy, "W3", "DE")))
     expect moved(de, italy, path_of(request_transfer(de, "W3", "IT"))) == "A3"
     expect hired(italy, "Y") == "B2"
+  })
+}
+
+// Short ones with digits in them, so that they run out, and spell each other's numbers.
+fn random_format(edit rng: random.Rng) -> Text {
+  pieces: List<Text> = ["", "", "", "#", "0", "1", "#é", "é#"]
+  "{pieces[rng.below(pieces.size)]}#{pieces[rng.below(pieces.size)]}"
+}
+
+test "through random formats, each worker gets the model's number and keeps it" {
+  set_time_limit(5m)
+  seed = each(1..=3)
+  with_server(() => {
+    (de, italy) = (country_with_format("DE", "###"), country_with_format("IT", "#"))
+    var rng = random.new(seed), numbers = Numbers {}, format = "#", refusals = 0
+    var staff = List<(Text, Text)>()
+    for step in 0..200 {
+      if rng.chance(0.25) {
+        format = random_format(edit rng)
+        set_format(italy, format)
+      }
+
+      worker = "W{step}"
+      due = numbers.give(format)
+      if rng.chance(0.8) {
+        expect hired(italy, worker) == (due else "409 out_of_numbers")
+      } else {
+        _ = hired(de, worker)
+        arrival = request_transfer(de, worker, "IT")
+        expect arrival.json_at("blockers.out_of_numbers") == "{due is none}"
+        if due is some(number) { expect moved(de, italy, path_of(arrival)) == number }
+      }
+
+      if due is some(number) { staff.push((worker, number)) } else { refusals += 1 }
+
+      if rng.chance(0.1) and rng.choice(staff) is some((traveler, number)) {
+        _ = moved(italy, de, path_of(request_transfer(italy, traveler, "DE")))
+        expect moved(de, italy, path_of(request_transfer(de, traveler, "IT"))) == number
+      }
+    }
+
+    expect refusals > 0
+    expect Set.of(staff.map(((_, number)) => number)).size == staff.size
   })
 }
