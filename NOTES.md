@@ -1,11 +1,11 @@
 # Notes
 
 ## Open questions
-- **Should a new number format count from 1?** Here a country's count carries on, so that DE-0001 and DE-00001 aren't two people. But after 999 hires under 2027-###, 2028-### has run out too, though none of its numbers is taken.
+None.
 
 ## Rules that must always hold
 1. A worker has exactly one home payroll at a time, and it only changes as their transfer completes.
-2. A returning worker gets their former local number back, and nobody else is ever given it.
+2. Whatever formats a country goes through, no local number is given to two workers, and a returning worker gets theirs back.
 3. A field that's marked local never reaches another country.
 4. No allowance is lost silently. One without a mapping blocks the transfer until someone replaces or drops it. No worker moves on a drop or a replacement that was decided for another amount than their allowance now has.
 5. Nobody moves until the new file meets its country's rules, and both coordinators have signed off. Nobody is held to a sign-off after what they saw has changed.
@@ -33,7 +33,9 @@
 - A completed transfer keeps what was signed, apart from the worker's name. A canceled one shows no values.
 - A transfer is stalled once it has been idle for 7 days, unless headquarters asks for another number. Opening it, changing a choice or a decision, making an outdated decision again, and a new sign-off restart its idle time. Nothing else does.
 - A new rulebook leaves stored files alone until they're next saved. A field that it no longer lists is treated as local.
-- The service assigns local numbers, from one count for each country. If a format runs out, a hire is refused and a first arrival is blocked until it's widened. A returning worker keeps their number even if the format has changed.
+- The service assigns local numbers, to hires and first arrivals alike. Formats that differ only in the lengths of their runs of `#` are one series, and a country has a count for each. It starts at 1, carries on if the country comes back to that series, and skips numbers that are taken.
+- A count that an earlier build stored belongs to the series of the format that its country had at the upgrade.
+- If a format runs out, a hire is refused and a first arrival is blocked until it's widened or changed. A returning worker keeps their number even if the format has changed.
 - A worker's id and current name are company-wide, so a former file and a closed transfer show that name, even to a destination whose transfer was canceled. Any coordinator can learn that an id is taken. The service can't tell if one person is entered under two ids.
 - Nothing ends an employment or deletes a file.
 - A `PUT` replaces the whole rulebook, mapping or file, and the last one wins.

@@ -126,5 +126,18 @@ pub Migrations is db.Schema {
       "new.worker = old.worker and new.source = old.source and new.destination = old.destination",
     ),
     db_rules.on_delete("transfer_is_kept", "transfer", "false"),
+    // A stored count goes to the series of its country's format, as `masks.series_of` names it. An
+    // older build would mix the counts up, and move workers on outdated decisions.
+    db.step(
+      "count_by_series",
+      """
+        alter table number_counter add series text;
+        update number_counter set series = (
+          select regexp_replace(rules->>'number_format', '#+', '#', 'g')
+          from rulebook where rulebook.country = number_counter.country);
+        alter table number_counter drop constraint number_counter_pkey,
+          add primary key (country, series)
+        """,
+    ).block_rollback(),
   ]
 }

@@ -111,3 +111,17 @@ test "an upgrade leaves a completed transfer's decisions alone, and outdates an 
     expect sign(fr, open).text_at("state") == "completed"
   })
 }
+
+test "an upgrade gives each country's count to the series of its current format" {
+  with_upgraded_server(early_steps, early_rows, () => {
+    (de, fr) = (with_new_token("de"), with_new_token("fr"))
+    file = `{"fields":{},"allowances":{}}`
+    expect hire(de, "W4", file).text_at("local_number") == "DE-004"
+
+    rules = fr.get("/rulebook").body
+    _ = fr.put("/rulebook", rules.replace("№##/###", "№#/##"))
+    expect hire(fr, "W5", file).text_at("local_number") == "№0/02"
+    _ = fr.put("/rulebook", rules.replace("№##/###", "DE-###"))
+    expect hire(fr, "W6", file).text_at("local_number") == "DE-001"
+  })
+}

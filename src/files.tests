@@ -41,6 +41,7 @@ test "a new format skips the numbers that are taken, and a full one refuses a hi
     expect refusal(hire(de, "W10")) == "409 out_of_numbers"
 
     _ = de.put("/rulebook", german_rules.replace("DE-####", "##"))
+    for n in 1..=9 { expect hire(de, "X{n}").text_at("local_number") == "0{n}" }
     expect hire(de, "W10").text_at("local_number") == "11"
   })
 }

@@ -69,7 +69,11 @@ fn Career.hire_colleagues(edit self, by: Int, count: Int) {
 fn Career.write_rulebook(edit self, by: Int) {
   // With no prefix, it's the series that the colleagues were hired under.
   prefix: Text = if @rng.chance(0.7) { "" } else { "{codes[by]}{@rng.below(100)}/" }
-  number_format = prefix + @pick(["#", "##"])
+  var number_format = prefix + @pick(["#", "##"])
+
+  // A career has only two first arrivals, which is too few to leave running out to chance.
+  if by != @home and not @reached.has("numberless") { number_format = "#" }
+
   var rules = Rules { number_format, fields: Map(), allowances: Map() }
   for name in field_names {
     if @rng.chance(0.1) { continue }

@@ -29,6 +29,17 @@ pub fn fits(mask: Str, text: Str) -> Bool {
   true
 }
 
+// Masks that differ only in the lengths of their runs of # are one series. It's named by the
+// shortest of them, so DE-##/### is in DE-#/#.
+pub fn series_of(mask: NumberMask) -> Text {
+  var series = ""
+  for symbol in mask.chars {
+    if symbol != '#' or not series.ends_with("#") { series.push_char(symbol) }
+  }
+
+  series
+}
+
 // Writes a serial number into the mask's digits. Returns none if it has too few.
 pub fn fill(mask: NumberMask, serial: Int) -> Text? {
   require serial >= 0

@@ -7,6 +7,9 @@ test "a near miss doesn't fit" {
   )
 }
 
+expect series_of("DE-##/###") == "DE-#/#"
+expect series_of("##№№00#") == "#№№00#"
+
 expect fill("DE-##/##", 7) == "DE-00/07"
 expect fill("№#", 9) == "№9"
 expect fill("№#", 10) is none

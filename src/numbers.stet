@@ -1,4 +1,4 @@
-// Hands out each country's local numbers.
+// Hands out each country's local numbers, from a count for each series of its formats.
 import error
 import server/db { Tx }
 import ./access { Payroll }
@@ -11,7 +11,9 @@ data Spare { serial: Int, number: Text }
 // The next number that the country has never used. After a change of format, the next serials may
 // spell numbers that are taken, so those are skipped.
 fn next_spare(edit tx: Tx, payroll: Payroll, mask: NumberMask) -> Spare? {
-  var first = tx.one<Int>("select next_serial from {access.number_counter(payroll)}") else 1
+  var first = tx.one<Int>(
+    "select next_serial from {access.number_counter(payroll)} where series = {masks.series_of(mask)}"
+  ) else 1
   loop {
     candidates =
       List.filled_by(batch_size, i => first + i).filter_map(serial => masks.fill(mask, serial))
@@ -37,8 +39,9 @@ pub fn issue(edit tx: Tx, payroll: Payroll, mask: NumberMask) -> Text {
   spare = next_spare(edit tx, payroll, mask)
     else fail error.conflict("the country's number format has run out", code: "out_of_numbers")
   tx.execute("""
-    insert into {access.number_counter(payroll)} (next_serial) values ({spare.serial + 1})
-    on conflict (country) do update set next_serial = excluded.next_serial
+    insert into {access.number_counter(payroll)} (series, next_serial)
+    values ({masks.series_of(mask)}, {spare.serial + 1})
+    on conflict (country, series) do update set next_serial = excluded.next_serial
     """)
   spare.number
 }

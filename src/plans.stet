@@ -157,7 +157,7 @@ pub data Blockers {
   missing_fields: List<FieldName> = [],
   unfit_fields: List<FieldName> = [],  // They need translating, or are in the wrong format.
   allowances: List<AllowanceCode> = [],
-  out_of_numbers: Bool = false,  // The destination has to widen its number format.
+  out_of_numbers: Bool = false,  // The destination has to change its number format.
 }
 
 pub Blockers is Json
