@@ -8,21 +8,27 @@ const batch_size = 100
 
 data Spare { serial: Int, number: Text }
 
+fn next_serial(edit tx: Tx, payroll: Payroll, mask: NumberMask) -> Int {
+  counter = access.number_counter(payroll)
+  tx.one<Int>("select next_serial from {counter} where series = {masks.series_of(mask)}") else 1
+}
+
+fn taken_among(edit tx: Tx, payroll: Payroll, candidates: [Text]) -> List<Text> {
+  tx.all<Text>(
+    "select local_number from {access.files(payroll)} where local_number = any({candidates})"
+  )
+}
+
 // The next number that the country has never used. After a change of format, the next serials may
 // spell numbers that are taken, so those are skipped.
 fn next_spare(edit tx: Tx, payroll: Payroll, mask: NumberMask) -> Spare? {
-  var first = tx.one<Int>(
-    "select next_serial from {access.number_counter(payroll)} where series = {masks.series_of(mask)}"
-  ) else 1
+  var first = next_serial(edit tx, payroll, mask)
   loop {
     candidates =
       List.filled_by(batch_size, i => first + i).filter_map(serial => masks.fill(mask, serial))
     if candidates.is_empty() { return none }
 
-    taken = tx.all<Text>(
-      "select local_number from {access.files(payroll)} where local_number = any({candidates})"
-    )
-
+    taken = taken_among(edit tx, payroll, candidates)
     if candidates.find_where(number => not taken.has(number)) is some(at) {
       return Spare { serial: first + at, number: candidates[at] }
     }
@@ -32,6 +38,11 @@ fn next_spare(edit tx: Tx, payroll: Payroll, mask: NumberMask) -> Spare? {
 }
 
 pub fn have_run_out(edit tx: Tx, payroll: Payroll, mask: NumberMask) -> Bool {
+  if masks.fill(mask, next_serial(edit tx, payroll, mask)) is none { return true }
+
+  // A new series may have all of another's numbers to skip, and this is asked for every plan. While
+  // the format's last number is free, there's no need to search.
+  if taken_among(edit tx, payroll, [mask.replace("#", "9")]).is_empty() { return false }
   next_spare(edit tx, payroll, mask) is none
 }
 

@@ -77,6 +77,24 @@ test "a new series unblocks a first arrival, and a return doesn't use it" {
   })
 }
 
+test "a format has run out just when every number from its count on is taken" {
+  with_server(() => {
+    (de, italy) = (country_with_format("DE", "#"), country_with_format("IT", "##"))
+    for n in 1..=9 { expect hired(italy, "V{n}") == "0{n}" }
+    set_format(italy, "#9")
+    expect hired(italy, "W") == "19"
+    _ = hired(de, "X")
+    path = path_of(request_transfer(de, "X", "IT"))
+
+    // The count is past all of the first's numbers. Other series took all of the second's, and
+    // just the last of the third's.
+    for (format, has_run_out) in [("#", true), ("0#", true), ("1#", false), ("2#", false)] {
+      set_format(italy, format)
+      expect italy.get(path).json_at("blockers.out_of_numbers") == "{has_run_out}"
+    }
+  })
+}
+
 // Short ones with digits in them, so that they run out, and spell each other's numbers.
 fn random_format(edit rng: random.Rng) -> Text {
   pieces: List<Text> = ["", "", "", "#", "0", "1", "#é", "é#"]

@@ -45,8 +45,13 @@ def add_country(code, rules):
     return token
 
 
+def hire(token, worker, details, copy=0):
+    new = {"worker": worker, "name": "Ada", "details": details}
+    return call(token, "POST", "/files", new, copy)["local_number"]
+
+
 def open_transfer(token, worker, details, destination, copy=0):
-    call(token, "POST", "/files", {"worker": worker, "name": "Ada", "details": details}, copy)
+    hire(token, worker, details, copy)
     opened = call(token, "POST", "/transfers", {"worker": worker, "destination": destination}, copy)
     return f"/transfers/{opened['id']}"
 
@@ -106,6 +111,14 @@ def races():
     for token, standing in (source, "former"), (destination, "home"):
         files = call(token, "GET", f"/files?standing={standing}")["items"]
         assert sorted(file["local_number"] for file in files) == [f"{n:03}" for n in range(1, 101)]
+
+    # Both copies start a new series at once, whose first 100 numbers are taken.
+    call(source, "PUT", "/rulebook", {**rules, "number_format": "X####"})
+    assert [hire(source, f"X{n}", details) for n in range(100)][-1] == "X0100"
+    call(source, "PUT", "/rulebook", {**rules, "number_format": "X0###"})
+    with ThreadPoolExecutor(8) as pool:
+        numbers = pool.map(lambda n: hire(source, f"Y{n}", details, n % 2), range(8))
+    assert sorted(numbers) == [f"X0{n}" for n in range(101, 109)]
 
 
 servers = []
