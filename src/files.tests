@@ -23,6 +23,22 @@ test "a hire gets the next local number, and a file that meets the rulebook" {
   })
 }
 
+test "a value is saved just if each character is in its symbol's range" {
+  with_server(() => {
+    (de, _) = set_up()
+    _ = (hire(de, "W1"), de.put("/rulebook", german_rules.replace("###########", "#@*")))
+    for value in ["0A0", "9Z9", "0AA", "9ZZ"] {
+      saved = edit_file(de, "W1", german_details.replace("86095742719", value))
+      expect saved.text_at("details.fields.steuer_id") == value
+    }
+
+    for value in ["0Aa", "0A-", "0A/", "0A:", "0A@", "0A[", "0@0", "0[0", "/A0", ":A0"] {
+      refused = edit_file(de, "W1", german_details.replace("86095742719", value))
+      expect bad_field(refused) == "details.fields.steuer_id"
+    }
+  })
+}
+
 test "another country can't see, change or hire a worker" {
   with_server(() => {
     (de, fr) = set_up()
