@@ -17,9 +17,21 @@ fn fits_symbol(symbol: u8, byte: u8) -> Bool {
   }
 }
 
+// It lists the characters, so that a slip in `fits_symbol` can't change the claim too.
+spec fn stands_for(symbol: u8, byte: u8) -> Bool {
+  is_digit = "0123456789".bytes.has(byte)
+  is_capital = "ABCDEFGHIJKLMNOPQRSTUVWXYZ".bytes.has(byte)
+  match symbol {
+    '#' => is_digit
+    '@' => is_capital
+    '*' => is_digit or is_capital
+    else => byte == symbol
+  }
+}
+
 pub fn fits(mask: Str, text: Str) -> Bool {
   claim result
-    == (mask.size == text.size and every at in 0..mask.size { fits_symbol(mask[at], text[at]) })
+    == (mask.size == text.size and every at in 0..mask.size { stands_for(mask[at], text[at]) })
 
   if mask.size != text.size { return false }
   for at in 0..mask.size {
