@@ -10,6 +10,9 @@ None.
 4. No allowance is lost silently. One without a mapping blocks the transfer until someone replaces or drops it. No worker moves on a drop or a replacement that was decided for another amount than their allowance now has.
 5. Nobody moves until the new file meets its country's rules, and both coordinators have signed off. Nobody is held to a sign-off after what they saw has changed.
 6. A coordinator sees only their own country's files, and headquarters sees no private value.
+7. Nobody moves before their start date, or on a sign-off that no longer counts at the moment of the move.
+8. Each of a worker's days since their hire is on exactly one country's payroll list.
+9. A day that's over never changes country.
 
 ## Other rules
 - A field of the new file takes the destination's choice, or else what the source offers, or else a returning worker's former value. A returning worker's local fields never take the source's value, even one that was empty, so the destination supplies that by hand.
@@ -22,16 +25,23 @@ None.
 - An open transfer's decision that an earlier build stored without its amount is outdated.
 - An allowance is never local. The destination sees the code and amount of each, even one that's dropped.
 - Each allowance has an amount in its country's currency, and a mapping has to give the rate that converts it. Amounts have two decimal places, and a half rounds to even. Allowances that end up under one code are added. An amount over a trillion blocks the transfer.
-- An open transfer follows every change to the file, the rulebooks and the mapping. A side's sign-off counts only while its version is the one that it signed. A version is for one worker and one pair of countries, and the source's covers every shareable value, even one that the destination doesn't take. Changing a local value never changes the other side's version, unless it changes which of the source's fields are used.
+- An open transfer follows every change to the file, the rulebooks and the mapping. A side's sign-off counts only while its version is the one that it signed. A version is for one worker, one pair of countries and one start date or none, and the source's covers every shareable value, even one that the destination doesn't take. Changing a local value never changes the other side's version, unless it changes which of the source's fields are used.
 - The source's sign-off doesn't lapse when one of its own local fields is added, changed or removed, though its list of what stays behind may change.
 - A sign-off is the country's, and stands when its signer's token is revoked or replaced.
 - A lapsed sign-off counts again if the change is undone before either side signs anew.
 - The source isn't shown the new file's values or amounts, a replacement's amount or a mapping's rates. Of the destination's local fields, it only learns which of them take one of its own, at a first arrival.
-- Headquarters sees a worker's id and name, and counts of what blocks their transfer. It sees no value, amount, field name or allowance code.
+- Headquarters sees a worker's id and name, any start date, and counts of what blocks their transfer. It sees no value, amount, field name or allowance code.
 - A side can sign once it's shown no blockers. The source isn't shown those in the destination's local fields, or an amount that's too large, so it may sign while the destination still can't.
-- A transfer takes effect at the second sign-off. There are no future dates.
+- Days are UTC, by the database's clock. If that's set back, today stays the latest day on which a coordinator or headquarters has called.
+- Either side may set or remove an open transfer's start date. One before today is refused, even if the transfer already has it.
+- With no start date, or one that has come, a transfer takes effect on the day of the sign-off that completes it.
+- A transfer is scheduled while both sign-offs count and its date is ahead. It's still open, so it can change, lapse or be canceled, and no local number is kept for it.
+- One that's scheduled as its date begins takes effect on that date, on the terms that it had then, even if the service was down. First arrivals take their numbers by start date and then in the order of opening, and one for whom none is left stays open.
+- One that misses that moment only completes at a sign-off, unless it's given a later date and scheduled again. If both sign-offs count again, it waits for both countries, and either completes it by repeating theirs.
+- A day belongs to the worker's home at its end, and days before the hire are nobody's. Today and later days go by the present home and the transfers that are scheduled now, even if there aren't numbers for all of those.
+- A transfer that an earlier build completed took effect on the day of its second sign-off. A worker whom it hired has no hire date, so all their days before any transfer are the hiring country's.
 - A completed transfer keeps what was signed, apart from the worker's name. A canceled one shows no values.
-- A transfer is stalled once it has been idle for 7 days, unless headquarters asks for another number. Opening it, changing a choice or a decision, making an outdated decision again, and a new sign-off restart its idle time. Nothing else does.
+- A transfer is stalled once it has been idle for 7 days, unless headquarters asks for another number. But a scheduled one never is, and an open one whose start date is before today always is. Opening it, changing a choice, a decision or the start date, making an outdated decision again, and a new sign-off restart its idle time. Nothing else does.
 - A new rulebook leaves stored files alone until they're next saved. A field that it no longer lists is treated as local.
 - The service assigns local numbers, to hires and first arrivals alike. Formats that differ only in the lengths of their runs of `#` are one series, and a country has a count for each. It starts at 1, carries on if the country comes back to that series, and skips numbers that are taken.
 - A count that an earlier build stored belongs to the series of the format that its country had at the upgrade.
