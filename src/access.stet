@@ -11,6 +11,7 @@ import server/http { SignedIn, Staff }
 import server/owned
 import server/tables
 import server/verbs
+import ./calendar
 import ./names { CountryCode, Label }
 import ./rulebook { Rulebook }
 
@@ -54,6 +55,8 @@ pub check Coordinator { pub name: Text, pub payroll: Payroll }
 pub Coordinator is verbs.Caller<Text> {
   checks = ["coordinator"]
 
+  fn enter(_by: SignedIn<Text>, _request: http.Request) { calendar.catch_up() }
+
   fn admit(take by: SignedIn<Text>, _given: (), edit tx: Tx) -> Coordinator {
     payroll = Accounts.tenant_of_row(edit tx, by.owner(), "role = 'coordinator'")
       else fail error.forbidden("only a coordinator may do that")
@@ -65,6 +68,8 @@ pub check Headquarters {}
 
 pub Headquarters is verbs.Caller<Text> {
   checks = ["headquarters"]
+
+  fn enter(_by: SignedIn<Text>, _request: http.Request) { calendar.catch_up() }
 
   fn admit(take by: SignedIn<Text>, _given: (), edit _tx: verbs.NoDatabase) -> Headquarters {
     if by.role != Int(Role.headquarters) { fail error.forbidden("only headquarters may do that") }
@@ -159,11 +164,17 @@ pub fn number_counter(payroll: Payroll) -> sql.Writable<NumberCounters> {
 
 // ## Rows that countries share
 
+pub type Calendar {}
+Calendar is tables.Shared { name = "calendar" }
+
+// It has one row. package.stet lets only calendar.stet call this.
+pub fn current_day() -> sql.Writable<Calendar, sql.Everyone> { Calendar.rows() }
+
 pub type Workers {}
 
 Workers is tables.Shared {
   name = "worker"
-  fixed = ["id"]
+  fixed = ["id", "hired_on"]
 }
 
 // Everyone's identities. Only show one along with a file or a transfer that the caller may see.

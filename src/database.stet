@@ -139,5 +139,37 @@ pub Migrations is db.Schema {
           add primary key (country, series)
         """,
     ).block_rollback(),
+    // The first request brings it up to date.
+    db.step(
+      "create_calendar",
+      """
+        create table calendar (id boolean primary key check (id), today date not null);
+        insert into calendar values (true, '1970-01-01')
+        """,
+    ),
+    // A closed transfer can't be updated, so a rewrite of the table gives the completed ones their
+    // dates. An older build would hire and move workers without any.
+    db.step(
+      "date_hires_and_moves",
+      """
+        alter table worker add hired_on date;
+        alter table transfer add effective_date date;
+        alter table transfer alter effective_date type date using case when state = 'completed' then
+          (greatest((sign_offs->'source'->>'at')::timestamptz,
+            (sign_offs->'destination'->>'at')::timestamptz) at time zone 'UTC')::date end;
+        alter table transfer add constraint completed_takes_effect
+          check ((state = 'completed') = (effective_date is not null))
+        """,
+    ).block_rollback(),
+    db_rules.on_insert(
+      "hire_is_dated_today",
+      "worker",
+      "new.hired_on = (select today from calendar)",
+    ),
+    db_rules.on_update(
+      "hire_date_never_changes",
+      "worker",
+      "new.hired_on is not distinct from old.hired_on",
+    ),
   ]
 }

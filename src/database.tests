@@ -3,8 +3,8 @@ import server/db { Db }
 import server/scenarios
 import server/test_db
 import ./helpers {
-  add_country, drop_allowance, hire, path_of, ready_sample_transfer, refusal, request_transfer,
-  sign, with_new_token, with_server, with_upgraded_server,
+  add_country, drop_allowance, go_to, hire, path_of, ready_sample_transfer, refusal,
+  request_transfer, sign, with_new_token, with_server, with_upgraded_server,
 }
 
 with scenarios
@@ -46,7 +46,7 @@ test "the database itself keeps homes, numbers and sign-offs" {
     )
     expect_refused(
       "closed_transfer_is_final",
-      "update transfer set state = 'canceled' where state = 'completed'",
+      "update transfer set state = 'canceled', effective_date = null where state = 'completed'",
     )
   })
 }
@@ -66,8 +66,10 @@ test "the database only lets a home change as its transfer completes" {
     expect_refused(
       "transfer_begins_open",
       """
-        insert into transfer (id, worker, source, destination, state, choices, sign_offs, as_signed)
-        select md5(id::text)::uuid, worker, source, destination, state, choices, sign_offs, as_signed
+        insert into transfer (id, worker, source, destination, state, choices, sign_offs, as_signed,
+          effective_date)
+        select md5(id::text)::uuid, worker, source, destination, state, choices, sign_offs, as_signed,
+          effective_date
         from transfer
         """,
     )
@@ -81,9 +83,23 @@ test "the database only lets a home change as its transfer completes" {
     expect_refused(
       "completion_moves_the_worker",
       """
-        update transfer set state = 'completed', as_signed = '\{}',
+        update transfer set state = 'completed', as_signed = '\{}', effective_date = '2027-03-01',
           sign_offs = '\{"source": \{}, "destination": \{}}'
         where state = 'open'
+        """,
+    )
+  })
+}
+
+test "the database keeps a hire's date" {
+  with_server(() => {
+    _ = ready_sample_transfer()
+    expect_refused("hire_date_never_changes", "update worker set hired_on = hired_on - 1")
+    expect_refused(
+      "hire_is_dated_today",
+      """
+        with hired as (insert into worker values ('W2', 'Ada', 'DE', '2027-02-28'))
+        insert into payroll_file values ('DE', 'W2', 'X', '\{}')
         """,
     )
   })
@@ -123,5 +139,21 @@ test "an upgrade gives each country's count to the series of its current format"
     expect hire(fr, "W5", file).text_at("local_number") == "№0/02"
     _ = fr.put("/rulebook", rules.replace("№##/###", "DE-###"))
     expect hire(fr, "W6", file).text_at("local_number") == "DE-001"
+  })
+}
+
+const undated_rows: Sql = embed "undated_rows.sql"
+const undated_steps = 19
+
+test "an upgrade dates a completed transfer by its second sign-off, and keeps an open one's" {
+  with_upgraded_server(undated_steps, undated_rows, () => {
+    go_to("01-08")
+    (de, fr) = (with_new_token("de"), with_new_token("fr"))
+    ivo = "/transfers/97f50b9e-91d3-4b19-949e-bac8dcc31c5e"
+    expect de.get(ivo).text_at("effective_date") == "2026-12-10"
+
+    jo = "/transfers/89f609e8-12fb-41e8-84db-0221af7e13f2"
+    expect fr.get(jo).text_at("sign_offs.source.by") == "de"
+    expect sign(fr, jo).text_at("effective_date") == "2027-01-08"
   })
 }

@@ -10,6 +10,7 @@ import server/row
 import server/verbs { Verbs }
 import ./access { Coordinator, Payroll }
 import ./approvals { Approval }
+import ./calendar
 import ./names { Label, WorkerId }
 import ./numbers
 import ./rulebook { Details, Rulebook }
@@ -124,11 +125,13 @@ data Hire is Json { worker: WorkerId, name: Label, details: Details }
 
 // Someone whom the company already knows can only come by a transfer.
 fn add_worker(me: Coordinator, edit tx: Tx, new: Hire) -> Created<File> {
+  today = calendar.hold_today(edit tx)
   rules = setup.rulebook_of(edit tx, me.payroll)
   if rules.fault_in(new.details) is some(fault) { fail error_for(fault) }
 
   _ = tx.execute_one<Text>("""
-    insert into {access.workers()} (id, name, home) values ({new.worker}, {new.name}, {me.payroll.id})
+    insert into {access.workers()} (id, name, home, hired_on)
+    values ({new.worker}, {new.name}, {me.payroll.id}, {today})
     on conflict (id) do nothing returning id
     """)
     else fail error.conflict("that worker has a home payroll already", code: "worker_exists")

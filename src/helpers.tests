@@ -2,8 +2,9 @@
 // and clock.
 import json
 import sql
+import time
 import server/db { Schema }
-import server/scenarios { Reply, TestClient, as_user }
+import server/scenarios { Reply, TestClient, as_user, checkpoint, move_clock }
 import server/test_db
 import ./database
 import ./main
@@ -120,4 +121,52 @@ pub fn refusal(reply: Reply) -> Text { "{reply.status()} {reply.text_at("code")}
 pub fn bad_field(reply: Reply) -> Text {
   expect reply.status() == 400
   reply.text_at("field")
+}
+
+// ## Scenes about dates
+
+// Sets the clock to a time in 2027, as in `go_to("02-28", "23:59:00")`.
+pub fn go_to(month_and_day: Str, clock: Str = "09:00:00") {
+  wanted = time.parse("2027-{month_and_day}T{clock}Z") else panic("that isn't a time")
+  move_clock(wanted - Moment.from_ms(checkpoint().at))
+}
+
+pub const plain_details: Str = `{"fields":{"religion":"keine"},"allowances":{"ESSEN":100}}`
+
+pub fn plain_rules(number_format: Str) -> Text {
+  rules = json.object().put("number_format", number_format).raw("fields", `{}`)
+  rules.raw("allowances", `{"REPAS":"Meals"}`).finish()
+}
+
+// Adds a country that takes a German file as it is.
+pub fn add_destination(code: Str, number_format: Str) -> TestClient {
+  country = add_country(code, code.lower_ascii())
+  expect country.put("/rulebook", plain_rules(number_format)).status() == 200
+  expect country.put("/mappings/DE", `{"allowances":{"ESSEN":{"to":"REPAS","rate":1}}}`).status()
+    == 200
+  country
+}
+
+// Starts on 8 January, with the coordinators of a Germany and a France between which nothing blocks
+// a transfer.
+pub fn in_january(scene: fn(TestClient, TestClient)) {
+  with_server(() => {
+    go_to("01-08")
+    de = add_country("DE", "de")
+    rules = plain_rules("DE-###").replace(`{}`, `{"religion":{"sharing":"local"}}`)
+    expect de.put("/rulebook", rules.replace("REPAS", "ESSEN")).status() == 200
+    fr = add_destination("FR", "F###")
+    expect de.put("/mappings/FR", `{"allowances":{"REPAS":{"to":"ESSEN","rate":1}}}`).status()
+      == 200
+    scene(de, fr)
+  })
+}
+
+// Transfers a worker with no start date, and returns the completed transfer.
+pub fn move_now(source: TestClient, destination: TestClient, worker: Str, to: Str) -> Reply {
+  path = path_of(request_transfer(source, worker, to))
+  _ = sign(source, path)
+  completed = sign(destination, path)
+  expect completed.text_at("state") == "completed"
+  completed
 }

@@ -2,6 +2,7 @@
 import error
 import json { Json }
 import sql { Row }
+import time { Date }
 import uuid { Uuid }
 import server/db { Page, Tx }
 import server/http { Created }
@@ -10,6 +11,7 @@ import server/verbs { Verbs }
 import ./access { Coordinator }
 import ./allowance_plan { DecidedRemoval, DecidedReplacement, Decision, Grant }
 import ./approvals { SignOff, SignOffs }
+import ./calendar
 import ./field_plan { Choice }
 import ./files
 import ./names { AllowanceCode, CountryCode, FieldName, WorkerId }
@@ -53,6 +55,7 @@ data Summary is Json, Row {
   destination: Text,
   state: State,
   opened_at: Moment,
+  effective_date: Date?,
 }
 
 data Filter is http.Query { state: State?, worker: WorkerId? }
@@ -223,7 +226,7 @@ data Seen is Json { version: Text }
 // The second sign-off moves the worker, in the same transaction.
 fn sign_off(me: Coordinator, edit tx: Tx, id: Uuid, seen: Seen) -> View {
   // The caller is only held to the version that they sent.
-  claim before transfers.complete(_, _, transfer, approval) {
+  claim before transfers.complete(_, _, transfer, approval, _) {
     seen.version
       == if me.payroll.id == transfer.source {
         approval.proposal.source_version
@@ -232,6 +235,7 @@ fn sign_off(me: Coordinator, edit tx: Tx, id: Uuid, seen: Seen) -> View {
       }
   }
 
+  today = calendar.hold_today(edit tx)
   transfer = find_open(me, edit tx, id)
   proposal = transfers.propose(edit tx, transfer)
   side = transfer.side_of(me.payroll.id)
@@ -252,7 +256,7 @@ fn sign_off(me: Coordinator, edit tx: Tx, id: Uuid, seen: Seen) -> View {
   }
 
   if approvals.approve(proposal, sign_offs) is some(approval) {
-    transfers.complete(me, edit tx, transfer, approval)
+    transfers.complete(me, edit tx, transfer, approval, today)
   } else if sign_offs != standing {
     tx.must_change("""
       update {access.transfers_of(me)} set sign_offs = {json.AsText(sign_offs)}, acted_at = now()

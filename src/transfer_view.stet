@@ -1,5 +1,6 @@
 // What each side is shown of a transfer. It's made from plain values, so that claims can cover it.
 import json { Json }
+import time { Date }
 import uuid { Uuid }
 import ./approvals { DestinationTerms, Proposal, SignOffs }
 import ./names { FieldName }
@@ -26,6 +27,7 @@ pub data View is Json {
   destination: Text,
   state: State,
   opened_at: Moment,
+  effective_date: Date?,
   version: Text? = none,
   blockers: Blockers? = none,
   sign_offs: Signatures? = none,
@@ -34,8 +36,8 @@ pub data View is Json {
 }
 
 fn heading(transfer: Transfer, name: Text) -> View {
-  Transfer { id, worker, source, destination, state, opened_at, .. } = transfer
-  View { id, worker, name, source, destination, state, opened_at }
+  Transfer { id, worker, source, destination, state, opened_at, effective_date, .. } = transfer
+  View { id, worker, name, source, destination, state, opened_at, effective_date }
 }
 
 pub spec fn View.is_only_for(self, side: Side) -> Bool {

@@ -24,6 +24,7 @@ fn shown_after_probe(facts: Facts, probe: Details) -> View {
       destination: SignOff { by: "fred", at: Moment.epoch(), version },
     }),
     as_signed: none,
+    effective_date: none,
     opened_at: Moment.epoch(),
     acted_at: Moment.epoch(),
   }

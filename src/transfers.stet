@@ -1,6 +1,7 @@
 // Stored transfers. This is the one module that reaches into both countries' payrolls.
 import json { Json }
 import sql { Row }
+import time { Date }
 import uuid { Uuid }
 import server/db { Tx }
 import ./access { Coordinator }
@@ -26,6 +27,7 @@ pub data Transfer {
   choices: json.AsText<Choices>,
   sign_offs: json.AsText<SignOffs>,
   as_signed: json.AsText<Views>?,  // once it's completed
+  effective_date: Date?,           // once it's completed
   opened_at: Moment,
   acted_at: Moment,  // when a coordinator last moved it along
 }
@@ -147,7 +149,7 @@ pub fn source_fields(edit tx: Tx, transfer: Transfer) -> List<FieldName> {
   source_file(edit tx, transfer).fields.keys()
 }
 
-pub fn complete(me: Coordinator, edit tx: Tx, transfer: Transfer, approval: Approval) {
+pub fn complete(me: Coordinator, edit tx: Tx, transfer: Transfer, approval: Approval, day: Date) {
   proved require transfer.is_for(approval.proposal.move)
 
   // Nobody signs for both sides: the other's sign-off was stored before this request.
@@ -167,7 +169,7 @@ pub fn complete(me: Coordinator, edit tx: Tx, transfer: Transfer, approval: Appr
   tx.must_change("""
     update {access.transfers_of(me)}
     set state = 'completed', sign_offs = {json.AsText(approval.sign_offs)},
-      as_signed = {json.AsText(as_signed)}, acted_at = now()
+      as_signed = {json.AsText(as_signed)}, effective_date = {day}, acted_at = now()
     where id = {transfer.id}
     """)
 }
