@@ -3,14 +3,24 @@
 import codec
 import json { Json }
 import sha256
+import time { Date }
 import ./border { Export }
 import ./names { AllowanceCode, FieldName }
 import ./plans { Facts, Plan }
 import ./rulebook { Amount, Rulebook, Value }
 import ./source_view { Departure, Fate }
 
-// Who moves, and between which countries.
-pub data Move { worker: Text, name: Text, source: Text, destination: Text }
+// Who moves, between which countries, and from when. A missing date isn't written, so the versions
+// that were signed before there were dates still hold.
+pub data Move {
+  worker: Text,
+  name: Text,
+  source: Text,
+  destination: Text,
+  start_date: Date? = none,
+}
+
+pub fn Move.may_happen_on(self, day: Date) -> Bool { (@start_date else day) <= day }
 
 // A plan as it's put to the coordinators.
 pub type Proposal {

@@ -171,5 +171,12 @@ pub Migrations is db.Schema {
       "worker",
       "new.hired_on is not distinct from old.hired_on",
     ),
+    db.step(
+      "add_start_date",
+      """
+        alter table transfer add start_date date,
+          add constraint nobody_moves_early check (effective_date >= start_date)
+        """,
+    ).block_rollback(),
   ]
 }

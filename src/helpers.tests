@@ -170,3 +170,12 @@ pub fn move_now(source: TestClient, destination: TestClient, worker: Str, to: St
   expect completed.text_at("state") == "completed"
   completed
 }
+
+pub fn request_transfer_on(client: TestClient, worker: Str, destination: Str, date: Str) -> Reply {
+  new = json.object().put("worker", worker).put("destination", destination).put("start_date", date)
+  client.post("/transfers", new.finish())
+}
+
+pub fn set_start(client: TestClient, path: Str, date: Str) -> Reply {
+  client.put("{path}/start-date", json.object().put("start_date", date).finish())
+}

@@ -25,6 +25,8 @@ pub fn add_routes(edit router: http.Router<Text>) {
   router.query("GET /transfers", list_transfers)
   router.query("GET /transfers/:id", show_transfer)
   router.change("POST /transfers/:id/cancel", cancel)
+  router.change("PUT /transfers/:id/start-date", set_start_date)
+  router.change("DELETE /transfers/:id/start-date", remove_start_date)
   router.change("PUT /transfers/:id/fields/:name", choose_field)
   router.change("DELETE /transfers/:id/fields/:name", undo_field)
   router.change("PUT /transfers/:id/allowances/:code", decide_allowance)
@@ -55,6 +57,7 @@ data Summary is Json, Row {
   destination: Text,
   state: State,
   opened_at: Moment,
+  start_date: Date?,
   effective_date: Date?,
 }
 
@@ -90,18 +93,20 @@ fn show_transfer(me: Coordinator, edit tx: Tx, id: Uuid) -> View {
 
 // ## Opening and canceling
 
-data NewTransfer is Json { worker: WorkerId, destination: CountryCode }
+data NewTransfer is Json { worker: WorkerId, destination: CountryCode, start_date: Date? }
 
 fn open_transfer(me: Coordinator, edit tx: Tx, new: NewTransfer) -> Created<View> {
+  today = calendar.hold_today(edit tx)
   files.check_is_home(me, edit tx, new.worker)
   if new.destination == me.payroll.id or not setup.has_rulebook(edit tx, new.destination) {
     fail names.bad_field("destination", "must be another country, which has a rulebook")
   }
 
+  if new.start_date is some(start) { check_is_not_past(start, today) }
   id = tx.execute_one<Uuid>("""
-    insert into {access.transfers_of(me)} (id, worker, source, destination, choices)
+    insert into {access.transfers_of(me)} (id, worker, source, destination, start_date, choices)
     values ({uuid.v4(Random.bytes(16))}, {new.worker}, {me.payroll.id}, {new.destination},
-      {json.AsText(Choices {})})
+      {new.start_date}, {json.AsText(Choices {})})
     on conflict do nothing returning id
     """)
     else fail error.conflict("that worker has an open transfer", code: "transfer_open")
@@ -116,6 +121,36 @@ fn cancel(me: Coordinator, edit tx: Tx, id: Uuid) -> View {
     "update {access.transfers_of(me)} set state = 'canceled', acted_at = now() where id = {id}"
   )
   show_transfer(me, edit tx, id)
+}
+
+// ## The start date
+
+fn check_is_not_past(start: Date, today: Date) {
+  if start < today { fail names.bad_field("start_date", "can't be before today") }
+}
+
+fn save_start_date(me: Coordinator, edit tx: Tx, id: Uuid, start_date: Date?) -> View {
+  today = calendar.hold_today(edit tx)
+  transfer = find_open(me, edit tx, id)
+  if start_date is some(start) { check_is_not_past(start, today) }
+  if start_date != transfer.start_date {
+    tx.must_change("""
+      update {access.transfers_of(me)} set start_date = {start_date}, acted_at = now()
+      where id = {id}
+      """)
+  }
+
+  show_transfer(me, edit tx, id)
+}
+
+data NewStart is Json { start_date: Date }
+
+fn set_start_date(me: Coordinator, edit tx: Tx, id: Uuid, new: NewStart) -> View {
+  save_start_date(me, edit tx, id, new.start_date)
+}
+
+fn remove_start_date(me: Coordinator, edit tx: Tx, id: Uuid) -> View {
+  save_start_date(me, edit tx, id, none)
 }
 
 // ## Clearing what blocks it
@@ -223,7 +258,7 @@ fn undo_allowance(me: Coordinator, edit tx: Tx, id: Uuid, code: AllowanceCode) -
 
 data Seen is Json { version: Text }
 
-// The second sign-off moves the worker, in the same transaction.
+// The second sign-off moves the worker, in the same transaction, unless the start date is ahead.
 fn sign_off(me: Coordinator, edit tx: Tx, id: Uuid, seen: Seen) -> View {
   // The caller is only held to the version that they sent.
   claim before transfers.complete(_, _, transfer, approval, _) {
@@ -255,7 +290,8 @@ fn sign_off(me: Coordinator, edit tx: Tx, id: Uuid, seen: Seen) -> View {
     :destination => SignOffs { ..standing, destination: standing.destination else mine }
   }
 
-  if approvals.approve(proposal, sign_offs) is some(approval) {
+  if proposal.move.may_happen_on(today)
+      and approvals.approve(proposal, sign_offs) is some(approval) {
     transfers.complete(me, edit tx, transfer, approval, today)
   } else if sign_offs != standing {
     tx.must_change("""

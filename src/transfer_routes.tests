@@ -2,7 +2,8 @@ import tasks
 import server/scenarios { Reply, TestClient, move_clock }
 import ./helpers {
   add_country, add_headquarters, bad_field, drop_allowance, edit_file, hire, open_sample_transfer,
-  path_of, refusal, request_transfer, sign, supply, with_server,
+  path_of, refusal, request_transfer, sign, supply, with_server, go_to, in_january, plain_details,
+  request_transfer_on, set_start, sign_version,
 }
 import ./samples { german_rules }
 
@@ -208,5 +209,64 @@ test "a decision outlasts changes to the rest of the file" {
     move_clock(1h)
     expect drop_allowance(scene.fr, scene.path, "AUTO").status() == 200
     expect scene.idle_since() == idle_since
+  })
+}
+
+// ## The start date
+
+test "either side sets the start date, which is part of what both sign" {
+  in_january((de, fr) => {
+    hq = add_headquarters()
+    _ = hire(de, "DAN", plain_details)
+    path = path_of(request_transfer_on(de, "DAN", "FR", "2027-02-01"))
+    (signed, seen) = (sign(de, path).text_at("version"), fr.get(path).text_at("version"))
+    idle_since = hq.get("/stalled-transfers?days=0").text_at("items.0.idle_since")
+
+    move_clock(1m)
+    expect set_start(fr, path, "2027-03-01").json_at("sign_offs") == `{}`
+    expect de.get("/transfers").text_at("items.0.start_date") == "2027-03-01"
+    stalled = hq.get("/stalled-transfers?days=0")
+    expect stalled.text_at("items.0.idle_since") > idle_since
+    expect refusal(sign_version(de, path, signed)) == "409 changed"
+    expect refusal(sign_version(fr, path, seen)) == "409 changed"
+
+    expect set_start(fr, path, "2027-03-01").status() == 200
+    expect hq.get("/stalled-transfers?days=0").body == stalled.body
+    jp = add_country("JP", "jun")
+    expect set_start(jp, path, "2027-03-02").status() == 404
+    expect jp.delete("{path}/start-date").status() == 404
+
+    expect de.delete("{path}/start-date").status() == 200
+    expect not fr.get(path).contains("start_date")
+    _ = (set_start(de, path, "2027-01-08"), sign(de, path))
+    expect sign(fr, path).text_at("effective_date") == "2027-01-08"
+    expect refusal(set_start(de, path, "2027-03-01")) == "409 not_open"
+    expect refusal(de.delete("{path}/start-date")) == "409 not_open"
+  })
+}
+
+test "a start date that's malformed or past is refused" {
+  in_january((de, _) => {
+    _ = (hire(de, "ADA", plain_details), hire(de, "DAN", plain_details))
+    path = path_of(request_transfer(de, "DAN", "FR"))
+    for date in ["2027-01-07", "2027-02-29", "2027-3-1", "2027-03-01T00:00:00Z", "0000-01-01", ""] {
+      expect bad_field(set_start(de, path, date)) == "start_date"
+      expect bad_field(request_transfer_on(de, "ADA", "FR", date)) == "start_date"
+    }
+
+    expect de.put("{path}/start-date", `{"start_date":null}`).status() == 400
+    expect set_start(de, path, "9999-12-31").text_at("start_date") == "9999-12-31"
+  })
+}
+
+test "nobody moves at a sign-off before the start date" {
+  in_january((de, fr) => {
+    _ = hire(de, "DAN", plain_details)
+    path = path_of(request_transfer_on(de, "DAN", "FR", "2027-01-09"))
+    for side in [de, fr, de] { expect sign(side, path).text_at("state") == "open" }
+
+    // Neither side has agreed to move him sooner.
+    expect de.delete("{path}/start-date").json_at("sign_offs") == `{}`
+    expect sign(de, path).text_at("state") == "open"
   })
 }

@@ -27,6 +27,7 @@ pub data View is Json {
   destination: Text,
   state: State,
   opened_at: Moment,
+  start_date: Date?,
   effective_date: Date?,
   version: Text? = none,
   blockers: Blockers? = none,
@@ -36,8 +37,9 @@ pub data View is Json {
 }
 
 fn heading(transfer: Transfer, name: Text) -> View {
-  Transfer { id, worker, source, destination, state, opened_at, effective_date, .. } = transfer
-  View { id, worker, name, source, destination, state, opened_at, effective_date }
+  Transfer { id, worker, source, destination, state, opened_at, start_date, effective_date, .. } =
+    transfer
+  View { id, worker, name, source, destination, state, opened_at, start_date, effective_date }
 }
 
 pub spec fn View.is_only_for(self, side: Side) -> Bool {

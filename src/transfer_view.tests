@@ -19,6 +19,7 @@ fn shown_after_probe(facts: Facts, probe: Details) -> View {
     source: "DE",
     destination: "FR",
     state: :open,
+    start_date: none,
     choices: json.AsText(facts.choices),
     sign_offs: json.AsText(SignOffs {
       destination: SignOff { by: "fred", at: Moment.epoch(), version },

@@ -24,6 +24,7 @@ pub data Transfer {
   source: Text,
   destination: Text,
   state: State,
+  start_date: Date?,
   choices: json.AsText<Choices>,
   sign_offs: json.AsText<SignOffs>,
   as_signed: json.AsText<Views>?,  // once it's completed
@@ -128,7 +129,10 @@ pub fn facts_of(edit tx: Tx, transfer: Transfer) -> Facts {
 }
 
 pub spec fn Transfer.is_for(self, move: Move) -> Bool {
-  move.worker == @worker and move.source == @source and move.destination == @destination
+  move.worker == @worker
+    and move.source == @source
+    and move.destination == @destination
+    and move.start_date == @start_date
 }
 
 pub fn propose(edit tx: Tx, transfer: Transfer) -> Proposal {
@@ -139,8 +143,8 @@ pub fn propose(edit tx: Tx, transfer: Transfer) -> Proposal {
     }
   }
 
-  Transfer { worker, source, destination, .. } = transfer
-  move = Move { worker, name: files.name_of(edit tx, worker), source, destination }
+  Transfer { worker, source, destination, start_date, .. } = transfer
+  move = Move { worker, name: files.name_of(edit tx, worker), source, destination, start_date }
   approvals.propose(move, facts_of(edit tx, transfer))
 }
 
@@ -151,6 +155,7 @@ pub fn source_fields(edit tx: Tx, transfer: Transfer) -> List<FieldName> {
 
 pub fn complete(me: Coordinator, edit tx: Tx, transfer: Transfer, approval: Approval, day: Date) {
   proved require transfer.is_for(approval.proposal.move)
+  proved require if transfer.start_date is some(start) { start <= day }
 
   // Nobody signs for both sides: the other's sign-off was stored before this request.
   proved require if me.payroll.id == transfer.source {
