@@ -8,6 +8,7 @@ limits src/main.stet
   // One file says which rows a statement can reach. Plain SQL can reach any (stet doc POSTGRES).
   only src/access may use server/tables
   only src/calendar may use src/access.current_day, db.beside_the_request
+  only src/schedule may use src/access.transfers_awaiting_start
   only src/setup may use src/access.rulebook_for_catalog
   only src/transfers may use src/access.payroll_in_transfer
   only src/transfers may use src/files.details_of

@@ -195,5 +195,14 @@ pub fn open_transfers(_: Headquarters) -> sql.Rows<Transfers> {
   Transfers.rows().where("state = 'open'").read_only()
 }
 
+// Those of every country. package.stet lets only schedule.stet call this.
+pub fn transfers_awaiting_start() -> sql.Writable<Transfers, sql.Everyone> {
+  Transfers.rows().where("awaits_start")
+}
+
+pub fn transfers_to(destination: Payroll) -> sql.Writable<Transfers, sql.Everyone> {
+  Transfers.rows().where("destination = {destination.id}")
+}
+
 // The payroll at either end of a stored transfer. package.stet lets only transfers.stet call this.
 pub fn payroll_in_transfer(country: Str) -> Payroll { owned.any_tenant<Subsidiary>(country) }

@@ -20,8 +20,6 @@ pub data Move {
   start_date: Date? = none,
 }
 
-pub fn Move.may_happen_on(self, day: Date) -> Bool { (@start_date else day) <= day }
-
 // A plan as it's put to the coordinators.
 pub type Proposal {
   pub readonly move: Move,

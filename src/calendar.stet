@@ -1,16 +1,25 @@
 // Which day it is. That's kept in the database, so all copies agree on it, it never goes back, and
 // a day can't end while a change that belongs to it is still being saved.
+//
+// Nothing runs at midnight. The first requests of a day turn the calendar, and then settle the day
+// by starting the transfers that are due. Nothing else is changed until they have.
 import sql
 import time { Date }
 import server/db { Tx }
 import ./access
+import ./schedule
 
 const clock_date: Sql = "(now() at time zone 'UTC')::date"
 
-// A request calls this before its own transaction, which may only read, or be rolled back.
+// It has no row while there's catching up to do.
+fn settled_day() -> sql.Writable<access.Calendar, sql.Everyone> {
+  access.current_day().where("is_settled and today >= {clock_date}")
+}
+
+// A request calls this before its own transaction, which may only read, or be rolled back. Each
+// step is saved by itself, so a request that runs out of time leaves less for the next.
 pub fn catch_up() {
-  while db.one<Date>("select today from {access.current_day()} where today >= {clock_date}")
-      is none {
+  while db.one<Date>("select today from {settled_day()}") is none {
     db.beside_the_request(() => db.change(tx => {
       advance(edit tx)
       tx.record(())
@@ -22,13 +31,18 @@ pub fn catch_up() {
 // may have passed since the request arrived, so it catches up too.
 pub fn hold_today(edit tx: Tx) -> Date {
   loop {
-    held =
-      tx.one<Date>("select today from {access.current_day()} where today >= {clock_date} for share")
-    if held is some(day) { return day }
+    if tx.one<Date>("select today from {settled_day()} for share") is some(day) { return day }
     advance(edit tx)
   }
 }
 
+// Takes one step toward a settled day.
 fn advance(edit tx: Tx) {
-  tx.execute("update {access.current_day()} set today = {clock_date} where today < {clock_date}")
+  calendar = access.current_day()
+  day = tx.one<Date>("select today from {calendar} where not is_settled for update")
+    else return tx.execute(
+      "update {calendar} set today = {clock_date}, is_settled = false where today < {clock_date}"
+    )
+
+  if not schedule.start_next(edit tx, day) { tx.execute("update {calendar} set is_settled = true") }
 }

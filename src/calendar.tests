@@ -1,5 +1,9 @@
-import server/scenarios
-import ./helpers { go_to, hire, in_january, move_now, plain_details, request_transfer }
+import tasks
+import server/scenarios { move_clock, set_peer, wait }
+import server/test_db
+import ./helpers {
+  go_to, hire, hire_and_schedule, in_january, move_now, plain_details, request_transfer,
+}
 
 with scenarios
 
@@ -22,5 +26,57 @@ test "a day stays over if the clock is set back" {
     expect de.get("/files").status() == 200
     go_to("01-09")
     expect move_now(de, fr, "GUS", "FR").text_at("effective_date") == "2027-01-10"
+  })
+}
+
+test "requests that come together after midnight all find the moves done, in order" {
+  set_time_limit(5m)
+  in_january((de, fr) => {
+    paths = List.filled_by(3, n => hire_and_schedule(de, fr, "W{n + 1}", "2027-02-01"))
+    go_to("02-01")
+    answers = simulate(only: [], () => tasks.map_index(3, i => match i {
+      0 => fr.get("/files/W3").text_at("local_number")
+      1 => hire(fr, "X", `{"fields":{},"allowances":{}}`).text_at("local_number")
+      else => de.post("{paths[2]}/cancel", "").text_at("code")
+    }))
+
+    expect answers == ["F003", "F004", "not_open"]
+  })
+}
+
+test "whatever fails while a day is being settled, each worker moves once, on their date" {
+  set_time_limit(5m)
+  in_january((de, fr) => {
+    paths = List.filled_by(2, n => hire_and_schedule(de, fr, "W{n + 1}", "2027-02-01"))
+    go_to("02-01")
+    _ = simulate(() => fr.put("/mappings/DE", `{"allowances":{}}`))
+    wait(31s)  // A request that was cut off may go on, until its time limit.
+
+    go_to("02-03")
+    for n, path in paths {
+      expect de.get(path).text_at("effective_date") == "2027-02-01"
+      expect fr.get("/files/W{n + 1}").text_at("local_number") == "F00{n + 1}"
+    }
+  })
+}
+
+test "a cancel that arrives just before midnight is too late if its transaction begins after" {
+  in_january((de, fr) => {
+    var statuses = Set<Int>()
+    for day in 10..=28 {
+      path = hire_and_schedule(de, fr, "W{day}", "2027-02-{day}")
+      set_peer("sql", :slow(100ms))
+      go_to("02-{day}", "00:00:00")
+      move_clock(40ms * (10 - day))
+      statuses.add(de.post("{path}/cancel", "").status())
+      set_peer("sql", :ok)
+    }
+
+    expect statuses == Set.of([200, 409])
+    expect test_db.rows("""
+      select worker from transfer
+      where state = 'canceled' and acted_at at time zone 'UTC' >= start_date
+      """)
+      .is_empty()
   })
 }

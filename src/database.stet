@@ -178,5 +178,29 @@ pub Migrations is db.Schema {
           add constraint nobody_moves_early check (effective_date >= start_date)
         """,
     ).block_rollback(),
+    // `serial` is the order of opening, even if the clock is set back. Earlier transfers have 0.
+    db.step(
+      "schedule_transfers",
+      """
+        alter table calendar add is_settled boolean not null default true;
+        alter table transfer add serial bigint not null default 0,
+          add awaits_start boolean not null default false,
+          add constraint only_open_awaits_start
+            check (not awaits_start or (state = 'open' and start_date is not null));
+        alter table transfer alter serial drop default;
+        alter table transfer alter serial add generated always as identity;
+        create index transfer_by_start on transfer (start_date, serial) where awaits_start
+        """,
+    ).block_rollback(),
+    db_rules.on_update(
+      "move_is_dated_when_it_happens",
+      "transfer",
+      """
+        new.state <> 'completed' or exists (
+          select 1 from calendar
+          where new.effective_date <= today
+            and new.effective_date = case when old.awaits_start then old.start_date else today end)
+        """,
+    ),
   ]
 }

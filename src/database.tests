@@ -3,7 +3,7 @@ import server/db { Db }
 import server/scenarios
 import server/test_db
 import ./helpers {
-  add_country, drop_allowance, go_to, hire, path_of, ready_sample_transfer, refusal,
+  add_country, drop_allowance, go_to, set_start, hire, path_of, ready_sample_transfer, refusal,
   request_transfer, sign, with_new_token, with_server, with_upgraded_server,
 }
 
@@ -102,6 +102,29 @@ test "the database keeps a hire's date" {
         insert into payroll_file values ('DE', 'W2', 'X', '\{}')
         """,
     )
+  })
+}
+
+fn return_on(date: Str) -> sql.Statement {
+  """
+    with moved as (update worker set home = 'DE')
+    update transfer set state = 'completed', awaits_start = false, acted_at = now(), as_signed = '\{}',
+      sign_offs = '\{"source": \{}, "destination": \{}}', effective_date = {date}::text::date
+    where state = 'open'
+    """
+}
+
+test "the database doesn't let a move be early or backdated" {
+  with_server(() => {
+    (de, fr, path) = ready_sample_transfer()
+    _ = (sign(de, path), sign(fr, path))
+    back = path_of(request_transfer(fr, "W1", "DE"))
+    expect_refused("move_is_dated_when_it_happens", return_on("2027-02-28"))
+    expect_refused("move_is_dated_when_it_happens", return_on("2027-03-02"))
+
+    expect set_start(fr, back, "2027-03-02").status() == 200
+    expect_refused("nobody_moves_early", return_on("2027-03-01"))
+    expect_refused("move_is_dated_when_it_happens", return_on("2027-03-02"))
   })
 }
 

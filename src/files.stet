@@ -143,6 +143,7 @@ fn add_worker(me: Coordinator, edit tx: Tx, new: Hire) -> Created<File> {
 data Replacement is Json { name: Label, details: Details }
 
 fn replace_file(me: Coordinator, edit tx: Tx, worker: WorkerId, new: Replacement) -> File {
+  _ = calendar.hold_today(edit tx)
   check_is_home(me, edit tx, worker)
   rules = setup.rulebook_of(edit tx, me.payroll)
   if rules.fault_in(new.details) is some(fault) { fail error_for(fault) }

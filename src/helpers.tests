@@ -179,3 +179,16 @@ pub fn request_transfer_on(client: TestClient, worker: Str, destination: Str, da
 pub fn set_start(client: TestClient, path: Str, date: Str) -> Reply {
   client.put("{path}/start-date", json.object().put("start_date", date).finish())
 }
+
+// Opens a transfer with a start date, and both sides sign. Returns its path.
+pub fn agree_on(source: TestClient, destination: TestClient, worker: Str, date: Str, to: Str = "FR") -> Text {
+  path = path_of(request_transfer_on(source, worker, to, date))
+  _ = sign(source, path)
+  expect sign(destination, path).json_at("scheduled") == "true"
+  path
+}
+
+pub fn hire_and_schedule(source: TestClient, destination: TestClient, worker: Str, date: Str, to: Str = "FR") -> Text {
+  expect hire(source, worker, plain_details).status() == 201
+  agree_on(source, destination, worker, date, to)
+}

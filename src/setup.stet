@@ -5,6 +5,7 @@ import server/db { Tx }
 import server/http
 import server/verbs { Verbs }
 import ./access { Coordinator, Payroll }
+import ./calendar
 import ./mapping { Mapping }
 import ./names { CountryCode, FieldName }
 import ./rulebook { AllowanceTitles, Formats, Rulebook }
@@ -31,6 +32,7 @@ pub fn has_rulebook(edit tx: Tx, country: Str) -> Bool {
 }
 
 fn set_rulebook(me: Coordinator, edit tx: Tx, rules: Rulebook) -> Rulebook {
+  _ = calendar.hold_today(edit tx)
   tx.execute("""
     insert into {access.own_rulebook(me.payroll)} (rules) values ({json.AsText(rules)})
     on conflict (country) do update set rules = excluded.rules
@@ -94,6 +96,7 @@ fn check_names(entries: Mapping, theirs: Catalog, ours: Rulebook) {
 }
 
 fn set_mapping(me: Coordinator, edit tx: Tx, source: CountryCode, entries: Mapping) -> Mapping {
+  _ = calendar.hold_today(edit tx)
   error.check(source != me.payroll.id, "a mapping is from another country")
   check_names(entries, error.found(find_catalog(edit tx, source)), rulebook_of(edit tx, me.payroll))
   tx.execute("""

@@ -1,5 +1,6 @@
 // What the two countries' coordinators do with a transfer.
 import error
+import format
 import json { Json }
 import sql { Row }
 import time { Date }
@@ -16,6 +17,7 @@ import ./field_plan { Choice }
 import ./files
 import ./names { AllowanceCode, CountryCode, FieldName, WorkerId }
 import ./plans { Choices }
+import ./schedule
 import ./setup
 import ./transfer_view { View }
 import ./transfers { State, Transfer }
@@ -42,6 +44,7 @@ fn find(me: Coordinator, edit tx: Tx, id: Uuid) -> Transfer {
 }
 
 fn find_open(me: Coordinator, edit tx: Tx, id: Uuid) -> Transfer {
+  _ = calendar.hold_today(edit tx)
   transfer = find(me, edit tx, id)
   if transfer.state is not :open {
     fail error.conflict("that transfer is {transfer.state}", code: "not_open")
@@ -61,6 +64,18 @@ data Summary is Json, Row {
   effective_date: Date?,
 }
 
+data Entry is Json { summary: format.Flat<Summary>, scheduled: Bool? }
+
+fn entry_for(me: Coordinator, edit tx: Tx, summary: Summary) -> Entry {
+  var entry = Entry { summary: format.Flat(summary), scheduled: none }
+  if summary.state is :open {
+    entry.scheduled = summary.start_date is not none
+      and schedule.is_scheduled(edit tx, find(me, edit tx, summary.id))
+  }
+
+  entry
+}
+
 data Filter is http.Query { state: State?, worker: WorkerId? }
 
 fn list_transfers(
@@ -68,11 +83,12 @@ fn list_transfers(
   edit tx: Tx,
   filter: Filter,
   paging: owned.Wanted<100>,
-) -> Page<Summary> {
+) -> Page<Entry> {
   var rows = access.transfers_of(me)
   if filter.state is some(state) { rows = rows.where("state = {state}") }
   if filter.worker is some(worker) { rows = rows.where("worker = {worker}") }
-  tx.page<Summary>(rows, "opened_at, id", paging.page())
+  page = tx.page<Summary>(rows, "opened_at, id", paging.page())
+  Page { items: page.items.map(summary => entry_for(me, edit tx, summary)), next: page.next }
 }
 
 fn show_transfer(me: Coordinator, edit tx: Tx, id: Uuid) -> View {
@@ -104,9 +120,10 @@ fn open_transfer(me: Coordinator, edit tx: Tx, new: NewTransfer) -> Created<View
 
   if new.start_date is some(start) { check_is_not_past(start, today) }
   id = tx.execute_one<Uuid>("""
-    insert into {access.transfers_of(me)} (id, worker, source, destination, start_date, choices)
+    insert into {access.transfers_of(me)}
+      (id, worker, source, destination, start_date, awaits_start, choices)
     values ({uuid.v4(Random.bytes(16))}, {new.worker}, {me.payroll.id}, {new.destination},
-      {new.start_date}, {json.AsText(Choices {})})
+      {new.start_date}, {is_ahead(new.start_date, today)}, {json.AsText(Choices {})})
     on conflict do nothing returning id
     """)
     else fail error.conflict("that worker has an open transfer", code: "transfer_open")
@@ -118,12 +135,14 @@ fn open_transfer(me: Coordinator, edit tx: Tx, new: NewTransfer) -> Created<View
 fn cancel(me: Coordinator, edit tx: Tx, id: Uuid) -> View {
   _ = find_open(me, edit tx, id)
   tx.must_change(
-    "update {access.transfers_of(me)} set state = 'canceled', acted_at = now() where id = {id}"
+    "update {access.transfers_of(me)} set state = 'canceled', awaits_start = false, acted_at = now() where id = {id}"
   )
   show_transfer(me, edit tx, id)
 }
 
 // ## The start date
+
+fn is_ahead(start_date: Date?, today: Date) -> Bool { start_date is some(start) and start > today }
 
 fn check_is_not_past(start: Date, today: Date) {
   if start < today { fail names.bad_field("start_date", "can't be before today") }
@@ -135,7 +154,8 @@ fn save_start_date(me: Coordinator, edit tx: Tx, id: Uuid, start_date: Date?) ->
   if start_date is some(start) { check_is_not_past(start, today) }
   if start_date != transfer.start_date {
     tx.must_change("""
-      update {access.transfers_of(me)} set start_date = {start_date}, acted_at = now()
+      update {access.transfers_of(me)}
+      set start_date = {start_date}, awaits_start = {is_ahead(start_date, today)}, acted_at = now()
       where id = {id}
       """)
   }
@@ -261,13 +281,27 @@ data Seen is Json { version: Text }
 // The second sign-off moves the worker, in the same transaction, unless the start date is ahead.
 fn sign_off(me: Coordinator, edit tx: Tx, id: Uuid, seen: Seen) -> View {
   // The caller is only held to the version that they sent.
-  claim before transfers.complete(_, _, transfer, approval, _) {
+  claim before transfers.complete(_, transfer, approval, _) {
     seen.version
       == if me.payroll.id == transfer.source {
         approval.proposal.source_version
       } else {
         approval.proposal.destination_version
       }
+  }
+
+  // The other side's sign-off was stored before this request.
+  claim before transfers.complete(_, transfer, approval, _) {
+    if me.payroll.id == transfer.source {
+      approval.sign_offs.destination == transfer.sign_offs.value.destination
+    } else {
+      approval.sign_offs.source == transfer.sign_offs.value.source
+    }
+  }
+
+  // Nothing is backdated.
+  claim before transfers.complete(_, _, _, day) {
+    any calendar.hold_today(_) returned held { held == day }
   }
 
   today = calendar.hold_today(edit tx)
@@ -290,9 +324,9 @@ fn sign_off(me: Coordinator, edit tx: Tx, id: Uuid, seen: Seen) -> View {
     :destination => SignOffs { ..standing, destination: standing.destination else mine }
   }
 
-  if proposal.move.may_happen_on(today)
+  if not is_ahead(transfer.start_date, today)
       and approvals.approve(proposal, sign_offs) is some(approval) {
-    transfers.complete(me, edit tx, transfer, approval, today)
+    transfers.complete(edit tx, transfer, approval, today)
   } else if sign_offs != standing {
     tx.must_change("""
       update {access.transfers_of(me)} set sign_offs = {json.AsText(sign_offs)}, acted_at = now()

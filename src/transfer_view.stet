@@ -28,6 +28,7 @@ pub data View is Json {
   state: State,
   opened_at: Moment,
   start_date: Date?,
+  scheduled: Bool? = none,
   effective_date: Date?,
   version: Text? = none,
   blockers: Blockers? = none,
@@ -56,6 +57,7 @@ pub fn of_open(
   claim result.is_only_for(side)
 
   var view = heading(transfer, proposal.move.name)
+  view.scheduled = transfer.is_scheduled(proposal)
   view.version = side.version(proposal)
   view.sign_offs = signatures(transfer.sign_offs.value.standing(proposal))
   view.blockers = side.blockers(proposal)
@@ -98,9 +100,11 @@ pub proof fn destination_sees_no_local_name(
   )
 }
 
-// Whether two views are the same, apart from who has signed which version.
+// Whether two views are the same, apart from who has signed which version, and so whether it's
+// scheduled.
 spec fn View.has_same_terms(self, other: View) -> Bool {
-  View { ..self, version: other.version, sign_offs: other.sign_offs } == other
+  View { ..self, version: other.version, sign_offs: other.sign_offs, scheduled: other.scheduled }
+    == other
 }
 
 // Nothing is left out of the terms that the source's version is a hash of, apart from the names of

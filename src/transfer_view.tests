@@ -20,6 +20,7 @@ fn shown_after_probe(facts: Facts, probe: Details) -> View {
     destination: "FR",
     state: :open,
     start_date: none,
+    awaits_start: false,
     choices: json.AsText(facts.choices),
     sign_offs: json.AsText(SignOffs {
       destination: SignOff { by: "fred", at: Moment.epoch(), version },

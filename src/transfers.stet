@@ -25,6 +25,7 @@ pub data Transfer {
   destination: Text,
   state: State,
   start_date: Date?,
+  awaits_start: Bool,  // It's open, and its start date is still ahead.
   choices: json.AsText<Choices>,
   sign_offs: json.AsText<SignOffs>,
   as_signed: json.AsText<Views>?,  // once it's completed
@@ -45,6 +46,13 @@ pub fn Transfer.side_of(self, country: Str) -> Side {
   require country == @source or country == @destination
 
   if country == @source { :source } else { :destination }
+}
+
+pub fn Transfer.is_scheduled(self, proposal: Proposal) -> Bool {
+  claim result
+    == (@awaits_start and proposal.plan.is_ready() and @sign_offs.value.are_both_on(proposal))
+
+  @awaits_start and approvals.approve(proposal, @sign_offs.value) is not none
 }
 
 pub fn Side.version(self, proposal: Proposal) -> Text {
@@ -153,16 +161,13 @@ pub fn source_fields(edit tx: Tx, transfer: Transfer) -> List<FieldName> {
   source_file(edit tx, transfer).fields.keys()
 }
 
-pub fn complete(me: Coordinator, edit tx: Tx, transfer: Transfer, approval: Approval, day: Date) {
+pub fn complete(edit tx: Tx, transfer: Transfer, approval: Approval, day: Date) {
   proved require transfer.is_for(approval.proposal.move)
   proved require if transfer.start_date is some(start) { start <= day }
 
-  // Nobody signs for both sides: the other's sign-off was stored before this request.
-  proved require if me.payroll.id == transfer.source {
-    approval.sign_offs.destination == transfer.sign_offs.value.destination
-  } else {
-    approval.sign_offs.source == transfer.sign_offs.value.source
-  }
+  // Nobody signs for both sides: one's sign-off was stored before this request.
+  proved require approval.sign_offs.source == transfer.sign_offs.value.source
+    or approval.sign_offs.destination == transfer.sign_offs.value.destination
 
   plan = approval.proposal.plan
   as_signed = Views {
@@ -170,10 +175,11 @@ pub fn complete(me: Coordinator, edit tx: Tx, transfer: Transfer, approval: Appr
     incoming: plan,
   }
 
-  files.move_in(edit tx, access.payroll_in_transfer(transfer.destination), approval)
+  destination = access.payroll_in_transfer(transfer.destination)
+  files.move_in(edit tx, destination, approval)
   tx.must_change("""
-    update {access.transfers_of(me)}
-    set state = 'completed', sign_offs = {json.AsText(approval.sign_offs)},
+    update {access.transfers_to(destination)}
+    set state = 'completed', awaits_start = false, sign_offs = {json.AsText(approval.sign_offs)},
       as_signed = {json.AsText(as_signed)}, effective_date = {day}, acted_at = now()
     where id = {transfer.id}
     """)
