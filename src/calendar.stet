@@ -6,6 +6,7 @@
 import sql
 import time { Date }
 import server/db { Tx }
+import server/row
 import ./access
 import ./schedule
 
@@ -34,6 +35,11 @@ pub fn hold_today(edit tx: Tx) -> Date {
     if tx.one<Date>("select today from {settled_day()} for share") is some(day) { return day }
     advance(edit tx)
   }
+}
+
+// For a request that only reads.
+pub fn today(edit tx: Tx) -> Date {
+  row.required(tx.one<Date>("select today from {access.current_day()}"))
 }
 
 // Takes one step toward a settled day.

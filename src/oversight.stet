@@ -1,12 +1,15 @@
 // Headquarters sees which transfers are stalled, and on whom. It gets counts of the blockers, since
 // even a field's name or an allowance's code can say something private about a worker.
 import json { Json }
+import sql
+import time { Date }
 import uuid { Uuid }
-import server/db { Page, Tx }
+import server/db { Page, PageRequest, Tx }
 import server/http
 import server/owned
 import server/verbs { Verbs }
 import ./access { Headquarters }
+import ./calendar
 import ./files
 import ./transfers { Side, Transfer }
 
@@ -21,6 +24,8 @@ data Stalled is Json {
   source: Text,
   destination: Text,
   opened_at: Moment,
+  start_date: Date?,
+  overdue: Bool,
   idle_since: Moment,
   waiting_for: List<Text>,  // country codes
   blockers: Counts,
@@ -28,9 +33,12 @@ data Stalled is Json {
 
 data Counts { missing_fields: Int, unfit_fields: Int, allowances: Int, out_of_numbers: Bool }
 
-fn describe(edit tx: Tx, transfer: Transfer) -> Stalled {
-  Transfer { id, worker, source, destination, opened_at, .. } = transfer
+// It's none for a scheduled transfer, which waits for nobody.
+fn describe(edit tx: Tx, transfer: Transfer, today: Date) -> Stalled? {
+  Transfer { id, worker, source, destination, opened_at, start_date, .. } = transfer
   proposal = transfers.propose(edit tx, transfer)
+  if transfer.is_scheduled(proposal) { return none }
+
   blockers = proposal.plan.blockers()
   signed = transfer.sign_offs.value.standing(proposal)
 
@@ -42,6 +50,11 @@ fn describe(edit tx: Tx, transfer: Transfer) -> Stalled {
 
   if signed.destination is none { waiting_for.push(destination) }
 
+  // It has missed its moment, and either side can complete it by signing again.
+  if signed.source is not none and signed.destination is not none {
+    waiting_for = [source, destination]
+  }
+
   Stalled {
     id,
     worker,
@@ -49,6 +62,8 @@ fn describe(edit tx: Tx, transfer: Transfer) -> Stalled {
     source,
     destination,
     opened_at,
+    start_date,
+    overdue: start_date is some(start) and start < today,
     idle_since: transfer.acted_at,
     waiting_for,
     blockers: Counts {
@@ -57,6 +72,26 @@ fn describe(edit tx: Tx, transfer: Transfer) -> Stalled {
       allowances: blockers.allowances.size,
       out_of_numbers: blockers.out_of_numbers,
     },
+  }
+}
+
+// Only a plan tells whether a transfer is scheduled, so this reads on until the page is full.
+fn fill_page(
+  edit tx: Tx,
+  rows: sql.Rows<access.Transfers>,
+  today: Date,
+  wanted: PageRequest,
+) -> Page<Stalled> {
+  var items = List<Stalled>(), after = wanted.after
+  loop {
+    page = tx.page<Transfer>(rows, "opened_at, id", PageRequest {
+      after,
+      limit: wanted.limit - items.size,
+    })
+
+    items += page.items.filter_map(transfer => describe(edit tx, transfer, today))
+    after = page.next
+    if after is none or items.size == wanted.limit { return Page { items, next: after } }
   }
 }
 
@@ -70,7 +105,17 @@ fn list_stalled(
   idle: Idle,
   paging: owned.Wanted<25>,
 ) -> Page<Stalled> {
-  rows = access.open_transfers(hq).where("acted_at <= now() - {24h * idle.days}")
-  page = tx.page<Transfer>(rows, "opened_at, id", paging.page())
-  Page { items: page.items.map(transfer => describe(edit tx, transfer)), next: page.next }
+  today = calendar.today(edit tx)
+  rows =
+    access.open_transfers(hq).where("acted_at <= now() - {24h * idle.days} or start_date < {today}")
+  var page = fill_page(edit tx, rows, today, paging.page())
+
+  // It's the last page if all the rest are scheduled.
+  if page.next is not none
+      and fill_page(edit tx, rows, today, PageRequest { after: page.next, limit: 1 }).items
+        .is_empty() {
+    page.next = none
+  }
+
+  page
 }

@@ -1,7 +1,7 @@
 import server/scenarios { day, move_clock }
 import ./helpers {
   add_headquarters, admin, drop_allowance, hire, open_sample_transfer, ready_sample_transfer,
-  request_transfer, sign, supply, with_server,
+  request_transfer, sign, supply, with_server, go_to, in_january, hire_and_schedule, plain_details,
 }
 import ./samples { french_details, french_rules }
 
@@ -72,6 +72,28 @@ test "the list is paged, and is all that headquarters sees" {
     for other in [de, admin()] { expect other.get("/stalled-transfers").status() == 403 }
     for outsider in [hq, admin()] {
       expect outsider.get(path).status() == 403 and outsider.get("/files/W1").status() == 403
+    }
+  })
+}
+
+test "scheduled transfers leave no gaps in the pages, and aren't overdue once their date is past" {
+  in_january((de, fr) => {
+    hq = add_headquarters()
+    for n in 0..8 {
+      if n is 2 | 4 | 5 {
+        _ = (hire(de, "W{n}", plain_details), request_transfer(de, "W{n}", "FR"))
+      } else {
+        _ = hire_and_schedule(de, fr, "W{n}", "2027-02-01")
+      }
+    }
+
+    for date in ["01-31", "02-02"] {
+      go_to(date)
+      first = hq.get("/stalled-transfers?limit=2")
+      expect first.text_at("items.0.worker") == "W2" and first.text_at("items.1.worker") == "W4"
+      expect first.json_at("items.0.overdue") == "false" and not first.contains("start_date")
+      last = hq.get("/stalled-transfers?limit=1&after={first.text_at("next")}")
+      expect last.text_at("items.0.worker") == "W5" and not last.contains("next")
     }
   })
 }

@@ -1,7 +1,7 @@
 import server/scenarios { kill, start }
 import ./helpers {
-  add_destination, edit_file, go_to, hire, in_january, move_now, plain_details, plain_rules,
-  refusal, set_start, sign, agree_on, hire_and_schedule, path_of, request_transfer_on,
+  add_destination, add_headquarters, edit_file, go_to, hire, in_january, move_now, plain_details,
+  plain_rules, refusal, set_start, sign, agree_on, hire_and_schedule, path_of, request_transfer_on,
   drop_allowance,
 }
 
@@ -11,12 +11,14 @@ test "a scheduled transfer completes as its date begins, even if the service is 
   is_down = each(false, true)
   in_january((de, fr) => {
     path = hire_and_schedule(de, fr, "ADA", "2027-03-01")
+    hq = add_headquarters()
     for date in ["01-08", "02-28"] {
       go_to(date, "23:59:00")
       expect de.get(path).text_at("state") == "open" and de.get(path).json_at("scheduled") == "true"
       expect fr.get("/transfers").json_at("items.0.scheduled") == "true"
       expect de.get("/files/ADA").text_at("standing") == "home"
       expect fr.get("/files/ADA").status() == 404
+      expect hq.get("/stalled-transfers?days=0").int_at("items.size") == 0
     }
 
     if is_down { kill() }
@@ -46,6 +48,18 @@ test "a transfer whose sign-offs have lapsed misses its date, and isn't backdate
     expect de.get("/transfers").json_at("items.0.scheduled") == "false"
     _ = sign(de, path)
 
+    hq = add_headquarters()
+    go_to("02-01")
+    expect hq.get("/stalled-transfers").int_at("items.size") == 0
+    expect hq.get("/stalled-transfers?days=0").json_at("items.0.overdue") == "false"
+    go_to("02-02")
+    for query in ["", "?days=36500"] {
+      stalled = hq.get("/stalled-transfers{query}")
+      expect stalled.text_at("items.0.start_date") == "2027-02-01"
+      expect stalled.json_at("items.0.overdue") == "true"
+      expect stalled.json_at("items.0.waiting_for") == `["FR"]`
+    }
+
     go_to("02-03")
     completed = sign(fr, path)
     expect completed.text_at("start_date") == "2027-02-01"
@@ -74,6 +88,8 @@ test "the last number goes to the transfer that was opened first, and the other 
     expect missed.text_at("sign_offs.source.by") == "de"
     expect missed.text_at("sign_offs.destination.by") == "it"
     expect missed.text_at("state") == "open" and missed.json_at("scheduled") == "false"
+    expect add_headquarters().get("/stalled-transfers").json_at("items.0.waiting_for")
+      == `["DE","IT"]`
     expect sign(de, finn).text_at("effective_date") == "2027-02-02"
     expect italy.get("/files/FINN").text_at("local_number") == "A10"
   })
