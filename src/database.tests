@@ -3,8 +3,8 @@ import server/db { Db }
 import server/scenarios
 import server/test_db
 import ./helpers {
-  add_country, drop_allowance, go_to, set_start, hire, path_of, ready_sample_transfer, refusal,
-  request_transfer, sign, with_new_token, with_server, with_upgraded_server,
+  add_country, drop_allowance, go_to, paid, set_start, hire, path_of, ready_sample_transfer,
+  refusal, request_transfer, sign, with_new_token, with_server, with_upgraded_server,
 }
 
 with scenarios
@@ -174,6 +174,9 @@ test "an upgrade dates a completed transfer by its second sign-off, and keeps an
     (de, fr) = (with_new_token("de"), with_new_token("fr"))
     ivo = "/transfers/97f50b9e-91d3-4b19-949e-bac8dcc31c5e"
     expect de.get(ivo).text_at("effective_date") == "2026-12-10"
+    expect paid(de, "2026-12-01", "2026-12-31")
+      == ["IVO DE-001 2026-12-01 2026-12-09 9", "JO DE-002 2026-12-01 2026-12-31 31"]
+    expect paid(fr, "2026-12-01", "2026-12-31") == ["IVO F001 2026-12-10 2026-12-31 22"]
 
     jo = "/transfers/89f609e8-12fb-41e8-84db-0221af7e13f2"
     expect fr.get(jo).text_at("sign_offs.source.by") == "de"

@@ -192,3 +192,18 @@ pub fn hire_and_schedule(source: TestClient, destination: TestClient, worker: St
   expect hire(source, worker, plain_details).status() == 201
   agree_on(source, destination, worker, date, to)
 }
+
+// A country's whole payroll list, with items like "BEN DE-001 2027-02-01 2027-02-14 14".
+pub fn paid(country: TestClient, from: Str, to: Str, limit: Int = 100) -> List<Text> {
+  var lines = List<Text>(), after = ""
+  loop {
+    page = json.parse(country.get("/payroll?from={from}&to={to}&limit={limit}&after={after}").body)
+    for item in page.at("items").items() {
+      who = "{item.at("worker").text()} {item.at("local_number").opt_text() else "-"}"
+      lines.push("{who} {item.at("first_day").text()} {item.at("last_day").text()} {item.at("days").int()}")
+    }
+
+    after = page.at("next").opt_text() else return lines
+    expect lines.size % limit == 0
+  }
+}

@@ -15,6 +15,7 @@ import ./countries
 import ./database
 import ./files
 import ./oversight
+import ./payroll
 import ./setup
 import ./transfer_routes
 import ./transfers
@@ -36,9 +37,9 @@ claim before transfers.complete(_, transfer, approval, _) inside db.change {
 
 // `save` only takes a file that meets the rulebook passed with it. That's the country's own, as it
 // was read in the same transaction.
-claim before files.save(_, payroll, rules, _, _) inside db.change {
+claim before files.save(_, keeper, rules, _, _) inside db.change {
   any setup.rulebook_of(_, author) returned found {
-    author.id == payroll.id and identical(found, rules)
+    author.id == keeper.id and identical(found, rules)
   }
 }
 
@@ -54,6 +55,7 @@ fn add_routes(edit router: http.Router<Text>) {
   setup.add_routes(edit router)
   files.add_routes(edit router)
   transfer_routes.add_routes(edit router)
+  payroll.add_routes(edit router)
   oversight.add_routes(edit router)
   router.health("/healthz", () => true)
 }

@@ -1,8 +1,8 @@
 import server/scenarios { kill, start }
 import ./helpers {
-  add_destination, add_headquarters, edit_file, go_to, hire, in_january, move_now, plain_details,
-  plain_rules, refusal, set_start, sign, agree_on, hire_and_schedule, path_of, request_transfer_on,
-  drop_allowance,
+  paid, add_destination, add_headquarters, edit_file, go_to, hire, in_january, move_now,
+  plain_details, plain_rules, refusal, set_start, sign, agree_on, hire_and_schedule, path_of,
+  request_transfer_on, drop_allowance,
 }
 
 with scenarios
@@ -65,6 +65,8 @@ test "a transfer whose sign-offs have lapsed misses its date, and isn't backdate
     expect completed.text_at("start_date") == "2027-02-01"
     expect completed.text_at("effective_date") == "2027-02-03"
     expect fr.get("/files/CLEO").json_at("details.allowances") == `{"REPAS":120.00}`
+    expect paid(de, "2027-02-01", "2027-02-28") == ["CLEO DE-001 2027-02-01 2027-02-02 2"]
+    expect paid(fr, "2027-02-01", "2027-02-28") == ["CLEO F001 2027-02-03 2027-02-28 26"]
   })
 }
 
@@ -116,6 +118,7 @@ test "a rulebook that comes after midnight is too late to stop a transfer" {
     _ = (move_now(de, fr, "HANA", "FR"), move_now(fr, de, "HANA", "DE"))
     path = agree_on(de, fr, "HANA", "2027-02-01")
     signed = fr.get(path).json_at("incoming.new_file")
+    expect paid(fr, "2027-02-01", "2027-02-28") == ["HANA F001 2027-02-01 2027-02-28 28"]
 
     go_to("02-01", "00:00:00")
     stricter = plain_rules("F###").replace(`{}`, `{"nir":{"sharing":"local","required":true}}`)
