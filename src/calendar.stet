@@ -42,6 +42,9 @@ pub fn today(edit tx: Tx) -> Date {
   row.required(tx.one<Date>("select today from {access.current_day()}"))
 }
 
+// Requests that catch up together conflict at each commit, so it pays to have fewer.
+const starts_per_step = 25
+
 // Takes one step toward a settled day.
 fn advance(edit tx: Tx) {
   calendar = access.current_day()
@@ -50,5 +53,9 @@ fn advance(edit tx: Tx) {
       "update {calendar} set today = {clock_date}, is_settled = false where today < {clock_date}"
     )
 
-  if not schedule.start_next(edit tx, day) { tx.execute("update {calendar} set is_settled = true") }
+  for _ in 0..starts_per_step {
+    if not schedule.start_next(edit tx, day) {
+      return tx.execute("update {calendar} set is_settled = true")
+    }
+  }
 }

@@ -181,14 +181,26 @@ pub fn set_start(client: TestClient, path: Str, date: Str) -> Reply {
 }
 
 // Opens a transfer with a start date, and both sides sign. Returns its path.
-pub fn agree_on(source: TestClient, destination: TestClient, worker: Str, date: Str, to: Str = "FR") -> Text {
+pub fn agree_on(
+  source: TestClient,
+  destination: TestClient,
+  worker: Str,
+  date: Str,
+  to: Str = "FR",
+) -> Text {
   path = path_of(request_transfer_on(source, worker, to, date))
   _ = sign(source, path)
   expect sign(destination, path).json_at("scheduled") == "true"
   path
 }
 
-pub fn hire_and_schedule(source: TestClient, destination: TestClient, worker: Str, date: Str, to: Str = "FR") -> Text {
+pub fn hire_and_schedule(
+  source: TestClient,
+  destination: TestClient,
+  worker: Str,
+  date: Str,
+  to: Str = "FR",
+) -> Text {
   expect hire(source, worker, plain_details).status() == 201
   agree_on(source, destination, worker, date, to)
 }
@@ -200,7 +212,9 @@ pub fn paid(country: TestClient, from: Str, to: Str, limit: Int = 100) -> List<T
     page = json.parse(country.get("/payroll?from={from}&to={to}&limit={limit}&after={after}").body)
     for item in page.at("items").items() {
       who = "{item.at("worker").text()} {item.at("local_number").opt_text() else "-"}"
-      lines.push("{who} {item.at("first_day").text()} {item.at("last_day").text()} {item.at("days").int()}")
+      lines.push(
+        "{who} {item.at("first_day").text()} {item.at("last_day").text()} {item.at("days").int()}"
+      )
     }
 
     after = page.at("next").opt_text() else return lines

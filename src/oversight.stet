@@ -12,9 +12,10 @@ import ./access { Headquarters }
 import ./calendar
 import ./files
 import ./transfers { Side, Transfer }
+import ./schedule
 
 pub fn add_routes(edit router: http.Router<Text>) {
-  router.query("GET /stalled-transfers", list_stalled)
+  router.with(schedule.long_read, group => group.query("GET /stalled-transfers", list_stalled))
 }
 
 data Stalled is Json {

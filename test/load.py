@@ -50,9 +50,10 @@ def hire(token, worker, details, copy=0):
     return call(token, "POST", "/files", new, copy)["local_number"]
 
 
-def open_transfer(token, worker, details, destination, copy=0):
+def open_transfer(token, worker, details, destination, copy=0, start_date=None):
     hire(token, worker, details, copy)
-    opened = call(token, "POST", "/transfers", {"worker": worker, "destination": destination}, copy)
+    new = {"worker": worker, "destination": destination, "start_date": start_date}
+    opened = call(token, "POST", "/transfers", new, copy)
     return f"/transfers/{opened['id']}"
 
 
@@ -121,13 +122,52 @@ def races():
     assert sorted(numbers) == [f"X0{n}" for n in range(101, 109)]
 
 
+def payroll(token, period):
+    items, after = [], ""
+    while after is not None:
+        page = call(token, "GET", f"/payroll?{period}&after={after}")
+        items += page["items"]
+        after = page.get("next")
+    return items
+
+
+def begin_day(date):
+    """Postgres's clock can't be set, so this turns the calendar as a day's first request would."""
+    turn = f"update calendar set today = '{date}', is_settled = false"
+    subprocess.run(["psql", "-Xq", os.environ["DATABASE_URL"], "-c", turn], check=True)
+
+
+def busy_start_date(count=500):
+    rules = {"number_format": "#####", "fields": {}, "allowances": {}}
+    source, destination = add_country("ES", rules), add_country("PT", rules)
+    details = {"fields": {}, "allowances": {}}
+    for n in range(count):
+        path = open_transfer(source, f"S{n:05}", details, "PT", start_date="9000-02-15")
+        sign(source, path)
+        assert sign(destination, path)["scheduled"]
+
+    february = "from=9000-02-01&to=9000-02-28"
+    for token in source, destination:
+        assert [item["days"] for item in payroll(token, february)] == [14] * count
+    assert payroll(source, "from=9000-03-01&to=9000-03-31") == []
+
+    # Each of the day's first requests, on either copy, finds the last worker moved.
+    begin_day("9000-02-15")
+    with ThreadPoolExecutor(32) as pool:
+        last = f"/files/S{count - 1:05}"
+        files = pool.map(lambda n: call(destination, "GET", last, copy=n % 2), range(32))
+    assert [file["standing"] for file in files] == ["home"] * 32
+    numbers = [item["local_number"] for item in payroll(destination, february)]
+    assert numbers == [f"{n + 1:05}" for n in range(count)]
+
+
 servers = []
 try:
     for copy in range(2):
         settings = {**os.environ, "PORT": str(PORT + copy), "ADMIN_TOKEN": ADMIN}
         servers.append(subprocess.Popen([os.environ["PROGRAM"]], env=settings))
         wait_until_up(copy)
-    for part in largest_inputs, races:
+    for part in largest_inputs, races, busy_start_date:
         began = time.monotonic()
         part()
         print(f"{part.__name__}: {time.monotonic() - began:.1f} s")
