@@ -6,7 +6,7 @@ import server/scenarios { Reply, TestClient, checkpoint }
 import server/two_worlds
 import ./helpers {
   add_country, add_headquarters, admin, drop_allowance, edit_file, hire, open_sample_transfer,
-  path_of, ready_sample_transfer, request_transfer, sign, supply, with_server,
+  path_of, ready_sample_transfer, request_transfer, set_start, sign, supply, with_server,
 }
 import ./samples { french_details, french_rules, german_details, german_rules, german_to_french }
 
@@ -33,6 +33,8 @@ fn set_up_pair(name: Str) -> Customer {
     _ = hire(source, worker, german_details.replace("ada", name))
     _ = edit_file(source, worker, german_details.replace("ada", "{name}.new"))
     path = path_of(request_transfer(source, worker, to))
+    _ = destination.delete("{path}/start-date")
+    _ = set_start(source, path, "2027-03-0{n}")  // A scene begins on 1 March.
     _ = destination.delete("{path}/fields/nir")
     _ = source.delete("{path}/allowances/AUTO")
     _ = supply(destination, path, "nir", "2 85 12 2A 118")
@@ -42,8 +44,8 @@ fn set_up_pair(name: Str) -> Customer {
   }
 
   _ = hire(source, "{letter}W3", german_details.replace("ada", name))
-  for list in ["/files", "/transfers"] {
-    _ = source.get("{list}?after={source.get("{list}?limit=1").text_at("next")}")
+  for list in ["/files?", "/transfers?", "/payroll?from=2027-03-01&to=2027-03-31&"] {
+    _ = source.get("{list}after={source.get("{list}limit=1").text_at("next")}")
   }
 
   Customer {
@@ -97,6 +99,7 @@ fn pry(outsiders: [TestClient], path: Str, field: Str, guess: Str) {
     json.object().object("fields", json.object().put(field, guess)).raw("allowances", `{}`).finish()
   for outsider in outsiders {
     _ = (outsider.get(path), outsider.get("/files/W1"), outsider.get("/stalled-transfers?days=0"))
+    _ = outsider.get("/payroll?from=2027-03-01&to=2027-03-31")
     _ = (supply(outsider, path, field, guess), outsider.delete("{path}/fields/{field}"))
     _ = (edit_file(outsider, "W1", guessed_file), outsider.delete("{path}/allowances/BAHN"))
   }

@@ -2,7 +2,8 @@ import tasks
 import server/scenarios { move_clock, set_peer, wait }
 import server/test_db
 import ./helpers {
-  go_to, hire, hire_and_schedule, in_january, move_now, plain_details, request_transfer,
+  go_to, hire, paid, path_of, sign, sign_version, hire_and_schedule, in_january, move_now,
+  plain_details, request_transfer,
 }
 
 with scenarios
@@ -78,5 +79,39 @@ test "a cancel that arrives just before midnight is too late if its transaction 
       where state = 'canceled' and acted_at at time zone 'UTC' >= start_date
       """)
       .is_empty()
+  })
+}
+
+test "a sign-off that's still being saved at midnight doesn't change a day that was listed as over" {
+  in_january((de, fr) => {
+    _ = hire(de, "GUS", plain_details)
+    var payers = Set<Bool>()
+    for day in 10..=27 {
+      path = path_of(request_transfer(de, "GUS", "FR"))
+      _ = sign(de, path)
+      (version, yesterday) = (fr.get(path).text_at("version"), "2027-02-{day}")
+      head_start = 50ms * (day - 10)
+      go_to("02-{day}")
+      _ = de.get(path)
+      set_peer("sql", :slow(100ms))
+      go_to("02-{day + 1}", "00:00:00")
+      move_clock(-head_start)
+      lists = tasks.map_index(2, i => {
+        if i == 0 {
+          expect sign_version(fr, path, version).status() == 200
+        } else {
+          wait(head_start)
+        }
+
+        paid(de, yesterday, yesterday)
+      })
+
+      set_peer("sql", :ok)
+      expect lists[0] == lists[1]
+      payers.add(lists[0].is_empty())
+      _ = move_now(fr, de, "GUS", "DE")
+    }
+
+    expect payers.size == 2
   })
 }

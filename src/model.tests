@@ -181,3 +181,74 @@ pub fn plan(from: Country, to: Country, mapping: Mapping, choices: Choices) -> P
   if planned.is_blocked() { planned.destination_terms.add("it's blocked") }
   planned
 }
+
+// ## Start dates and payroll lists
+// This lives through every midnight, and writes down whose each day was. A day is a position in
+// `Worker.days`, and a country is a position in a list.
+
+// All that both sides sign, for a worker whose file is empty.
+pub data Terms { name: Text, start: Int? }
+
+pub data Trip { to: Int, start: Int?, opened: Int, signed: Map<Int, Terms> = Map() }
+
+pub data Worker {
+  name: Text = "Ada",
+  home: Int? = none,  // once they're hired
+  numbers: Map<Int, Int> = Map(),
+  trip: Trip? = none,
+  days: List<Int?> = [],
+}
+
+pub fn Worker.has_signed(self, country: Int?) -> Bool {
+  @trip is some(trip) and country is some(side) and trip.signed.get(side) == Terms { name: @name, start: trip.start }
+}
+
+pub fn Worker.is_agreed(self) -> Bool { @has_signed(@home) and @has_signed(@trip?.to) }
+
+pub fn Worker.is_scheduled(self) -> Bool {
+  @is_agreed() and @trip is some(trip) and trip.start is some(start) and start > @days.size
+}
+
+pub fn Worker.payer(self, day: Int) -> Int? {
+  if day < @days.size { return @days[day] }
+  if @is_scheduled() and @trip is some(trip) and trip.start is some(start) and day >= start { trip.to } else { @home }
+}
+
+pub data Company { workers: List<Worker>, counts: Map<Int, Int> = Map() }
+
+pub fn Company.today(self) -> Int { @workers[0].days.size }
+
+pub fn Company.arrive(edit self, who: Int, country: Int) {
+  edit worker = @workers[who]
+  worker.home = country
+  worker.trip = none
+  if not worker.numbers.has(country) {
+    @counts.increment(country)
+    worker.numbers[country] = @counts[country]
+  }
+}
+
+pub fn Company.sign(edit self, who: Int, by: Int) {
+  edit worker = @workers[who]
+  var trip = worker.trip else panic("there's a transfer to sign")
+  if not worker.has_signed(by) {
+    terms = Terms { name: worker.name, start: trip.start }
+    trip.signed.retain((_, signed) => signed == terms)
+    trip.signed[by] = terms
+  }
+
+  worker.trip = trip
+  if worker.is_agreed() and not worker.is_scheduled() { @arrive(who, trip.to) }
+}
+
+pub fn Company.pass_midnight(edit self) {
+  var leaving = List<(Int, Int, Int)>()
+  for who, worker in @workers {
+    if worker.is_scheduled() and worker.trip is some(trip) and trip.start == @today() + 1 {
+      leaving.push((trip.opened, who, trip.to))
+    }
+  }
+
+  for edit worker in @workers { worker.days.push(worker.home) }
+  for (_, who, to) in leaving.sorted() { @arrive(who, to) }
+}

@@ -1,8 +1,11 @@
-import server/scenarios
+import json
+import random { Rng }
+import server/scenarios { TestClient, move_clock }
 import ./helpers {
   add_destination, add_headquarters, admin, bad_field, edit_file, go_to, hire, hire_and_schedule,
-  in_january, move_now, paid, plain_details,
+  in_january, move_now, paid, plain_details, path_of, request_transfer, set_start, sign,
 }
+import ./model { Company, Trip, Worker }
 
 with scenarios
 
@@ -72,5 +75,145 @@ test "only a coordinator gets the list, and only for a period that makes sense" 
     for paging in ["limit=0", "limit=101", "after=GUS", "after=%00.2027-01-01"] {
       expect de.get("{january}&{paging}").status() == 400
     }
+  })
+}
+
+// ## Random weeks, against model.tests
+
+const codes: List<Text> = ["DE", "FR", "IT"]
+const prefixes: List<Text> = ["DE-", "F", "A"]
+const empty_file: Str = `{"fields":{},"allowances":{}}`
+
+fn date_of(day: Int) -> Text {
+  "{Date.from_day_number(Date { year: 2027, month: 1, day: 8 }.day_number() + day)}"
+}
+
+data Weeks {
+  rng: Rng,
+  clients: List<TestClient>,
+  company: Company,
+  paths: Map<Int, Text> = Map(),  // each worker's latest transfer
+  reached: Set<Text> = Set(),
+}
+
+fn Weeks.act(edit self, step: Int) {
+  who = @rng.below(@company.workers.size)
+  (id, worker) = ("W{who}", copy @company.workers[who])
+  home = worker.home else {
+    by = @rng.below(3)
+    expect hire(@clients[by], id, empty_file).status() == 201
+    return @company.arrive(who, by)
+  }
+
+  trip = worker.trip else {
+    to = (home + 1 + @rng.below(2)) % 3
+    @paths[who] = path_of(request_transfer(@clients[home], id, codes[to]))
+    return @set_start(who, home, Trip { to, start: none, opened: step })
+  }
+
+  by = if @rng.chance(0.5) { home } else { trip.to }
+
+  // A new name lapses both sign-offs, and the old one brings them back.
+  is_renamed = trip.signed.size == 2 and @rng.chance(0.6)
+  match if is_renamed { 3 } else { @rng.below(20) } {
+    0 => {
+      expect @clients[by].post("{@paths[who]}/cancel", "").status() == 200
+      @company.workers[who].trip = none
+    }
+    1..=2 => @set_start(who, by, trip)
+    3..=4 => {
+      name: Text = if worker.name == "Ada" { "Eve" } else { "Ada" }
+      renamed = json.object().put("name", name).raw("details", empty_file).finish()
+      expect @clients[home].put("/files/{id}", renamed).status() == 200
+      @company.workers[who].name = name
+    }
+    else => {
+      @company.sign(who, by)
+      is_open = @company.workers[who].trip is not none
+      expect (sign(@clients[by], @paths[who]).text_at("state") == "open") == is_open
+    }
+  }
+}
+
+fn Weeks.set_start(edit self, who: Int, by: Int, trip: Trip) {
+  start: Int? = if @rng.chance(0.8) { @company.today() + @rng.below(6) } else { none }
+  reply = if start is some(day) {
+    set_start(@clients[by], @paths[who], date_of(day))
+  } else {
+    @clients[by].delete("{@paths[who]}/start-date")
+  }
+
+  expect reply.status() == 200
+  @company.workers[who].trip = Trip { ..trip, start }
+}
+
+fn Weeks.check_list(edit self, country: Int) {
+  from = @rng.below(@company.today() + 3)
+  to = from + @rng.below(@company.today() + 8 - from)
+  var lines = List<Text>()
+  for who, worker in @company.workers {
+    number = worker.numbers.get(country).map(n => prefixes[country] + n.zero_pad(3)) else "-"
+    var days = 0
+    for day in from..=to + 1 {
+      if day <= to and worker.payer(day) == country {
+        days += 1
+      } else if days > 0 {
+        lines.push("W{who} {number} {date_of(day - days)} {date_of(day - 1)} {days}")
+        days = 0
+      }
+    }
+  }
+
+  expect paid(@clients[country], date_of(from), date_of(to), limit: 1 + @rng.below(8)) == lines
+}
+
+fn Weeks.check_stalled(edit self, hq: TestClient) {
+  var expected = List<(Int, Text, Bool)>()
+  for who, worker in @company.workers {
+    trip = worker.trip else continue
+    if worker.is_agreed() {
+      @reached.add(if worker.is_scheduled() { "scheduled" } else { "missed" })
+    }
+
+    is_overdue = trip.start is some(start) and start < @company.today()
+    if not worker.is_scheduled() { expected.push((trip.opened, "W{who}", is_overdue)) }
+  }
+
+  stalled = hq.get("/stalled-transfers?days=0")
+  expect stalled.int_at("items.size") == expected.size
+  for at, (_, id, is_overdue) in expected.sorted() {
+    expect stalled.text_at("items.{at}.worker") == id
+    expect stalled.json_at("items.{at}.overdue") == "{is_overdue}"
+  }
+}
+
+test "through random weeks, each day is on the list of the country that the model gives it to" {
+  set_time_limit(5m)
+  seed = each(1..=2)
+  in_january((de, fr) => {
+    hq = add_headquarters()
+    var weeks = Weeks {
+      rng: random.new(seed),
+      clients: [de, fr, add_destination("IT", "A###")],
+      company: Company { workers: List.filled(5, Worker {}) },
+    }
+
+    for step in 0..3000 {
+      if step >= 800 and weeks.reached.size == 2 { break }
+      if weeks.rng.chance(0.04) {
+        for _ in 0..=weeks.rng.below(3) {
+          move_clock(24h)
+          weeks.company.pass_midnight()
+        }
+      } else {
+        weeks.act(step)
+      }
+
+      // It doesn't always look, so that a day's first request may be of any kind.
+      if weeks.rng.chance(0.3) { weeks.check_list(weeks.rng.below(3)) }
+      if weeks.rng.chance(0.3) { weeks.check_stalled(hq) }
+    }
+
+    expect weeks.reached.keys().sorted() == ["missed", "scheduled"]
   })
 }
