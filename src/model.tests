@@ -200,7 +200,9 @@ pub data Worker {
 }
 
 pub fn Worker.has_signed(self, country: Int?) -> Bool {
-  @trip is some(trip) and country is some(side) and trip.signed.get(side) == Terms { name: @name, start: trip.start }
+  @trip is some(trip)
+    and country is some(side)
+    and trip.signed.get(side) == Terms { name: @name, start: trip.start }
 }
 
 pub fn Worker.is_agreed(self) -> Bool { @has_signed(@home) and @has_signed(@trip?.to) }
@@ -211,7 +213,11 @@ pub fn Worker.is_scheduled(self) -> Bool {
 
 pub fn Worker.payer(self, day: Int) -> Int? {
   if day < @days.size { return @days[day] }
-  if @is_scheduled() and @trip is some(trip) and trip.start is some(start) and day >= start { trip.to } else { @home }
+  if @is_scheduled() and @trip is some(trip) and trip.start is some(start) and day >= start {
+    trip.to
+  } else {
+    @home
+  }
 }
 
 pub data Company { workers: List<Worker>, counts: Map<Int, Int> = Map() }

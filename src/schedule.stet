@@ -26,6 +26,11 @@ pub fn start_next(edit tx: Tx, today: Date) -> Bool {
     transfer.start_date == day and day <= today and approval.sign_offs == transfer.sign_offs.value
   }
 
+  // And one that's approved does complete.
+  claim if succeeds {
+    after approvals.approve(_, _) returned some(_) { transfers.complete returned _ }
+  }
+
   waiting = access.transfers_awaiting_start()
   transfer = tx.one<Transfer>("select * from {waiting} order by start_date, serial limit 1")
     else return false

@@ -43,6 +43,7 @@ fn find(me: Coordinator, edit tx: Tx, id: Uuid) -> Transfer {
   error.found(tx.find<Transfer>(access.transfers_of(me), id))
 }
 
+// Every change to a transfer goes through this, so none is made to one that's due to complete.
 fn find_open(me: Coordinator, edit tx: Tx, id: Uuid) -> Transfer {
   _ = calendar.hold_today(edit tx)
   transfer = find(me, edit tx, id)
@@ -278,10 +279,23 @@ fn undo_allowance(me: Coordinator, edit tx: Tx, id: Uuid, code: AllowanceCode) -
 
 data Seen is Json { version: Text }
 
-// The second sign-off moves the worker, in the same transaction, unless the start date is ahead.
 fn sign_off(me: Coordinator, edit tx: Tx, id: Uuid, seen: Seen) -> View {
+  claim before add_sign_off(signer, _, _, sent, day) {
+    signer.payroll.id == me.payroll.id
+      and sent == seen
+      and any calendar.hold_today(_) returned held { held == day }
+  }
+
+  today = calendar.hold_today(edit tx)
+  transfer = find_open(me, edit tx, id)
+  add_sign_off(me, edit tx, transfer, seen, today)
+  show_transfer(me, edit tx, id)
+}
+
+// The second sign-off moves the worker, in the same transaction, unless the start date is ahead.
+fn add_sign_off(me: Coordinator, edit tx: Tx, transfer: Transfer, seen: Seen, today: Date) {
   // The caller is only held to the version that they sent.
-  claim before transfers.complete(_, transfer, approval, _) {
+  claim before transfers.complete(_, _, approval, _) {
     seen.version
       == if me.payroll.id == transfer.source {
         approval.proposal.source_version
@@ -291,7 +305,7 @@ fn sign_off(me: Coordinator, edit tx: Tx, id: Uuid, seen: Seen) -> View {
   }
 
   // The other side's sign-off was stored before this request.
-  claim before transfers.complete(_, transfer, approval, _) {
+  claim before transfers.complete(_, _, approval, _) {
     if me.payroll.id == transfer.source {
       approval.sign_offs.destination == transfer.sign_offs.value.destination
     } else {
@@ -300,12 +314,10 @@ fn sign_off(me: Coordinator, edit tx: Tx, id: Uuid, seen: Seen) -> View {
   }
 
   // Nothing is backdated.
-  claim before transfers.complete(_, _, _, day) {
-    any calendar.hold_today(_) returned held { held == day }
+  claim before transfers.complete(_, completed, _, day) {
+    identical(completed, transfer) and day == today
   }
 
-  today = calendar.hold_today(edit tx)
-  transfer = find_open(me, edit tx, id)
   proposal = transfers.propose(edit tx, transfer)
   side = transfer.side_of(me.payroll.id)
   if seen.version != side.version(proposal) {
@@ -330,9 +342,7 @@ fn sign_off(me: Coordinator, edit tx: Tx, id: Uuid, seen: Seen) -> View {
   } else if sign_offs != standing {
     tx.must_change("""
       update {access.transfers_of(me)} set sign_offs = {json.AsText(sign_offs)}, acted_at = now()
-      where id = {id}
+      where id = {transfer.id}
       """)
   }
-
-  show_transfer(me, edit tx, id)
 }
