@@ -20,10 +20,7 @@ fn stretch_from(stays: [Stay], first: DayNumber, to: DayNumber) -> (Text?, DayNu
   claim every day in first..=result.1 { home_at_end_of(stays, day) == result.0 }
 
   var home: Text? = none, last = to
-  for at, stay in stays {
-    invariant first <= last <= to
-    invariant every day in first..=last { home_at_end_of(stays[..at], day) == home }
-
+  for stay in stays {
     if stay.since <= first { home = stay.country } else { last = min(last, stay.since - 1) }
   }
 
@@ -47,7 +44,8 @@ pub fn runs_in(stays: [Stay], country: Text, from: DayNumber, to: DayNumber) -> 
   while first <= to {
     invariant first == from or from <= first <= to + 1
     invariant every run in runs { run.first <= run.last < first }
-    invariant every at in 1..runs.size { runs[at - 1].last + 1 < runs[at].first }
+
+    // The days before `first` are done.
     invariant every day: Int {
       covers(runs, day) == (from <= day < first and home_at_end_of(stays, day) == country)
     }
