@@ -2,8 +2,8 @@ import tasks
 import server/scenarios { move_clock, set_peer, wait }
 import server/test_db
 import ./helpers {
-  go_to, hire, paid, path_of, sign, sign_version, hire_and_schedule, in_january, move_now,
-  plain_details, request_transfer,
+  edit_file, plain_rules, go_to, hire, paid, path_of, sign, sign_version, hire_and_schedule,
+  in_january, move_now, plain_details, request_transfer,
 }
 
 with scenarios
@@ -79,6 +79,35 @@ test "a cancel that arrives just before midnight is too late if its transaction 
       where state = 'canceled' and acted_at at time zone 'UTC' >= start_date
       """)
       .is_empty()
+  })
+}
+
+test "nor can a new file, rulebook or mapping slip in then" {
+  change = each("file", "rulebook", "mapping")
+  in_january((de, fr) => {
+    mapping = fr.get("/mappings/DE").body
+    var states = Set<Text>()
+    for day in 10..=28 {
+      _ = (fr.put("/rulebook", plain_rules("F###")), fr.put("/mappings/DE", mapping))
+      path = hire_and_schedule(de, fr, "W{day}", "2027-02-{day}")
+      head_start = 40ms * (day - 10)
+      set_peer("sql", :slow(100ms))
+      go_to("02-{day}", "00:00:00")
+      move_clock(-head_start)
+      _ = match change {
+        "file" => edit_file(de, "W{day}", plain_details.replace("100", "1"))
+        "rulebook" => fr.put("/rulebook", plain_rules("F###").replace("REPAS", "X"))
+        else => fr.put("/mappings/DE", `{"allowances":{}}`)
+      }
+
+      // Signing in and catching up take two trips to the database, and beginning takes a third.
+      set_peer("sql", :ok)
+      state = de.get(path).text_at("state")
+      if head_start < 300ms { expect state == "completed" }
+      states.add(state)
+    }
+
+    expect states.size == 2
   })
 }
 
