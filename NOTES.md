@@ -1,11 +1,11 @@
 # Notes
 
 ## Open questions
-None.
+- Should a correction free the old number for another worker? Rule 2 says that no number is given to two, so it doesn't. But a number that was mistyped, or that the service picked, may be the one on a colleague's badge, and that colleague then can't be given it. Nor can two workers swap. Freeing it would let payroll lists that were read before and after the correction show one number for two people.
 
 ## Rules that must always hold
 1. A worker has exactly one home payroll at a time, and it only changes as their transfer completes.
-2. Whatever formats a country goes through, no local number is given to two workers, and a returning worker gets theirs back.
+2. Whatever formats a country goes through, no local number is given to two workers, even one after the other, and a returning worker gets theirs back.
 3. A field that's marked local never reaches another country.
 4. No allowance is lost silently. One without a mapping blocks the transfer until someone replaces or drops it. No worker moves on a drop or a replacement that was decided for another amount than their allowance now has.
 5. Nobody moves until the new file meets its country's rules, and both coordinators have signed off. Nobody is held to a sign-off after what they saw has changed.
@@ -13,6 +13,8 @@ None.
 7. Nobody moves before their start date, or on a sign-off that no longer counts at the moment of the move.
 8. Each of a worker's days since their hire is on exactly one country's payroll list.
 9. A day that's over never changes country.
+10. A worker's number in a country changes only when that country's coordinator corrects it.
+11. A refused hire or correction changes nothing.
 
 ## Other rules
 - A field of the new file takes the destination's choice, or else what the source offers, or else a returning worker's former value. A returning worker's local fields never take the source's value, even one that was empty, so the destination supplies that by hand.
@@ -43,9 +45,12 @@ None.
 - A completed transfer keeps what was signed, apart from the worker's name. A canceled one shows no values.
 - A transfer is stalled once it has been idle for 7 days, unless headquarters asks for another number. But a scheduled one never is, and an open one whose start date is before today always is. Opening it, changing a choice, a decision or the start date, making an outdated decision again, and a new sign-off restart its idle time. Nothing else does.
 - A new rulebook leaves stored files alone until they're next saved. A field that it no longer lists is treated as local.
-- The service assigns local numbers, to hires and first arrivals alike. Formats that differ only in the lengths of their runs of `#` are one series, and a country has a count for each. It starts at 1, carries on if the country comes back to that series, and skips numbers that are taken.
+- A coordinator may enter a local number at a hire, and correct it in a home file. It has to fit the country's present format, unless the file has it now. Neither moves a count. A `local_number` of null is the same as none.
+- A number is taken once any worker has had it in that country, even if they've left or it has been corrected. Entering it for another worker gets 409 `number_taken`, after any other refusal. Its own worker can be given it again.
+- A correction shows in past periods' payroll lists too, and it's the corrected number that a returning worker gets back. It lapses no sign-off on that worker's transfer.
+- The service assigns a local number to each first arrival, and to a hire who's entered without one. Formats that differ only in the lengths of their runs of `#` are one series, and a country has a count for each. It starts at 1, carries on if the country comes back to that series, and skips numbers that are taken.
 - A count that an earlier build stored belongs to the series of the format that its country had at the upgrade.
-- If a format runs out, a hire is refused and a first arrival is blocked until it's widened or changed. A returning worker keeps their number even if the format has changed.
+- If a format runs out, a hire without a number is refused and a first arrival is blocked until it's widened or changed. An entered or corrected number can use up the last one, and so block another worker's scheduled arrival. A returning worker keeps their number even if the format has changed.
 - A worker's id and current name are company-wide, so a former file and a closed transfer show that name, even to a destination whose transfer was canceled. Any coordinator can learn that an id is taken. The service can't tell if one person is entered under two ids.
 - Nothing ends an employment or deletes a file.
 - A `PUT` replaces the whole rulebook, mapping or file, and the last one wins.
