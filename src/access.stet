@@ -150,6 +150,18 @@ Files is tables.OfTenant {
 
 pub fn files(payroll: Payroll) -> sql.Writable<Files> { Files.writable(payroll) }
 
+pub type GivenNumbers {}
+
+GivenNumbers is tables.OfTenant {
+  Tenant = Subsidiary
+  name = "given_number"
+  tenant_column = "country"
+}
+
+pub fn given_numbers(payroll: Payroll) -> sql.Writable<GivenNumbers> {
+  GivenNumbers.writable(payroll)
+}
+
 pub type NumberCounters {}
 
 NumberCounters is tables.OfTenant {

@@ -202,5 +202,23 @@ pub Migrations is db.Schema {
             and new.effective_date = case when old.awaits_start then old.start_date else today end)
         """,
     ),
+    // Every number that a worker has had in a country. An older build wouldn't record any here.
+    db.step(
+      "create_given_number",
+      """
+        create table given_number (
+          country text not null references country,
+          local_number text not null,
+          worker text not null,
+          constraint number_has_one_worker primary key (country, local_number),
+          unique (country, local_number, worker));
+        insert into given_number select country, local_number, worker from payroll_file;
+        alter table payroll_file add constraint number_is_the_workers_own
+          foreign key (country, local_number, worker)
+          references given_number (country, local_number, worker)
+        """,
+    ).block_rollback(),
+    db_rules.on_update("given_number_is_final", "given_number", "false"),
+    db_rules.on_delete("given_number_is_kept", "given_number", "false"),
   ]
 }

@@ -28,7 +28,10 @@ test "the database itself keeps homes, numbers and sign-offs" {
     expect_refused("open_transfer_is_from_home", "update worker set home = 'DE' where id = 'W1'")
     expect_refused(
       "number_never_changes",
-      "update payroll_file set local_number = 'X' where worker = 'W2'",
+      """
+        with given as (insert into given_number values ('DE', 'X', 'W2'))
+        update payroll_file set local_number = 'X' where worker = 'W2'
+        """,
     )
     expect_refused(
       "number_is_given_once",
@@ -47,6 +50,23 @@ test "the database itself keeps homes, numbers and sign-offs" {
     expect_refused(
       "closed_transfer_is_final",
       "update transfer set state = 'canceled', effective_date = null where state = 'completed'",
+    )
+  })
+}
+
+test "the database keeps each number for the worker who was given it" {
+  with_server(() => {
+    _ = ready_sample_transfer()
+    expect_refused(
+      "number_has_one_worker",
+      "insert into given_number values ('DE', 'DE-0001', 'W2')",
+    )
+    expect_refused(
+      "number_is_the_workers_own",
+      """
+        with given as (insert into given_number values ('FR', 'F001', 'W2'))
+        insert into payroll_file values ('FR', 'W1', 'F001', '\{}')
+        """,
     )
   })
 }
@@ -98,7 +118,8 @@ test "the database keeps a hire's date" {
     expect_refused(
       "hire_is_dated_today",
       """
-        with hired as (insert into worker values ('W2', 'Ada', 'DE', '2027-02-28'))
+        with hired as (insert into worker values ('W2', 'Ada', 'DE', '2027-02-28')),
+          given as (insert into given_number values ('DE', 'X', 'W2'))
         insert into payroll_file values ('DE', 'W2', 'X', '\{}')
         """,
     )
@@ -162,6 +183,14 @@ test "an upgrade gives each country's count to the series of its current format"
     expect hire(fr, "W5", file).text_at("local_number") == "№0/02"
     _ = fr.put("/rulebook", rules.replace("№##/###", "DE-###"))
     expect hire(fr, "W6", file).text_at("local_number") == "DE-001"
+  })
+}
+
+test "a number that was given before an upgrade is still taken" {
+  with_upgraded_server(early_steps, early_rows, () => {
+    fr = with_new_token("fr")
+    _ = fr.put("/rulebook", fr.get("/rulebook").body.replace("№##/###", "№00/00#"))
+    expect hire(fr, "W4", `{"fields":{},"allowances":{}}`).text_at("local_number") == "№00/002"
   })
 }
 

@@ -43,7 +43,7 @@ fn save(edit tx: Tx, payroll: Payroll, rules: Rulebook, worker: Str, details: De
   )
 
   if kept is none {
-    number = numbers.issue(edit tx, payroll, rules.number_format)
+    number = numbers.issue(edit tx, payroll, worker, rules.number_format)
     tx.execute("""
       insert into {files} (worker, local_number, details)
       values ({worker}, {number}, {json.AsText(details)})

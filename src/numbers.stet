@@ -14,9 +14,8 @@ fn next_serial(edit tx: Tx, payroll: Payroll, mask: NumberMask) -> Int {
 }
 
 fn taken_among(edit tx: Tx, payroll: Payroll, candidates: [Text]) -> List<Text> {
-  tx.all<Text>(
-    "select local_number from {access.files(payroll)} where local_number = any({candidates})"
-  )
+  given = access.given_numbers(payroll)
+  tx.all<Text>("select local_number from {given} where local_number = any({candidates})")
 }
 
 // The next number that the country has never used. After a change of format, the next serials may
@@ -46,7 +45,13 @@ pub fn have_run_out(edit tx: Tx, payroll: Payroll, mask: NumberMask) -> Bool {
   next_spare(edit tx, payroll, mask) is none
 }
 
-pub fn issue(edit tx: Tx, payroll: Payroll, mask: NumberMask) -> Text {
+fn record(edit tx: Tx, payroll: Payroll, worker: Str, number: Str) {
+  tx.execute(
+    "insert into {access.given_numbers(payroll)} (local_number, worker) values ({number}, {worker})"
+  )
+}
+
+pub fn issue(edit tx: Tx, payroll: Payroll, worker: Str, mask: NumberMask) -> Text {
   spare = next_spare(edit tx, payroll, mask)
     else fail error.conflict("the country's number format has run out", code: "out_of_numbers")
   tx.execute("""
@@ -54,5 +59,6 @@ pub fn issue(edit tx: Tx, payroll: Payroll, mask: NumberMask) -> Text {
     values ({masks.series_of(mask)}, {spare.serial + 1})
     on conflict (country, series) do update set next_serial = excluded.next_serial
     """)
+  record(edit tx, payroll, worker, spare.number)
   spare.number
 }
