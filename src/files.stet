@@ -11,6 +11,7 @@ import server/verbs { Verbs }
 import ./access { Coordinator, Payroll }
 import ./approvals { Approval }
 import ./calendar
+import ./masks
 import ./names { Label, WorkerId }
 import ./numbers
 import ./rulebook { Details, Rulebook }
@@ -33,9 +34,20 @@ pub fn details_of(edit tx: Tx, payroll: Payroll, worker: Str) -> Details? {
   )?.value
 }
 
-// Every file is written here. One that exists keeps its number.
-fn save(edit tx: Tx, payroll: Payroll, rules: Rulebook, worker: Str, details: Details) {
+// Every file is written here. One that exists keeps its number, and a new one takes the country's
+// next unless one was entered.
+fn save(
+  edit tx: Tx,
+  payroll: Payroll,
+  rules: Rulebook,
+  worker: Str,
+  details: Details,
+  entered_number: Text?,
+) {
   proved require rules.is_met_by(details)
+  proved require if entered_number is some(number) { masks.fits(rules.number_format, number) }
+
+  if entered_number is some(number) { numbers.reserve(edit tx, payroll, worker, number) }
 
   files = access.files(payroll)
   kept = tx.execute_one<Text>(
@@ -43,7 +55,7 @@ fn save(edit tx: Tx, payroll: Payroll, rules: Rulebook, worker: Str, details: De
   )
 
   if kept is none {
-    number = numbers.issue(edit tx, payroll, worker, rules.number_format)
+    number = entered_number else numbers.issue(edit tx, payroll, worker, rules.number_format)
     tx.execute("""
       insert into {files} (worker, local_number, details)
       values ({worker}, {number}, {json.AsText(details)})
@@ -56,7 +68,7 @@ pub fn move_in(edit tx: Tx, destination: Payroll, approval: Approval) {
   proved require destination.id == approval.proposal.move.destination
 
   // The approved worker gets the approved file, and no other is saved.
-  claim before save(_, payroll, _, worker, details) {
+  claim before save(_, payroll, _, worker, details, _) {
     payroll.id == approval.proposal.move.destination
       and worker == approval.proposal.move.worker
       and identical(details, approval.proposal.plan.new_file)
@@ -65,7 +77,8 @@ pub fn move_in(edit tx: Tx, destination: Payroll, approval: Approval) {
   claim if succeeds { save returned _ }
 
   move = approval.proposal.move
-  save(edit tx, destination, approval.proposal.rules, move.worker, approval.proposal.plan.new_file)
+  new_file = approval.proposal.plan.new_file
+  save(edit tx, destination, approval.proposal.rules, move.worker, new_file, entered_number: none)
   tx.must_change("""
     update {access.workers()} set home = {move.destination}
     where id = {move.worker} and home = {move.source}
@@ -79,6 +92,12 @@ fn error_for(fault: rulebook.Fault) -> error.Error {
     :wrong_format(name) => names.bad_field("details.fields.{name}", "doesn't fit its format")
     :unknown_allowance(code) =>
       names.bad_field("details.allowances.{code}", "isn't in the rulebook")
+  }
+}
+
+fn check_format(rules: Rulebook, entered_number: Text?) {
+  if entered_number is some(number) and not masks.fits(rules.number_format, number) {
+    fail names.bad_field("local_number", "doesn't fit the country's number format")
   }
 }
 
@@ -121,13 +140,14 @@ fn show_file(me: Coordinator, edit tx: Tx, worker: WorkerId) -> File {
   error.found(tx.one<File>("select * from {named_files(me)} where worker = {worker}"))
 }
 
-data Hire is Json { worker: WorkerId, name: Label, details: Details }
+data Hire is Json { worker: WorkerId, name: Label, local_number: Text?, details: Details }
 
 // Someone whom the company already knows can only come by a transfer.
 fn add_worker(me: Coordinator, edit tx: Tx, new: Hire) -> Created<File> {
   today = calendar.hold_today(edit tx)
   rules = setup.rulebook_of(edit tx, me.payroll)
   if rules.fault_in(new.details) is some(fault) { fail error_for(fault) }
+  check_format(rules, new.local_number)
 
   _ = tx.execute_one<Text>("""
     insert into {access.workers()} (id, name, home, hired_on)
@@ -136,7 +156,7 @@ fn add_worker(me: Coordinator, edit tx: Tx, new: Hire) -> Created<File> {
     """)
     else fail error.conflict("that worker has a home payroll already", code: "worker_exists")
 
-  save(edit tx, me.payroll, rules, new.worker, new.details)
+  save(edit tx, me.payroll, rules, new.worker, new.details, new.local_number)
   Created(show_file(me, edit tx, new.worker))
 }
 
@@ -149,7 +169,7 @@ fn replace_file(me: Coordinator, edit tx: Tx, worker: WorkerId, new: Replacement
   if rules.fault_in(new.details) is some(fault) { fail error_for(fault) }
 
   tx.must_change("update {access.workers()} set name = {new.name} where id = {worker}")
-  save(edit tx, me.payroll, rules, worker, new.details)
+  save(edit tx, me.payroll, rules, worker, new.details, entered_number: none)
   show_file(me, edit tx, worker)
 }
 

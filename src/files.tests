@@ -1,6 +1,9 @@
 import tasks
-import server/scenarios
-import ./helpers { bad_field, edit_file, hire, refusal, set_up, with_server }
+import server/scenarios { TestClient }
+import ./helpers {
+  bad_field, edit_file, empty_file, hire, hire_as, in_january, move_now, plain_details, plain_rules,
+  refusal, set_up, with_server,
+}
 import ./samples { french_details, german_details, german_rules }
 
 with scenarios
@@ -74,5 +77,61 @@ test "hires at the same time get different numbers, and a worker gets one home" 
     })
 
     expect statuses.sorted() == [201, 409]
+  })
+}
+
+// ## Entering a number
+
+fn found_by(country: TestClient, number: Str) -> List<Text> {
+  page = country.get("/files?local_number={number}")
+  List.filled_by(page.int_at("items.size"), at => page.text_at("items.{at}.worker"))
+}
+
+test "a hire takes the number that's entered, and the count stays" {
+  in_january((de, _) => {
+    ada = hire_as(de, "ADA", "DE-417")
+    expect ada.status() == 201 and ada.text_at("local_number") == "DE-417"
+    expect hire(de, "BEN", plain_details).text_at("local_number") == "DE-001"
+    expect found_by(de, "DE-417") == ["ADA"]
+  })
+}
+
+test "a hire whose number doesn't fit the format is refused" {
+  in_january((de, _) => {
+    for number in ["DE-41", "DE-4170", "de-417", "DE-41A", "F417", "", "DE-###", "DE-41\0"] {
+      expect bad_field(hire_as(de, "CLEO", number)) == "local_number"
+    }
+
+    expect de.get("/files/CLEO").status() == 404
+    expect hire(de, "CLEO", plain_details).text_at("local_number") == "DE-001"
+  })
+}
+
+test "a number has to be a string, and null is the same as none" {
+  in_january((_, fr) => {
+    _ = fr.put("/rulebook", plain_rules("###"))
+    new = `{"worker":"W1","name":"Ada","local_number":417,"details":{"fields":{},"allowances":{}}}`
+    expect bad_field(fr.post("/files", new)) == "local_number"
+    expect fr.post("/files", new.replace("417", "null")).text_at("local_number") == "001"
+  })
+}
+
+test "a hire can't take the number of anyone who has worked in the country" {
+  in_january((de, fr) => {
+    _ = (hire_as(de, "ADA", "DE-417"), hire(de, "BEN", plain_details))
+    _ = move_now(de, fr, "BEN", "FR")
+    for number in ["DE-417", "DE-001"] {
+      expect refusal(hire_as(de, "CLEO", number)) == "409 number_taken"
+    }
+
+    for number in ["DE-417", "DE-001", "DE-002"] {
+      expect refusal(hire_as(de, "ADA", number)) == "409 worker_exists"
+    }
+
+    expect hire(de, "CLEO", plain_details).text_at("local_number") == "DE-002"
+
+    // Another country's numbers make no difference.
+    _ = fr.put("/rulebook", plain_rules("DE-###"))
+    expect hire_as(fr, "DAN", "DE-417", empty_file).status() == 201
   })
 }

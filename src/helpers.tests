@@ -65,6 +65,16 @@ pub fn hire(client: TestClient, worker: Str, details: Str = german_details) -> R
   )
 }
 
+pub fn hire_as(
+  client: TestClient,
+  worker: Str,
+  number: Str,
+  details: Str = plain_details,
+) -> Reply {
+  new = json.object().put("worker", worker).put("name", "Ada").put("local_number", number)
+  client.post("/files", new.raw("details", details).finish())
+}
+
 pub fn edit_file(client: TestClient, worker: Str, details: Str) -> Reply {
   client.put("/files/{worker}", json.object().put("name", "Ada").raw("details", details).finish())
 }
@@ -132,6 +142,8 @@ pub fn go_to(month_and_day: Str, clock: Str = "09:00:00") {
 }
 
 pub const plain_details: Str = `{"fields":{"religion":"keine"},"allowances":{"ESSEN":100}}`
+
+pub const empty_file: Str = `{"fields":{},"allowances":{}}`
 
 pub fn plain_rules(number_format: Str) -> Text {
   rules = json.object().put("number_format", number_format).raw("fields", `{}`)

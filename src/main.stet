@@ -37,7 +37,7 @@ claim before transfers.complete(_, transfer, approval, _) inside db.change {
 
 // `save` only takes a file that meets the rulebook passed with it. That's the country's own, as it
 // was read in the same transaction.
-claim before files.save(_, keeper, rules, _, _) inside db.change {
+claim before files.save(_, keeper, rules, _, _, _) inside db.change {
   any setup.rulebook_of(_, author) returned found {
     author.id == keeper.id and identical(found, rules)
   }

@@ -1,4 +1,5 @@
-// Hands out each country's local numbers, from a count for each series of its formats.
+// Hands out each country's local numbers, as they're entered or from a count for each series of its
+// formats. A number stays with the first worker who's given it.
 import error
 import server/db { Tx }
 import ./access { Payroll }
@@ -61,4 +62,15 @@ pub fn issue(edit tx: Tx, payroll: Payroll, worker: Str, mask: NumberMask) -> Te
     """)
   record(edit tx, payroll, worker, spare.number)
   spare.number
+}
+
+// For a number that a coordinator has entered. Fails with 409 if another worker has ever had it.
+pub fn reserve(edit tx: Tx, payroll: Payroll, worker: Str, number: Str) {
+  holder =
+    tx.one<Text>("select worker from {access.given_numbers(payroll)} where local_number = {number}")
+  if holder is none {
+    record(edit tx, payroll, worker, number)
+  } else if holder != worker {
+    fail error.conflict("that number has been given to another worker", code: "number_taken")
+  }
 }

@@ -1,12 +1,12 @@
 import json
 import random
 import server/scenarios { TestClient }
-import ./helpers { add_country, hire, path_of, refusal, request_transfer, sign, with_server }
+import ./helpers {
+  add_country, empty_file, hire, hire_as, path_of, refusal, request_transfer, sign, with_server,
+}
 import ./model { Numbers }
 
 with scenarios
-
-const empty_file: Str = `{"fields":{},"allowances":{}}`
 
 fn set_format(country: TestClient, format: Str) {
   rules = json.object().put("number_format", format).raw("fields", `{}`).raw("allowances", `{}`)
@@ -92,6 +92,19 @@ test "a format has run out just when every number from its count on is taken" {
       set_format(italy, format)
       expect italy.get(path).json_at("blockers.out_of_numbers") == "{has_run_out}"
     }
+  })
+}
+
+test "the count skips an entered number, and one can be entered after the format has run out" {
+  with_server(() => {
+    de = country_with_format("DE", "##")
+    expect hire_as(de, "A", "02", empty_file).status() == 201
+    expect hired(de, "W1") == "01"
+    for n in 3..=9 { expect hired(de, "W{n}") == "0{n}" }
+
+    set_format(de, "#")
+    expect hired(de, "B") == "409 out_of_numbers"
+    expect hire_as(de, "B", "5", empty_file).text_at("local_number") == "5"
   })
 }
 
