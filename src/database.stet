@@ -220,5 +220,15 @@ pub Migrations is db.Schema {
     ).block_rollback(),
     db_rules.on_update("given_number_is_final", "given_number", "false"),
     db_rules.on_delete("given_number_is_kept", "given_number", "false"),
+    db_rules.on_update(
+      "number_only_changes_at_home",
+      "payroll_file",
+      """
+        new.country = old.country and new.worker = old.worker
+          and (new.local_number = old.local_number
+            or new.country = (select home from worker where id = new.worker))
+        """,
+    ),
+    db_rules.drop("number_never_changes"),
   ]
 }

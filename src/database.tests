@@ -3,9 +3,11 @@ import server/db { Db }
 import server/scenarios
 import server/test_db
 import ./helpers {
-  add_country, drop_allowance, go_to, paid, set_start, hire, path_of, ready_sample_transfer,
-  refusal, request_transfer, sign, with_new_token, with_server, with_upgraded_server,
+  add_country, correct, drop_allowance, go_to, paid, set_start, hire, path_of,
+  ready_sample_transfer, refusal, request_transfer, sign, with_new_token, with_server,
+  with_upgraded_server,
 }
+import ./samples { german_details }
 
 with scenarios
 
@@ -27,10 +29,10 @@ test "the database itself keeps homes, numbers and sign-offs" {
     expect_refused("home_has_a_file", "update worker set home = 'FR' where id = 'W2'")
     expect_refused("open_transfer_is_from_home", "update worker set home = 'DE' where id = 'W1'")
     expect_refused(
-      "number_never_changes",
+      "number_only_changes_at_home",
       """
-        with given as (insert into given_number values ('DE', 'X', 'W2'))
-        update payroll_file set local_number = 'X' where worker = 'W2'
+        with given as (insert into given_number values ('DE', 'X', 'W1'))
+        update payroll_file set local_number = 'X' where country = 'DE' and worker = 'W1'
         """,
     )
     expect_refused(
@@ -56,7 +58,23 @@ test "the database itself keeps homes, numbers and sign-offs" {
 
 test "the database keeps each number for the worker who was given it" {
   with_server(() => {
-    _ = ready_sample_transfer()
+    // W1 had DE-0001.
+    (de, _, _) = ready_sample_transfer()
+    expect correct(de, "W1", "DE-0417", german_details).status() == 200
+    expect hire(de, "W2").status() == 201
+
+    expect_refused(
+      "given_number_is_kept",
+      "delete from given_number where local_number = 'DE-0001'",
+    )
+    expect_refused(
+      "given_number_is_final",
+      "update given_number set worker = 'W2' where local_number = 'DE-0001'",
+    )
+    expect_refused(
+      "number_is_the_workers_own",
+      "update payroll_file set local_number = 'DE-0001' where worker = 'W2'",
+    )
     expect_refused(
       "number_has_one_worker",
       "insert into given_number values ('DE', 'DE-0001', 'W2')",

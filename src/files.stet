@@ -34,8 +34,8 @@ pub fn details_of(edit tx: Tx, payroll: Payroll, worker: Str) -> Details? {
   )?.value
 }
 
-// Every file is written here. One that exists keeps its number, and a new one takes the country's
-// next unless one was entered.
+// Every file is written here. Unless a number was entered, one that exists keeps its number, and a
+// new one takes the country's next.
 fn save(
   edit tx: Tx,
   payroll: Payroll,
@@ -50,9 +50,11 @@ fn save(
   if entered_number is some(number) { numbers.reserve(edit tx, payroll, worker, number) }
 
   files = access.files(payroll)
-  kept = tx.execute_one<Text>(
-    "update {files} set details = {json.AsText(details)} where worker = {worker} returning worker"
-  )
+  kept = tx.execute_one<Text>("""
+    update {files}
+    set details = {json.AsText(details)}, local_number = coalesce({entered_number}, local_number)
+    where worker = {worker} returning worker
+    """)
 
   if kept is none {
     number = entered_number else numbers.issue(edit tx, payroll, worker, rules.number_format)
@@ -160,22 +162,33 @@ fn add_worker(me: Coordinator, edit tx: Tx, new: Hire) -> Created<File> {
   Created(show_file(me, edit tx, new.worker))
 }
 
-data Replacement is Json { name: Label, details: Details }
+data Replacement is Json { name: Label, local_number: Text?, details: Details }
 
 fn replace_file(me: Coordinator, edit tx: Tx, worker: WorkerId, new: Replacement) -> File {
   _ = calendar.hold_today(edit tx)
-  check_is_home(me, edit tx, worker)
+  file = home_file(me, edit tx, worker)
   rules = setup.rulebook_of(edit tx, me.payroll)
   if rules.fault_in(new.details) is some(fault) { fail error_for(fault) }
 
+  // The number that the file has may be from an earlier format.
+  correction = if new.local_number == file.local_number { none } else { new.local_number }
+  check_format(rules, correction)
+
   tx.must_change("update {access.workers()} set name = {new.name} where id = {worker}")
-  save(edit tx, me.payroll, rules, worker, new.details, entered_number: none)
+  save(edit tx, me.payroll, rules, worker, new.details, correction)
   show_file(me, edit tx, worker)
 }
 
 // Fails with 404 if the country has no file for the worker, and with 409 if it's a former one.
-pub fn check_is_home(me: Coordinator, edit tx: Tx, worker: WorkerId) {
-  if show_file(me, edit tx, worker).standing is :former {
+fn home_file(me: Coordinator, edit tx: Tx, worker: WorkerId) -> File {
+  file = show_file(me, edit tx, worker)
+  if file.standing is :former {
     fail error.conflict("that worker's home payroll is in another country", code: "not_home")
   }
+
+  file
+}
+
+pub fn check_is_home(me: Coordinator, edit tx: Tx, worker: WorkerId) {
+  _ = home_file(me, edit tx, worker)
 }

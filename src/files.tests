@@ -1,8 +1,9 @@
 import tasks
 import server/scenarios { TestClient }
 import ./helpers {
-  bad_field, edit_file, empty_file, hire, hire_as, in_january, move_now, plain_details, plain_rules,
-  refusal, set_up, with_server,
+  add_headquarters, bad_field, correct, edit_file, go_to, hire_and_schedule, paid, path_of,
+  request_transfer, sign, empty_file, hire, hire_as, in_january, move_now, plain_details,
+  plain_rules, refusal, set_up, with_server,
 }
 import ./samples { french_details, german_details, german_rules }
 
@@ -133,5 +134,96 @@ test "a hire can't take the number of anyone who has worked in the country" {
     // Another country's numbers make no difference.
     _ = fr.put("/rulebook", plain_rules("DE-###"))
     expect hire_as(fr, "DAN", "DE-417", empty_file).status() == 201
+  })
+}
+
+// ## Correcting a number
+
+test "a corrected number replaces the old one, even in a past period" {
+  in_january((de, _) => {
+    _ = hire_as(de, "DAN", "DE-471")
+    go_to("02-03")
+    expect correct(de, "DAN", "DE-417").status() == 200
+    expect de.get("/files/DAN").text_at("local_number") == "DE-417"
+    expect de.get("/files").text_at("items.0.local_number") == "DE-417"
+    expect paid(de, "2027-01-01", "2027-01-31") == ["DAN DE-417 2027-01-08 2027-01-31 24"]
+    expect found_by(de, "DE-471").is_empty() and found_by(de, "DE-417") == ["DAN"]
+    expect edit_file(de, "DAN", plain_details).text_at("local_number") == "DE-417"
+    expect hire(de, "BEN", plain_details).text_at("local_number") == "DE-001"
+  })
+}
+
+test "a correction has to fit the present format, unless it's the number that the file has" {
+  in_january((de, _) => {
+    expect hire(de, "EVA", plain_details).text_at("local_number") == "DE-001"
+    _ = de.put("/rulebook", de.get("/rulebook").body.replace("DE-###", "D####"))
+    expect correct(de, "EVA", "DE-001", name: "Eva").status() == 200
+
+    for number in ["DE-005", ""] {
+      expect bad_field(correct(de, "EVA", number, name: "Eve")) == "local_number"
+    }
+
+    file = de.get("/files/EVA")
+    expect file.text_at("local_number") == "DE-001" and file.text_at("name") == "Eva"
+
+    expect correct(de, "EVA", "D0005").status() == 200
+    expect bad_field(correct(de, "EVA", "DE-001")) == "local_number"
+    expect de.get("/files/EVA").text_at("local_number") == "D0005"
+  })
+}
+
+test "a correction leaves a transfer scheduled, and it's the number that the worker comes back to" {
+  in_january((de, fr) => {
+    path = hire_and_schedule(de, fr, "FINN", "2027-02-01")
+    views = (de.get(path).body, fr.get(path).body)
+    expect correct(fr, "FINN", "F250", empty_file).status() == 404
+    expect correct(de, "FINN", "DE-250").status() == 200
+    expect (de.get(path).body, fr.get(path).body) == views
+    expect de.get(path).json_at("scheduled") == "true"
+
+    go_to("02-01")
+    expect refusal(correct(de, "FINN", "DE-251")) == "409 not_home"
+    expect fr.get("/files/FINN").text_at("local_number") == "F001"
+    expect correct(fr, "FINN", "F250", empty_file).status() == 200
+    expect de.get("/files/FINN").text_at("local_number") == "DE-250"
+
+    _ = move_now(fr, de, "FINN", "DE")
+    expect de.get("/files/FINN").text_at("local_number") == "DE-250"
+    expect fr.get("/files/FINN").text_at("local_number") == "F250"
+  })
+}
+
+test "a correction doesn't restart a transfer's idle time" {
+  in_january((de, _) => {
+    (hq, _) = (add_headquarters(), hire(de, "GUS", plain_details))
+    _ = sign(de, path_of(request_transfer(de, "GUS", "FR")))
+    go_to("01-20")
+    stalled = hq.get("/stalled-transfers")
+    expect stalled.json_at("items.0.waiting_for") == `["FR"]`
+    expect correct(de, "GUS", "DE-250").status() == 200
+    expect hq.get("/stalled-transfers").body == stalled.body
+  })
+}
+
+test "a number that's corrected away goes to nobody else, but its worker can have it back" {
+  in_january((de, _) => {
+    _ = (hire_as(de, "DAN", "DE-001"), correct(de, "DAN", "DE-417"))
+    expect refusal(hire_as(de, "BEN", "DE-001")) == "409 number_taken"
+    expect hire(de, "BEN", plain_details).text_at("local_number") == "DE-002"
+    expect refusal(correct(de, "BEN", "DE-001")) == "409 number_taken"
+    expect correct(de, "DAN", "DE-001").text_at("local_number") == "DE-001"
+  })
+}
+
+test "a refused hire or correction changes no file, and takes no number" {
+  in_january((de, _) => {
+    _ = (hire_as(de, "ADA", "DE-417"), hire(de, "BEN", plain_details))
+    before = (de.get("/files").body, de.get("/files/BEN").body)
+    (raised, unfit) = (plain_details.replace("100", "200"), plain_details.replace("ESSEN", "X"))
+    expect refusal(correct(de, "BEN", "DE-417", raised, name: "Ben")) == "409 number_taken"
+    expect bad_field(correct(de, "BEN", "DE-002", unfit)) == "details.allowances.X"
+    expect bad_field(hire_as(de, "CLEO", "DE-002", unfit)) == "details.allowances.X"
+    expect (de.get("/files").body, de.get("/files/BEN").body) == before
+    expect hire(de, "DAN", plain_details).text_at("local_number") == "DE-002"
   })
 }

@@ -79,6 +79,17 @@ pub fn edit_file(client: TestClient, worker: Str, details: Str) -> Reply {
   client.put("/files/{worker}", json.object().put("name", "Ada").raw("details", details).finish())
 }
 
+pub fn correct(
+  client: TestClient,
+  worker: Str,
+  number: Str,
+  details: Str = plain_details,
+  name: Str = "Ada",
+) -> Reply {
+  file = json.object().put("name", name).put("local_number", number)
+  client.put("/files/{worker}", file.raw("details", details).finish())
+}
+
 pub fn request_transfer(client: TestClient, worker: Str, destination: Str) -> Reply {
   client.post(
     "/transfers",
