@@ -45,6 +45,32 @@ pub fn Numbers.give(edit self, format: Str) -> Text? {
   }
 }
 
+// A country's workers, each with all the numbers that they've had there, in order.
+pub data Staff { numbers: Numbers = Numbers {}, histories: Map<Text, List<Text>> = Map() }
+
+pub fn Staff.number_of(self, worker: Str) -> Text? { (try @histories.get(worker)).last() }
+
+fn is_spelling(format: Str, number: Str) -> Bool {
+  any count in 0..Int(10).pow(format.count("#")) { spell(format, count) == number }
+}
+
+// Hires the worker, or saves their file. Returns their number, or the refusal.
+pub fn Staff.save(edit self, format: Str, worker: Str, entered: Text?) -> Text {
+  if @number_of(worker) is some(present) and (entered is none or entered == present) {
+    return present
+  }
+
+  number = entered else @numbers.give(format) else return "409 out_of_numbers"
+  if not is_spelling(format, number) { return "400 local_number" }
+  if @histories.any((other, had) => other != worker and had.has(number)) {
+    return "409 number_taken"
+  }
+
+  @numbers.given.add(number)
+  @histories.get_or_insert(worker, []).push(number)
+  number
+}
+
 pub data Country {
   rules: Rules,
   mappings: Map<Int, Mapping> = Map(),

@@ -46,10 +46,13 @@ pub fn have_run_out(edit tx: Tx, payroll: Payroll, mask: NumberMask) -> Bool {
   next_spare(edit tx, payroll, mask) is none
 }
 
+// The number was free when this transaction began. If another has taken it since, `on conflict`
+// makes this one run again, where a plain insert would fail the request.
 fn record(edit tx: Tx, payroll: Payroll, worker: Str, number: Str) {
-  tx.execute(
-    "insert into {access.given_numbers(payroll)} (local_number, worker) values ({number}, {worker})"
-  )
+  tx.execute("""
+    insert into {access.given_numbers(payroll)} (local_number, worker) values ({number}, {worker})
+    on conflict (country, local_number) do nothing
+    """)
 }
 
 pub fn issue(edit tx: Tx, payroll: Payroll, worker: Str, mask: NumberMask) -> Text {

@@ -1,10 +1,12 @@
 import json
 import random
-import server/scenarios { TestClient }
+import tasks
+import server/scenarios { Reply, TestClient }
 import ./helpers {
-  add_country, empty_file, hire, hire_as, path_of, refusal, request_transfer, sign, with_server,
+  add_country, bad_field, correct, edit_file, empty_file, hire, hire_as, path_of, refusal,
+  request_transfer, sign, with_server,
 }
-import ./model { Numbers }
+import ./model { Numbers, Staff }
 
 with scenarios
 
@@ -20,10 +22,15 @@ fn country_with_format(code: Str, format: Str) -> TestClient {
 }
 
 // Returns the worker's number, or the refusal.
-fn hired(country: TestClient, worker: Str) -> Text {
-  reply = hire(country, worker, empty_file)
-  if reply.status() == 201 { reply.text_at("local_number") } else { refusal(reply) }
+fn outcome(reply: Reply) -> Text {
+  match reply.status() {
+    200 | 201 => reply.text_at("local_number")
+    400 => "400 {bad_field(reply)}"
+    else => refusal(reply)
+  }
 }
+
+fn hired(country: TestClient, worker: Str) -> Text { outcome(hire(country, worker, empty_file)) }
 
 // Both sides sign. Returns the worker's number at the destination.
 fn moved(source: TestClient, destination: TestClient, path: Str) -> Text {
@@ -148,5 +155,70 @@ test "through random formats, each worker gets the model's number and keeps it" 
 
     expect refusals > 0
     expect Set.of(staff.map(((_, number)) => number)).size == staff.size
+  })
+}
+
+test "through random hires and corrections, each worker has the model's number" {
+  set_time_limit(5m)
+  seed = each(1..=3)
+  with_server(() => {
+    (de, italy) = (country_with_format("DE", "#"), country_with_format("IT", "1#"))
+    _ = hired(de, "X")
+    arrival = path_of(request_transfer(de, "X", "IT"))
+
+    formats: List<Text> = ["0#", "1#", "#9", "##"]
+    var rng = random.new(seed), staff = Staff {}, format = "1#", outcomes = Set<Text>()
+    for step in 0..200 {
+      if rng.chance(0.1) {
+        format = formats[rng.below(formats.size)]
+        set_format(italy, format)
+      }
+
+      worker = "W{rng.below(step / 4 + 1)}"
+      entered: Text? = if rng.chance(0.7) { rng.below(20).zero_pad(2) } else { none }
+      reply = match (staff.number_of(worker), entered) {
+        (none, none) => hire(italy, worker, empty_file)
+        (none, some(number)) => hire_as(italy, worker, number, empty_file)
+        (some(_), none) => edit_file(italy, worker, empty_file)
+        (some(_), some(number)) => correct(italy, worker, number, empty_file)
+      }
+
+      expect outcome(reply) == staff.save(format, worker, entered)
+      outcomes.add(outcome(reply))
+
+      var numbers = copy staff.numbers
+      expect italy.get(arrival).json_at("blockers.out_of_numbers")
+        == "{numbers.give(format) is none}"
+    }
+
+    files = json.parse(italy.get("/files").body)
+    expect files.at("items").items().count() == staff.histories.size
+    for file in files.at("items").items() {
+      expect file.at("local_number").text() == staff.number_of(file.at("worker").text())
+    }
+
+    for refused in ["400 local_number", "409 number_taken", "409 out_of_numbers"] {
+      expect outcomes.has(refused)
+    }
+  })
+}
+
+test "of the requests that want a number at the same time, just one gets it" {
+  set_time_limit(5m)
+  with_server(() => {
+    de = country_with_format("DE", "#")
+    _ = (hired(de, "A"), hired(de, "B"))
+    outcomes = simulate(only: [], () => tasks.map_index(4, i => match i {
+      0 => outcome(correct(de, "A", "3", empty_file))
+      1 => outcome(correct(de, "B", "3", empty_file))
+      2 => outcome(hire_as(de, "C", "3", empty_file))
+      else => hired(de, "D")
+    }))
+
+    winner = outcomes.find("3") else panic("nobody got the number")
+    var expected: List<Text> = ["409 number_taken", "409 number_taken", "409 number_taken", "4"]
+    expected[winner] = "3"
+    expect outcomes == expected
+    expect de.get("/files?local_number=3").text_at("items.0.worker") == ["A", "B", "C", "D"][winner]
   })
 }

@@ -45,9 +45,14 @@ def add_country(code, rules):
     return token
 
 
-def hire(token, worker, details, copy=0):
-    new = {"worker": worker, "name": "Ada", "details": details}
+def hire(token, worker, details, copy=0, number=None):
+    new = {"worker": worker, "name": "Ada", "local_number": number, "details": details}
     return call(token, "POST", "/files", new, copy)["local_number"]
+
+
+def correct(token, worker, details, copy, number):
+    new = {"name": "Ada", "local_number": number, "details": details}
+    return call(token, "PUT", f"/files/{worker}", new, copy)["local_number"]
 
 
 def open_transfer(token, worker, details, destination, copy=0, start_date=None):
@@ -90,6 +95,8 @@ def largest_inputs():
     sign(destination, paths[0])
     moved = call(destination, "GET", "/files/BIG0")["details"]
     assert moved == {**details, "fields": {name: "b" * 1000 for name in names}}
+    assert hire(source, "ENTERED", details, number="8" * 64) == "8" * 64
+    assert correct(source, "ENTERED", details, 0, "9" * 64) == "9" * 64
 
     for token in source, destination:
         call(token, "PUT", "/rulebook", rules({"sharing": "shareable", "formats": formats}))
@@ -120,6 +127,27 @@ def races():
     with ThreadPoolExecutor(8) as pool:
         numbers = pool.map(lambda n: hire(source, f"Y{n}", details, n % 2), range(8))
     assert sorted(numbers) == [f"X0{n}" for n in range(101, 109)]
+
+
+def contested_numbers():
+    token = add_country("IT", {"number_format": "###", "fields": {}, "allowances": {}})
+    details = {"fields": {}, "allowances": {}}
+    for n in range(4):
+        hire(token, f"C{n}", details)
+
+    def gets(number, n):
+        save, worker = (correct, f"C{n}") if n < 4 else (hire, f"C{n}-{number}")
+        try:
+            return save(token, worker, details, n % 2, number) == number
+        except AssertionError as refusal:
+            assert "number_taken" in str(refusal), refusal
+            return False
+
+    # Four corrections and four hires want each number at once, on both copies.
+    with ThreadPoolExecutor(8) as pool:
+        for serial in range(500, 550):
+            assert sum(pool.map(lambda n: gets(str(serial), n), range(8))) == 1
+    assert hire(token, "C4", details) == "005"
 
 
 def payroll(token, period):
@@ -167,7 +195,7 @@ try:
         settings = {**os.environ, "PORT": str(PORT + copy), "ADMIN_TOKEN": ADMIN}
         servers.append(subprocess.Popen([os.environ["PROGRAM"]], env=settings))
         wait_until_up(copy)
-    for part in largest_inputs, races, busy_start_date:
+    for part in largest_inputs, races, contested_numbers, busy_start_date:
         began = time.monotonic()
         part()
         print(f"{part.__name__}: {time.monotonic() - began:.1f} s")
