@@ -37,13 +37,24 @@ fn next_spare(edit tx: Tx, payroll: Payroll, mask: NumberMask) -> Spare? {
   }
 }
 
-pub fn have_run_out(edit tx: Tx, payroll: Payroll, mask: NumberMask) -> Bool {
-  if masks.fill(mask, next_serial(edit tx, payroll, mask)) is none { return true }
+// A batch of the format's numbers, evenly spread from the serial `first` on.
+fn sample_from(mask: NumberMask, first: Int) -> List<Text> {
+  end = Int(10).pow(min(mask.count("#"), 16))  // With more digits, the product could overflow.
+  List
+    .filled_by(batch_size, i => first + (end - first) * i / batch_size)
+    .filter_map(serial => masks.fill(mask, serial))
+}
 
-  // A new series may have all of another's numbers to skip, and this is asked for every plan. While
-  // the format's last number is free, there's no need to search.
+pub fn have_run_out(edit tx: Tx, payroll: Payroll, mask: NumberMask) -> Bool {
+  first = next_serial(edit tx, payroll, mask)
+  if masks.fill(mask, first) is none { return true }
+
+  // The count may have all of the staff's numbers to skip, and this is asked for every plan. So it
+  // only searches if the format's last number is taken, and so is a sample of the rest.
   if taken_among(edit tx, payroll, [mask.replace("#", "9")]).is_empty() { return false }
-  next_spare(edit tx, payroll, mask) is none
+  sample = sample_from(mask, first)
+  taken = taken_among(edit tx, payroll, sample)
+  sample.all(number => taken.has(number)) and next_spare(edit tx, payroll, mask) is none
 }
 
 // The number was free when this transaction began. If another has taken it since, `on conflict`

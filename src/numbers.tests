@@ -115,6 +115,22 @@ test "the count skips an entered number, and one can be entered after the format
   })
 }
 
+test "a first arrival gets the one number that wasn't entered, and the next is blocked" {
+  set_time_limit(5m)
+  with_server(() => {
+    (de, italy) = (country_with_format("DE", "#"), country_with_format("IT", "###"))
+    for n in 1..=999 {
+      if n != 555 {
+        expect hire_as(italy, "W{n}", n.zero_pad(3), empty_file).status() == 201
+      }
+    }
+
+    _ = (hired(de, "X"), hired(de, "Y"))
+    expect moved(de, italy, path_of(request_transfer(de, "X", "IT"))) == "555"
+    expect request_transfer(de, "Y", "IT").json_at("blockers.out_of_numbers") == "true"
+  })
+}
+
 // Short ones with digits in them, so that they run out, and spell each other's numbers.
 fn random_format(edit rng: random.Rng) -> Text {
   pieces: List<Text> = ["", "", "", "#", "0", "1", "#é", "é#"]

@@ -95,8 +95,8 @@ def largest_inputs():
     sign(destination, paths[0])
     moved = call(destination, "GET", "/files/BIG0")["details"]
     assert moved == {**details, "fields": {name: "b" * 1000 for name in names}}
-    assert hire(source, "ENTERED", details, number="8" * 64) == "8" * 64
-    assert correct(source, "ENTERED", details, 0, "9" * 64) == "9" * 64
+    assert hire(destination, "ENTERED", details, number="8" * 64) == "8" * 64
+    assert correct(destination, "ENTERED", details, 0, "9" * 64) == "9" * 64
 
     for token in source, destination:
         call(token, "PUT", "/rulebook", rules({"sharing": "shareable", "formats": formats}))
@@ -104,6 +104,7 @@ def largest_inputs():
     hq = call(ADMIN, "POST", "/accounts", {"name": "hq", "role": "headquarters"})["token"]
     page = call(hq, "GET", "/stalled-transfers?days=0")
     assert [item["blockers"]["unfit_fields"] for item in page["items"]] == [200] * 25
+    assert not any(item["blockers"]["out_of_numbers"] for item in page["items"])
 
 
 def races():
