@@ -47,6 +47,14 @@ fn save(
   proved require rules.is_met_by(details)
   proved require if entered_number is some(number) { masks.fits(rules.number_format, number) }
 
+  // An entered number doesn't move the count, and is only saved once it's reserved for this worker.
+  claim if entered_number is not none { numbers.issue never called }
+  claim if succeeds and entered_number is some(number) {
+    any numbers.reserve(_, issuer, holder, reserved) returned _ {
+      issuer.id == payroll.id and holder == worker and reserved == number
+    }
+  }
+
   if entered_number is some(number) { numbers.reserve(edit tx, payroll, worker, number) }
 
   files = access.files(payroll)
@@ -77,6 +85,9 @@ pub fn move_in(edit tx: Tx, destination: Payroll, approval: Approval) {
   }
 
   claim if succeeds { save returned _ }
+
+  // A move never renumbers a returning worker.
+  claim before save(_, _, _, _, _, entered_number) { entered_number is none }
 
   move = approval.proposal.move
   new_file = approval.proposal.plan.new_file
@@ -146,6 +157,12 @@ data Hire is Json { worker: WorkerId, name: Label, local_number: Text?, details:
 
 // Someone whom the company already knows can only come by a transfer.
 fn add_worker(me: Coordinator, edit tx: Tx, new: Hire) -> Created<File> {
+  // Catching up may save other files, but only this one is given an entered number.
+  claim before save(_, payroll, _, worker, _, number) {
+    number is none
+      or (payroll.id == me.payroll.id and worker == new.worker and number == new.local_number)
+  }
+
   today = calendar.hold_today(edit tx)
   rules = setup.rulebook_of(edit tx, me.payroll)
   if rules.fault_in(new.details) is some(fault) { fail error_for(fault) }
@@ -165,6 +182,12 @@ fn add_worker(me: Coordinator, edit tx: Tx, new: Hire) -> Created<File> {
 data Replacement is Json { name: Label, local_number: Text?, details: Details }
 
 fn replace_file(me: Coordinator, edit tx: Tx, worker: WorkerId, new: Replacement) -> File {
+  // A coordinator only corrects a number in their own country, and to the one that they sent.
+  claim before save(_, payroll, _, saved, _, number) {
+    number is none
+      or (payroll.id == me.payroll.id and saved == worker and number == new.local_number)
+  }
+
   _ = calendar.hold_today(edit tx)
   file = home_file(me, edit tx, worker)
   rules = setup.rulebook_of(edit tx, me.payroll)
