@@ -1,7 +1,7 @@
 import tasks
 import server/scenarios { TestClient }
 import ./helpers {
-  add_headquarters, bad_field, correct, edit_file, go_to, hire_and_schedule, paid, path_of,
+  add_headquarters, admin, bad_field, correct, edit_file, go_to, hire_and_schedule, paid, path_of,
   request_transfer, sign, empty_file, hire, hire_as, in_january, move_now, plain_details,
   plain_rules, refusal, set_up, with_server,
 }
@@ -212,6 +212,18 @@ test "a number that's corrected away goes to nobody else, but its worker can hav
     expect hire(de, "BEN", plain_details).text_at("local_number") == "DE-002"
     expect refusal(correct(de, "BEN", "DE-001")) == "409 number_taken"
     expect correct(de, "DAN", "DE-001").text_at("local_number") == "DE-001"
+  })
+}
+
+test "nobody but the home country's coordinator can correct a number" {
+  in_january((de, fr) => {
+    _ = (hire(de, "ADA", plain_details), fr.put("/rulebook", de.get("/rulebook").body))
+    expect correct(fr, "ADA", "DE-417").status() == 404
+    for outsider in [add_headquarters(), admin()] {
+      expect correct(outsider, "ADA", "DE-417").status() == 403
+    }
+
+    expect de.get("/files/ADA").text_at("local_number") == "DE-001"
   })
 }
 
