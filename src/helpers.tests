@@ -135,6 +135,12 @@ pub fn sign(client: TestClient, path: Str) -> Reply {
   sign_version(client, path, client.get(path).text_at("version"))
 }
 
+// The sides whose sign-offs a transfer shows.
+pub fn signers(transfer: Reply) -> List<Text> {
+  sides: List<Text> = ["source", "destination"]
+  sides.filter(side => transfer.json_at("sign_offs").contains(json.quote(side)))
+}
+
 // A refusal's status and code, as in "409 country_exists".
 pub fn refusal(reply: Reply) -> Text { "{reply.status()} {reply.text_at("code")}" }
 

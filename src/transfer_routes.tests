@@ -3,7 +3,7 @@ import server/scenarios { Reply, TestClient, move_clock }
 import ./helpers {
   add_country, add_headquarters, bad_field, drop_allowance, edit_file, hire, open_sample_transfer,
   path_of, refusal, request_transfer, sign, supply, with_server, go_to, in_january, plain_details,
-  request_transfer_on, set_start, sign_version,
+  request_transfer_on, set_start, sign_version, signers,
 }
 import ./samples { german_rules }
 
@@ -268,5 +268,38 @@ test "nobody moves at a sign-off before the start date" {
     // Neither side has agreed to move him sooner.
     expect de.delete("{path}/start-date").json_at("sign_offs") == `{}`
     expect sign(de, path).text_at("state") == "open"
+  })
+}
+
+// ## A country's own changes
+
+test "a country that postpones a transfer isn't held to its earlier sign-off" {
+  in_january((de, fr) => {
+    _ = hire(de, "ADA", plain_details)
+    path = path_of(request_transfer(de, "ADA", "FR"))
+    _ = (sign(de, path), set_start(de, path, "2027-03-01"))
+    expect fr.delete("{path}/start-date").json_at("sign_offs") == `{}`
+
+    signed = sign(fr, path)
+    expect signed.text_at("state") == "open" and signers(signed) == ["destination"]
+    expect sign(de, path).text_at("effective_date") == "2027-01-08"
+  })
+}
+
+test "undoing a change brings back the other country's sign-off, and not the changer's" {
+  with_server(() => {
+    go_to("01-08")
+    Scene { de, fr, path: ben, .. } = open_with(`{"AUTO":400}`)
+    _ = fr.put("/mappings/DE", `{"allowances":{"AUTO":{"to":"VOIT","rate":1}}}`)
+    _ = hire(de, "BEA", file_with(`{"AUTO":400}`))
+    bea = path_of(request_transfer(de, "BEA", "FR"))
+    for path in [ben, bea] { expect signers(sign(de, path)) == ["source"] }
+
+    _ = (drop_allowance(de, ben, "AUTO"), fr.delete("{ben}/allowances/AUTO"))
+    expect sign(fr, ben).text_at("state") == "open"
+
+    _ = set_start(fr, bea, "2027-03-01")
+    expect signers(fr.delete("{bea}/start-date")) == ["source"]
+    expect sign(fr, bea).text_at("state") == "completed"
   })
 }
