@@ -203,7 +203,10 @@ fn Career.decide_allowance(edit self, edit move: Move, by: Int) {
     expect (@clients[by].put("{move.path}/allowances/{code}", body).status() == 200) == is_allowed
   }
 
-  if is_allowed { move.choices.allowances[code] = decision }
+  if is_allowed and move.choices.allowances.get(code) != decision {
+    move.choices.allowances[code] = decision
+    _ = move.signed.swap_remove(by)
+  }
 }
 
 fn Career.undo(edit self, edit move: Move, by: Int) {
@@ -212,7 +215,9 @@ fn Career.undo(edit self, edit move: Move, by: Int) {
   expect (@clients[by].delete("{move.path}/fields/{name}").status() == 200) == (by == move.to)
   expect (@clients[by].delete("{move.path}/allowances/{code}").status() == 200) == is_party
   if by == move.to { _ = move.choices.fields.swap_remove(name) }
-  if is_party { _ = move.choices.allowances.swap_remove(code) }
+  if is_party and move.choices.allowances.swap_remove(code) is not none {
+    _ = move.signed.swap_remove(by)
+  }
 }
 
 // Sometimes it's of the version that the side saw when it last tried.

@@ -144,7 +144,9 @@ fn Weeks.set_start(edit self, who: Int, by: Int, trip: Trip) {
   }
 
   expect reply.status() == 200
-  @company.workers[who].trip = Trip { ..trip, start }
+  var changed = Trip { ..trip, start }
+  if start != trip.start { _ = changed.signed.swap_remove(by) }
+  @company.workers[who].trip = changed
 }
 
 fn Weeks.check_list(edit self, country: Int) {

@@ -303,3 +303,57 @@ test "undoing a change brings back the other country's sign-off, and not the cha
     expect sign(fr, bea).text_at("state") == "completed"
   })
 }
+
+// Something that either side can set, with each of its states. None removes it.
+data Setting { route: Text, states: List<Text?> }
+
+const settings: List<Setting> = [
+  Setting {
+    route: "start-date",
+    states: [none, `{"start_date":"2027-04-01"}`, `{"start_date":"2027-05-01"}`],
+  },
+  Setting {
+    route: "allowances/ESSEN",
+    states: [
+      none,
+      `{"action":"drop"}`,
+      `{"action":"replace","to":"REPAS","amount":1}`,
+      `{"action":"replace","to":"REPAS","amount":2}`,
+    ],
+  },
+]
+
+// Returns false if it's refused, as the source's replacement is.
+fn Setting.send(self, by: TestClient, path: Str, state: Text?) -> Bool {
+  target = "{path}/{@route}"
+  reply = if state is some(body) { by.put(target, body) } else { by.delete(target) }
+  expect reply.status() is 200 | 403
+  reply.status() == 200
+}
+
+test "a sign-off outlasts a change that's undone just if its country took no part in either" {
+  set_time_limit(5m)
+  (setting, signer, changer, undoer) = (each(settings), each(0..2), each(0..2), each(0..2))
+  in_january((de, fr) => {
+    sides = [de, fr]
+    _ = hire(de, "ADA", plain_details)
+    for first in setting.states {
+      for second in setting.states {
+        path = path_of(request_transfer(de, "ADA", "FR"))
+        if setting.send(sides[undoer], path, first) {
+          expect signers(sign(sides[signer], path)).size == 1
+          is_changed = setting.send(sides[changer], path, second) and second != first
+          if is_changed { _ = setting.send(sides[undoer], path, first) }
+
+          // Repeating a colleague's decision is left to the tests of scheduled transfers.
+          if is_changed or changer == undoer {
+            took_part = is_changed and (signer == changer or signer == undoer)
+            expect signers(de.get(path)).is_empty() == took_part
+          }
+        }
+
+        _ = de.post("{path}/cancel", "")
+      }
+    }
+  })
+}
