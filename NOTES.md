@@ -15,6 +15,7 @@
 9. A day that's over never changes country.
 10. A worker's number in a country changes only when that country's coordinator corrects it.
 11. A refused hire or correction changes nothing.
+12. No country is held to a sign-off that it gave before its own change to the start date or a decision.
 
 ## Other rules
 - A field of the new file takes the destination's choice, or else what the source offers, or else a returning worker's former value. A returning worker's local fields never take the source's value, even one that was empty, so the destination supplies that by hand.
@@ -30,7 +31,7 @@
 - An open transfer follows every change to the file, the rulebooks and the mapping. A side's sign-off counts only while its version is the one that it signed. A version is for one worker, one pair of countries and one start date or none, and the source's covers every shareable value, even one that the destination doesn't take. Changing a local value never changes the other side's version, unless it changes which of the source's fields are used.
 - The source's sign-off doesn't lapse when one of its own local fields is added, changed or removed, though its list of what stays behind may change.
 - A sign-off is the country's, and stands when its signer's token is revoked or replaced.
-- A lapsed sign-off counts again if the change is undone before either side signs anew.
+- A lapsed sign-off counts again if the change is undone before either side signs anew. But a country that sets, changes or removes the start date or a decision withdraws its own until it signs again. That includes making an outdated decision again, and undoing one whose allowance has left the file. A request that changes nothing withdraws nothing.
 - The source isn't shown the new file's values or amounts, a replacement's amount or a mapping's rates. Of the destination's local fields, it only learns which of them take one of its own, at a first arrival.
 - Headquarters sees a worker's id and name, any start date, and counts of what blocks their transfer. It sees no value, amount, field name or allowance code.
 - A side can sign once it's shown no blockers. The source isn't shown those in the destination's local fields, or an amount that's too large, so it may sign while the destination still can't.

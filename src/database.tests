@@ -184,9 +184,12 @@ test "an upgrade leaves a completed transfer's decisions alone, and outdates an 
     expect de.get(open).text_at("outgoing.allowances.AUTO.status") == "decision_outdated"
     expect refusal(sign(fr, open)) == "409 blocked"
 
-    // Germany had signed these very terms, so its sign-off counts again.
-    expect drop_allowance(de, open, "AUTO").json_at("outgoing.allowances") == dropped
-    expect sign(fr, open).text_at("state") == "completed"
+    // Germany had signed these very terms, but deciding again withdraws its sign-off.
+    again = drop_allowance(de, open, "AUTO")
+    expect again.json_at("outgoing.allowances") == dropped
+    expect again.text_at("version").starts_with("6e2fc7f120e7089f")
+    expect sign(fr, open).text_at("state") == "open"
+    expect sign(de, open).text_at("state") == "completed"
   })
 }
 

@@ -163,6 +163,14 @@ test "undoing a change on the day doesn't complete a transfer that has missed it
     _ = (set_start(fr, path, "2027-02-01"), edit_file(de, "ADA", plain_details))
     go_to("02-03")
     expect de.get(path).json_at("scheduled") == "false"
+
+    // By changing the date, France has withdrawn its own sign-off.
+    if changes_date and is_by_source {
+      expect sign(de, path).text_at("state") == "open"
+      expect sign(fr, path).text_at("effective_date") == "2027-02-03"
+      return
+    }
+
     expect sign(if is_by_source { de } else { fr }, path).text_at("effective_date") == "2027-02-03"
   })
 }

@@ -141,6 +141,22 @@ fn cancel(me: Coordinator, edit tx: Tx, id: Uuid) -> View {
   show_transfer(me, edit tx, id)
 }
 
+// ## Withdrawing a sign-off
+
+// A country that changes the start date or a decision has gone back on what it signed. If its
+// sign-off only lapsed, the other could bring it back by undoing the change.
+fn withdraw_sign_off(me: Coordinator, edit tx: Tx, transfer: Transfer) {
+  given = transfer.sign_offs.value
+  left = match transfer.side_of(me.payroll.id) {
+    :source => SignOffs { ..given, source: none }
+    :destination => SignOffs { ..given, destination: none }
+  }
+
+  tx.must_change(
+    "update {access.transfers_of(me)} set sign_offs = {json.AsText(left)} where id = {transfer.id}"
+  )
+}
+
 // ## The start date
 
 fn is_ahead(start_date: Date?, today: Date) -> Bool { start_date is some(start) and start > today }
@@ -154,6 +170,7 @@ fn save_start_date(me: Coordinator, edit tx: Tx, id: Uuid, start_date: Date?) ->
   transfer = find_open(me, edit tx, id)
   if start_date is some(start) { check_is_not_past(start, today) }
   if start_date != transfer.start_date {
+    withdraw_sign_off(me, edit tx, transfer)
     tx.must_change("""
       update {access.transfers_of(me)}
       set start_date = {start_date}, awaits_start = {is_ahead(start_date, today)}, acted_at = now()
@@ -177,6 +194,10 @@ fn remove_start_date(me: Coordinator, edit tx: Tx, id: Uuid) -> View {
 // ## Clearing what blocks it
 
 fn save_choices(me: Coordinator, edit tx: Tx, transfer: Transfer, choices: Choices) -> View {
+  if choices.allowances != transfer.choices.value.allowances {
+    withdraw_sign_off(me, edit tx, transfer)
+  }
+
   // Repeating a choice doesn't make a stalled transfer look active.
   if choices != transfer.choices.value {
     tx.must_change("""
