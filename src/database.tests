@@ -233,3 +233,22 @@ test "an upgrade dates a completed transfer by its second sign-off, and keeps an
     expect sign(fr, jo).text_at("effective_date") == "2027-01-08"
   })
 }
+
+const scheduled_rows: Sql = embed "scheduled_rows.sql"
+const scheduled_steps = 31
+const eva: Str = "/transfers/668a6b03-b698-4355-8146-12fffc3bbad3"
+
+test "a transfer that was scheduled before an upgrade outlasts that, and changes to empty fields" {
+  renamed = each("nothing", "zone", "nickname")
+  with_upgraded_server(scheduled_steps, scheduled_rows, () => {
+    go_to("01-08")
+    fr = with_new_token("fr")
+    expect fr.get(eva).json_at("scheduled") == "true"
+    expect fr.put("/rulebook", fr.get("/rulebook").body.replace(renamed, "other")).status() == 200
+    expect fr.get(eva).json_at("scheduled") == "true"
+
+    go_to("02-01")
+    expect fr.get(eva).text_at("effective_date") == "2027-02-01"
+    expect fr.get("/files/EVA").text_at("details.fields.situation") == "marié"
+  })
+}

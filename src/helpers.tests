@@ -41,8 +41,12 @@ pub fn with_new_token(name: Str) -> TestClient {
 pub fn add_country(code: Str, coordinator: Str) -> TestClient {
   country = json.object().put("code", code).put("name", "Country {code}")
   expect admin().post("/countries", country.finish()).status() == 201
-  account = json.object().put("name", coordinator).put("role", "coordinator").put("country", code)
-  with_token(coordinator, admin().post("/accounts", account.finish()).text_at("token"))
+  add_coordinator(code, coordinator)
+}
+
+pub fn add_coordinator(code: Str, name: Str) -> TestClient {
+  account = json.object().put("name", name).put("role", "coordinator").put("country", code)
+  with_token(name, admin().post("/accounts", account.finish()).text_at("token"))
 }
 
 pub fn add_headquarters(name: Str = "hq") -> TestClient {

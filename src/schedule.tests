@@ -1,8 +1,9 @@
+import json
 import server/scenarios { kill, start }
 import ./helpers {
   paid, add_destination, add_headquarters, edit_file, go_to, hire, in_january, move_now,
   plain_details, plain_rules, refusal, set_start, sign, agree_on, hire_and_schedule, path_of,
-  request_transfer_on, drop_allowance,
+  request_transfer_on, drop_allowance, add_coordinator,
 }
 
 with scenarios
@@ -192,5 +193,41 @@ test "a scheduled transfer that's canceled moves nobody" {
     expect not fr.post("{path}/cancel", "").contains("scheduled")
     go_to("02-01")
     expect de.get(path).text_at("state") == "canceled" and fr.get("/files/ADA").status() == 404
+  })
+}
+
+test "an empty optional field or a repeated drop doesn't cost a worker their start date" {
+  is_required = each(false, true)
+  in_january((de, fr) => {
+    _ = hire(de, "CLEO", plain_details)
+    path = path_of(request_transfer_on(de, "CLEO", "FR", "2027-02-01"))
+    _ = (drop_allowance(fr, path, "ESSEN"), sign(de, path), sign(fr, path))
+    (leaving, version) = (de.get(path).body, fr.get(path).text_at("version"))
+
+    nickname = json.object().put("sharing", "shareable").put("required", is_required)
+    rules = plain_rules("F###").replace(`{}`, json.object().object("nickname", nickname).finish())
+    expect fr.put("/rulebook", rules).status() == 200
+    if is_required {
+      expect de.get(path).json_at("blockers.missing_fields") == `["nickname"]`
+      expect de.get(path).json_at("scheduled") == "false"
+      return
+    }
+
+    colleague = add_coordinator("FR", "fanny")
+    for step in 0..4 {
+      reply = match step {
+        0 => fr.get(path)
+        1 => drop_allowance(colleague, path, "ESSEN")
+        2 => drop_allowance(de, path, "ESSEN")
+        else => set_start(de, path, "2027-02-01")
+      }
+
+      expect reply.json_at("scheduled") == "true"
+      expect de.get(path).body == leaving and fr.get(path).text_at("version") == version
+      expect fr.get(path).text_at("incoming.allowances.ESSEN.by") == "fr"
+    }
+
+    go_to("02-01")
+    expect fr.get(path).text_at("effective_date") == "2027-02-01"
   })
 }
