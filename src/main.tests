@@ -27,6 +27,7 @@ data Move {
   choices: Choices = Choices {},
   seen: Map<Int, Seen> = Map(),
   signed: Map<Int, Set<Text>> = Map(),
+  versions: Map<(Int, List<Text>), Text> = Map(),  // by a side, and the terms that it could sign
 }
 
 data Career {
@@ -90,6 +91,14 @@ fn Career.write_rulebook(edit self, by: Int) {
 
   expect @clients[by].put("/rulebook", json.encode(rules)).status() == 200
   @countries[by].rules = rules
+}
+
+// Adds or removes one optional field, which often leaves the plan as it was.
+fn Career.toggle_field(edit self, by: Int) {
+  name = @pick(field_names + ["memo"])
+  edit rules = @countries[by].rules
+  if rules.fields.swap_remove(name) is none { rules.fields[name] = Rule { sharing: "shareable" } }
+  expect @clients[by].put("/rulebook", json.encode(rules)).status() == 200
 }
 
 fn Career.write_mapping(edit self, by: Int, source: Int) {
@@ -203,7 +212,7 @@ fn Career.decide_allowance(edit self, edit move: Move, by: Int) {
     expect (@clients[by].put("{move.path}/allowances/{code}", body).status() == 200) == is_allowed
   }
 
-  if is_allowed and move.choices.allowances.get(code) != decision {
+  if is_allowed and not decision.repeats(move.choices.allowances.get(code)) {
     move.choices.allowances[code] = decision
     _ = move.signed.swap_remove(by)
   }
@@ -266,6 +275,7 @@ fn Career.complete(edit self, move: Move) {
 // Sign-offs are the commonest, so that many transfers complete.
 table Action       | weight: F64 {
   write_rulebook   | 1.5
+  toggle_field     | 1.0
   write_mapping    | 3.0
   write_file       | 3.0
   request          | 1.0
@@ -283,6 +293,7 @@ fn Career.act(edit self) {
   action = Action.all[drawn]
   match action {
     :write_rulebook => return @write_rulebook(by)
+    :toggle_field => return @toggle_field(by)
     :write_mapping => return @write_mapping(by, if by == @home { (by + 1) % 3 } else { @home })
     :write_file => return @write_file(if @rng.chance(0.5) { @home } else { by })
     :request => return @request(by, other)
@@ -339,6 +350,14 @@ fn names_at(reply: Reply, path: Str) -> List<Text> {
   json.decode<List<Text>>(reply.json_at(path)).sorted()
 }
 
+// The same terms always have the same version, whatever has changed meanwhile.
+fn Career.check_version(edit self, side: Int, view: Reply) {
+  var move = @move else panic("there's a transfer to look at")
+  version = view.text_at("version")
+  expect move.versions.get_or_insert((side, @terms(move, side).keys().sorted()), version) == version
+  @move = move
+}
+
 fn Career.check_transfer(edit self, hq: TestClient) {
   stalled = hq.get("/stalled-transfers?days=0")
   expect stalled.int_at("items.size") == if @move is none { 0 } else { 1 }
@@ -362,6 +381,8 @@ fn Career.check_transfer(edit self, hq: TestClient) {
   if plan.out_of_numbers { @reached.add("numberless") }
 
   (leaving, arriving) = (@look(@home, move.path), @look(move.to, move.path))
+  if not plan.blocks_source(@countries[move.to]) { @check_version(@home, leaving) }
+  if not plan.is_blocked() { @check_version(move.to, arriving) }
   expect json.decode<File>(arriving.json_at("incoming.new_file")) == plan.file
   expect names_at(arriving, "blockers.missing_fields") == plan.missing.sorted()
   expect names_at(arriving, "blockers.unfit_fields") == plan.unfit.sorted()

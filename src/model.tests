@@ -92,6 +92,10 @@ pub fn Country.shares(self, name: Str) -> Bool {
 // With no `to`, it's a drop. `held` is what the worker had when it was made.
 pub data Decision { by: Int, held: Money?, to: Text? = none, amount: Money = 0 }
 
+pub fn Decision.repeats(self, earlier: Decision?) -> Bool {
+  earlier is some(first) and Decision { ..self, by: first.by } == first
+}
+
 // A field's choice is none if it's to be left empty.
 pub data Choices { fields: Map<Text, Text?> = Map(), allowances: Map<Text, Decision> = Map() }
 
@@ -141,7 +145,6 @@ fn Plan.add_fields(edit self, from: Country, to: Country, mapping: Mapping, choi
   }
 
   for name, rule in to.rules.fields {
-    @destination_terms.add("{name} is a field")
     reading = mapping.fields.get(name) else Reading { from: name }
     former = to.file.fields.get(name)
     choice = choices.fields.get(name)

@@ -344,12 +344,8 @@ test "a sign-off outlasts a change that's undone just if its country took no par
           expect signers(sign(sides[signer], path)).size == 1
           is_changed = setting.send(sides[changer], path, second) and second != first
           if is_changed { _ = setting.send(sides[undoer], path, first) }
-
-          // Repeating a colleague's decision is left to the tests of scheduled transfers.
-          if is_changed or changer == undoer {
-            took_part = is_changed and (signer == changer or signer == undoer)
-            expect signers(de.get(path)).is_empty() == took_part
-          }
+          took_part = is_changed and (signer == changer or signer == undoer)
+          expect signers(de.get(path)).is_empty() == took_part
         }
 
         _ = de.post("{path}/cancel", "")
