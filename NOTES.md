@@ -16,6 +16,7 @@
 10. A worker's number in a country changes only when that country's coordinator corrects it.
 11. A refused hire or correction changes nothing.
 12. No country is held to a sign-off that it gave before its own change to the start date or a decision.
+13. A change that leaves the terms as they were never costs a worker their start date.
 
 ## Other rules
 - A field of the new file takes the destination's choice, or else what the source offers, or else a returning worker's former value. A returning worker's local fields never take the source's value, even one that was empty, so the destination supplies that by hand.
@@ -29,6 +30,8 @@
 - An allowance is never local. The destination sees the code and amount of each, even one that's dropped.
 - Each allowance has an amount in its country's currency, and a mapping has to give the rate that converts it. Amounts have two decimal places, and a half rounds to even. Allowances that end up under one code are added. An amount over a trillion blocks the transfer.
 - An open transfer follows every change to the file, the rulebooks and the mapping. A side's sign-off counts only while its version is the one that it signed. A version is for one worker, one pair of countries and one start date or none, and the source's covers every shareable value, even one that the destination doesn't take. Changing a local value never changes the other side's version, unless it changes which of the source's fields are used.
+- Adding or removing an optional field that's `empty` in the plan changes neither version.
+- Repeating a decision that isn't outdated changes nothing, and it keeps its first author. The source still gets 403 for a replacement.
 - The source's sign-off doesn't lapse when one of its own local fields is added, changed or removed, though its list of what stays behind may change.
 - A sign-off is the country's, and stands when its signer's token is revoked or replaced.
 - A lapsed sign-off counts again if the change is undone before either side signs anew. But a country that sets, changes or removes the start date or a decision withdraws its own until it signs again. That includes making an outdated decision again, and undoing one whose allowance has left the file. A request that changes nothing withdraws nothing.

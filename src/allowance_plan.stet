@@ -19,6 +19,15 @@ pub fn Decision.made_for(self) -> Amount? {
   }
 }
 
+// Whether it only differs from the earlier one in its author, if at all.
+pub fn Decision.repeats(self, earlier: Decision?) -> Bool {
+  match (self, earlier) {
+    (:replace(new), some(:replace(first))) => DecidedReplacement { ..new, by: first.by } == first
+    (:drop(new), some(:drop(first))) => new.made_for == first.made_for
+    else => false
+  }
+}
+
 // What a plan shows of a decision that counts.
 pub data Replacement { to: AllowanceCode, amount: Amount, by: Text }
 pub data Removal { by: Text }

@@ -5,6 +5,7 @@ import json { Json }
 import sha256
 import time { Date }
 import ./border { Export }
+import ./field_plan
 import ./names { AllowanceCode, FieldName }
 import ./plans { Facts, Plan }
 import ./rulebook { Amount, Rulebook, Value }
@@ -54,6 +55,21 @@ pub fn source_terms(move: Move, offered: Export, plan: Plan) -> SourceTerms {
   }
 }
 
+// A field that's empty is no part of the terms, so it can come and go. But an earlier build's
+// versions listed those too, in the order in which Postgres keeps a rulebook's. So that they still
+// hold, a transfer that it opened goes on listing the same ones, even if they leave the rulebook.
+pub fn destination_terms(move: Move, plan: Plan, always_listed: [FieldName]) -> DestinationTerms {
+  claim result.move == move and result.plan.is_same_but_for_empty_fields(plan)
+
+  filled = plan.fields.keys().filter(name => plan.fields[name] is not :empty)
+  var fields = Map<FieldName, field_plan.Outcome>()
+  for name in (filled + always_listed).sorted_by(name => (name.size, name[..])) {
+    fields[name] = plan.fields.get(name) else :empty
+  }
+
+  DestinationTerms { move, plan: Plan { ..plan, fields } }
+}
+
 // Different terms are never written alike, since each reads back as it was.
 pub proof fn source_terms_are_unambiguous(a: SourceTerms, b: SourceTerms) {
   claim if json.encode(a) == json.encode(b) {
@@ -69,14 +85,14 @@ pub proof fn destination_terms_are_unambiguous(a: DestinationTerms, b: Destinati
 
 fn hash(text: Str) -> Text { codec.hex(sha256.sha256(text)) }
 
-pub fn propose(move: Move, facts: Facts) -> Proposal {
+pub fn propose(move: Move, facts: Facts, always_listed: [FieldName] = []) -> Proposal {
   claim result.move == move
     and identical(result.rules, facts.rules)
     and identical(result.offered, facts.offered)
   claim identical(result.plan, plans.build(facts))
   claim result.source_version == hash(json.encode(source_terms(move, facts.offered, result.plan)))
   claim result.destination_version
-    == hash(json.encode(DestinationTerms { move, plan: result.plan }))
+    == hash(json.encode(destination_terms(move, result.plan, always_listed)))
 
   plan = plans.build(facts)
   Proposal {
@@ -84,7 +100,7 @@ pub fn propose(move: Move, facts: Facts) -> Proposal {
     offered: facts.offered,
     rules: facts.rules,
     source_version: hash(json.encode(source_terms(move, facts.offered, plan))),
-    destination_version: hash(json.encode(DestinationTerms { move, plan })),
+    destination_version: hash(json.encode(destination_terms(move, plan, always_listed))),
     plan,
   }
 }

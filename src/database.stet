@@ -230,5 +230,17 @@ pub Migrations is db.Schema {
         """,
     ),
     db_rules.drop("number_never_changes"),
+    // Until now a version listed the destination's empty fields, which could be any optional one.
+    // An older build would work out other versions, and so lapse sign-offs.
+    db.step(
+      "add_always_listed",
+      """
+        alter table transfer add always_listed text[] not null default '\{}';
+        update transfer set always_listed = array(
+          select key from rulebook, jsonb_each(rules->'fields')
+          where rulebook.country = transfer.destination and not value @> '\{"required": true}')
+        where state = 'open'
+        """,
+    ).block_rollback(),
   ]
 }

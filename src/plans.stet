@@ -42,6 +42,11 @@ pub spec fn Plan.is_ready(self) -> Bool {
     and not @out_of_numbers
 }
 
+pub spec fn Plan.is_same_but_for_empty_fields(self, other: Plan) -> Bool {
+  (every name: FieldName { (@fields.get(name) else :empty) == (other.fields.get(name) else :empty) })
+    and Plan { ..self, fields: other.fields } == other
+}
+
 // The only places that a value of the new file may come from.
 pub spec fn Facts.may_give(self, name: FieldName, value: Value) -> Bool {
   (@choices.fields.get(name) is some(:supply(given)) and given.value == value)

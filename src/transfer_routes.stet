@@ -285,7 +285,7 @@ fn decide_allowance(
   }
 
   var choices = copy transfer.choices.value
-  choices.allowances[code] = decision
+  if not decision.repeats(choices.allowances.get(code)) { choices.allowances[code] = decision }
   save_choices(me, edit tx, transfer, choices)
 }
 

@@ -2,7 +2,7 @@
 import json { Json }
 import time { Date }
 import uuid { Uuid }
-import ./approvals { DestinationTerms, Proposal, SignOffs }
+import ./approvals { Proposal, SignOffs }
 import ./names { FieldName }
 import ./plans { Blockers, Plan }
 import ./source_view { SourceView }
@@ -127,7 +127,7 @@ pub proof fn source_terms_cover_its_view(
   }
 }
 
-// The same goes for the destination's view, and the file that's saved.
+// The same goes for the file that's saved, and the destination's view, apart from its empty fields.
 pub proof fn destination_terms_cover_its_view(
   transfer: Transfer,
   signed: Proposal,
@@ -135,10 +135,15 @@ pub proof fn destination_terms_cover_its_view(
   source_fields: [FieldName],
 ) {
   require signed.plan.is_ready() and now.plan.is_ready()
-  require DestinationTerms { move: signed.move, plan: signed.plan }
-    == DestinationTerms { move: now.move, plan: now.plan }
+  require approvals.destination_terms(signed.move, signed.plan, transfer.always_listed)
+    == approvals.destination_terms(now.move, now.plan, transfer.always_listed)
 
   claim signed.move == now.move and signed.plan.new_file == now.plan.new_file
-  claim of_open(transfer, :destination, signed, source_fields)
-    .has_same_terms(of_open(transfer, :destination, now, source_fields))
+  claim if of_open(transfer, :destination, signed, source_fields) returns seen
+      and of_open(transfer, :destination, now, source_fields) returns shown {
+    View { ..seen, incoming: shown.incoming }.has_same_terms(shown)
+      and seen.incoming is some(before)
+      and shown.incoming is some(after)
+      and before.is_same_but_for_empty_fields(after)
+  }
 }

@@ -28,6 +28,7 @@ pub data Transfer {
   awaits_start: Bool,  // It's open, and its start date is still ahead.
   choices: json.AsText<Choices>,
   sign_offs: json.AsText<SignOffs>,
+  always_listed: List<FieldName> = [],  // See `approvals.destination_terms`.
   as_signed: json.AsText<Views>?,  // once it's completed
   effective_date: Date?,           // once it's completed
   opened_at: Moment,
@@ -147,13 +148,14 @@ pub fn propose(edit tx: Tx, transfer: Transfer) -> Proposal {
   claim if succeeds { transfer.is_for(result.move) }
   claim if succeeds {
     any facts_of(_, planned) returned facts {
-      identical(planned, transfer) and identical(result, approvals.propose(result.move, facts))
+      identical(planned, transfer)
+        and identical(result, approvals.propose(result.move, facts, transfer.always_listed))
     }
   }
 
   Transfer { worker, source, destination, start_date, .. } = transfer
   move = Move { worker, name: files.name_of(edit tx, worker), source, destination, start_date }
-  approvals.propose(move, facts_of(edit tx, transfer))
+  approvals.propose(move, facts_of(edit tx, transfer), transfer.always_listed)
 }
 
 // It names the local fields too, so it's only for the source to see.
