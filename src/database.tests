@@ -5,7 +5,7 @@ import server/test_db
 import ./helpers {
   add_country, correct, drop_allowance, go_to, paid, set_start, hire, path_of,
   ready_sample_transfer, refusal, request_transfer, sign, with_new_token, with_server,
-  with_upgraded_server,
+  with_upgraded_server, add_headquarters, edit_file, supply,
 }
 import ./samples { german_details }
 
@@ -250,5 +250,24 @@ test "a transfer that was scheduled before an upgrade outlasts that, and changes
     go_to("02-01")
     expect fr.get(eva).text_at("effective_date") == "2027-02-01"
     expect fr.get("/files/EVA").text_at("details.fields.situation") == "marié"
+  })
+}
+
+test "a choice from before an upgrade counts for any offer, until it's made again" {
+  with_upgraded_server(scheduled_steps, scheduled_rows, () => {
+    go_to("01-09")
+    (de, fr, hq) = (with_new_token("de"), with_new_token("fr"), add_headquarters())
+    married = de.get("/files/EVA").json_at("details")
+    _ = edit_file(de, "EVA", married.replace("verheiratet", "ledig"))
+    before = (fr.get(eva).body, hq.get("/stalled-transfers?days=0").body)
+    expect fr.get(eva).text_at("incoming.fields.situation.status") == "supplied"
+    expect fr.get(eva).text_at("sign_offs.destination.by") == "fr"
+
+    // That lapses nothing, and doesn't restart the idle time.
+    after = (supply(fr, eva, "situation", "marié").body, hq.get("/stalled-transfers?days=0").body)
+    expect after == before
+
+    _ = edit_file(de, "EVA", married)
+    expect fr.get(eva).json_at("blockers.unfit_fields") == `["situation"]`
   })
 }

@@ -212,6 +212,69 @@ test "a decision outlasts changes to the rest of the file" {
   })
 }
 
+// ## Values that change after a choice
+
+const marital_rules: Str =
+  `{"number_format":"#","fields":{"stand":{"sharing":"shareable"}},"allowances":{}}`
+
+fn file_for(stand: Str) -> Text {
+  json.object().object("fields", json.object().put("stand", stand)).raw("allowances", `{}`).finish()
+}
+
+// France has translated `verheiratet` by hand and signed, and Germany has then saved `ledig`.
+fn open_and_unmarry() -> Scene {
+  (de, fr) = (add_country("DE", "dora"), add_country("FR", "fred"))
+  _ = de.put("/rulebook", marital_rules)
+  _ = fr.put("/rulebook", marital_rules.replace("stand", "situation"))
+  mapping = `{"fields":{"situation":{"from":"stand","values":{"verwitwet":"veuf"}}}}`
+  expect fr.put("/mappings/DE", mapping).status() == 200
+  _ = hire(de, "W1", file_for("verheiratet"))
+  path = path_of(request_transfer(de, "W1", "FR"))
+  _ = supply(fr, path, "situation", "marié")
+  expect signers(sign(fr, path)) == ["destination"]
+  expect edit_file(de, "W1", file_for("ledig")).status() == 200
+  Scene { de, fr, hq: add_headquarters(), path }
+}
+
+test "a supplied value blocks the transfer once the source offers another, until it's chosen again" {
+  word = each("célibataire", "marié")
+  with_server(() => {
+    scene = open_and_unmarry()
+    Scene { de, fr, path, .. } = scene
+    expect fr.get(path).json_at("incoming.fields.situation")
+      == `{"status":"choice_outdated","from":"stand","value":"ledig"}`
+    expect fr.get(path).json_at("incoming.new_file.fields") == `{}`
+    expect scene.stalled().int_at("items.0.blockers.unfit_fields") == 1
+    for side in [de, fr] {
+      expect side.get(path).json_at("blockers.unfit_fields") == `["situation"]`
+      expect refusal(sign(side, path)) == "409 blocked"
+    }
+
+    idle_since = scene.idle_since()
+    move_clock(1h)
+    _ = (supply(fr, path, "situation", word), sign(fr, path))
+    expect scene.idle_since() > idle_since
+    expect sign(de, path).text_at("state") == "completed"
+    expect fr.get("/files/W1").text_at("details.fields.situation") == word
+  })
+}
+
+test "a choice counts again with its value, and doesn't show one that has been marked local" {
+  with_server(() => {
+    Scene { de, fr, path, .. } = open_and_unmarry()
+    expect signers(de.get(path)) == []
+    _ = edit_file(de, "W1", file_for("verheiratet"))
+    expect fr.get(path).json_at("blockers.unfit_fields") == "[]"
+    expect signers(fr.get(path)) == ["destination"]
+
+    _ = de.put("/rulebook", marital_rules.replace("shareable", "local"))
+    (outdated, chosen) = (fr.get(path), supply(fr, path, "situation", "marié"))
+    expect outdated.json_at("incoming.fields.situation") == `{"status":"choice_outdated"}`
+    expect chosen.json_at("blockers.unfit_fields") == "[]"
+    for reply in [outdated, chosen] { expect not reply.contains("verheiratet") }
+  })
+}
+
 // ## The start date
 
 test "either side sets the start date, which is part of what both sign" {
