@@ -35,13 +35,28 @@ pub fn Outcome.value(self) -> Value? {
 
 pub fn Outcome.blocks(self) -> Bool { self is :needs_translating(_) | :wrong_format(_) | :missing }
 
-// Returns none if the source offers nothing for this field. One that has no mapping is offered the
-// field of the same name.
-fn from_source(name: FieldName, rule: FieldRule, offered: Export, entries: Mapping) -> Outcome? {
-  entry = entries.fields.get(name)
-  from = entry?.from else name
-  original = Imported { from, value: try offered.fields.get(from) }
-  translations = entry?.values
+// What comes from abroad is newer than a former file, but it mustn't replace a local identifier.
+// Nor may it fill a local gap, since the source is told which of its fields are taken.
+fn keeps_former(rule: FieldRule, former: Map<FieldName, Value>?) -> Bool {
+  rule.sharing is :local and former is not none
+}
+
+// What the source offers for this field, untranslated. One that has no mapping is offered the field
+// of the same name.
+pub fn offer_for(
+  name: FieldName,
+  rule: FieldRule,
+  offered: Export,
+  entries: Mapping,
+  former: Map<FieldName, Value>?,
+) -> Imported? {
+  if keeps_former(rule, former) { return none }
+  from = entries.fields.get(name)?.from else name
+  Imported { from, value: try offered.fields.get(from) }
+}
+
+fn from_source(name: FieldName, rule: FieldRule, original: Imported, entries: Mapping) -> Outcome {
+  translations = entries.fields.get(name)?.values
     else return if rule.accepts(original.value) {
       :carried(original)
     } else {
@@ -49,7 +64,7 @@ fn from_source(name: FieldName, rule: FieldRule, offered: Export, entries: Mappi
     }
 
   if translations.get(original.value) is some(value) and rule.accepts(value) {
-    return :translated(Imported { from, value })
+    return :translated(Imported { ..original, value })
   }
 
   :needs_translating(original)
@@ -145,11 +160,8 @@ pub fn decide(
     none => {}
   }
 
-  // What comes from abroad is newer than a former file, but it mustn't replace a local identifier.
-  // Nor may it fill a local gap, since the source is told which of its fields are taken.
-  keeps_former = rule.sharing is :local and former is not none
-  if not keeps_former and from_source(name, rule, offered, entries) is some(outcome) {
-    return outcome
+  if offer_for(name, rule, offered, entries, former) is some(original) {
+    return from_source(name, rule, original, entries)
   }
 
   value = former?.get(name) else return nothing

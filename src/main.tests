@@ -8,7 +8,7 @@ import ./helpers {
   sign_version, supply, with_server,
 }
 import ./model {
-  Choices, Country, Decision, Exchange, File, Mapping, Money, Plan, Reading, Rule, Rules,
+  Choice, Choices, Country, Decision, Exchange, File, Mapping, Money, Plan, Reading, Rule, Rules,
 }
 
 with scenarios
@@ -167,9 +167,12 @@ fn Career.request(edit self, by: Int, to: Int) {
 
 // ## What a country does with the open transfer
 
+fn Career.mapping(self, move: Move) -> Mapping {
+  @countries[move.to].mappings.get(@home) else Mapping {}
+}
+
 fn Career.plan(self, move: Move) -> Plan {
-  mapping = @countries[move.to].mappings.get(@home) else Mapping {}
-  model.plan(@countries[@home], @countries[move.to], mapping, move.choices)
+  model.plan(@countries[@home], @countries[move.to], @mapping(move), move.choices)
 }
 
 fn Career.terms(self, move: Move, side: Int) -> Set<Text> {
@@ -194,7 +197,8 @@ fn Career.choose_field(edit self, edit move: Move, by: Int) {
     and @countries[by].rules.fields.get(name) is some(rule)
     and (value is not none or not rule.required)
   expect (reply.status() == 200) == is_allowed
-  if is_allowed { move.choices.fields[name] = value }
+  offer = model.offer(@countries[@home], @countries[move.to], @mapping(move), name)
+  if is_allowed { move.choices.fields[name] = Choice { value, offer } }
 }
 
 fn Career.decide_allowance(edit self, edit move: Move, by: Int) {
@@ -399,6 +403,16 @@ fn Career.check_transfer(edit self, hq: TestClient) {
     expect (status == "decision_outdated") == plan.outdated.has(code)
   }
 
+  for name in plan.outdated_choices {
+    offer = model.offer(source, @countries[move.to], @mapping(move), name)
+    shown = json.parse(arriving.json_at("incoming.fields.{name}"))
+    expect shown.at("status").text() == "choice_outdated" and shown.at("value").opt_text() == offer
+    @reached.add("outdated choice")
+  }
+
+  shown_to_source = plan.unfit.filter(name => @countries[move.to].shares(name))
+  expect names_at(leaving, "blockers.unfit_fields") == shown_to_source.sorted()
+
   for code in plan.outdated {
     is_drop = move.choices.allowances[code].to is none
     @reached.add(if is_drop { "outdated drop" } else { "outdated replacement" })
@@ -417,6 +431,7 @@ const milestones: List<Text> = [
   "lapsed",
   "mapped",
   "numberless",
+  "outdated choice",
   "outdated drop",
   "outdated replacement",
   "replaced",

@@ -96,8 +96,10 @@ pub fn Decision.repeats(self, earlier: Decision?) -> Bool {
   earlier is some(first) and Decision { ..self, by: first.by } == first
 }
 
-// A field's choice is none if it's to be left empty.
-pub data Choices { fields: Map<Text, Text?> = Map(), allowances: Map<Text, Decision> = Map() }
+// With no `value`, the field is to be left empty. `offer` is what it was offered when it was made.
+pub data Choice { value: Text?, offer: Text? }
+
+pub data Choices { fields: Map<Text, Choice> = Map(), allowances: Map<Text, Decision> = Map() }
 
 pub data Plan {
   file: File = File {},
@@ -105,6 +107,7 @@ pub data Plan {
   unfit: List<Text> = [],
   unmapped: List<Text> = [],
   outdated: List<Text> = [],
+  outdated_choices: List<Text> = [],
   out_of_numbers: Bool = false,
   statuses: Set<Text> = Set(),
   // What the source and the destination would be agreeing to, as a line for each fact.
@@ -139,6 +142,14 @@ fn Plan.tell_both(edit self, fact: Str) {
   @destination_terms.add(fact)
 }
 
+fn Country.takes_offers_for(self, name: Str) -> Bool { @shares(name) or @number is none }
+
+pub fn offer(from: Country, to: Country, mapping: Mapping, name: Str) -> Text? {
+  reading = mapping.fields.get(name) else Reading { from: name }
+  if not from.shares(reading.from) or not to.takes_offers_for(name) { return none }
+  from.file.fields.get(reading.from)
+}
+
 fn Plan.add_fields(edit self, from: Country, to: Country, mapping: Mapping, choices: Choices) {
   for name, value in from.file.fields {
     if from.shares(name) { @source_terms.add("{name} may leave as {value}") }
@@ -148,12 +159,13 @@ fn Plan.add_fields(edit self, from: Country, to: Country, mapping: Mapping, choi
     reading = mapping.fields.get(name) else Reading { from: name }
     former = to.file.fields.get(name)
     choice = choices.fields.get(name)
-    if choice is some(some(value)) {
+    offered = offer(from, to, mapping, name)
+    if choice is some(made) and made.offer != offered and to.takes_offers_for(name) {
+      @unfit.push(name)
+      @outdated_choices.push(name)
+    } else if choice?.value is some(value) {
       @fill(name, rule, "supplied", value)
-    } else if choice is none
-        and from.shares(reading.from)
-        and from.file.fields.get(reading.from) is some(value)
-        and (to.shares(name) or to.number is none) {
+    } else if choice is none and offered is some(value) {
       status = if reading.values is none { "carried" } else { "translated" }
       @fill(
         name,

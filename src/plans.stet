@@ -11,6 +11,10 @@ import ./rulebook { Amount, Details, Rulebook, Value }
 pub data Choices {
   fields: Map<FieldName, Choice> = Map(),            // by the destination's name
   allowances: Map<AllowanceCode, Decision> = Map(),  // by the source's code
+
+  // The untranslated value that the source offered for each of `fields` when it was chosen, if any.
+  // A choice that an earlier build stored has no entry, and counts for any offer.
+  made_for: Map<FieldName, Value?> = Map(),
 }
 
 pub Choices is Json
@@ -43,8 +47,9 @@ pub spec fn Plan.is_ready(self) -> Bool {
 }
 
 pub spec fn Plan.is_same_but_for_empty_fields(self, other: Plan) -> Bool {
-  (every name: FieldName { (@fields.get(name) else :empty) == (other.fields.get(name) else :empty) })
-    and Plan { ..self, fields: other.fields } == other
+  (every name: FieldName {
+    (@fields.get(name) else :empty) == (other.fields.get(name) else :empty)
+  }) and Plan { ..self, fields: other.fields } == other
 }
 
 // The only places that a value of the new file may come from.
@@ -68,6 +73,17 @@ pub spec fn Facts.calls_for(self, name: FieldName, outcome: field_plan.Outcome) 
     )
 }
 
+// The source's own value that a choice about this field is for. A returning worker's local field
+// is offered none.
+pub spec fn Facts.offers(self, name: FieldName) -> Value? {
+  if @is_offered_nothing(name) { return none }
+  @offered.fields.get(field_plan.source_name(name, @entries))
+}
+
+pub spec fn Facts.is_offered_nothing(self, name: FieldName) -> Bool {
+  @former is not none and @rules.fields.get(name) is some(rule) and rule.sharing is :local
+}
+
 pub fn build(facts: Facts) -> Plan {
   claim if result.is_ready() { facts.rules.is_met_by(result.new_file) }
   claim result.out_of_numbers == facts.out_of_numbers
@@ -80,6 +96,15 @@ pub fn build(facts: Facts) -> Plan {
   // A field blocks the transfer exactly if it isn't settled, so no value is lost silently.
   claim every name, outcome in result.fields {
     outcome.blocks() != outcome.is_settled_as(result.new_file.fields.get(name))
+  }
+
+  // Nobody moves on a choice that was made for another value than the source now offers.
+  claim if result.is_ready() {
+    every name, _ in facts.rules.fields {
+      if facts.choices.fields.has(name) and facts.choices.made_for.get(name) is some(then) {
+        then == facts.offers(name) or facts.is_offered_nothing(name)
+      }
+    }
   }
 
   // No allowance is lost silently.

@@ -216,10 +216,25 @@ fn check_is_destination(me: Coordinator, transfer: Transfer) {
 }
 
 fn choose_field(me: Coordinator, edit tx: Tx, id: Uuid, name: FieldName, choice: Choice) -> View {
+  // The choice is for what the source offers now, and it renews no other.
+  claim before save_choices(_, _, transfer, choices) {
+    any transfers.facts_of(_, planned) returned facts {
+      identical(planned, transfer)
+        and choices.fields.get(name) == choice
+        and choices.made_for.get(name) == some(facts.offers(name))
+    }
+  }
+
+  claim before save_choices(_, _, transfer, choices) {
+    every other: FieldName {
+      other == name or choices.made_for.get(other) == transfer.choices.value.made_for.get(other)
+    }
+  }
+
   transfer = find_open(me, edit tx, id)
   check_is_destination(me, transfer)
-  rules = setup.rulebook_of(edit tx, me.payroll)
-  rule = rules.fields.get(name) else fail error.not_found("that field isn't in the rulebook")
+  facts = transfers.facts_of(edit tx, transfer)
+  rule = facts.rules.fields.get(name) else fail error.not_found("that field isn't in the rulebook")
   match choice {
     :supply(given) => if not rule.accepts(given.value) {
       fail names.bad_field("value", "doesn't fit its format")
@@ -229,8 +244,10 @@ fn choose_field(me: Coordinator, edit tx: Tx, id: Uuid, name: FieldName, choice:
     }
   }
 
+  offer = field_plan.offer_for(name, rule, facts.offered, facts.entries, facts.former)
   var choices = copy transfer.choices.value
   choices.fields[name] = choice
+  choices.made_for[name] = offer?.value
   save_choices(me, edit tx, transfer, choices)
 }
 
@@ -238,7 +255,7 @@ fn undo_field(me: Coordinator, edit tx: Tx, id: Uuid, name: FieldName) -> View {
   transfer = find_open(me, edit tx, id)
   check_is_destination(me, transfer)
   var choices = copy transfer.choices.value
-  _ = choices.fields.swap_remove(name)
+  _ = (choices.fields.swap_remove(name), choices.made_for.swap_remove(name))
   save_choices(me, edit tx, transfer, choices)
 }
 

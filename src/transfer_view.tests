@@ -60,7 +60,11 @@ test "the source can't tell what a former file has in a local field, or whether 
   }
 
   choice: Choice? = each(none, :leave_empty, :supply(Domestic { value: "CC" }))
-  if choice is some(made) { choices.fields[field] = made }
+  if choice is some(made) {
+    choices.fields[field] = made
+    made_for: Value?? = each(none, some(none), some("AA"))
+    if made_for is some(offer) { choices.made_for[field] = offer }
+  }
 
   one = Facts {
     offered: export_of(Details { fields: any_fields(), allowances: Map() }),

@@ -29,8 +29,8 @@ pub data Transfer {
   choices: json.AsText<Choices>,
   sign_offs: json.AsText<SignOffs>,
   always_listed: List<FieldName> = [],  // See `approvals.destination_terms`.
-  as_signed: json.AsText<Views>?,  // once it's completed
-  effective_date: Date?,           // once it's completed
+  as_signed: json.AsText<Views>?,       // once it's completed
+  effective_date: Date?,                // once it's completed
   opened_at: Moment,
   acted_at: Moment,  // when a coordinator last moved it along
 }
