@@ -17,9 +17,12 @@
 11. A refused hire or correction changes nothing.
 12. No country is held to a sign-off that it gave before its own change to the start date or a decision.
 13. A change that leaves the terms as they were never costs a worker their start date.
+14. Nobody moves on a field's choice that was made for another value than the source now offers.
 
 ## Other rules
 - A field of the new file takes the destination's choice, or else what the source offers, or else a returning worker's former value. A returning worker's local fields never take the source's value, even one that was empty, so the destination supplies that by hand.
+- A field's choice is for the untranslated value that the source offers for it when it's made, whichever of the source's fields that comes from, or for there being none. While the offer differs, the field is `choice_outdated`: it's one of the `unfit_fields`, adds nothing to the new file, and the source sees its own field as staying behind. Choosing again, undoing the choice or putting the value back clears that. A returning worker's local field is offered nothing, and is never outdated.
+- A choice that an earlier build stored without its offer counts for any offer, until it's made again.
 - A field with no mapping is offered the source's shareable field of the same name. An allowance always needs a mapping, even if both countries use its code.
 - A value that doesn't fit its format, or isn't in its mapping's table, blocks the transfer even in an optional field.
 - A returning worker's former allowances don't come back, and the new file replaces the former one.
@@ -47,7 +50,7 @@
 - A day belongs to the worker's home at its end, and days before the hire are nobody's. Today and later days go by the present home and the transfers that are scheduled now, even if there aren't numbers for all of those.
 - A transfer that an earlier build completed took effect on the day of its second sign-off. A worker whom it hired has no hire date, so all their days before any transfer are the hiring country's.
 - A completed transfer keeps what was signed, apart from the worker's name. A canceled one shows no values.
-- A transfer is stalled once it has been idle for 7 days, unless headquarters asks for another number. But a scheduled one never is, and an open one whose start date is before today always is. Opening it, changing a choice, a decision or the start date, making an outdated decision again, and a new sign-off restart its idle time. Nothing else does.
+- A transfer is stalled once it has been idle for 7 days, unless headquarters asks for another number. But a scheduled one never is, and an open one whose start date is before today always is. Opening it, changing a choice, a decision or the start date, making an outdated choice or decision again, and a new sign-off restart its idle time. Nothing else does.
 - A new rulebook leaves stored files alone until they're next saved. A field that it no longer lists is treated as local.
 - A coordinator may enter a local number at a hire, and correct it in a home file. It has to fit the country's present format, unless the file has it now. Neither moves a count. A `local_number` of null is the same as none.
 - A number is taken once any worker has had it in that country, even if they've left or it has been corrected. Entering it for another worker gets 409 `number_taken`, after any other refusal. Its own worker can be given it again.

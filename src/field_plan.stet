@@ -12,6 +12,7 @@ pub type Outcome =
   | supplied(Domestic)
   | restored(Domestic)      // from a returning worker's former file
   | wrong_format(Domestic)  // The format has changed since the value was written.
+  | choice_outdated(Offer)
   | missing
   | empty
 
@@ -19,6 +20,9 @@ pub Outcome is Json { tag = :member("status") }
 
 pub data Imported { from: FieldName, value: Value }
 pub data Domestic { value: Value }
+
+// What the source offers now, untranslated. Both are none if that's nothing.
+pub data Offer { from: FieldName?, value: Value? }
 
 // What the destination's coordinator has said about a field.
 pub type Choice = supply(Domestic) | leave_empty
@@ -29,11 +33,13 @@ pub fn Outcome.value(self) -> Value? {
   match self {
     :carried(imported) | :translated(imported) => imported.value
     :supplied(domestic) | :restored(domestic) => domestic.value
-    :needs_translating(_) | :wrong_format(_) | :missing | :empty => none
+    :needs_translating(_) | :wrong_format(_) | :choice_outdated(_) | :missing | :empty => none
   }
 }
 
-pub fn Outcome.blocks(self) -> Bool { self is :needs_translating(_) | :wrong_format(_) | :missing }
+pub fn Outcome.blocks(self) -> Bool {
+  self is :needs_translating(_) | :wrong_format(_) | :choice_outdated(_) | :missing
+}
 
 // What comes from abroad is newer than a former file, but it mustn't replace a local identifier.
 // Nor may it fill a local gap, since the source is told which of its fields are taken.
@@ -85,7 +91,8 @@ pub spec fn converted(name: FieldName, entries: Mapping, value: Value) -> Value?
 }
 
 // Whether an outcome has its value from the right place: the destination's choice, or else the
-// source, or else the former file. A returning worker's local field never takes the source's.
+// source, or else the former file. A returning worker's local field never takes the source's. In
+// any other, a choice that was made for another offer is outdated.
 pub spec fn is_right(
   outcome: Outcome,
   name: FieldName,
@@ -94,8 +101,18 @@ pub spec fn is_right(
   entries: Mapping,
   former: Map<FieldName, Value>?,
   choice: Choice?,
+  made_for: Value??,
 ) -> Bool {
   from = source_name(name, entries)
+  if choice is not none
+      and made_for is some(then)
+      and then != offered.fields.get(from)
+      and (former is none or rule.sharing is :shareable) {
+    return outcome is :choice_outdated(shown)
+      and shown.value == offered.fields.get(from)
+      and shown.from == if offered.fields.has(from) { some(from) } else { none }
+  }
+
   if choice is some(:supply(given)) {
     return outcome
       == if rule.accepts(given.value) { :supplied(given) } else { :wrong_format(given) }
@@ -128,10 +145,11 @@ pub spec fn Outcome.is_settled_as(self, stored: Value?) -> Bool {
     :carried(imported) | :translated(imported) => stored == imported.value
     :supplied(domestic) | :restored(domestic) => stored == domestic.value
     :empty => stored is none
-    :needs_translating(_) | :wrong_format(_) | :missing => false
+    :needs_translating(_) | :wrong_format(_) | :choice_outdated(_) | :missing => false
   }
 }
 
+// `made_for` is what was offered when the choice was made, if that's known.
 pub fn decide(
   name: FieldName,
   rule: FieldRule,
@@ -139,14 +157,26 @@ pub fn decide(
   entries: Mapping,
   former: Map<FieldName, Value>?,
   choice: Choice?,
+  made_for: Value?? = none,
 ) -> Outcome {
-  claim is_right(result, name, rule, offered, entries, former, choice)
+  claim is_right(result, name, rule, offered, entries, former, choice, made_for)
   claim if result.value() is some(value) { rule.accepts(value) }
   claim if rule.required and result.value() is none { result.blocks() }
 
-  // The destination can always unblock a field.
-  claim if choice is some(:supply(given)) and rule.accepts(given.value) {
+  // The destination can always unblock a field, by choosing for what's offered now.
+  claim if choice is some(:supply(given))
+      and rule.accepts(given.value)
+      and (made_for is none
+        or made_for == some(offer_for(name, rule, offered, entries, former)?.value)) {
     result == :supplied(given)
+  }
+
+  offer = offer_for(name, rule, offered, entries, former)
+  if choice is not none
+      and made_for is some(then)
+      and then != offer?.value
+      and not keeps_former(rule, former) {
+    return :choice_outdated(Offer { from: offer?.from, value: offer?.value })
   }
 
   nothing: Outcome = if rule.required { :missing } else { :empty }
@@ -160,9 +190,7 @@ pub fn decide(
     none => {}
   }
 
-  if offer_for(name, rule, offered, entries, former) is some(original) {
-    return from_source(name, rule, original, entries)
-  }
+  if offer is some(original) { return from_source(name, rule, original, entries) }
 
   value = former?.get(name) else return nothing
   if rule.accepts(value) {

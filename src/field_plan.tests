@@ -8,12 +8,13 @@ fn decided(
   entries: Str = german_to_french,
   former: Str? = none,
   choice: Choice? = none,
+  made_for: Value?? = none,
 ) -> Outcome {
   offered =
     border.export_of(json.decode<Rulebook>(german_rules), json.decode<Details>(german_details))
   var former_fields: Map<FieldName, Value>? = none
   if former is some(fields) { former_fields = json.decode<Map<FieldName, Value>>(fields) }
-  decide(name, rule, offered, json.decode<Mapping>(entries), former_fields, choice)
+  decide(name, rule, offered, json.decode<Mapping>(entries), former_fields, choice, made_for)
 }
 
 const email = Imported { from: "email", value: "ada@example.com" }
@@ -61,4 +62,20 @@ test "the destination's choice comes first" {
   expect decided("email", digits, choice: :supply(given)) == :wrong_format(given)
   expect decided("email", former: old_file, choice: :leave_empty) == :empty
   expect decided("email", required, choice: :leave_empty) == :missing
+}
+
+test "a choice is outdated by any other offer, except in a returning worker's local field" {
+  choice: Choice = each(:leave_empty, :supply(Domestic { value: "unfit" }))
+  rule = each(required, digits)
+  now: Outcome = :choice_outdated(Offer { from: married.from, value: married.value })
+  for then in [none, some("ledig"), some("marié")] {
+    expect decided("situation", rule, choice: choice, made_for: some(then)) == now
+  }
+
+  (was_single, local) = (some(some("ledig")), FieldRule { ..rule, sharing: :local })
+  expect decided("nir", rule, choice: choice, made_for: was_single)
+    == :choice_outdated(Offer { from: none, value: none })
+  expect decided("situation", local, choice: choice, made_for: was_single) == now
+  expect decided("situation", local, former: `{}`, choice: choice, made_for: was_single)
+    == decided("situation", local, former: `{}`, choice: choice)
 }

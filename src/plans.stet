@@ -70,6 +70,7 @@ pub spec fn Facts.calls_for(self, name: FieldName, outcome: field_plan.Outcome) 
       @entries,
       @former,
       @choices.fields.get(name),
+      @choices.made_for.get(name),
     )
 }
 
@@ -166,6 +167,7 @@ pub fn build(facts: Facts) -> Plan {
       facts.entries,
       facts.former,
       facts.choices.fields.get(name),
+      facts.choices.made_for.get(name),
     )
     if outcome.value() is some(value) { values[name] = value }
     fields[name] = outcome
@@ -185,7 +187,7 @@ pub fn build(facts: Facts) -> Plan {
 // It has names, and no values.
 pub data Blockers {
   missing_fields: List<FieldName> = [],
-  unfit_fields: List<FieldName> = [],  // They need translating, or are in the wrong format.
+  unfit_fields: List<FieldName> = [],  // They need translating, another format or choosing again.
   allowances: List<AllowanceCode> = [],
   out_of_numbers: Bool = false,  // The destination has to change its number format.
 }

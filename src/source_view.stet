@@ -98,7 +98,8 @@ pub fn departures(plan: Plan) -> List<Departure> {
         to,
         status: :needs_translating,
       }
-      :supplied(_) | :restored(_) | :wrong_format(_) | :missing | :empty => continue
+      :supplied(_) | :restored(_) | :wrong_format(_) | :choice_outdated(_) | :missing | :empty =>
+        continue
     })
   }
 

@@ -193,15 +193,23 @@ fn remove_start_date(me: Coordinator, edit tx: Tx, id: Uuid) -> View {
 
 // ## Clearing what blocks it
 
-fn save_choices(me: Coordinator, edit tx: Tx, transfer: Transfer, choices: Choices) -> View {
+// Repeating a choice doesn't make a stalled transfer look active, even if it has to be saved
+// because an earlier build didn't record what it was for.
+fn save_choices(
+  me: Coordinator,
+  edit tx: Tx,
+  transfer: Transfer,
+  choices: Choices,
+  is_repeat: Bool = false,
+) -> View {
   if choices.allowances != transfer.choices.value.allowances {
     withdraw_sign_off(me, edit tx, transfer)
   }
 
-  // Repeating a choice doesn't make a stalled transfer look active.
   if choices != transfer.choices.value {
     tx.must_change("""
-      update {access.transfers_of(me)} set choices = {json.AsText(choices)}, acted_at = now()
+      update {access.transfers_of(me)} set choices = {json.AsText(choices)},
+        acted_at = case when {is_repeat} then acted_at else now() end
       where id = {transfer.id}
       """)
   }
@@ -217,7 +225,7 @@ fn check_is_destination(me: Coordinator, transfer: Transfer) {
 
 fn choose_field(me: Coordinator, edit tx: Tx, id: Uuid, name: FieldName, choice: Choice) -> View {
   // The choice is for what the source offers now, and it renews no other.
-  claim before save_choices(_, _, transfer, choices) {
+  claim before save_choices(_, _, transfer, choices, _) {
     any transfers.facts_of(_, planned) returned facts {
       identical(planned, transfer)
         and choices.fields.get(name) == choice
@@ -225,7 +233,7 @@ fn choose_field(me: Coordinator, edit tx: Tx, id: Uuid, name: FieldName, choice:
     }
   }
 
-  claim before save_choices(_, _, transfer, choices) {
+  claim before save_choices(_, _, transfer, choices, _) {
     every other: FieldName {
       other == name or choices.made_for.get(other) == transfer.choices.value.made_for.get(other)
     }
@@ -246,9 +254,11 @@ fn choose_field(me: Coordinator, edit tx: Tx, id: Uuid, name: FieldName, choice:
 
   offer = field_plan.offer_for(name, rule, facts.offered, facts.entries, facts.former)
   var choices = copy transfer.choices.value
+  is_repeat = choices.fields.get(name) == choice
+    and plans.build(facts).fields[name] is not :choice_outdated(_)
   choices.fields[name] = choice
   choices.made_for[name] = offer?.value
-  save_choices(me, edit tx, transfer, choices)
+  save_choices(me, edit tx, transfer, choices, is_repeat)
 }
 
 fn undo_field(me: Coordinator, edit tx: Tx, id: Uuid, name: FieldName) -> View {
@@ -270,7 +280,7 @@ fn decide_allowance(
   new: NewDecision,
 ) -> View {
   // The decision is for the amount that the worker has now, and it renews no other.
-  claim before save_choices(_, _, transfer, choices) {
+  claim before save_choices(_, _, transfer, choices, _) {
     any transfers.facts_of(_, planned) returned facts {
       identical(planned, transfer)
         and choices.allowances.get(code) is some(decision)
@@ -278,7 +288,7 @@ fn decide_allowance(
     }
   }
 
-  claim before save_choices(_, _, transfer, choices) {
+  claim before save_choices(_, _, transfer, choices, _) {
     every other: AllowanceCode {
       other == code or choices.allowances.get(other) == transfer.choices.value.allowances.get(other)
     }
