@@ -190,18 +190,23 @@ def busy_start_date(count=500):
     assert numbers == [f"{n + 1:05}" for n in range(count)]
 
 
-servers = []
-try:
-    for copy in range(2):
-        settings = {**os.environ, "PORT": str(PORT + copy), "ADMIN_TOKEN": ADMIN}
-        servers.append(subprocess.Popen([os.environ["PROGRAM"]], env=settings))
-        wait_until_up(copy)
-    for part in largest_inputs, races, contested_numbers, busy_start_date:
-        began = time.monotonic()
-        part()
-        print(f"{part.__name__}: {time.monotonic() - began:.1f} s")
-finally:
-    for server in servers:
-        server.terminate()
-    for server in servers:
-        server.wait()
+def run(*parts):
+    servers = []
+    try:
+        for copy in range(2):
+            settings = {**os.environ, "PORT": str(PORT + copy), "ADMIN_TOKEN": ADMIN}
+            servers.append(subprocess.Popen([os.environ["PROGRAM"]], env=settings))
+            wait_until_up(copy)
+        for part in parts:
+            began = time.monotonic()
+            part()
+            print(f"{part.__name__}: {time.monotonic() - began:.1f} s")
+    finally:
+        for server in servers:
+            server.terminate()
+        for server in servers:
+            server.wait()
+
+
+if __name__ == "__main__":
+    run(largest_inputs, races, contested_numbers, busy_start_date)
