@@ -1,0 +1,56 @@
+// What a list or a start date costs when many transfers have the same things in common.
+import server/db { Db }
+import server/scenarios { TestClient }
+import server/test_db
+import ./helpers {
+  add_destination, add_headquarters, go_to, hire, hire_and_schedule, in_january, paid,
+  plain_details, request_transfer,
+}
+
+with scenarios
+
+// From now on, a transaction fails if it reads the same rulebook or mapping twice.
+fn forbid_rereading() {
+  with db.Pool = db.new_pool(), Db = test_db.of_scene() {
+    db.transaction(tx => tx.execute("""
+      do $do$ begin
+      create function once(name text, content jsonb) returns jsonb stable language plpgsql as $$
+        begin
+          if current_setting('was_read.' || name, true) = 'yes' then raise '% was reread', name; end if;
+          perform set_config('was_read.' || name, 'yes', true);
+          return content;
+        end $$;
+      alter table rulebook rename to stored_rulebook;
+      create view rulebook as
+        select country, once('rules_' || country, rules) as rules from stored_rulebook;
+      alter table mapping rename to stored_mapping;
+      create view mapping as
+        select country, source, once('map_' || country || source, entries) as entries
+        from stored_mapping;
+      end $do$
+      """))
+  }
+}
+
+test "no list or start date reads a rulebook or a mapping twice, however transfers are mixed" {
+  in_january((de, fr) => {
+    (italy, hq) = (add_destination("IT", "A###"), add_headquarters())
+    _ = italy.put("/mappings/DE", `{"allowances":{"ESSEN":{"to":"REPAS","rate":2}}}`)
+    for n in 0..3 {
+      _ = hire_and_schedule(de, fr, "F{n}", "2027-06-01")
+      _ = hire_and_schedule(de, italy, "I{n}", "2027-06-01", to: "IT")
+      _ = (hire(de, "X{n}", plain_details), request_transfer(de, "X{n}", "FR"))
+    }
+
+    forbid_rereading()
+    expect hq.get("/stalled-transfers?days=0&limit=1").text_at("items.0.worker") == "X0"
+    for (country, listed) in [(de, 9), (fr, 6), (italy, 3)] {
+      expect country.get("/transfers").int_at("items.size") == listed
+      expect paid(country, "2027-06-01", "2027-06-30").size == 3
+    }
+
+    go_to("06-01")
+    expect fr.get("/files/F2").json_at("details.allowances") == `{"REPAS":100.00}`
+    expect italy.get("/files/I2").json_at("details.allowances") == `{"REPAS":200.00}`
+  })
+}
