@@ -25,7 +25,7 @@ pub data Move {
 pub type Proposal {
   pub readonly move: Move,
   pub readonly offered: Export,
-  pub readonly rules: Rulebook,
+  pub readonly rules: Frozen<Rulebook>,
   pub readonly plan: Plan,
   pub readonly source_version: Text,
   pub readonly destination_version: Text,

@@ -8,6 +8,7 @@ import time { Date }
 import server/db { Tx }
 import server/row
 import ./access
+import ./lookups { Lookups }
 import ./schedule
 
 const clock_date: Sql = "(now() at time zone 'UTC')::date"
@@ -53,8 +54,9 @@ fn advance(edit tx: Tx) {
       "update {calendar} set today = {clock_date}, is_settled = false where today < {clock_date}"
     )
 
+  var lookups = Lookups()
   for _ in 0..starts_per_step {
-    if not schedule.start_next(edit tx, day) {
+    if not schedule.start_next(edit tx, edit lookups, day) {
       return tx.execute("update {calendar} set is_settled = true")
     }
   }

@@ -30,7 +30,7 @@ claim never uses border.export_of except [transfers.facts_of]
 claim never uses files.move_in except [transfers.complete]
 
 claim before transfers.complete(_, transfer, approval, _) inside db.change {
-  any transfers.propose(_, planned) returned proposal {
+  any transfers.propose(_, _, planned) returned proposal {
     identical(planned, transfer) and identical(proposal, approval.proposal)
   }
 }

@@ -11,6 +11,7 @@ import server/verbs { Verbs }
 import ./access { Headquarters }
 import ./calendar
 import ./files
+import ./lookups { Lookups }
 import ./transfers { Side, Transfer }
 import ./schedule
 
@@ -35,9 +36,9 @@ data Stalled is Json {
 data Counts { missing_fields: Int, unfit_fields: Int, allowances: Int, out_of_numbers: Bool }
 
 // It's none for a scheduled transfer, which waits for nobody.
-fn describe(edit tx: Tx, transfer: Transfer, today: Date) -> Stalled? {
+fn describe(edit tx: Tx, edit lookups: Lookups, transfer: Transfer, today: Date) -> Stalled? {
   Transfer { id, worker, source, destination, opened_at, start_date, .. } = transfer
-  proposal = transfers.propose(edit tx, transfer)
+  proposal = transfers.propose(edit tx, edit lookups, transfer)
   if transfer.is_scheduled(proposal) { return none }
 
   blockers = proposal.plan.blockers()
@@ -79,6 +80,7 @@ fn describe(edit tx: Tx, transfer: Transfer, today: Date) -> Stalled? {
 // Only a plan tells whether a transfer is scheduled, so this reads on until the page is full.
 fn fill_page(
   edit tx: Tx,
+  edit lookups: Lookups,
   rows: sql.Rows<access.Transfers>,
   today: Date,
   wanted: PageRequest,
@@ -90,7 +92,7 @@ fn fill_page(
       limit: wanted.limit - items.size,
     })
 
-    items += page.items.filter_map(transfer => describe(edit tx, transfer, today))
+    items += page.items.filter_map(transfer => describe(edit tx, edit lookups, transfer, today))
     after = page.next
     if after is none or items.size == wanted.limit { return Page { items, next: after } }
   }
@@ -109,11 +111,12 @@ fn list_stalled(
   today = calendar.today(edit tx)
   rows =
     access.open_transfers(hq).where("acted_at <= now() - {24h * idle.days} or start_date < {today}")
-  var page = fill_page(edit tx, rows, today, paging.page())
+  var lookups = Lookups()
+  var page = fill_page(edit tx, edit lookups, rows, today, paging.page())
 
   // It's the last page if all the rest are scheduled.
   if page.next is not none
-      and fill_page(edit tx, rows, today, PageRequest { after: page.next, limit: 1 }).items
+      and fill_page(edit tx, edit lookups, rows, today, PageRequest { after: page.next, limit: 1 }).items
         .is_empty() {
     page.next = none
   }

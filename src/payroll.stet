@@ -6,6 +6,7 @@ import server/db { Page, PageRequest, Tx }
 import server/http
 import server/verbs { Verbs }
 import ./access { Coordinator }
+import ./lookups { Lookups }
 import ./names { WorkerId }
 import ./schedule
 import ./stays { Run, Stay }
@@ -60,13 +61,13 @@ fn crossings_of(me: Coordinator, edit tx: Tx, workers: [Text]) -> Map<Text, List
 }
 
 // The worker's transfer, if it's scheduled.
-fn coming_stay(me: Coordinator, edit tx: Tx, worker: Str) -> Stay? {
+fn coming_stay(me: Coordinator, edit tx: Tx, edit lookups: Lookups, worker: Str) -> Stay? {
   transfer = try tx.one<Transfer>(
     "select * from {access.transfers_of(me)} where worker = {worker} and state = 'open'"
   )
 
   start = try transfer.start_date
-  if not schedule.is_scheduled(edit tx, transfer) { return none }
+  if not schedule.is_scheduled(edit tx, edit lookups, transfer) { return none }
   Stay { country: transfer.destination, since: start.day_number() }
 }
 
@@ -135,13 +136,13 @@ fn list_payroll(me: Coordinator, edit tx: Tx, period: Period, paging: Paging) ->
   var rows = candidates(me, period)
   if paging.after is some(cursor) { rows = rows.where("worker >= {cursor.worker}") }
 
-  var items = List<Item>(), wanted = PageRequest { limit: page_size }
+  var items = List<Item>(), wanted = PageRequest { limit: page_size }, lookups = Lookups()
   loop {
     batch = tx.page<Candidate>(rows, "worker", wanted)
     crossings = crossings_of(me, edit tx, batch.items.map(candidate => candidate.worker))
     for candidate in batch.items {
       var career = past_stays(candidate, crossings.get(candidate.worker) else [])
-      if candidate.may_move and coming_stay(me, edit tx, candidate.worker) is some(stay) {
+      if candidate.may_move and coming_stay(me, edit tx, edit lookups, candidate.worker) is some(stay) {
         career.push(stay)
       }
 

@@ -22,8 +22,8 @@ pub Choices is Json
 // All that a plan is made from. Only `offered` comes from the source's file.
 pub data Facts {
   offered: Export,
-  rules: Rulebook,
-  entries: Mapping,
+  rules: Frozen<Rulebook>,
+  entries: Frozen<Mapping>,
   former: Map<FieldName, Value>?,  // It's none unless the worker is returning.
   choices: Choices,
   out_of_numbers: Bool = false,  // The worker needs a new local number, and there's none left.

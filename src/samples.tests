@@ -69,8 +69,8 @@ pub const to_france = Move { worker: "W1", name: "Ada", source: "DE", destinatio
 pub fn facts_for_france(choices: Str = `{}`, details: Str = german_details) -> Facts {
   Facts {
     offered: border.export_of(json.decode<Rulebook>(german_rules), json.decode<Details>(details)),
-    rules: json.decode<Rulebook>(french_rules),
-    entries: json.decode<Mapping>(german_to_french),
+    rules: Frozen.of(json.decode<Rulebook>(french_rules)),
+    entries: Frozen.of(json.decode<Mapping>(german_to_french)),
     former: none,
     choices: json.decode<Choices>(choices),
   }

@@ -4,6 +4,7 @@ import server/db { Tx }
 import server/http
 import ./access
 import ./approvals
+import ./lookups { Lookups }
 import ./transfers { Transfer }
 
 // For a list that may work out many plans to tell which are scheduled. Without a time limit of its
@@ -11,16 +12,16 @@ import ./transfers { Transfer }
 pub const long_read = http.Options { time_limit: 30s }
 
 // Whether it would complete, if its date began now.
-pub fn is_scheduled(edit tx: Tx, transfer: Transfer) -> Bool {
+pub fn is_scheduled(edit tx: Tx, edit lookups: Lookups, transfer: Transfer) -> Bool {
   // Most transfers need no plan to tell.
   given = transfer.sign_offs.value
   if not transfer.awaits_start or given.source is none or given.destination is none { return false }
-  transfer.is_scheduled(transfers.propose(edit tx, transfer))
+  transfer.is_scheduled(transfers.propose(edit tx, edit lookups, transfer))
 }
 
 // Gives the next transfer whose date has begun its one chance to complete. Returns false if there
 // was none. No other change is saved between midnight and this call, so the terms are midnight's.
-pub fn start_next(edit tx: Tx, today: Date) -> Bool {
+pub fn start_next(edit tx: Tx, edit lookups: Lookups, today: Date) -> Bool {
   // The worker moves on the agreed date, and on two sign-offs that were already stored.
   claim before transfers.complete(_, transfer, approval, day) {
     transfer.start_date == day and day <= today and approval.sign_offs == transfer.sign_offs.value
@@ -37,7 +38,7 @@ pub fn start_next(edit tx: Tx, today: Date) -> Bool {
   start = transfer.start_date else panic("a constraint gives each of these a start date")
   if start > today { return false }
 
-  proposal = transfers.propose(edit tx, transfer)
+  proposal = transfers.propose(edit tx, edit lookups, transfer)
   if approvals.approve(proposal, transfer.sign_offs.value) is some(approval) {
     transfers.complete(edit tx, transfer, approval, start)
   } else {

@@ -15,6 +15,7 @@ import ./approvals { SignOff, SignOffs }
 import ./calendar
 import ./field_plan { Choice }
 import ./files
+import ./lookups { Lookups }
 import ./names { AllowanceCode, CountryCode, FieldName, WorkerId }
 import ./plans { Choices }
 import ./schedule
@@ -67,11 +68,11 @@ data Summary is Json, Row {
 
 data Entry is Json { summary: format.Flat<Summary>, scheduled: Bool? }
 
-fn entry_for(me: Coordinator, edit tx: Tx, summary: Summary) -> Entry {
+fn entry_for(me: Coordinator, edit tx: Tx, edit lookups: Lookups, summary: Summary) -> Entry {
   var entry = Entry { summary: format.Flat(summary), scheduled: none }
   if summary.state is :open {
     entry.scheduled = summary.start_date is not none
-      and schedule.is_scheduled(edit tx, find(me, edit tx, summary.id))
+      and schedule.is_scheduled(edit tx, edit lookups, find(me, edit tx, summary.id))
   }
 
   entry
@@ -89,7 +90,9 @@ fn list_transfers(
   if filter.state is some(state) { rows = rows.where("state = {state}") }
   if filter.worker is some(worker) { rows = rows.where("worker = {worker}") }
   page = tx.page<Summary>(rows, "opened_at, id", paging.page())
-  Page { items: page.items.map(summary => entry_for(me, edit tx, summary)), next: page.next }
+  var lookups = Lookups()
+  items = page.items.map(summary => entry_for(me, edit tx, edit lookups, summary))
+  Page { items, next: page.next }
 }
 
 fn show_transfer(me: Coordinator, edit tx: Tx, id: Uuid) -> View {
@@ -104,7 +107,8 @@ fn show_transfer(me: Coordinator, edit tx: Tx, id: Uuid) -> View {
     return transfer_view.of_closed(transfer, side, files.name_of(edit tx, transfer.worker))
   }
 
-  proposal = transfers.propose(edit tx, transfer)
+  var lookups = Lookups()
+  proposal = transfers.propose(edit tx, edit lookups, transfer)
   transfer_view.of_open(transfer, side, proposal, transfers.source_fields(edit tx, transfer))
 }
 
@@ -226,7 +230,7 @@ fn check_is_destination(me: Coordinator, transfer: Transfer) {
 fn choose_field(me: Coordinator, edit tx: Tx, id: Uuid, name: FieldName, choice: Choice) -> View {
   // The choice is for what the source offers now, and it renews no other.
   claim before save_choices(_, _, transfer, choices, _) {
-    any transfers.facts_of(_, planned) returned facts {
+    any transfers.facts_of(_, _, planned) returned facts {
       identical(planned, transfer)
         and choices.fields.get(name) == choice
         and choices.made_for.get(name) == some(facts.offers(name))
@@ -241,7 +245,8 @@ fn choose_field(me: Coordinator, edit tx: Tx, id: Uuid, name: FieldName, choice:
 
   transfer = find_open(me, edit tx, id)
   check_is_destination(me, transfer)
-  facts = transfers.facts_of(edit tx, transfer)
+  var lookups = Lookups()
+  facts = transfers.facts_of(edit tx, edit lookups, transfer)
   rule = facts.rules.fields.get(name) else fail error.not_found("that field isn't in the rulebook")
   match choice {
     :supply(given) => if not rule.accepts(given.value) {
@@ -281,7 +286,7 @@ fn decide_allowance(
 ) -> View {
   // The decision is for the amount that the worker has now, and it renews no other.
   claim before save_choices(_, _, transfer, choices, _) {
-    any transfers.facts_of(_, planned) returned facts {
+    any transfers.facts_of(_, _, planned) returned facts {
       identical(planned, transfer)
         and choices.allowances.get(code) is some(decision)
         and decision.made_for() == facts.offered.allowances.get(code)
@@ -295,7 +300,8 @@ fn decide_allowance(
   }
 
   transfer = find_open(me, edit tx, id)
-  facts = transfers.facts_of(edit tx, transfer)
+  var lookups = Lookups()
+  facts = transfers.facts_of(edit tx, edit lookups, transfer)
   made_for = facts.offered.allowances.get(code)
     else fail error.not_found("the worker doesn't have that allowance")
 
@@ -366,7 +372,8 @@ fn add_sign_off(me: Coordinator, edit tx: Tx, transfer: Transfer, seen: Seen, to
     identical(completed, transfer) and day == today
   }
 
-  proposal = transfers.propose(edit tx, transfer)
+  var lookups = Lookups()
+  proposal = transfers.propose(edit tx, edit lookups, transfer)
   side = transfer.side_of(me.payroll.id)
   if seen.version != side.version(proposal) {
     fail error.conflict("the transfer has changed since that version", code: "changed")

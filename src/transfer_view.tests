@@ -68,12 +68,12 @@ test "the source can't tell what a former file has in a local field, or whether 
 
   one = Facts {
     offered: export_of(Details { fields: any_fields(), allowances: Map() }),
-    rules: Rulebook {
+    rules: Frozen.of(Rulebook {
       number_format: "#",
       fields: Map.of_pairs([(field, rule)]),
       allowances: Map(),
-    },
-    entries,
+    }),
+    entries: Frozen.of(entries),
     former: any_fields(),
     choices,
   }
@@ -103,8 +103,8 @@ fn facts_with_amounts(routes: [Route], rate: Rate, amount: Amount) -> Facts {
 
   Facts {
     offered: export_of(Details { fields: Map(), allowances: held }),
-    rules: json.decode<Rulebook>(french_rules),
-    entries,
+    rules: Frozen.of(json.decode<Rulebook>(french_rules)),
+    entries: Frozen.of(entries),
     former: none,
     choices,
   }

@@ -8,6 +8,7 @@ import ./access { Coordinator }
 import ./approvals { Approval, Move, Proposal, SignOffs }
 import ./border
 import ./files
+import ./lookups { Lookups }
 import ./names { FieldName }
 import ./numbers
 import ./plans { Blockers, Choices, Facts, Plan }
@@ -75,12 +76,12 @@ fn source_file(edit tx: Tx, transfer: Transfer) -> Details {
 
 // An open transfer's plan is never stored. It's made afresh from these, so it follows each change
 // to a file, a rulebook or a mapping, such as a field that has just been marked local.
-pub fn facts_of(edit tx: Tx, transfer: Transfer) -> Facts {
+pub fn facts_of(edit tx: Tx, edit lookups: Lookups, transfer: Transfer) -> Facts {
   require transfer.state is :open
 
   // What's offered is the worker's file at the source, as the source's own rulebook lets it leave.
   claim if succeeds {
-    any setup.rulebook_of(_, author) returned rules {
+    any Lookups.rulebook_of(_, _, author) returned rules {
       author.id == transfer.source and any files.details_of(_, keeper, worker) returned found {
         keeper.id == transfer.source
           and worker == transfer.worker
@@ -92,13 +93,13 @@ pub fn facts_of(edit tx: Tx, transfer: Transfer) -> Facts {
 
   // The rest is the destination's own.
   claim if succeeds {
-    any setup.rulebook_of(_, author) returned rules {
+    any Lookups.rulebook_of(_, _, author) returned rules {
       author.id == transfer.destination and identical(result.rules, rules)
     }
   }
 
   claim if succeeds {
-    any setup.mapping_of(_, author, source) returned entries {
+    any Lookups.mapping_of(_, _, author, source) returned entries {
       author.id == transfer.destination
         and source == transfer.source
         and identical(result.entries, entries)
@@ -122,14 +123,14 @@ pub fn facts_of(edit tx: Tx, transfer: Transfer) -> Facts {
 
   claim if succeeds { identical(result.choices, transfer.choices.value) }
 
-  source_rules = setup.rulebook_of(edit tx, access.payroll_in_transfer(transfer.source))
+  source_rules = lookups.rulebook_of(edit tx, access.payroll_in_transfer(transfer.source))
   destination = access.payroll_in_transfer(transfer.destination)
-  rules = setup.rulebook_of(edit tx, destination)
+  rules = lookups.rulebook_of(edit tx, destination)
   former = files.details_of(edit tx, destination, transfer.worker)?.fields
   Facts {
     offered: border.export_of(source_rules, source_file(edit tx, transfer)),
     rules,
-    entries: setup.mapping_of(edit tx, destination, transfer.source),
+    entries: lookups.mapping_of(edit tx, destination, transfer.source),
     former,
     choices: transfer.choices.value,
     out_of_numbers: former is none
@@ -144,10 +145,10 @@ pub spec fn Transfer.is_for(self, move: Move) -> Bool {
     and move.start_date == @start_date
 }
 
-pub fn propose(edit tx: Tx, transfer: Transfer) -> Proposal {
+pub fn propose(edit tx: Tx, edit lookups: Lookups, transfer: Transfer) -> Proposal {
   claim if succeeds { transfer.is_for(result.move) }
   claim if succeeds {
-    any facts_of(_, planned) returned facts {
+    any facts_of(_, _, planned) returned facts {
       identical(planned, transfer)
         and identical(result, approvals.propose(result.move, facts, transfer.always_listed))
     }
@@ -155,7 +156,7 @@ pub fn propose(edit tx: Tx, transfer: Transfer) -> Proposal {
 
   Transfer { worker, source, destination, start_date, .. } = transfer
   move = Move { worker, name: files.name_of(edit tx, worker), source, destination, start_date }
-  approvals.propose(move, facts_of(edit tx, transfer), transfer.always_listed)
+  approvals.propose(move, facts_of(edit tx, edit lookups, transfer), transfer.always_listed)
 }
 
 // It names the local fields too, so it's only for the source to see.

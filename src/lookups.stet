@@ -1,0 +1,35 @@
+// What many transfers have in common, so that a transaction which plans them reads it only once. A
+// rulebook or a mapping can be a megabyte.
+import server/db { Tx }
+import ./access { Payroll }
+import ./mapping { Mapping }
+import ./rulebook { Rulebook }
+import ./setup
+
+// Each is for one transaction, which mustn't save a rulebook or a mapping while it's in use.
+pub type Lookups {
+  pub readonly rulebooks: Map<Text, Frozen<Rulebook>> = Map(),        // by country
+  pub readonly mappings: Map<(Text, Text), Frozen<Mapping>> = Map(),  // by destination and source
+}
+
+pub fn Lookups.new() -> Lookups { Lookups {} }
+
+pub fn Lookups.rulebook_of(edit self, edit tx: Tx, payroll: Payroll) -> Frozen<Rulebook> {
+  if @rulebooks.get(payroll.id) is some(kept) { return kept }
+  rules = Frozen.of(setup.rulebook_of(edit tx, payroll))
+  @rulebooks[payroll.id] = rules
+  rules
+}
+
+pub fn Lookups.mapping_of(
+  edit self,
+  edit tx: Tx,
+  destination: Payroll,
+  source: Text,
+) -> Frozen<Mapping> {
+  key = (copy destination.id, copy source)
+  if @mappings.get(key) is some(kept) { return kept }
+  entries = Frozen.of(setup.mapping_of(edit tx, destination, source))
+  @mappings[key] = entries
+  entries
+}
