@@ -6,7 +6,6 @@ It takes some minutes, so the gate leaves it out. README.md says how to run it.
 import os
 import sys
 import time
-from concurrent.futures import ThreadPoolExecutor
 
 sys.path.insert(0, os.path.join(os.path.dirname(__file__), "..", "test"))
 from load import ADMIN, add_country, begin_day, call, hire, open_transfer, payroll, run, sign
@@ -45,33 +44,37 @@ def add_headquarters(name):
     return call(ADMIN, "POST", "/accounts", {"name": name, "role": "headquarters"})["token"]
 
 
-def schedule(source, destination, code, workers, details, date):
-    paths = [open_transfer(source, worker, details, code, start_date=date) for worker in workers]
-    with ThreadPoolExecutor(2) as pool:
-        for token in source, destination:
-            list(pool.map(lambda path: sign(token, path), paths))
+def schedule(source, destination, code, worker, details, date):
+    path = open_transfer(source, worker, details, code, start_date=date)
+    sign(source, path)
+    assert sign(destination, path)["scheduled"]
 
 
-def times_under_mapping(entries, tag, year, count=5000):
+def times_under_mappings(entries, tag, year, count, mappings):
+    """`count` workers are scheduled to go to that many destinations, each in turn."""
     names = [f"f{n}" for n in range(20)]
     fields = {name: {"sharing": "shareable"} for name in names}
     rules = {"number_format": "#####", "fields": fields, "allowances": {}}
-    source, destination, third = (add_country(tag + letter, rules) for letter in "DFI")
+    source, third = add_country(f"{tag}S", rules), add_country(f"{tag}T", rules)
+    codes = [tag + letter for letter in "ABCDEFGH"[:mappings]]
+    destinations = [add_country(code, rules) for code in codes]
     hq = add_headquarters(f"hq-{year}")
     hire(third, f"{tag}-THIRD", EMPTY)
 
-    def set_table(size):
+    def set_tables(size):
         table = {f"{n:08}": f"J{n:07}" for n in range(1, size + 1)}
-        mapping = {"fields": {"f0": {"from": "f0", "values": table}}}
-        call(destination, "PUT", f"/mappings/{tag}D", mapping)
+        for token in destinations:
+            call(token, "PUT", f"/mappings/{tag}S", {"fields": {"f0": {"from": "f0", "values": table}}})
 
     # The other entries make no difference to a version, and signing is quicker without them.
-    set_table(2)
+    set_tables(2)
     details = {"fields": {name: "00000001" for name in names}, "allowances": {}}
     workers = [f"{tag}-W{n:05}" for n in range(count)]
-    schedule(source, destination, f"{tag}F", workers, details, f"{year}-06-01")
-    unsigned = open_transfer(source, f"{tag}-X", details, f"{tag}F")
-    set_table(entries)
+    for n, worker in enumerate(workers):
+        to = n % mappings
+        schedule(source, destinations[to], codes[to], worker, details, f"{year}-06-01")
+    unsigned = open_transfer(source, f"{tag}-X", details, codes[0])
+    set_tables(entries)
 
     june = f"from={year}-06-01&to={year}-06-30"
     times = []
@@ -82,15 +85,28 @@ def times_under_mapping(entries, tag, year, count=5000):
 
     begin_day(f"{year}-06-01")
     times.append(time_to_settle(third, f"/files/{tag}-THIRD"))
-    arrived = [item["worker"] for item in payroll(destination, june) if "local_number" in item]
-    assert arrived == workers
+    paid = [item for token in destinations for item in payroll(token, june)]
+    assert sorted(item["worker"] for item in paid if "local_number" in item) == workers
     call(source, "POST", f"{unsigned}/cancel")
     return times
 
 
-def large_mapping():
-    small, large = times_under_mapping(2, "A", 9000), times_under_mapping(35_000, "B", 9001)
+def check_ratio(small, large):
     assert all(slow <= 2 * quick for quick, slow in zip(small, large)), (small, large)
 
 
-run(large_mapping)
+def large_mapping():
+    check_ratio(
+        times_under_mappings(2, "A", 9000, count=5000, mappings=1),
+        times_under_mappings(35_000, "B", 9001, count=5000, mappings=1),
+    )
+
+
+def several_large_mappings():
+    check_ratio(
+        times_under_mappings(2, "C", 9002, count=1000, mappings=8),
+        times_under_mappings(35_000, "D", 9003, count=1000, mappings=8),
+    )
+
+
+run(large_mapping, several_large_mappings)

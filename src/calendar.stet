@@ -43,8 +43,10 @@ pub fn today(edit tx: Tx) -> Date {
   row.required(tx.one<Date>("select today from {access.current_day()}"))
 }
 
-// Requests that catch up together conflict at each commit, so it pays to have fewer.
+// Requests that catch up together conflict at each commit, and each step reads the rulebooks and
+// mappings afresh, so it pays to have fewer. A step goes on until it has reached both of these.
 const starts_per_step = 25
+const time_per_step = 1s
 
 // Takes one step toward a settled day.
 fn advance(edit tx: Tx) {
@@ -54,8 +56,10 @@ fn advance(edit tx: Tx) {
       "update {calendar} set today = {clock_date}, is_settled = false where today < {clock_date}"
     )
 
-  var lookups = Lookups()
-  for _ in 0..starts_per_step {
+  began = Clock.monotonic()
+  var lookups = Lookups(), starts = 0
+  while starts < starts_per_step or Clock.monotonic() - began < time_per_step {
+    starts += 1
     if not schedule.start_next(edit tx, edit lookups, day) {
       return tx.execute("update {calendar} set is_settled = true")
     }

@@ -61,6 +61,19 @@ test "whatever fails while a day is being settled, each worker moves once, on th
   })
 }
 
+test "a day that takes several steps to settle moves everyone, in order" {
+  in_january((de, fr) => {
+    for n in 1..=30 { _ = hire_and_schedule(de, fr, "W{n}", "2027-02-01") }
+    set_peer("sql", :slow(10ms))
+    go_to("02-01")
+    for n in reverse 1..=30 {
+      expect fr.get("/files/W{n}").text_at("local_number") == "F{n.zero_pad(3)}"
+    }
+
+    expect test_db.rows("select distinct acted_at from transfer").size == 2
+  })
+}
+
 test "a cancel that arrives just before midnight is too late if its transaction begins after" {
   in_january((de, fr) => {
     var statuses = Set<Int>()
