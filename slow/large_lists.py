@@ -1,11 +1,12 @@
 #!/usr/bin/env python3
-"""Times the lists, and a start date, with many transfers under a large mapping.
+"""Times the lists, and a start date, with many transfers under a large mapping or a full format.
 
 It takes some minutes, so the gate leaves it out. README.md says how to run it.
 """
 import os
 import sys
 import time
+from concurrent.futures import ThreadPoolExecutor
 
 sys.path.insert(0, os.path.join(os.path.dirname(__file__), "..", "test"))
 from load import ADMIN, add_country, begin_day, call, hire, open_transfer, payroll, run, sign
@@ -109,4 +110,46 @@ def several_large_mappings():
     )
 
 
-run(large_mapping, several_large_mappings)
+def nearly_full_format():
+    rules = {"number_format": "F#####", "fields": {}, "allowances": {}}
+    source, destination = add_country("DE", rules), add_country("FR", rules)
+    hq = add_headquarters("hq")
+
+    def enter(serials):
+        with ThreadPoolExecutor(4) as pool:
+            list(pool.map(lambda n: hire(destination, f"F{n}", EMPTY, n % 2, f"F{n:05}"), serials))
+
+    def check_lists(workers, month, is_scheduled):
+        unscheduled = ["X"] if is_scheduled else workers + ["X"]
+        stalled, first = timed(hq, "/stalled-transfers?days=0&limit=1")
+        assert workers_in(stalled) == unscheduled[:1]
+        paid, second = timed(source, f"/payroll?from={month}-01&to={month}-30")
+        assert workers_in(paid) == unscheduled[:100]
+        listed, third = timed(source, "/transfers?state=open")
+        assert workers_in(listed) == workers[:100]
+        assert all(item["scheduled"] == is_scheduled for item in listed["items"])
+        assert max(first, second, third) < 5
+
+    enter(range(1, 99_501))
+    workers = [f"W{n:03}" for n in range(150)]
+    for worker in workers:
+        schedule(source, destination, "FR", worker, EMPTY, "9004-06-01")
+    unsigned = open_transfer(source, "X", EMPTY, "FR")
+    enter([99_999])
+    check_lists(workers, "9004-06", is_scheduled=True)
+
+    begin_day("9004-06-01")
+    for worker, number in ("W000", "F99501"), ("W149", "F99650"):
+        assert timed(destination, f"/files/{worker}")[0]["local_number"] == number
+
+    # Another series has its count at the start, and soon has no number left.
+    call(source, "POST", f"{unsigned}/cancel")
+    call(destination, "PUT", "/rulebook", {**rules, "number_format": "F####9"})
+    workers = [f"V{n:03}" for n in range(150)]
+    for worker in workers:
+        schedule(source, destination, "FR", worker, EMPTY, "9004-07-01")
+    enter(range(99_659, 99_999, 10))
+    check_lists(workers, "9004-07", is_scheduled=False)
+
+
+run(large_mapping, several_large_mappings, nearly_full_format)
