@@ -1,10 +1,10 @@
 // What a list or a start date costs when many transfers have the same things in common.
 import server/db { Db }
-import server/scenarios { TestClient }
+import server/scenarios { checkpoint }
 import server/test_db
 import ./helpers {
   add_destination, add_headquarters, go_to, hire, hire_and_schedule, in_january, paid,
-  plain_details, request_transfer,
+  plain_details, request_transfer, plain_rules,
 }
 
 with scenarios
@@ -53,4 +53,58 @@ test "no list or start date reads a rulebook or a mapping twice, however transfe
     expect fr.get("/files/F2").json_at("details.allowances") == `{"REPAS":100.00}`
     expect italy.get("/files/I2").json_at("details.allowances") == `{"REPAS":200.00}`
   })
+}
+
+// Takes all of France's numbers F#### but these.
+fn take_numbers_except(free: [Int]) {
+  with db.Pool = db.new_pool(), Db = test_db.of_scene() {
+    db.transaction(tx => tx.execute("""
+      insert into given_number
+      select 'FR', 'F' || lpad(n::text, 4, '0'), 'Z' || n from generate_series(1, 9999) n
+      where n <> all({free})
+      """))
+  }
+}
+
+// How many requests the database gets for each list, and then for the start date.
+fn costs(arrivals: Int, free: [Int]) -> List<Int> {
+  var counts = List<Int>()
+  in_january((de, fr) => {
+    hq = add_headquarters()
+    _ = fr.put("/rulebook", plain_rules("F####"))
+    for n in 0..arrivals { _ = hire_and_schedule(de, fr, "W{n}", "2027-06-01") }
+    take_numbers_except(free)
+
+    june = "/payroll?from=2027-06-01&to=2027-06-30"
+    for (client, path) in [
+      (hq, "/stalled-transfers?days=0"),
+      (de, "/transfers"),
+      (de, june),
+      (fr, june),
+    ] {
+      _ = client.get(path)
+      before = checkpoint().requests
+      expect client.get(path).status() == 200
+      counts.push(checkpoint().requests - before)
+    }
+
+    go_to("06-01")
+    before = checkpoint().requests
+    expect fr.get("/files").int_at("items.size") == min(arrivals, free.size)
+    counts.push(checkpoint().requests - before)
+  })
+
+  counts
+}
+
+test "a further arrival costs about the same, whichever numbers are taken" {
+  set_time_limit(5m)
+  free: List<Int> =
+    each([], [9999], [9998], [1, 9998], [5001, 5002, 9990], List.filled_by(49, n => 9950 + n))
+  all_free = List.filled_by(9999, n => n + 1)
+  (few, more) = (costs(4, free), costs(8, free))
+  (usual_few, usual_more) = (costs(4, all_free), costs(8, all_free))
+  for at in 0..few.size {
+    expect more[at] - few[at] <= usual_more[at] - usual_few[at] + 4 * 2
+  }
 }
