@@ -1,7 +1,8 @@
 # Notes
 
 ## Open questions
-- Should a correction free the old number for another worker? Rule 2 says that no number is given to two, so it doesn't. But a number that was mistyped, or that the service picked, may be the one on a colleague's badge, and that colleague then can't be given it. Nor can two workers swap. Freeing it would let payroll lists that were read before and after the correction show one number for two people.
+- Should an upgrade withdraw the sign-offs that had already lapsed? Earlier builds didn't record who changed a start date or undid a decision, so rule 12 can only be kept for changes since the upgrade. One that had lapsed before it still counts again if the change is undone, since the other country's has to.
+- Should undoing a decision withdraw a sign-off if its allowance has left the file? The terms stay as they were (rule 13), but it's the country's own change to a decision (rule 12). It does, since a missed date can be mended and a move can't.
 
 ## Rules that must always hold
 1. A worker has exactly one home payroll at a time, and it only changes as their transfer completes.
@@ -53,7 +54,7 @@
 - A transfer is stalled once it has been idle for 7 days, unless headquarters asks for another number. But a scheduled one never is, and an open one whose start date is before today always is. Opening it, changing a choice, a decision or the start date, making an outdated choice or decision again, and a new sign-off restart its idle time. Nothing else does.
 - A new rulebook leaves stored files alone until they're next saved. A field that it no longer lists is treated as local.
 - A coordinator may enter a local number at a hire, and correct it in a home file. It has to fit the country's present format, unless the file has it now. Neither moves a count. A `local_number` of null is the same as none.
-- A number is taken once any worker has had it in that country, even if they've left or it has been corrected. Entering it for another worker gets 409 `number_taken`, after any other refusal. Its own worker can be given it again.
+- A number is taken once any worker has had it in that country, even if they've left or it has been corrected, so two workers can't swap. Entering it for another worker gets 409 `number_taken`, after any other refusal. Its own worker can be given it again.
 - A correction shows in past periods' payroll lists too, and it's the corrected number that a returning worker gets back. It lapses no sign-off on that worker's transfer.
 - The service assigns a local number to each first arrival, and to a hire who's entered without one. Formats that differ only in the lengths of their runs of `#` are one series, and a country has a count for each. It starts at 1, carries on if the country comes back to that series, and skips numbers that are taken.
 - A count that an earlier build stored belongs to the series of the format that its country had at the upgrade.

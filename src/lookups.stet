@@ -3,6 +3,7 @@
 import server/db { Tx }
 import ./access { Payroll }
 import ./mapping { Mapping }
+import ./numbers
 import ./rulebook { Rulebook }
 import ./setup
 
@@ -10,6 +11,7 @@ import ./setup
 pub type Lookups {
   pub readonly rulebooks: Map<Text, Frozen<Rulebook>> = Map(),        // by country
   pub readonly mappings: Map<(Text, Text), Frozen<Mapping>> = Map(),  // by destination and source
+  pub searches: numbers.Searches = numbers.Searches(),
 }
 
 pub fn Lookups.new() -> Lookups { Lookups {} }

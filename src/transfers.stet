@@ -116,7 +116,7 @@ pub fn facts_of(edit tx: Tx, edit lookups: Lookups, transfer: Transfer) -> Facts
 
   // A returning worker is never held up for a number, since they have one.
   claim if succeeds and result.out_of_numbers {
-    result.former is none and any numbers.have_run_out(_, issuer, mask) returned true {
+    result.former is none and any numbers.have_run_out(_, _, issuer, mask) returned true {
       issuer.id == transfer.destination and mask == result.rules.number_format
     }
   }
@@ -134,7 +134,7 @@ pub fn facts_of(edit tx: Tx, edit lookups: Lookups, transfer: Transfer) -> Facts
     former,
     choices: transfer.choices.value,
     out_of_numbers: former is none
-      and numbers.have_run_out(edit tx, destination, rules.number_format),
+      and numbers.have_run_out(edit tx, edit lookups.searches, destination, rules.number_format),
   }
 }
 
