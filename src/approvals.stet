@@ -60,10 +60,16 @@ pub fn source_terms(move: Move, offered: Export, plan: Plan) -> SourceTerms {
 // hold, a transfer that it opened goes on listing the same ones, even if they leave the rulebook.
 pub fn destination_terms(move: Move, plan: Plan, always_listed: [FieldName]) -> DestinationTerms {
   claim result.move == move and result.plan.is_same_but_for_empty_fields(plan)
+  claim identical(result.plan, Plan { ..plan, fields: result.plan.fields })
 
   filled = plan.fields.keys().filter(name => plan.fields[name] is not :empty)
   var fields = Map<FieldName, field_plan.Outcome>()
-  for name in (filled + always_listed).sorted_by(name => (name.size, name[..])) {
+  listed = (filled + always_listed).sorted_by(name => (name.size, name[..]))
+  prove every name, outcome in plan.fields { outcome is :empty or listed.has(name) }
+  for at, name in listed {
+    invariant every done in listed[..at] { fields.has(done) }
+    invariant every done, outcome in fields { outcome == (plan.fields.get(done) else :empty) }
+
     fields[name] = plan.fields.get(name) else :empty
   }
 

@@ -8,8 +8,10 @@ import time { Date }
 import server/db { Tx }
 import server/row
 import ./access
+import ./files
 import ./lookups { Lookups }
 import ./schedule
+import ./setup
 
 const clock_date: Sql = "(now() at time zone 'UTC')::date"
 
@@ -32,6 +34,11 @@ pub fn catch_up() {
 // A change begins with this. It returns today, which can't end until the transaction has. Midnight
 // may have passed since the request arrived, so it catches up too.
 pub fn hold_today(edit tx: Tx) -> Date {
+  // Catching up enters no number, and checks each new file against its country's present rulebook.
+  claim before files.save(_, keeper, rules, _, _, number) {
+    setup.was_read(keeper.id, rules) and number is none
+  }
+
   loop {
     if tx.one<Date>("select today from {settled_day()} for share") is some(day) { return day }
     advance(edit tx)
@@ -50,6 +57,11 @@ const time_per_step = 1s
 
 // Takes one step toward a settled day.
 fn advance(edit tx: Tx) {
+  // The step's moves share their lookups, but none is from before the step.
+  claim before files.save(_, keeper, rules, _, _, number) {
+    setup.was_read(keeper.id, rules) and number is none
+  }
+
   calendar = access.current_day()
   day = tx.one<Date>("select today from {calendar} where not is_settled for update")
     else return tx.execute(
@@ -59,6 +71,8 @@ fn advance(edit tx: Tx) {
   began = Clock.monotonic()
   var lookups = Lookups(), starts = 0
   while starts < starts_per_step or Clock.monotonic() - began < time_per_step {
+    invariant lookups.has_read_since(Lookups())
+
     starts += 1
     if not schedule.start_next(edit tx, edit lookups, day) {
       return tx.execute("update {calendar} set is_settled = true")

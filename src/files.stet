@@ -163,6 +163,8 @@ fn add_worker(me: Coordinator, edit tx: Tx, new: Hire) -> Created<File> {
       or (payroll.id == me.payroll.id and worker == new.worker and number == new.local_number)
   }
 
+  claim before save(_, payroll, rules, _, _, _) { setup.was_read(payroll.id, rules) }
+
   today = calendar.hold_today(edit tx)
   rules = setup.rulebook_of(edit tx, me.payroll)
   if rules.fault_in(new.details) is some(fault) { fail error_for(fault) }
@@ -187,6 +189,8 @@ fn replace_file(me: Coordinator, edit tx: Tx, worker: WorkerId, new: Replacement
     number is none
       or (payroll.id == me.payroll.id and saved == worker and number == new.local_number)
   }
+
+  claim before save(_, payroll, rules, _, _, _) { setup.was_read(payroll.id, rules) }
 
   _ = calendar.hold_today(edit tx)
   file = home_file(me, edit tx, worker)

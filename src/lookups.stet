@@ -16,7 +16,23 @@ pub type Lookups {
 
 pub fn Lookups.new() -> Lookups { Lookups {} }
 
+// Whether all that it has, apart from what `earlier` had, has been read from the right country.
+pub spec fn Lookups.has_read_since(self, earlier: Lookups) -> Bool {
+  (every country, rules in @rulebooks {
+    identical(earlier.rulebooks.get(country), some(rules)) or setup.was_read(country, rules)
+  })
+    and every key, entries in @mappings {
+      identical(earlier.mappings.get(key), some(entries))
+        or any setup.mapping_of(_, author, source) returned found {
+          author.id == key.0 and source == key.1 and identical(found, entries.value)
+        }
+    }
+}
+
 pub fn Lookups.rulebook_of(edit self, edit tx: Tx, payroll: Payroll) -> Frozen<Rulebook> {
+  claim if succeeds { @has_read_since(old self) }
+  claim if succeeds { identical(@rulebooks.get(payroll.id), some(result)) }
+
   if @rulebooks.get(payroll.id) is some(kept) { return kept }
   rules = Frozen.of(setup.rulebook_of(edit tx, payroll))
   @rulebooks[payroll.id] = rules
@@ -29,6 +45,11 @@ pub fn Lookups.mapping_of(
   destination: Payroll,
   source: Text,
 ) -> Frozen<Mapping> {
+  claim if succeeds { @has_read_since(old self) }
+  claim if succeeds {
+    identical(@mappings.get((destination.id, source)), some(result))
+  }
+
   key = (copy destination.id, copy source)
   if @mappings.get(key) is some(kept) { return kept }
   entries = Frozen.of(setup.mapping_of(edit tx, destination, source))

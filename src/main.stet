@@ -14,6 +14,7 @@ import ./border
 import ./countries
 import ./database
 import ./files
+import ./lookups { Lookups }
 import ./oversight
 import ./payroll
 import ./setup
@@ -26,21 +27,21 @@ import ./transfers
 claim never uses border.export_of except [transfers.facts_of]
 
 // A worker only moves as a transfer completes, by the plan that was made for that transfer in the
-// same transaction.
+// same transaction, from the rulebooks and the mapping as that transaction read them.
 claim never uses files.move_in except [transfers.complete]
 
 claim before transfers.complete(_, transfer, approval, _) inside db.change {
-  any transfers.propose(_, _, planned) returned proposal {
-    identical(planned, transfer) and identical(proposal, approval.proposal)
+  any transfers.propose(_, lookups, planned) returned proposal {
+    identical(planned, transfer)
+      and identical(proposal, approval.proposal)
+      and lookups.has_read_since(Lookups())
   }
 }
 
 // `save` only takes a file that meets the rulebook passed with it. That's the country's own, as it
 // was read in the same transaction.
 claim before files.save(_, keeper, rules, _, _, _) inside db.change {
-  any setup.rulebook_of(_, author) returned found {
-    author.id == keeper.id and identical(found, rules)
-  }
+  setup.was_read(keeper.id, rules)
 }
 
 // ## The server

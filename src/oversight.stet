@@ -116,8 +116,10 @@ fn list_stalled(
 
   // It's the last page if all the rest are scheduled.
   if page.next is not none
-      and fill_page(edit tx, edit lookups, rows, today, PageRequest { after: page.next, limit: 1 }).items
-        .is_empty() {
+      and fill_page(edit tx, edit lookups, rows, today, PageRequest {
+        after: page.next,
+        limit: 1,
+      }).items.is_empty() {
     page.next = none
   }
 

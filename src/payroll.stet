@@ -142,7 +142,8 @@ fn list_payroll(me: Coordinator, edit tx: Tx, period: Period, paging: Paging) ->
     crossings = crossings_of(me, edit tx, batch.items.map(candidate => candidate.worker))
     for candidate in batch.items {
       var career = past_stays(candidate, crossings.get(candidate.worker) else [])
-      if candidate.may_move and coming_stay(me, edit tx, edit lookups, candidate.worker) is some(stay) {
+      if candidate.may_move
+          and coming_stay(me, edit tx, edit lookups, candidate.worker) is some(stay) {
         career.push(stay)
       }
 

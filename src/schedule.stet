@@ -32,6 +32,8 @@ pub fn start_next(edit tx: Tx, edit lookups: Lookups, today: Date) -> Bool {
     after approvals.approve(_, _) returned some(_) { transfers.complete returned _ }
   }
 
+  claim if succeeds { lookups.has_read_since(old lookups) }
+
   waiting = access.transfers_awaiting_start()
   transfer = tx.one<Transfer>("select * from {waiting} order by start_date, serial limit 1")
     else return false

@@ -27,6 +27,11 @@ pub fn rulebook_of(edit tx: Tx, payroll: Payroll) -> Rulebook {
   saved.value
 }
 
+// Whether `rulebook_of` has returned these rules for that country. It's for claims about calls.
+pub spec fn was_read(country: Str, rules: Rulebook) -> Bool {
+  any rulebook_of(_, author) returned found { author.id == country and identical(found, rules) }
+}
+
 pub fn has_rulebook(edit tx: Tx, country: Str) -> Bool {
   find_catalog(edit tx, country) is not none
 }

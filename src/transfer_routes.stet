@@ -367,6 +367,9 @@ fn add_sign_off(me: Coordinator, edit tx: Tx, transfer: Transfer, seen: Seen, to
     }
   }
 
+  // The new file is checked against the destination's present rulebook.
+  claim before files.save(_, keeper, rules, _, _, _) { setup.was_read(keeper.id, rules) }
+
   // Nothing is backdated.
   claim before transfers.complete(_, completed, _, day) {
     identical(completed, transfer) and day == today

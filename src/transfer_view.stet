@@ -139,11 +139,11 @@ pub proof fn destination_terms_cover_its_view(
     == approvals.destination_terms(now.move, now.plan, transfer.always_listed)
 
   claim signed.move == now.move and signed.plan.new_file == now.plan.new_file
+  claim signed.plan.is_same_but_for_empty_fields(now.plan)
   claim if of_open(transfer, :destination, signed, source_fields) returns seen
       and of_open(transfer, :destination, now, source_fields) returns shown {
     View { ..seen, incoming: shown.incoming }.has_same_terms(shown)
-      and seen.incoming is some(before)
-      and shown.incoming is some(after)
-      and before.is_same_but_for_empty_fields(after)
+      and seen.incoming == signed.plan
+      and shown.incoming == now.plan
   }
 }

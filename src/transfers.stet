@@ -122,6 +122,10 @@ pub fn facts_of(edit tx: Tx, edit lookups: Lookups, transfer: Transfer) -> Facts
   }
 
   claim if succeeds { identical(result.choices, transfer.choices.value) }
+  claim if succeeds { lookups.has_read_since(old lookups) }
+  claim if succeeds {
+    identical(lookups.rulebooks.get(transfer.destination), some(result.rules))
+  }
 
   source_rules = lookups.rulebook_of(edit tx, access.payroll_in_transfer(transfer.source))
   destination = access.payroll_in_transfer(transfer.destination)
@@ -147,6 +151,11 @@ pub spec fn Transfer.is_for(self, move: Move) -> Bool {
 
 pub fn propose(edit tx: Tx, edit lookups: Lookups, transfer: Transfer) -> Proposal {
   claim if succeeds { transfer.is_for(result.move) }
+  claim if succeeds { lookups.has_read_since(old lookups) }
+  claim if succeeds {
+    identical(lookups.rulebooks.get(transfer.destination), some(result.rules))
+  }
+
   claim if succeeds {
     any facts_of(_, _, planned) returned facts {
       identical(planned, transfer)
