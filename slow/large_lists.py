@@ -105,8 +105,8 @@ def large_mapping():
 
 def several_large_mappings():
     check_ratio(
-        times_under_mappings(2, "C", 9002, count=1000, mappings=8),
-        times_under_mappings(35_000, "D", 9003, count=1000, mappings=8),
+        times_under_mappings(2, "P", 9002, count=1000, mappings=8),
+        times_under_mappings(35_000, "Q", 9003, count=1000, mappings=8),
     )
 
 

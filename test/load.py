@@ -98,6 +98,12 @@ def largest_inputs():
     assert hire(destination, "ENTERED", details, number="8" * 64) == "8" * 64
     assert correct(destination, "ENTERED", details, 0, "9" * 64) == "9" * 64
 
+    for name in names:
+        call(destination, "PUT", f"{paths[1]}/fields/{name}", {"action": "supply", "value": "e" * 1000})
+    call(source, "PUT", f"{paths[1]}/allowances/{codes[0]}", {"action": "drop"})
+    correct(source, "BIG1", {**details, "fields": {name: "c" * 1000 for name in names}}, 0, None)
+    assert call(destination, "GET", paths[1])["blockers"]["unfit_fields"] == names
+
     for token in source, destination:
         call(token, "PUT", "/rulebook", rules({"sharing": "shareable", "formats": formats}))
     assert len(call(source, "GET", "/countries/BB/catalog")["fields"]) == 200
