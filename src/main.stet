@@ -53,11 +53,17 @@ fn add_routes(edit router: http.Router<Text>) {
 
   countries.add_routes(edit router)
   accounts.add_routes(edit router)
-  setup.add_routes(edit router)
-  files.add_routes(edit router)
-  transfer_routes.add_routes(edit router)
-  payroll.add_routes(edit router)
-  oversight.add_routes(edit router)
+
+  // Any of these may work out many plans, for a list or to catch up on a start date. Without a time
+  // limit of their own, only a few could run past the usual CPU limit at once.
+  router.with(http.Options { time_limit: 30s }, group => {
+    setup.add_routes(edit group)
+    files.add_routes(edit group)
+    transfer_routes.add_routes(edit group)
+    payroll.add_routes(edit group)
+    oversight.add_routes(edit group)
+  })
+
   router.health("/healthz", () => true)
 }
 

@@ -13,10 +13,9 @@ import ./calendar
 import ./files
 import ./lookups { Lookups }
 import ./transfers { Side, Transfer }
-import ./schedule
 
 pub fn add_routes(edit router: http.Router<Text>) {
-  router.with(schedule.long_read, group => group.query("GET /stalled-transfers", list_stalled))
+  router.query("GET /stalled-transfers", list_stalled)
 }
 
 data Stalled is Json {

@@ -12,9 +12,7 @@ import ./schedule
 import ./stays { Run, Stay }
 import ./transfers { Transfer }
 
-pub fn add_routes(edit router: http.Router<Text>) {
-  router.with(schedule.long_read, group => group.query("GET /payroll", list_payroll))
-}
+pub fn add_routes(edit router: http.Router<Text>) { router.query("GET /payroll", list_payroll) }
 
 data Period is http.Query { from: Date, to: Date }
 

@@ -1,15 +1,10 @@
 // Transfers that wait for their start dates.
 import time { Date }
 import server/db { Tx }
-import server/http
 import ./access
 import ./approvals
 import ./lookups { Lookups }
 import ./transfers { Transfer }
-
-// For a list that may work out many plans to tell which are scheduled. Without a time limit of its
-// own, only a few such requests could run past the usual CPU limit at once.
-pub const long_read = http.Options { time_limit: 30s }
 
 // Whether it would complete, if its date began now.
 pub fn is_scheduled(edit tx: Tx, edit lookups: Lookups, transfer: Transfer) -> Bool {

@@ -25,7 +25,7 @@ import ./transfers { State, Transfer }
 
 pub fn add_routes(edit router: http.Router<Text>) {
   router.change("POST /transfers", open_transfer)
-  router.with(schedule.long_read, group => group.query("GET /transfers", list_transfers))
+  router.query("GET /transfers", list_transfers)
   router.query("GET /transfers/:id", show_transfer)
   router.change("POST /transfers/:id/cancel", cancel)
   router.change("PUT /transfers/:id/start-date", set_start_date)
