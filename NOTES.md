@@ -1,8 +1,7 @@
 # Notes
 
 ## Open questions
-- Should an upgrade withdraw the sign-offs that had already lapsed? Earlier builds didn't record who changed a start date or undid a decision, so rule 12 can only be kept for changes since the upgrade. One that had lapsed before it still counts again if the change is undone, since the other country's has to.
-- Should undoing a decision withdraw a sign-off if its allowance has left the file? The terms stay as they were (rule 13), but it's the country's own change to a decision (rule 12). It does, since a missed date can be mended and a move can't.
+There are none.
 
 ## Rules that must always hold
 1. A worker has exactly one home payroll at a time, and it only changes as their transfer completes.
@@ -16,8 +15,8 @@
 9. A day that's over never changes country.
 10. A worker's number in a country changes only when that country's coordinator corrects it.
 11. A refused hire or correction changes nothing.
-12. No country is held to a sign-off that it gave before its own change to the start date or a decision.
-13. A change that leaves the terms as they were never costs a worker their start date.
+12. No country is held to a sign-off that it gave before its own change to the start date or a decision. An upgrade withdraws no sign-off, even one that had lapsed, since earlier builds didn't record who made a change. So this rule covers the changes made since the upgrade.
+13. A change that leaves the terms as they were never costs a worker their start date. Rule 12 comes first, though: undoing a decision withdraws the undoer's sign-off, even if the allowance has left the file. A missed date can be mended, and a move can't.
 14. Nobody moves on a field's choice that was made for another value than the source now offers.
 
 ## Other rules
