@@ -226,8 +226,7 @@ test "a local field doesn't follow a worker to a third country" {
   is_german = each(true, false)
   two_worlds.run(with_server, except: for_admin, worlds => {
     (de, fr, path) = ready_sample_transfer()
-    jp = add_country("JP", "jun")
-    _ = jp.put("/rulebook", japanese_rules)
+    jp = add_country("JP", "jun", japanese_rules)
     _ = if is_german {
       worlds.secretly_either(
         owner: de,

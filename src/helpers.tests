@@ -10,6 +10,8 @@ import ./database
 import ./main
 import ./samples { french_rules, german_details, german_rules, german_to_french }
 
+// ## The server and its callers
+
 const admin_token: Str = "the-admin-token-for-tests"
 
 pub fn with_server(scene: fn()) {
@@ -37,13 +39,6 @@ pub fn with_new_token(name: Str) -> TestClient {
   with_token(name, admin().post("/accounts/{name}/token", "").text_at("token"))
 }
 
-// Returns the new country's coordinator.
-pub fn add_country(code: Str, coordinator: Str) -> TestClient {
-  country = json.object().put("code", code).put("name", "Country {code}")
-  expect admin().post("/countries", country.finish()).status() == 201
-  add_coordinator(code, coordinator)
-}
-
 pub fn add_coordinator(code: Str, name: Str) -> TestClient {
   account = json.object().put("name", name).put("role", "coordinator").put("country", code)
   with_token(name, admin().post("/accounts", account.finish()).text_at("token"))
@@ -54,13 +49,34 @@ pub fn add_headquarters(name: Str = "hq") -> TestClient {
   with_token(name, admin().post("/accounts", account.finish()).text_at("token"))
 }
 
-// Returns the coordinators of Germany and France, which have the sample rulebooks.
-pub fn set_up() -> (TestClient, TestClient) {
-  (de, fr) = (add_country("DE", "dora"), add_country("FR", "fred"))
-  expect de.put("/rulebook", german_rules).status() == 200
-  expect fr.put("/rulebook", french_rules).status() == 200
+// ## Countries
+
+pub fn rules_with(number_format: Str, fields: Str = `{}`, allowances: Str = `{}`) -> Text {
+  rules = json.object().put("number_format", number_format)
+  rules.raw("fields", fields).raw("allowances", allowances).finish()
+}
+
+// Returns the new country's coordinator.
+pub fn add_country(code: Str, coordinator: Str, rules: Str? = none) -> TestClient {
+  country = json.object().put("code", code).put("name", "Country {code}")
+  expect admin().post("/countries", country.finish()).status() == 201
+  client = add_coordinator(code, coordinator)
+  if rules is some(body) { expect client.put("/rulebook", body).status() == 200 }
+  client
+}
+
+// Adds Germany and France, and returns their coordinators. `mapping` is France's, from Germany.
+pub fn set_up(
+  german: Str = german_rules,
+  french: Str = french_rules,
+  mapping: Str? = none,
+) -> (TestClient, TestClient) {
+  (de, fr) = (add_country("DE", "dora", german), add_country("FR", "fred", french))
+  if mapping is some(body) { expect fr.put("/mappings/DE", body).status() == 200 }
   (de, fr)
 }
+
+// ## Files and transfers
 
 pub fn hire(client: TestClient, worker: Str, details: Str = german_details) -> Reply {
   client.post(
@@ -103,12 +119,16 @@ pub fn request_transfer(client: TestClient, worker: Str, destination: Str) -> Re
 
 pub fn path_of(transfer: Reply) -> Text { "/transfers/{transfer.text_at("id")}" }
 
+// Hires a worker in Germany, and opens their transfer to France. Returns its path.
+pub fn hire_and_open(de: TestClient, worker: Str, details: Str = german_details) -> Text {
+  expect hire(de, worker, details).status() == 201
+  path_of(request_transfer(de, worker, "FR"))
+}
+
 // Opens the transfer of the sample worker, W1. Returns both coordinators, and the transfer's path.
 pub fn open_sample_transfer() -> (TestClient, TestClient, Text) {
-  (de, fr) = set_up()
-  expect fr.put("/mappings/DE", german_to_french).status() == 200
-  expect hire(de, "W1").status() == 201
-  path = path_of(request_transfer(de, "W1", "FR"))
+  (de, fr) = set_up(mapping: german_to_french)
+  path = hire_and_open(de, "W1")
   (de, fr, path)
 }
 
@@ -166,33 +186,31 @@ pub const plain_details: Str = `{"fields":{"religion":"keine"},"allowances":{"ES
 
 pub const empty_file: Str = `{"fields":{},"allowances":{}}`
 
-pub fn plain_rules(number_format: Str) -> Text {
-  rules = json.object().put("number_format", number_format).raw("fields", `{}`)
-  rules.raw("allowances", `{"REPAS":"Meals"}`).finish()
+// A destination with these rules and this mapping takes `plain_details` with nothing to settle.
+pub fn plain_rules(number_format: Str, fields: Str = `{}`) -> Text {
+  rules_with(number_format, fields, allowances: `{"REPAS":"Meals"}`)
 }
 
-// Adds a country that takes a German file as it is.
-pub fn add_destination(code: Str, number_format: Str) -> TestClient {
-  country = add_country(code, code.lower_ascii())
-  expect country.put("/rulebook", plain_rules(number_format)).status() == 200
-  expect country.put("/mappings/DE", `{"allowances":{"ESSEN":{"to":"REPAS","rate":1}}}`).status()
-    == 200
-  country
-}
+pub const plain_mapping: Str = `{"allowances":{"ESSEN":{"to":"REPAS","rate":1}}}`
 
 // Starts on 8 January, with the coordinators of a Germany and a France between which nothing blocks
 // a transfer.
 pub fn in_january(scene: fn(TestClient, TestClient)) {
   with_server(() => {
     go_to("01-08")
-    de = add_country("DE", "de")
-    rules = plain_rules("DE-###").replace(`{}`, `{"religion":{"sharing":"local"}}`)
-    expect de.put("/rulebook", rules.replace("REPAS", "ESSEN")).status() == 200
-    fr = add_destination("FR", "F###")
+    german = rules_with("DE-###", `{"religion":{"sharing":"local"}}`, `{"ESSEN":"Meals"}`)
+    (de, fr) = set_up(german, plain_rules("F###"), plain_mapping)
     expect de.put("/mappings/FR", `{"allowances":{"REPAS":{"to":"ESSEN","rate":1}}}`).status()
       == 200
     scene(de, fr)
   })
+}
+
+// A second destination for `in_january`.
+pub fn add_italy(number_format: Str) -> TestClient {
+  italy = add_country("IT", "ines", plain_rules(number_format))
+  expect italy.put("/mappings/DE", plain_mapping).status() == 200
+  italy
 }
 
 // Transfers a worker with no start date, and returns the completed transfer.

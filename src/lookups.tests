@@ -3,8 +3,8 @@ import server/db { Db }
 import server/scenarios { checkpoint }
 import server/test_db
 import ./helpers {
-  add_destination, add_headquarters, go_to, hire, hire_and_schedule, in_january, paid,
-  plain_details, request_transfer, plain_rules,
+  add_headquarters, add_italy, go_to, hire, hire_and_schedule, in_january, paid, plain_details,
+  plain_rules, request_transfer,
 }
 
 with scenarios
@@ -34,7 +34,7 @@ fn forbid_rereading() {
 
 test "no list or start date reads a rulebook or a mapping twice, however transfers are mixed" {
   in_january((de, fr) => {
-    (italy, hq) = (add_destination("IT", "A###"), add_headquarters())
+    (italy, hq) = (add_italy("A###"), add_headquarters())
     _ = italy.put("/mappings/DE", `{"allowances":{"ESSEN":{"to":"REPAS","rate":2}}}`)
     for n in 0..3 {
       _ = hire_and_schedule(de, fr, "F{n}", "2027-06-01")

@@ -4,21 +4,14 @@ import tasks
 import server/scenarios { Reply, TestClient }
 import ./helpers {
   add_country, bad_field, correct, edit_file, empty_file, hire, hire_as, path_of, refusal,
-  request_transfer, sign, with_server,
+  request_transfer, rules_with, set_up, sign, with_server,
 }
 import ./model { Numbers, Staff }
 
 with scenarios
 
 fn set_format(country: TestClient, format: Str) {
-  rules = json.object().put("number_format", format).raw("fields", `{}`).raw("allowances", `{}`)
-  expect country.put("/rulebook", rules.finish()).status() == 200
-}
-
-fn country_with_format(code: Str, format: Str) -> TestClient {
-  country = add_country(code, code.lower_ascii())
-  set_format(country, format)
-  country
+  expect country.put("/rulebook", rules_with(format)).status() == 200
 }
 
 // Returns the worker's number, or the refusal.
@@ -42,7 +35,7 @@ fn moved(source: TestClient, destination: TestClient, path: Str) -> Text {
 
 test "each series of formats has a count of its own" {
   with_server(() => {
-    jp = country_with_format("JP", "2027-#")
+    jp = add_country("JP", "jun", rules_with("2027-#"))
     for n in 1..=9 { expect hired(jp, "W{n}") == "2027-{n}" }
 
     steps: List<(Text, Text)> = [
@@ -63,48 +56,48 @@ test "each series of formats has a count of its own" {
 
 test "a new series unblocks a first arrival, and a return doesn't use it" {
   with_server(() => {
-    (de, italy) = (country_with_format("DE", "#"), country_with_format("IT", "A#"))
-    for n in 1..=9 { expect hired(italy, "W{n}") == "A{n}" }
+    (de, fr) = set_up(rules_with("#"), rules_with("A#"))
+    for n in 1..=9 { expect hired(fr, "W{n}") == "A{n}" }
     _ = hired(de, "X")
-    path = path_of(request_transfer(de, "X", "IT"))
-    for side in [de, italy] {
+    path = path_of(request_transfer(de, "X", "FR"))
+    for side in [de, fr] {
       expect side.get(path).json_at("blockers.out_of_numbers") == "true"
     }
 
-    set_format(italy, "B#")
-    for side in [de, italy] {
+    set_format(fr, "B#")
+    for side in [de, fr] {
       expect side.get(path).json_at("blockers.out_of_numbers") == "false"
     }
 
-    expect moved(de, italy, path) == "B1"
+    expect moved(de, fr, path) == "B1"
 
-    _ = moved(italy, de, path_of(request_transfer(italy, "W3", "DE")))
-    expect moved(de, italy, path_of(request_transfer(de, "W3", "IT"))) == "A3"
-    expect hired(italy, "Y") == "B2"
+    _ = moved(fr, de, path_of(request_transfer(fr, "W3", "DE")))
+    expect moved(de, fr, path_of(request_transfer(de, "W3", "FR"))) == "A3"
+    expect hired(fr, "Y") == "B2"
   })
 }
 
 test "a format has run out just when every number from its count on is taken" {
   with_server(() => {
-    (de, italy) = (country_with_format("DE", "#"), country_with_format("IT", "##"))
-    for n in 1..=9 { expect hired(italy, "V{n}") == "0{n}" }
-    set_format(italy, "#9")
-    expect hired(italy, "W") == "19"
+    (de, fr) = set_up(rules_with("#"), rules_with("##"))
+    for n in 1..=9 { expect hired(fr, "V{n}") == "0{n}" }
+    set_format(fr, "#9")
+    expect hired(fr, "W") == "19"
     _ = hired(de, "X")
-    path = path_of(request_transfer(de, "X", "IT"))
+    path = path_of(request_transfer(de, "X", "FR"))
 
     // The count is past all of the first's numbers. Other series took all of the second's, and
     // just the last of the third's.
     for (format, has_run_out) in [("#", true), ("0#", true), ("1#", false), ("2#", false)] {
-      set_format(italy, format)
-      expect italy.get(path).json_at("blockers.out_of_numbers") == "{has_run_out}"
+      set_format(fr, format)
+      expect fr.get(path).json_at("blockers.out_of_numbers") == "{has_run_out}"
     }
   })
 }
 
 test "the count skips an entered number, and one can be entered after the format has run out" {
   with_server(() => {
-    de = country_with_format("DE", "##")
+    de = add_country("DE", "dora", rules_with("##"))
     expect hire_as(de, "A", "02", empty_file).status() == 201
     expect hired(de, "W1") == "01"
     for n in 3..=9 { expect hired(de, "W{n}") == "0{n}" }
@@ -118,16 +111,16 @@ test "the count skips an entered number, and one can be entered after the format
 test "a first arrival gets the one number that wasn't entered, and the next is blocked" {
   set_time_limit(5m)
   with_server(() => {
-    (de, italy) = (country_with_format("DE", "#"), country_with_format("IT", "###"))
+    (de, fr) = set_up(rules_with("#"), rules_with("###"))
     for n in 1..=999 {
       if n != 555 {
-        expect hire_as(italy, "W{n}", n.zero_pad(3), empty_file).status() == 201
+        expect hire_as(fr, "W{n}", n.zero_pad(3), empty_file).status() == 201
       }
     }
 
     _ = (hired(de, "X"), hired(de, "Y"))
-    expect moved(de, italy, path_of(request_transfer(de, "X", "IT"))) == "555"
-    expect request_transfer(de, "Y", "IT").json_at("blockers.out_of_numbers") == "true"
+    expect moved(de, fr, path_of(request_transfer(de, "X", "FR"))) == "555"
+    expect request_transfer(de, "Y", "FR").json_at("blockers.out_of_numbers") == "true"
   })
 }
 
@@ -141,31 +134,31 @@ test "through random formats, each worker gets the model's number and keeps it" 
   set_time_limit(5m)
   seed = each(1..=3)
   with_server(() => {
-    (de, italy) = (country_with_format("DE", "###"), country_with_format("IT", "#"))
+    (de, fr) = set_up(rules_with("###"), rules_with("#"))
     var rng = random.new(seed), numbers = Numbers {}, format = "#", refusals = 0
     var staff = List<(Text, Text)>()
     for step in 0..200 {
       if rng.chance(0.25) {
         format = random_format(edit rng)
-        set_format(italy, format)
+        set_format(fr, format)
       }
 
       worker = "W{step}"
       due = numbers.give(format)
       if rng.chance(0.8) {
-        expect hired(italy, worker) == (due else "409 out_of_numbers")
+        expect hired(fr, worker) == (due else "409 out_of_numbers")
       } else {
         _ = hired(de, worker)
-        arrival = request_transfer(de, worker, "IT")
+        arrival = request_transfer(de, worker, "FR")
         expect arrival.json_at("blockers.out_of_numbers") == "{due is none}"
-        if due is some(number) { expect moved(de, italy, path_of(arrival)) == number }
+        if due is some(number) { expect moved(de, fr, path_of(arrival)) == number }
       }
 
       if due is some(number) { staff.push((worker, number)) } else { refusals += 1 }
 
       if rng.chance(0.1) and rng.choice(staff) is some((traveler, number)) {
-        _ = moved(italy, de, path_of(request_transfer(italy, traveler, "DE")))
-        expect moved(de, italy, path_of(request_transfer(de, traveler, "IT"))) == number
+        _ = moved(fr, de, path_of(request_transfer(fr, traveler, "DE")))
+        expect moved(de, fr, path_of(request_transfer(de, traveler, "FR"))) == number
       }
     }
 
@@ -178,36 +171,35 @@ test "through random hires and corrections, each worker has the model's number" 
   set_time_limit(5m)
   seed = each(1..=3)
   with_server(() => {
-    (de, italy) = (country_with_format("DE", "#"), country_with_format("IT", "1#"))
+    (de, fr) = set_up(rules_with("#"), rules_with("1#"))
     _ = hired(de, "X")
-    arrival = path_of(request_transfer(de, "X", "IT"))
+    arrival = path_of(request_transfer(de, "X", "FR"))
 
     formats: List<Text> = ["0#", "1#", "#9", "##"]
     var rng = random.new(seed), staff = Staff {}, format = "1#", outcomes = Set<Text>()
     for step in 0..200 {
       if rng.chance(0.1) {
         format = formats[rng.below(formats.size)]
-        set_format(italy, format)
+        set_format(fr, format)
       }
 
       worker = "W{rng.below(step / 4 + 1)}"
       entered: Text? = if rng.chance(0.7) { rng.below(20).zero_pad(2) } else { none }
       reply = match (staff.number_of(worker), entered) {
-        (none, none) => hire(italy, worker, empty_file)
-        (none, some(number)) => hire_as(italy, worker, number, empty_file)
-        (some(_), none) => edit_file(italy, worker, empty_file)
-        (some(_), some(number)) => correct(italy, worker, number, empty_file)
+        (none, none) => hire(fr, worker, empty_file)
+        (none, some(number)) => hire_as(fr, worker, number, empty_file)
+        (some(_), none) => edit_file(fr, worker, empty_file)
+        (some(_), some(number)) => correct(fr, worker, number, empty_file)
       }
 
       expect outcome(reply) == staff.save(format, worker, entered)
       outcomes.add(outcome(reply))
 
       var numbers = copy staff.numbers
-      expect italy.get(arrival).json_at("blockers.out_of_numbers")
-        == "{numbers.give(format) is none}"
+      expect fr.get(arrival).json_at("blockers.out_of_numbers") == "{numbers.give(format) is none}"
     }
 
-    files = json.parse(italy.get("/files").body)
+    files = json.parse(fr.get("/files").body)
     expect files.at("items").items().count() == staff.histories.size
     for file in files.at("items").items() {
       expect file.at("local_number").text() == staff.number_of(file.at("worker").text())
@@ -222,7 +214,7 @@ test "through random hires and corrections, each worker has the model's number" 
 test "of the requests that want a number at the same time, just one gets it" {
   set_time_limit(5m)
   with_server(() => {
-    de = country_with_format("DE", "#")
+    de = add_country("DE", "dora", rules_with("#"))
     _ = (hired(de, "A"), hired(de, "B"))
     outcomes = simulate(only: [], () => tasks.map_index(4, i => match i {
       0 => outcome(correct(de, "A", "3", empty_file))

@@ -2,8 +2,9 @@ import json
 import random { Rng }
 import server/scenarios { TestClient, move_clock }
 import ./helpers {
-  add_destination, add_headquarters, admin, bad_field, edit_file, go_to, hire, hire_and_schedule,
-  in_january, move_now, paid, plain_details, path_of, request_transfer, set_start, sign,
+  add_headquarters, add_italy, admin, bad_field, edit_file, empty_file, go_to, hire,
+  hire_and_schedule, in_january, move_now, paid, path_of, plain_details, request_transfer,
+  set_start, sign,
 }
 import ./model { Company, Trip, Worker }
 
@@ -55,7 +56,7 @@ test "there's an item for each run of days, and a return on the same day is no b
 
 test "a country that a worker passes through within a day pays nothing" {
   in_january((de, fr) => {
-    italy = add_destination("IT", "A#")
+    italy = add_italy("A#")
     _ = hire(de, "ADA", `{"fields":{},"allowances":{}}`)
     _ = (move_now(de, fr, "ADA", "FR"), move_now(fr, italy, "ADA", "IT"))
     for country in [de, fr] { expect paid(country, "0000-01-01", "9999-12-31").is_empty() }
@@ -82,7 +83,6 @@ test "only a coordinator gets the list, and only for a period that makes sense" 
 
 const codes: List<Text> = ["DE", "FR", "IT"]
 const prefixes: List<Text> = ["DE-", "F", "A"]
-const empty_file: Str = `{"fields":{},"allowances":{}}`
 
 fn date_of(day: Int) -> Text {
   "{Date.from_day_number(Date { year: 2027, month: 1, day: 8 }.day_number() + day)}"
@@ -196,7 +196,7 @@ test "through random weeks, each day is on the list of the country that the mode
     hq = add_headquarters()
     var weeks = Weeks {
       rng: random.new(seed),
-      clients: [de, fr, add_destination("IT", "A###")],
+      clients: [de, fr, add_italy("A###")],
       company: Company { workers: List.filled(5, Worker {}) },
     }
 

@@ -1,9 +1,9 @@
 import json
 import server/scenarios { kill, start }
 import ./helpers {
-  paid, add_destination, add_headquarters, edit_file, go_to, hire, in_january, move_now,
-  plain_details, plain_rules, refusal, set_start, sign, agree_on, hire_and_schedule, path_of,
-  request_transfer_on, drop_allowance, add_coordinator,
+  add_coordinator, add_headquarters, add_italy, agree_on, drop_allowance, edit_file, go_to, hire,
+  hire_and_schedule, in_january, move_now, paid, path_of, plain_details, plain_rules, refusal,
+  request_transfer_on, set_start, sign,
 }
 
 with scenarios
@@ -73,7 +73,7 @@ test "a transfer whose sign-offs have lapsed misses its date, and isn't backdate
 
 test "the last number goes to the transfer that was opened first, and the other stays open" {
   in_january((de, _) => {
-    (italy, empty) = (add_destination("IT", "A#"), `{"fields":{},"allowances":{}}`)
+    (italy, empty) = (add_italy("A#"), `{"fields":{},"allowances":{}}`)
     for n in 1..=8 { _ = hire(italy, "W{n}", empty) }
     _ = hire(de, "EVA", plain_details)
     eva = path_of(request_transfer_on(de, "EVA", "IT", "2027-02-01"))
@@ -88,8 +88,8 @@ test "the last number goes to the transfer that was opened first, and the other 
     go_to("02-02")
     _ = italy.put("/rulebook", plain_rules("A##"))
     missed = de.get(finn)
-    expect missed.text_at("sign_offs.source.by") == "de"
-    expect missed.text_at("sign_offs.destination.by") == "it"
+    expect missed.text_at("sign_offs.source.by") == "dora"
+    expect missed.text_at("sign_offs.destination.by") == "ines"
     expect missed.text_at("state") == "open" and missed.json_at("scheduled") == "false"
     expect add_headquarters().get("/stalled-transfers").json_at("items.0.waiting_for")
       == `["DE","IT"]`
@@ -122,7 +122,7 @@ test "a rulebook that comes after midnight is too late to stop a transfer" {
     expect paid(fr, "2027-02-01", "2027-02-28") == ["HANA F001 2027-02-01 2027-02-28 28"]
 
     go_to("02-01", "00:00:00")
-    stricter = plain_rules("F###").replace(`{}`, `{"nir":{"sharing":"local","required":true}}`)
+    stricter = plain_rules("F###", `{"nir":{"sharing":"local","required":true}}`)
     expect fr.put("/rulebook", stricter).status() == 200
     expect fr.get(path).text_at("state") == "completed"
     expect fr.get("/files/HANA").json_at("details") == signed
@@ -205,7 +205,7 @@ test "an empty optional field or a repeated drop doesn't cost a worker their sta
     (leaving, version) = (de.get(path).body, fr.get(path).text_at("version"))
 
     nickname = json.object().put("sharing", "shareable").put("required", is_required)
-    rules = plain_rules("F###").replace(`{}`, json.object().object("nickname", nickname).finish())
+    rules = plain_rules("F###", json.object().object("nickname", nickname).finish())
     expect fr.put("/rulebook", rules).status() == 200
     if is_required {
       expect de.get(path).json_at("blockers.missing_fields") == `["nickname"]`
@@ -224,7 +224,7 @@ test "an empty optional field or a repeated drop doesn't cost a worker their sta
 
       expect reply.json_at("scheduled") == "true"
       expect de.get(path).body == leaving and fr.get(path).text_at("version") == version
-      expect fr.get(path).text_at("incoming.allowances.ESSEN.by") == "fr"
+      expect fr.get(path).text_at("incoming.allowances.ESSEN.by") == "fred"
     }
 
     go_to("02-01")

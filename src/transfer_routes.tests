@@ -1,9 +1,10 @@
 import tasks
 import server/scenarios { Reply, TestClient, move_clock }
 import ./helpers {
-  add_country, add_headquarters, bad_field, drop_allowance, edit_file, hire, open_sample_transfer,
-  path_of, refusal, request_transfer, sign, supply, with_server, go_to, in_january, plain_details,
-  request_transfer_on, set_start, sign_version, signers,
+  add_country, add_headquarters, bad_field, drop_allowance, edit_file, go_to, hire, hire_and_open,
+  in_january, open_sample_transfer, path_of, plain_details, plain_mapping, refusal,
+  request_transfer, request_transfer_on, rules_with, set_start, set_up, sign, sign_version, signers,
+  supply, with_server,
 }
 import ./samples { german_rules }
 
@@ -101,13 +102,13 @@ fn file_with(allowances: Str) -> Text {
 
 // France maps ESSEN, and has nothing for AUTO.
 fn open_with(allowances: Str) -> Scene {
-  (de, fr) = (add_country("DE", "dora"), add_country("FR", "fred"))
-  rules = `{"number_format":"#","fields":{},"allowances":{"ESSEN":"Meals","AUTO":"Car"}}`
-  _ = de.put("/rulebook", rules)
-  _ = fr.put("/rulebook", rules.replace("ESSEN", "REPAS").replace("AUTO", "VOIT"))
-  _ = fr.put("/mappings/DE", `{"allowances":{"ESSEN":{"to":"REPAS","rate":1}}}`)
-  expect hire(de, "W1", file_with(allowances)).status() == 201
-  path = path_of(request_transfer(de, "W1", "FR"))
+  (de, fr) = set_up(
+    rules_with("#", allowances: `{"ESSEN":"Meals","AUTO":"Car"}`),
+    rules_with("#", allowances: `{"REPAS":"Meals","VOIT":"Car"}`),
+    plain_mapping,
+  )
+
+  path = hire_and_open(de, "W1", file_with(allowances))
   Scene { de, fr, hq: add_headquarters(), path }
 }
 
@@ -214,8 +215,7 @@ test "a decision outlasts changes to the rest of the file" {
 
 // ## Values that change after a choice
 
-const marital_rules: Str =
-  `{"number_format":"#","fields":{"stand":{"sharing":"shareable"}},"allowances":{}}`
+const marital_rules = rules_with("#", `{"stand":{"sharing":"shareable"}}`)
 
 fn file_for(stand: Str) -> Text {
   json.object().object("fields", json.object().put("stand", stand)).raw("allowances", `{}`).finish()
@@ -223,13 +223,9 @@ fn file_for(stand: Str) -> Text {
 
 // France has translated `verheiratet` by hand and signed, and Germany has then saved `ledig`.
 fn open_and_unmarry() -> Scene {
-  (de, fr) = (add_country("DE", "dora"), add_country("FR", "fred"))
-  _ = de.put("/rulebook", marital_rules)
-  _ = fr.put("/rulebook", marital_rules.replace("stand", "situation"))
   mapping = `{"fields":{"situation":{"from":"stand","values":{"verwitwet":"veuf"}}}}`
-  expect fr.put("/mappings/DE", mapping).status() == 200
-  _ = hire(de, "W1", file_for("verheiratet"))
-  path = path_of(request_transfer(de, "W1", "FR"))
+  (de, fr) = set_up(marital_rules, marital_rules.replace("stand", "situation"), mapping)
+  path = hire_and_open(de, "W1", file_for("verheiratet"))
   _ = supply(fr, path, "situation", "marié")
   expect signers(sign(fr, path)) == ["destination"]
   expect edit_file(de, "W1", file_for("ledig")).status() == 200
@@ -354,8 +350,7 @@ test "undoing a change brings back the other country's sign-off, and not the cha
     go_to("01-08")
     Scene { de, fr, path: ben, .. } = open_with(`{"AUTO":400}`)
     _ = fr.put("/mappings/DE", `{"allowances":{"AUTO":{"to":"VOIT","rate":1}}}`)
-    _ = hire(de, "BEA", file_with(`{"AUTO":400}`))
-    bea = path_of(request_transfer(de, "BEA", "FR"))
+    bea = hire_and_open(de, "BEA", file_with(`{"AUTO":400}`))
     for path in [ben, bea] { expect signers(sign(de, path)) == ["source"] }
 
     _ = (drop_allowance(de, ben, "AUTO"), fr.delete("{ben}/allowances/AUTO"))

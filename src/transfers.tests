@@ -3,8 +3,8 @@ import json
 import tasks
 import server/scenarios { TestClient, wait }
 import ./helpers {
-  admin, drop_allowance, edit_file, hire, path_of, ready_sample_transfer, refusal, request_transfer,
-  set_up, sign, sign_version, supply, with_new_token, with_server,
+  admin, drop_allowance, edit_file, hire, hire_and_open, path_of, ready_sample_transfer, refusal,
+  request_transfer, set_up, sign, sign_version, supply, with_new_token, with_server,
 }
 import ./samples { french_details, french_rules, german_details, german_rules }
 
@@ -46,8 +46,7 @@ test "the second sign-off moves the worker, and a return brings back their numbe
 
 // Moves a German worker to France, which gives them a religion, and opens their way back.
 fn open_return(de: TestClient, fr: TestClient, worker: Str, details: Str) -> Text {
-  expect hire(de, worker, details).status() == 201
-  path = path_of(request_transfer(de, worker, "FR"))
+  path = hire_and_open(de, worker, details)
   _ = (supply(fr, path, "nir", "2 85 12 2A 118"), supply(fr, path, "religion", "aucune"))
   _ = (drop_allowance(de, path, "AUTO"), drop_allowance(de, path, "ESSEN"), sign(de, path))
   expect sign(fr, path).text_at("state") == "completed"
