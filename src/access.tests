@@ -5,8 +5,9 @@ import server/request_search
 import server/scenarios { Reply, TestClient, checkpoint }
 import server/two_worlds
 import ./helpers {
-  add_country, add_headquarters, admin, drop_allowance, edit_file, hire, open_sample_transfer,
-  path_of, ready_sample_transfer, request_transfer, set_start, sign, supply, with_server,
+  add_country, add_headquarters, admin, details_with, drop_allowance, edit_file, hire,
+  open_sample_transfer, path_of, ready_sample_transfer, request_transfer, set_start, sign,
+  sign_both, supply, with_server,
 }
 import ./samples { french_details, french_rules, german_details, german_rules, german_to_french }
 
@@ -95,8 +96,7 @@ test "no request breaks a rule of the database's, or gets a 500" (seed: SearchSe
 // two_worlds only looks once the scene has ended, and can't guess a secret. So at each stage the
 // outsiders also look, and try to confirm a guess.
 fn pry(outsiders: [TestClient], path: Str, field: Str, guess: Str) {
-  guessed_file =
-    json.object().object("fields", json.object().put(field, guess)).raw("allowances", `{}`).finish()
+  guessed_file = details_with(json.object().put(field, guess).finish())
   for outsider in outsiders {
     _ = (outsider.get(path), outsider.get("/files/W1"), outsider.get("/stalled-transfers?days=0"))
     _ = outsider.get("/payroll?from=2027-03-01&to=2027-03-31")
@@ -131,7 +131,7 @@ test "nobody abroad can tell whether a worker has a local field" {
   })
 }
 
-test "headquarters can't tell a shareable value or an amount either" {
+test "headquarters can't tell a shareable value or an amount" {
   set_time_limit(10m)
   two_worlds.run(with_server, worlds => {
     (de, _, _) = open_sample_transfer()
@@ -144,11 +144,6 @@ test "headquarters can't tell a shareable value or an amount either" {
 
     worlds.also_get(["/stalled-transfers?days=0"])
   })
-}
-
-fn complete(source: TestClient, destination: TestClient, path: Str) {
-  _ = sign(destination, path)
-  expect sign(source, path).text_at("state") == "completed"
 }
 
 // France gives a local value, a shareable one and an amount.
@@ -174,7 +169,7 @@ test "neither the source nor headquarters can tell what the destination supplied
 
     expect sign(fr, path).status() == 200
     pry(outsiders, path, "nir", "2 85 12 2A 118")
-    if is_completed { complete(de, fr, path) }
+    if is_completed { _ = sign_both(fr, de, path) }
     worlds.also_get(["/stalled-transfers?days=0"])
   })
 }
@@ -184,7 +179,7 @@ test "neither the source nor headquarters can tell what a returning worker's for
   is_completed = each(false, true)
   two_worlds.run(with_server, except: for_admin, worlds => {
     (de, fr, path) = ready_sample_transfer()
-    complete(de, fr, path)
+    _ = sign_both(fr, de, path)
 
     // Germany keeps its own value in `religion`, so France's stays behind though it's shareable.
     outsiders = [de, add_headquarters()]
@@ -197,13 +192,13 @@ test "neither the source nor headquarters can tell what a returning worker's for
 
     back = path_of(request_transfer(fr, "W1", "DE"))
     _ = drop_allowance(fr, back, "REPAS")
-    complete(fr, de, back)
+    _ = sign_both(de, fr, back)
 
     _ = de.post("{path_of(request_transfer(de, "W1", "FR"))}/cancel", "")
     again = path_of(request_transfer(de, "W1", "FR"))
     expect sign(fr, again).text_at("incoming.fields.nir.status") == "restored"
     pry(outsiders, again, "nir", "2 85 12 2A 118")
-    if is_completed { complete(de, fr, again) }
+    if is_completed { _ = sign_both(fr, de, again) }
     worlds.also_get(["/stalled-transfers?days=0"])
   })
 }
@@ -243,10 +238,10 @@ test "a local field doesn't follow a worker to a third country" {
       )
     }
 
-    complete(de, fr, path)
+    _ = sign_both(fr, de, path)
     onward = path_of(request_transfer(fr, "W1", "JP"))
     _ = drop_allowance(jp, onward, "REPAS")
-    complete(fr, jp, onward)
+    _ = sign_both(jp, fr, onward)
 
     // The secret is now in a former file, which Japan's transfer is planned from.
     if is_german {

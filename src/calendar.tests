@@ -2,8 +2,8 @@ import tasks
 import server/scenarios { move_clock, set_peer, wait }
 import server/test_db
 import ./helpers {
-  edit_file, plain_rules, go_to, hire, paid, path_of, sign, sign_version, hire_and_schedule,
-  in_january, move_now, plain_details, request_transfer,
+  edit_file, empty_file, go_to, hire, hire_and_schedule, in_january, move_now, paid, path_of,
+  plain_details, plain_rules, request_transfer, sign, sign_version,
 }
 
 with scenarios
@@ -37,7 +37,7 @@ test "requests that come together after midnight all find the moves done, in ord
     go_to("02-01")
     answers = simulate(only: [], () => tasks.map_index(3, i => match i {
       0 => fr.get("/files/W3").text_at("local_number")
-      1 => hire(fr, "X", `{"fields":{},"allowances":{}}`).text_at("local_number")
+      1 => hire(fr, "X", empty_file).text_at("local_number")
       else => de.post("{paths[2]}/cancel", "").text_at("code")
     }))
 
@@ -95,7 +95,7 @@ test "a cancel that arrives just before midnight is too late if its transaction 
   })
 }
 
-test "nor can a new file, rulebook or mapping slip in then" {
+test "a file, rulebook or mapping is too late for a start date if its saving begins after midnight" {
   change = each("file", "rulebook", "mapping")
   in_january((de, fr) => {
     mapping = fr.get("/mappings/DE").body

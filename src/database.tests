@@ -3,9 +3,9 @@ import server/db { Db }
 import server/scenarios
 import server/test_db
 import ./helpers {
-  add_country, correct, drop_allowance, go_to, paid, set_start, hire, path_of,
-  ready_sample_transfer, refusal, request_transfer, sign, with_new_token, with_server,
-  with_upgraded_server, add_headquarters, edit_file, supply,
+  add_country, add_headquarters, correct, drop_allowance, edit_file, empty_file, go_to, hire, paid,
+  path_of, ready_sample_transfer, refusal, request_transfer, set_start, sign, supply,
+  with_new_token, with_server, with_upgraded_server,
 }
 import ./samples { german_details }
 
@@ -196,14 +196,13 @@ test "an upgrade leaves a completed transfer's decisions alone, and outdates an 
 test "an upgrade gives each country's count to the series of its current format" {
   with_upgraded_server(early_steps, early_rows, () => {
     (de, fr) = (with_new_token("de"), with_new_token("fr"))
-    file = `{"fields":{},"allowances":{}}`
-    expect hire(de, "W4", file).text_at("local_number") == "DE-004"
+    expect hire(de, "W4", empty_file).text_at("local_number") == "DE-004"
 
     rules = fr.get("/rulebook").body
     _ = fr.put("/rulebook", rules.replace("№##/###", "№#/##"))
-    expect hire(fr, "W5", file).text_at("local_number") == "№0/02"
+    expect hire(fr, "W5", empty_file).text_at("local_number") == "№0/02"
     _ = fr.put("/rulebook", rules.replace("№##/###", "DE-###"))
-    expect hire(fr, "W6", file).text_at("local_number") == "DE-001"
+    expect hire(fr, "W6", empty_file).text_at("local_number") == "DE-001"
   })
 }
 
@@ -211,7 +210,7 @@ test "a number that was given before an upgrade is still taken" {
   with_upgraded_server(early_steps, early_rows, () => {
     fr = with_new_token("fr")
     _ = fr.put("/rulebook", fr.get("/rulebook").body.replace("№##/###", "№00/00#"))
-    expect hire(fr, "W4", `{"fields":{},"allowances":{}}`).text_at("local_number") == "№00/002"
+    expect hire(fr, "W4", empty_file).text_at("local_number") == "№00/002"
   })
 }
 

@@ -111,7 +111,8 @@ test "a hire whose number doesn't fit the format is refused" {
 test "a number has to be a string, and null is the same as none" {
   in_january((_, fr) => {
     _ = fr.put("/rulebook", plain_rules("###"))
-    new = `{"worker":"W1","name":"Ada","local_number":417,"details":{"fields":{},"allowances":{}}}`
+    numeric = json.object().put("worker", "W1").put("name", "Ada").put("local_number", 417)
+    new = numeric.raw("details", empty_file).finish()
     expect bad_field(fr.post("/files", new)) == "local_number"
     expect fr.post("/files", new.replace("417", "null")).text_at("local_number") == "001"
   })

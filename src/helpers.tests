@@ -78,6 +78,12 @@ pub fn set_up(
 
 // ## Files and transfers
 
+pub fn details_with(fields: Str = `{}`, allowances: Str = `{}`) -> Text {
+  json.object().raw("fields", fields).raw("allowances", allowances).finish()
+}
+
+pub const empty_file = details_with()
+
 pub fn hire(client: TestClient, worker: Str, details: Str = german_details) -> Reply {
   client.post(
     "/files",
@@ -159,6 +165,19 @@ pub fn sign(client: TestClient, path: Str) -> Reply {
   sign_version(client, path, client.get(path).text_at("version"))
 }
 
+// Both sides sign, in this order. Returns the completed transfer.
+pub fn sign_both(first: TestClient, second: TestClient, path: Str) -> Reply {
+  _ = sign(first, path)
+  completed = sign(second, path)
+  expect completed.text_at("state") == "completed"
+  completed
+}
+
+// Opens a transfer with no start date, and completes it.
+pub fn move_now(source: TestClient, destination: TestClient, worker: Str, to: Str) -> Reply {
+  sign_both(source, destination, path_of(request_transfer(source, worker, to)))
+}
+
 // The sides whose sign-offs a transfer shows.
 pub fn signers(transfer: Reply) -> List<Text> {
   sides: List<Text> = ["source", "destination"]
@@ -183,8 +202,6 @@ pub fn go_to(month_and_day: Str, clock: Str = "09:00:00") {
 }
 
 pub const plain_details: Str = `{"fields":{"religion":"keine"},"allowances":{"ESSEN":100}}`
-
-pub const empty_file: Str = `{"fields":{},"allowances":{}}`
 
 // A destination with these rules and this mapping takes `plain_details` with nothing to settle.
 pub fn plain_rules(number_format: Str, fields: Str = `{}`) -> Text {
@@ -211,15 +228,6 @@ pub fn add_italy(number_format: Str) -> TestClient {
   italy = add_country("IT", "ines", plain_rules(number_format))
   expect italy.put("/mappings/DE", plain_mapping).status() == 200
   italy
-}
-
-// Transfers a worker with no start date, and returns the completed transfer.
-pub fn move_now(source: TestClient, destination: TestClient, worker: Str, to: Str) -> Reply {
-  path = path_of(request_transfer(source, worker, to))
-  _ = sign(source, path)
-  completed = sign(destination, path)
-  expect completed.text_at("state") == "completed"
-  completed
 }
 
 pub fn request_transfer_on(client: TestClient, worker: Str, destination: Str, date: Str) -> Reply {

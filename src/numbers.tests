@@ -3,8 +3,8 @@ import random
 import tasks
 import server/scenarios { Reply, TestClient }
 import ./helpers {
-  add_country, bad_field, correct, edit_file, empty_file, hire, hire_as, path_of, refusal,
-  request_transfer, rules_with, set_up, sign, with_server,
+  add_country, bad_field, correct, edit_file, empty_file, hire, hire_as, move_now, path_of, refusal,
+  request_transfer, rules_with, set_up, sign_both, with_server,
 }
 import ./model { Numbers, Staff }
 
@@ -25,13 +25,7 @@ fn outcome(reply: Reply) -> Text {
 
 fn hired(country: TestClient, worker: Str) -> Text { outcome(hire(country, worker, empty_file)) }
 
-// Both sides sign. Returns the worker's number at the destination.
-fn moved(source: TestClient, destination: TestClient, path: Str) -> Text {
-  _ = sign(source, path)
-  transfer = sign(destination, path)
-  expect transfer.text_at("state") == "completed"
-  destination.get("/files/{transfer.text_at("worker")}").text_at("local_number")
-}
+fn number_of(country: TestClient, worker: Str) -> Text { outcome(country.get("/files/{worker}")) }
 
 test "each series of formats has a count of its own" {
   with_server(() => {
@@ -69,10 +63,13 @@ test "a new series unblocks a first arrival, and a return doesn't use it" {
       expect side.get(path).json_at("blockers.out_of_numbers") == "false"
     }
 
-    expect moved(de, fr, path) == "B1"
+    _ = sign_both(de, fr, path)
+    expect number_of(fr, "X") == "B1"
 
-    _ = moved(fr, de, path_of(request_transfer(fr, "W3", "DE")))
-    expect moved(de, fr, path_of(request_transfer(de, "W3", "FR"))) == "A3"
+    _ = move_now(fr, de, "W3", "DE")
+    expect number_of(de, "W3") == "2"
+    _ = move_now(de, fr, "W3", "FR")
+    expect number_of(fr, "W3") == "A3"
     expect hired(fr, "Y") == "B2"
   })
 }
@@ -118,8 +115,8 @@ test "a first arrival gets the one number that wasn't entered, and the next is b
       }
     }
 
-    _ = (hired(de, "X"), hired(de, "Y"))
-    expect moved(de, fr, path_of(request_transfer(de, "X", "FR"))) == "555"
+    _ = (hired(de, "X"), hired(de, "Y"), move_now(de, fr, "X", "FR"))
+    expect number_of(fr, "X") == "555"
     expect request_transfer(de, "Y", "FR").json_at("blockers.out_of_numbers") == "true"
   })
 }
@@ -151,14 +148,19 @@ test "through random formats, each worker gets the model's number and keeps it" 
         _ = hired(de, worker)
         arrival = request_transfer(de, worker, "FR")
         expect arrival.json_at("blockers.out_of_numbers") == "{due is none}"
-        if due is some(number) { expect moved(de, fr, path_of(arrival)) == number }
+        if due is some(number) {
+          _ = sign_both(de, fr, path_of(arrival))
+          expect number_of(fr, worker) == number
+        }
       }
 
       if due is some(number) { staff.push((worker, number)) } else { refusals += 1 }
 
       if rng.chance(0.1) and rng.choice(staff) is some((traveler, number)) {
-        _ = moved(fr, de, path_of(request_transfer(fr, traveler, "DE")))
-        expect moved(de, fr, path_of(request_transfer(de, traveler, "FR"))) == number
+        _ = move_now(fr, de, traveler, "DE")
+        expect de.get("/files/{traveler}").status() == 200
+        _ = move_now(de, fr, traveler, "FR")
+        expect number_of(fr, traveler) == number
       }
     }
 

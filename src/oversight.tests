@@ -59,7 +59,7 @@ test "a transfer waits for a destination that has run out of numbers, even if it
   })
 }
 
-test "the list is paged, and is all that headquarters sees" {
+test "the list of stalled transfers is paged, and is all that headquarters sees" {
   with_server(() => {
     (de, _, path) = open_sample_transfer()
     _ = hire(de, "W2")
@@ -76,7 +76,7 @@ test "the list is paged, and is all that headquarters sees" {
   })
 }
 
-test "scheduled transfers leave no gaps in the pages, and aren't overdue once their date is past" {
+test "scheduled transfers leave no gaps in the stalled list, and aren't overdue after their date" {
   in_january((de, fr) => {
     hq = add_headquarters()
     for n in 0..8 {

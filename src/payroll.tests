@@ -10,7 +10,7 @@ import ./model { Company, Trip, Worker }
 
 with scenarios
 
-test "the list assumes that a scheduled transfer will complete, for as long as it's scheduled" {
+test "the payroll list assumes that a transfer will complete, for as long as it's scheduled" {
   is_canceled = each(true, false)
   in_january((de, fr) => {
     path = hire_and_schedule(de, fr, "BEN", "2027-02-15")
@@ -32,7 +32,7 @@ test "the list assumes that a scheduled transfer will complete, for as long as i
   })
 }
 
-test "there's an item for each run of days, and a return on the same day is no break" {
+test "the payroll list has an item for each run of days, and a return on the same day is no break" {
   in_january((de, fr) => {
     _ = hire(de, "GUS", plain_details)
     for (there, back) in [("01-10", "01-20"), ("01-25", "01-25")] {
@@ -57,7 +57,7 @@ test "there's an item for each run of days, and a return on the same day is no b
 test "a country that a worker passes through within a day pays nothing" {
   in_january((de, fr) => {
     italy = add_italy("A#")
-    _ = hire(de, "ADA", `{"fields":{},"allowances":{}}`)
+    _ = hire(de, "ADA", empty_file)
     _ = (move_now(de, fr, "ADA", "FR"), move_now(fr, italy, "ADA", "IT"))
     for country in [de, fr] { expect paid(country, "0000-01-01", "9999-12-31").is_empty() }
     expect paid(italy, "0000-01-01", "9999-12-31") == ["ADA A1 2027-01-08 9999-12-31 2912071"]
@@ -65,7 +65,7 @@ test "a country that a worker passes through within a day pays nothing" {
   })
 }
 
-test "only a coordinator gets the list, and only for a period that makes sense" {
+test "only a coordinator gets the payroll list, and only for a period that makes sense" {
   in_january((de, _) => {
     january = "/payroll?from=2027-01-01&to=2027-01-31"
     for outsider in [add_headquarters(), admin()] { expect outsider.get(january).status() == 403 }

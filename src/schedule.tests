@@ -1,9 +1,9 @@
 import json
 import server/scenarios { kill, start }
 import ./helpers {
-  add_coordinator, add_headquarters, add_italy, agree_on, drop_allowance, edit_file, go_to, hire,
-  hire_and_schedule, in_january, move_now, paid, path_of, plain_details, plain_rules, refusal,
-  request_transfer_on, set_start, sign,
+  add_coordinator, add_headquarters, add_italy, agree_on, drop_allowance, edit_file, empty_file,
+  go_to, hire, hire_and_schedule, in_january, move_now, paid, path_of, plain_details, plain_rules,
+  refusal, request_transfer_on, set_start, sign,
 }
 
 with scenarios
@@ -73,15 +73,15 @@ test "a transfer whose sign-offs have lapsed misses its date, and isn't backdate
 
 test "the last number goes to the transfer that was opened first, and the other stays open" {
   in_january((de, _) => {
-    (italy, empty) = (add_italy("A#"), `{"fields":{},"allowances":{}}`)
-    for n in 1..=8 { _ = hire(italy, "W{n}", empty) }
+    italy = add_italy("A#")
+    for n in 1..=8 { _ = hire(italy, "W{n}", empty_file) }
     _ = hire(de, "EVA", plain_details)
     eva = path_of(request_transfer_on(de, "EVA", "IT", "2027-02-01"))
     finn = hire_and_schedule(de, italy, "FINN", "2027-02-01", to: "IT")
     _ = (sign(de, eva), sign(italy, eva))
 
     go_to("02-01")
-    expect refusal(hire(italy, "W9", empty)) == "409 out_of_numbers"
+    expect refusal(hire(italy, "W9", empty_file)) == "409 out_of_numbers"
     expect italy.get("/files/EVA").text_at("local_number") == "A9"
     expect de.get(finn).json_at("blockers.out_of_numbers") == "true"
 
@@ -129,7 +129,7 @@ test "a rulebook that comes after midnight is too late to stop a transfer" {
   })
 }
 
-test "so is a change that arrives before midnight, if its body comes after" {
+test "a change is too late to stop a transfer if its body arrives after midnight" {
   change = each("rulebook", "mapping", "file", "cancel", "date", "drop")
   in_january((de, fr) => {
     path = hire_and_schedule(de, fr, "ADA", "2027-02-01")

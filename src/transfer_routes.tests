@@ -1,10 +1,10 @@
 import tasks
 import server/scenarios { Reply, TestClient, move_clock }
 import ./helpers {
-  add_country, add_headquarters, bad_field, drop_allowance, edit_file, go_to, hire, hire_and_open,
-  in_january, open_sample_transfer, path_of, plain_details, plain_mapping, refusal,
-  request_transfer, request_transfer_on, rules_with, set_start, set_up, sign, sign_version, signers,
-  supply, with_server,
+  add_country, add_headquarters, bad_field, details_with, drop_allowance, edit_file, go_to, hire,
+  hire_and_open, in_january, open_sample_transfer, path_of, plain_details, plain_mapping, refusal,
+  request_transfer, request_transfer_on, rules_with, set_start, set_up, sign, sign_both,
+  sign_version, signers, supply, with_server,
 }
 import ./samples { german_rules }
 
@@ -96,10 +96,6 @@ test "either side drops an allowance, and only the destination replaces one" {
 // W1's open transfer from Germany to France, and who can see it.
 data Scene { de: TestClient, fr: TestClient, hq: TestClient, path: Text }
 
-fn file_with(allowances: Str) -> Text {
-  json.object().raw("fields", `{}`).raw("allowances", allowances).finish()
-}
-
 // France maps ESSEN, and has nothing for AUTO.
 fn open_with(allowances: Str) -> Scene {
   (de, fr) = set_up(
@@ -108,12 +104,12 @@ fn open_with(allowances: Str) -> Scene {
     plain_mapping,
   )
 
-  path = hire_and_open(de, "W1", file_with(allowances))
+  path = hire_and_open(de, "W1", details_with(allowances: allowances))
   Scene { de, fr, hq: add_headquarters(), path }
 }
 
 fn Scene.set_allowances(self, allowances: Str) {
-  expect edit_file(@de, "W1", file_with(allowances)).status() == 200
+  expect edit_file(@de, "W1", details_with(allowances: allowances)).status() == 200
 }
 
 // Both sides have to be shown the same one.
@@ -137,12 +133,7 @@ fn Scene.idle_since(self) -> Text { @stalled().text_at("items.0.idle_since") }
 
 fn Scene.planned(self) -> Text { @fr.get(@path).json_at("incoming.new_file.allowances") }
 
-// Returns the allowances in the French file.
-fn Scene.complete(self) -> Text {
-  _ = sign(@de, @path)
-  expect sign(@fr, @path).text_at("state") == "completed"
-  @fr.get("/files/W1").json_at("details.allowances")
-}
+fn Scene.arrived_with(self) -> Text { @fr.get("/files/W1").json_at("details.allowances") }
 
 test "a drop doesn't cover an allowance that comes back at another amount" {
   with_server(() => {
@@ -159,7 +150,8 @@ test "a drop doesn't cover an allowance that comes back at another amount" {
     move_clock(1h)
     _ = drop_allowance(scene.de, scene.path, "AUTO")
     expect scene.blocking() == [] and scene.idle_since() > idle_since
-    expect scene.complete() == `{}`
+    _ = sign_both(scene.de, scene.fr, scene.path)
+    expect scene.arrived_with() == `{}`
   })
 }
 
@@ -180,7 +172,8 @@ test "a replacement only counts while the allowance has the amount that it was m
     expect scene.blocking() == ["AUTO"]
     expect scene.fr.put(car, replacement).json_at("incoming.allowances.AUTO")
       == `{"status":"replaced","to":"VOIT","amount":380.00,"by":"fred"}`
-    expect scene.complete() == `{"VOIT":380.00}`
+    _ = sign_both(scene.de, scene.fr, scene.path)
+    expect scene.arrived_with() == `{"VOIT":380.00}`
   })
 }
 
@@ -201,7 +194,8 @@ test "a decision outlasts changes to the rest of the file" {
   with_server(() => {
     scene = open_with(`{"ESSEN":100,"AUTO":400}`)
     _ = drop_allowance(scene.fr, scene.path, "AUTO")
-    changed = json.object().put("name", "Eve").raw("details", file_with(`{"ESSEN":150,"AUTO":400}`))
+    raised = details_with(allowances: `{"ESSEN":150,"AUTO":400}`)
+    changed = json.object().put("name", "Eve").raw("details", raised)
     expect scene.de.put("/files/W1", changed.finish()).status() == 200
     expect scene.status("AUTO") == "dropped" and scene.blocking() == []
     expect scene.planned() == `{"REPAS":150.00}`
@@ -217,18 +211,14 @@ test "a decision outlasts changes to the rest of the file" {
 
 const marital_rules = rules_with("#", `{"stand":{"sharing":"shareable"}}`)
 
-fn file_for(stand: Str) -> Text {
-  json.object().object("fields", json.object().put("stand", stand)).raw("allowances", `{}`).finish()
-}
-
 // France has translated `verheiratet` by hand and signed, and Germany has then saved `ledig`.
 fn open_and_unmarry() -> Scene {
   mapping = `{"fields":{"situation":{"from":"stand","values":{"verwitwet":"veuf"}}}}`
   (de, fr) = set_up(marital_rules, marital_rules.replace("stand", "situation"), mapping)
-  path = hire_and_open(de, "W1", file_for("verheiratet"))
+  path = hire_and_open(de, "W1", details_with(`{"stand":"verheiratet"}`))
   _ = supply(fr, path, "situation", "marié")
   expect signers(sign(fr, path)) == ["destination"]
-  expect edit_file(de, "W1", file_for("ledig")).status() == 200
+  expect edit_file(de, "W1", details_with(`{"stand":"ledig"}`)).status() == 200
   Scene { de, fr, hq: add_headquarters(), path }
 }
 
@@ -259,7 +249,7 @@ test "a choice counts again with its value, and doesn't show one that has been m
   with_server(() => {
     Scene { de, fr, path, .. } = open_and_unmarry()
     expect signers(de.get(path)) == []
-    _ = edit_file(de, "W1", file_for("verheiratet"))
+    _ = edit_file(de, "W1", details_with(`{"stand":"verheiratet"}`))
     expect fr.get(path).json_at("blockers.unfit_fields") == "[]"
     expect signers(fr.get(path)) == ["destination"]
 
@@ -350,7 +340,7 @@ test "undoing a change brings back the other country's sign-off, and not the cha
     go_to("01-08")
     Scene { de, fr, path: ben, .. } = open_with(`{"AUTO":400}`)
     _ = fr.put("/mappings/DE", `{"allowances":{"AUTO":{"to":"VOIT","rate":1}}}`)
-    bea = hire_and_open(de, "BEA", file_with(`{"AUTO":400}`))
+    bea = hire_and_open(de, "BEA", details_with(allowances: `{"AUTO":400}`))
     for path in [ben, bea] { expect signers(sign(de, path)) == ["source"] }
 
     _ = (drop_allowance(de, ben, "AUTO"), fr.delete("{ben}/allowances/AUTO"))

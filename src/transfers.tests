@@ -4,7 +4,7 @@ import tasks
 import server/scenarios { TestClient, wait }
 import ./helpers {
   admin, drop_allowance, edit_file, hire, hire_and_open, path_of, ready_sample_transfer, refusal,
-  request_transfer, set_up, sign, sign_version, supply, with_new_token, with_server,
+  request_transfer, set_up, sign, sign_both, sign_version, supply, with_new_token, with_server,
 }
 import ./samples { french_details, french_rules, german_details, german_rules }
 
@@ -48,8 +48,8 @@ test "the second sign-off moves the worker, and a return brings back their numbe
 fn open_return(de: TestClient, fr: TestClient, worker: Str, details: Str) -> Text {
   path = hire_and_open(de, worker, details)
   _ = (supply(fr, path, "nir", "2 85 12 2A 118"), supply(fr, path, "religion", "aucune"))
-  _ = (drop_allowance(de, path, "AUTO"), drop_allowance(de, path, "ESSEN"), sign(de, path))
-  expect sign(fr, path).text_at("state") == "completed"
+  _ = (drop_allowance(de, path, "AUTO"), drop_allowance(de, path, "ESSEN"))
+  _ = sign_both(de, fr, path)
   path_of(request_transfer(fr, worker, "DE"))
 }
 
