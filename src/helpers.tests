@@ -76,6 +76,15 @@ pub fn set_up(
   (de, fr)
 }
 
+// Starts on 8 January, with a Germany whose format is D# and a France whose format is F#.
+pub fn with_fields(german: Str, french: Str, scene: fn(TestClient, TestClient)) {
+  with_server(() => {
+    go_to("01-08")
+    (de, fr) = set_up(rules_with("D#", german, `{"AUTO":"Car"}`), rules_with("F#", french))
+    scene(de, fr)
+  })
+}
+
 // ## Files and transfers
 
 pub fn details_with(fields: Str = `{}`, allowances: Str = `{}`) -> Text {

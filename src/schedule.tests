@@ -1,9 +1,9 @@
 import json
 import server/scenarios { kill, start }
 import ./helpers {
-  add_coordinator, add_headquarters, add_italy, agree_on, drop_allowance, edit_file, empty_file,
-  go_to, hire, hire_and_schedule, in_january, move_now, paid, path_of, plain_details, plain_rules,
-  refusal, request_transfer_on, set_start, sign,
+  add_coordinator, add_headquarters, add_italy, agree_on, correct, drop_allowance, edit_file,
+  empty_file, go_to, hire, hire_and_schedule, in_january, move_now, paid, path_of, plain_details,
+  plain_rules, refusal, request_transfer_on, rules_with, set_start, sign, with_fields,
 }
 
 with scenarios
@@ -95,6 +95,28 @@ test "the last number goes to the transfer that was opened first, and the other 
       == `["DE","IT"]`
     expect sign(de, finn).text_at("effective_date") == "2027-02-02"
     expect italy.get("/files/FINN").text_at("local_number") == "A10"
+  })
+}
+
+test "a correction that takes the last number unschedules an arrival, until the format is widened" {
+  with_fields(`{}`, `{}`, (de, fr) => {
+    for n in 1..=8 {
+      expect hire(fr, "W{n}", empty_file).text_at("local_number") == "F{n}"
+    }
+
+    _ = hire(de, "GUS", empty_file)
+    path = agree_on(de, fr, "GUS", "2027-02-01")
+
+    expect correct(fr, "W8", "F9", empty_file).status() == 200
+    expect de.get(path).json_at("blockers.out_of_numbers") == "true"
+    expect de.get(path).json_at("scheduled") == "false"
+    expect paid(de, "2027-02-01", "2027-02-28") == ["GUS D1 2027-02-01 2027-02-28 28"]
+    expect not paid(fr, "2027-02-01", "2027-02-28").any(item => item.starts_with("GUS"))
+
+    _ = fr.put("/rulebook", rules_with("F##"))
+    expect de.get(path).json_at("scheduled") == "true"
+    go_to("02-01")
+    expect fr.get("/files/GUS").text_at("local_number") == "F09"
   })
 }
 

@@ -1,10 +1,10 @@
 import tasks
 import server/scenarios { Reply, TestClient, move_clock }
 import ./helpers {
-  add_country, add_headquarters, bad_field, details_with, drop_allowance, edit_file, go_to, hire,
-  hire_and_open, in_january, open_sample_transfer, path_of, plain_details, plain_mapping, refusal,
-  request_transfer, request_transfer_on, rules_with, set_start, set_up, sign, sign_both,
-  sign_version, signers, supply, with_server,
+  add_country, add_headquarters, bad_field, details_with, drop_allowance, edit_file, empty_file,
+  go_to, hire, hire_and_open, in_january, move_now, open_sample_transfer, path_of, plain_details,
+  plain_mapping, refusal, request_transfer, request_transfer_on, rules_with, set_start, set_up,
+  sign, sign_both, sign_version, signers, supply, with_fields, with_server,
 }
 import ./samples { german_rules }
 
@@ -261,6 +261,73 @@ test "a choice counts again with its value, and doesn't show one that has been m
   })
 }
 
+test "leaving a field empty is outdated by a new value, which is carried once that's undone" {
+  phone = `{"phone":{"sharing":"shareable"}}`
+  with_fields(phone, phone, (de, fr) => {
+    path = hire_and_open(de, "BEN", empty_file)
+    expect fr.put("{path}/fields/phone", `{"action":"leave_empty"}`).status() == 200
+    _ = edit_file(de, "BEN", details_with(`{"phone":"123"}`))
+    expect fr.get(path).json_at("incoming.fields.phone")
+      == `{"status":"choice_outdated","from":"phone","value":"123"}`
+    for list in ["blockers.unfit_fields", "outgoing.stays_behind"] {
+      expect de.get(path).json_at(list) == `["phone"]`
+    }
+
+    expect fr.delete("{path}/fields/phone").text_at("incoming.fields.phone.status") == "carried"
+    expect de.get(path).json_at("outgoing.stays_behind") == "[]"
+  })
+}
+
+test "a choice still counts if the same value is offered from another field" {
+  german = `{"town":{"sharing":"shareable"},"birthplace":{"sharing":"shareable"}}`
+  with_fields(german, `{"town":{"sharing":"shareable"}}`, (de, fr) => {
+    path = hire_and_open(de, "CLEO", details_with(`{"town":"Köln","birthplace":"Köln"}`))
+    _ = (supply(fr, path, "town", "Cologne"), sign(fr, path))
+    expect fr.put("/mappings/DE", `{"fields":{"town":{"from":"birthplace"}}}`).status() == 200
+    expect fr.get(path).text_at("incoming.fields.town.status") == "supplied"
+    expect sign(de, path).text_at("state") == "completed"
+    expect fr.get("/files/CLEO").json_at("details.fields") == `{"town":"Cologne"}`
+  })
+}
+
+test "an outdated choice in a local field only holds up the destination" {
+  tax_id = `{"tax_id":{"sharing":"shareable"}}`
+  with_fields(tax_id, tax_id.replace("shareable", "local"), (de, fr) => {
+    path = hire_and_open(de, "DAN", details_with(`{"tax_id":"1"}`))
+    _ = (supply(fr, path, "tax_id", "9"), edit_file(de, "DAN", details_with(`{"tax_id":"2"}`)))
+    expect fr.get(path).json_at("blockers.unfit_fields") == `["tax_id"]`
+    expect de.get(path).json_at("blockers.unfit_fields") == "[]"
+    expect sign(de, path).status() == 200 and refusal(sign(fr, path)) == "409 blocked"
+
+    stalled = add_headquarters().get("/stalled-transfers?days=0")
+    expect stalled.int_at("items.0.blockers.unfit_fields") == 1
+    expect stalled.json_at("items.0.waiting_for") == `["FR"]`
+
+    _ = supply(fr, path, "tax_id", "9")
+    expect sign(fr, path).text_at("state") == "completed"
+  })
+}
+
+test "repeating a choice about a returning worker's local field doesn't restart the idle time" {
+  phone = `{"phone":{"sharing":"shareable"}}`
+  with_fields(phone, phone, (de, fr) => {
+    (hq, _) = (add_headquarters(), hire(fr, "IDA", details_with(`{"phone":"1"}`)))
+    _ = move_now(fr, de, "IDA", "DE")
+    path = path_of(request_transfer(de, "IDA", "FR"))
+    _ = supply(fr, path, "phone", "9")
+    _ = fr.put("/rulebook", rules_with("F#", phone.replace("shareable", "local")))
+    stalled = hq.get("/stalled-transfers?days=0").body
+
+    move_clock(1h)
+    expect supply(fr, path, "phone", "9").status() == 200
+    expect hq.get("/stalled-transfers?days=0").body == stalled
+
+    // The repeat was made while nothing was offered, and that's what the choice is now for.
+    _ = fr.put("/rulebook", rules_with("F#", phone))
+    expect fr.get(path).json_at("blockers.unfit_fields") == `["phone"]`
+  })
+}
+
 // ## The start date
 
 test "either side sets the start date, which is part of what both sign" {
@@ -349,6 +416,33 @@ test "undoing a change brings back the other country's sign-off, and not the cha
     _ = set_start(fr, bea, "2027-03-01")
     expect signers(fr.delete("{bea}/start-date")) == ["source"]
     expect sign(fr, bea).text_at("state") == "completed"
+  })
+}
+
+test "undoing a decision withdraws the undoer's sign-off, even if the allowance has left the file" {
+  with_fields(`{}`, `{}`, (de, fr) => {
+    _ = hire(de, "ADA", details_with(allowances: `{"AUTO":400}`))
+    path = path_of(request_transfer_on(de, "ADA", "FR", "2027-02-01"))
+    _ = (drop_allowance(de, path, "AUTO"), edit_file(de, "ADA", empty_file), sign(de, path))
+    expect sign(fr, path).json_at("scheduled") == "true"
+    versions = [de, fr].map(side => side.get(path).text_at("version"))
+
+    undone = de.delete("{path}/allowances/AUTO")
+    expect [de, fr].map(side => side.get(path).text_at("version")) == versions
+    expect signers(undone) == ["destination"] and undone.json_at("scheduled") == "false"
+
+    expect sign(de, path).json_at("scheduled") == "true"
+    expect de.delete("{path}/allowances/AUTO").json_at("scheduled") == "true"
+  })
+}
+
+test "changing a choice only lapses the destination's sign-off, which comes back with the value" {
+  with_fields(`{}`, `{"nir":{"sharing":"local"}}`, (de, fr) => {
+    path = hire_and_open(de, "EVA", empty_file)
+    _ = (supply(fr, path, "nir", "1"), sign(fr, path))
+    expect signers(supply(fr, path, "nir", "2")) == []
+    expect signers(supply(fr, path, "nir", "1")) == ["destination"]
+    expect sign(de, path).text_at("state") == "completed"
   })
 }
 

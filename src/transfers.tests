@@ -3,8 +3,9 @@ import json
 import tasks
 import server/scenarios { TestClient, wait }
 import ./helpers {
-  admin, drop_allowance, edit_file, hire, hire_and_open, path_of, ready_sample_transfer, refusal,
-  request_transfer, set_up, sign, sign_both, sign_version, supply, with_new_token, with_server,
+  admin, details_with, drop_allowance, edit_file, hire, hire_and_open, move_now, path_of,
+  ready_sample_transfer, refusal, request_transfer, rules_with, set_up, sign, sign_both,
+  sign_version, supply, with_fields, with_new_token, with_server,
 }
 import ./samples { french_details, french_rules, german_details, german_rules }
 
@@ -41,6 +42,19 @@ test "the second sign-off moves the worker, and a return brings back their numbe
     expect returned.text_at("details.fields.steuer_id") == "86095742719"
     expect returned.text_at("details.fields.email") == "ada@example.fr"
     expect returned.json_at("details.allowances") == `{}`
+  })
+}
+
+test "a former file keeps a field that has left the rulebook, until its worker returns" {
+  with_fields(`{"religion":{"sharing":"local"}}`, `{}`, (de, fr) => {
+    _ = (hire(de, "FINN", details_with(`{"religion":"keine"}`)), move_now(de, fr, "FINN", "FR"))
+    expect de.put("/rulebook", rules_with("D#")).status() == 200
+    expect de.get("/files/FINN").json_at("details.fields") == `{"religion":"keine"}`
+
+    _ = move_now(fr, de, "FINN", "DE")
+    returned = de.get("/files/FINN")
+    expect returned.text_at("standing") == "home" and returned.text_at("local_number") == "D1"
+    expect returned.json_at("details.fields") == `{}`
   })
 }
 
