@@ -46,6 +46,8 @@ pub type Outcome =
   | over_limit(Excess)
   | decision_outdated
 
+// `over_limit` was once `too_large`, which had no values. saved/ records that case, so it has to be
+// listed as removed. No row has it, since a plan is only stored once nothing blocks it.
 pub Outcome is Json {
   tag = :member("status")
   removed = ["too_large"]
@@ -67,11 +69,11 @@ fn decide(
   code: AllowanceCode,
   amount: Amount,
   rules: Rulebook,
-  entries: Mapping,
+  mapping: Mapping,
   decision: Decision?,
 ) -> Outcome {
   claim if result is :mapped(grant) {
-    entries.allowances.get(code) is some(entry) and is_converted(amount, entry.rate, grant.amount)
+    mapping.allowances.get(code) is some(entry) and is_converted(amount, entry.rate, grant.amount)
   }
 
   match decision {
@@ -83,7 +85,7 @@ fn decide(
       :unmapped
     }
     none => {
-      entry = entries.allowances.get(code) else return :unmapped
+      entry = mapping.allowances.get(code) else return :unmapped
       if not rules.allowances.has(entry.to) { return :unmapped }
       exact: Money = amount
       over_limit: Outcome = :over_limit(Excess { to: entry.to })
@@ -107,12 +109,12 @@ pub spec fn is_authorized(
   outcome: Outcome,
   code: AllowanceCode,
   amount: Amount,
-  entries: Mapping,
+  mapping: Mapping,
   decisions: Map<AllowanceCode, Decision>,
 ) -> Bool {
   match outcome {
     :mapped(grant) => not decisions.has(code)
-      and entries.allowances.get(code) is some(entry)
+      and mapping.allowances.get(code) is some(entry)
       and entry.to == grant.to
       and is_converted(amount, entry.rate, grant.amount)
     :replaced(replacement) => decisions.get(code) is some(:replace(decided))
@@ -136,7 +138,7 @@ pub spec fn has_to_block(
   code: AllowanceCode,
   amount: Amount,
   rules: Rulebook,
-  entries: Mapping,
+  mapping: Mapping,
   decisions: Map<AllowanceCode, Decision>,
   totals: Map<AllowanceCode, Amount>,
 ) -> Bool {
@@ -150,7 +152,7 @@ pub spec fn has_to_block(
     } else {
       outcome is :unmapped
     }
-    none => if entries.allowances.get(code) is some(entry) and rules.allowances.has(entry.to) {
+    none => if mapping.allowances.get(code) is some(entry) and rules.allowances.has(entry.to) {
       outcome == :over_limit(Excess { to: entry.to })
         and amount.units * entry.rate.units
           > (trillion - cents_under(totals, entry.to)) * 100_000_000
@@ -191,16 +193,16 @@ pub data Conversion {
 pub fn convert(
   held: Map<AllowanceCode, Amount>,
   rules: Rulebook,
-  entries: Mapping,
+  mapping: Mapping,
   decisions: Map<AllowanceCode, Decision>,
 ) -> Conversion {
   claim every code: AllowanceCode { result.outcomes.has(code) == held.has(code) }
   claim every code, outcome in result.outcomes {
     held.get(code) is some(amount)
       and if outcome.blocks() {
-        has_to_block(outcome, code, amount, rules, entries, decisions, result.totals)
+        has_to_block(outcome, code, amount, rules, mapping, decisions, result.totals)
       } else {
-        is_authorized(outcome, code, amount, entries, decisions)
+        is_authorized(outcome, code, amount, mapping, decisions)
       }
   }
 
@@ -224,13 +226,13 @@ pub fn convert(
     invariant every done, decided in outcomes {
       held.get(done) is some(its)
         and if decided.blocks() {
-          has_to_block(decided, done, its, rules, entries, decisions, totals)
+          has_to_block(decided, done, its, rules, mapping, decisions, totals)
         } else {
-          is_authorized(decided, done, its, entries, decisions)
+          is_authorized(decided, done, its, mapping, decisions)
         }
     }
 
-    var outcome = decide(code, amount, rules, entries, decisions.get(code))
+    var outcome = decide(code, amount, rules, mapping, decisions.get(code))
     if outcome.grant() is some(grant) {
       so_far: Money = totals.get(grant.to) else 0
       if Amount.of(so_far + grant.amount) is some(total) {

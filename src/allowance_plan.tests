@@ -3,13 +3,13 @@ import ./samples { french_rules, german_to_french }
 fn converted(
   held: Str,
   decisions: Str = `{}`,
-  entries: Str = german_to_french,
+  mapping: Str = german_to_french,
   rules: Str = french_rules,
 ) -> Conversion {
   convert(
     json.decode<Map<AllowanceCode, Amount>>(held),
     json.decode<Rulebook>(rules),
-    json.decode<Mapping>(entries),
+    json.decode<Mapping>(mapping),
     json.decode<Map<AllowanceCode, Decision>>(decisions),
   )
 }
@@ -59,15 +59,15 @@ test "a decision with no known amount is outdated, even for an allowance of zero
 }
 
 test "an amount that grows too large blocks" {
-  entries = german_to_french.replace("0.5", each("1", "2", "10000000"))
-  outcomes = converted(`{"AUTO":400,"BAHN":1000000000000}`, car_replaced, entries).outcomes
+  mapping = german_to_french.replace("0.5", each("1", "2", "10000000"))
+  outcomes = converted(`{"AUTO":400,"BAHN":1000000000000}`, car_replaced, mapping).outcomes
   expect outcomes.get("BAHN") == :over_limit(Excess { to: "TRANSPORT" })
 }
 
 test "a total of exactly a trillion is allowed, and a cent more isn't" {
-  entries = german_to_french.replace("0.5", "1")
-  expect json.encode(converted(`{"AUTO":400,"BAHN":999999999930}`, car_replaced, entries).totals)
+  mapping = german_to_french.replace("0.5", "1")
+  expect json.encode(converted(`{"AUTO":400,"BAHN":999999999930}`, car_replaced, mapping).totals)
     == `{"TRANSPORT":1000000000000.00}`
-  over = converted(`{"AUTO":400,"BAHN":999999999930.01}`, car_replaced, entries)
+  over = converted(`{"AUTO":400,"BAHN":999999999930.01}`, car_replaced, mapping)
   expect over.outcomes.get("BAHN") == :over_limit(Excess { to: "TRANSPORT" })
 }

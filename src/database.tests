@@ -169,11 +169,16 @@ test "the database doesn't let a move be early or backdated" {
 
 // ## Upgrading
 
+// Each file of rows is from an earlier build, which had this many of `Migrations.steps`. A step
+// doesn't give out its name, so each count is named after the last step that it includes.
+const through_transfer_is_kept = 18
+const through_count_by_series = 19
+const through_drop_number_never_changes = 31
+
 const early_rows: Sql = embed "early_rows.sql"
-const early_steps = 18
 
 test "an upgrade leaves a completed transfer's decisions alone, and outdates an open one's" {
-  with_upgraded_server(early_steps, early_rows, () => {
+  with_upgraded_server(through_transfer_is_kept, early_rows, () => {
     (de, fr) = (with_new_token("de"), with_new_token("fr"))
     completed = "/transfers/cfbf1227-917c-45ee-ad0c-797e8c990f6c"
     dropped = `{"AUTO":{"status":"dropped","by":"de"}}`
@@ -194,7 +199,7 @@ test "an upgrade leaves a completed transfer's decisions alone, and outdates an 
 }
 
 test "an upgrade gives each country's count to the series of its current format" {
-  with_upgraded_server(early_steps, early_rows, () => {
+  with_upgraded_server(through_transfer_is_kept, early_rows, () => {
     (de, fr) = (with_new_token("de"), with_new_token("fr"))
     expect hire(de, "W4", empty_file).text_at("local_number") == "DE-004"
 
@@ -207,7 +212,7 @@ test "an upgrade gives each country's count to the series of its current format"
 }
 
 test "a number that was given before an upgrade is still taken" {
-  with_upgraded_server(early_steps, early_rows, () => {
+  with_upgraded_server(through_transfer_is_kept, early_rows, () => {
     fr = with_new_token("fr")
     _ = fr.put("/rulebook", fr.get("/rulebook").body.replace("№##/###", "№00/00#"))
     expect hire(fr, "W4", empty_file).text_at("local_number") == "№00/002"
@@ -215,10 +220,9 @@ test "a number that was given before an upgrade is still taken" {
 }
 
 const undated_rows: Sql = embed "undated_rows.sql"
-const undated_steps = 19
 
 test "an upgrade dates a completed transfer by its second sign-off, and keeps an open one's" {
-  with_upgraded_server(undated_steps, undated_rows, () => {
+  with_upgraded_server(through_count_by_series, undated_rows, () => {
     go_to("01-08")
     (de, fr) = (with_new_token("de"), with_new_token("fr"))
     ivo = "/transfers/97f50b9e-91d3-4b19-949e-bac8dcc31c5e"
@@ -234,12 +238,11 @@ test "an upgrade dates a completed transfer by its second sign-off, and keeps an
 }
 
 const scheduled_rows: Sql = embed "scheduled_rows.sql"
-const scheduled_steps = 31
 const eva: Str = "/transfers/668a6b03-b698-4355-8146-12fffc3bbad3"
 
 test "a transfer that was scheduled before an upgrade outlasts that, and changes to empty fields" {
   renamed = each("nothing", "zone", "nickname")
-  with_upgraded_server(scheduled_steps, scheduled_rows, () => {
+  with_upgraded_server(through_drop_number_never_changes, scheduled_rows, () => {
     go_to("01-08")
     fr = with_new_token("fr")
     expect fr.get(eva).json_at("scheduled") == "true"
@@ -253,7 +256,7 @@ test "a transfer that was scheduled before an upgrade outlasts that, and changes
 }
 
 test "a choice from before an upgrade counts for any offer, until it's made again" {
-  with_upgraded_server(scheduled_steps, scheduled_rows, () => {
+  with_upgraded_server(through_drop_number_never_changes, scheduled_rows, () => {
     go_to("01-09")
     (de, fr, hq) = (with_new_token("de"), with_new_token("fr"), add_headquarters())
     married = de.get("/files/EVA").json_at("details")

@@ -53,16 +53,16 @@ pub fn offer_for(
   name: FieldName,
   rule: FieldRule,
   offered: Export,
-  entries: Mapping,
+  mapping: Mapping,
   former: Map<FieldName, Value>?,
 ) -> Imported? {
   if keeps_former(rule, former) { return none }
-  from = entries.fields.get(name)?.from else name
+  from = mapping.fields.get(name)?.from else name
   Imported { from, value: try offered.fields.get(from) }
 }
 
-fn from_source(name: FieldName, rule: FieldRule, original: Imported, entries: Mapping) -> Outcome {
-  translations = entries.fields.get(name)?.values
+fn from_source(name: FieldName, rule: FieldRule, original: Imported, mapping: Mapping) -> Outcome {
+  translations = mapping.fields.get(name)?.values
     else return if rule.accepts(original.value) {
       :carried(original)
     } else {
@@ -77,13 +77,13 @@ fn from_source(name: FieldName, rule: FieldRule, original: Imported, entries: Ma
 }
 
 // The source's field that this one is read from.
-pub spec fn source_name(name: FieldName, entries: Mapping) -> FieldName {
-  if entries.fields.get(name) is some(entry) { entry.from } else { name }
+pub spec fn source_name(name: FieldName, mapping: Mapping) -> FieldName {
+  if mapping.fields.get(name) is some(entry) { entry.from } else { name }
 }
 
 // What the source's value becomes in this field, or none if the mapping's table leaves it out.
-pub spec fn converted(name: FieldName, entries: Mapping, value: Value) -> Value? {
-  if entries.fields.get(name) is some(entry) and entry.values is some(translations) {
+pub spec fn converted(name: FieldName, mapping: Mapping, value: Value) -> Value? {
+  if mapping.fields.get(name) is some(entry) and entry.values is some(translations) {
     translations.get(value)
   } else {
     value
@@ -98,12 +98,12 @@ pub spec fn is_right(
   name: FieldName,
   rule: FieldRule,
   offered: Export,
-  entries: Mapping,
+  mapping: Mapping,
   former: Map<FieldName, Value>?,
   choice: Choice?,
   made_for: Value??,
 ) -> Bool {
-  from = source_name(name, entries)
+  from = source_name(name, mapping)
   if choice is not none
       and made_for is some(then)
       and then != offered.fields.get(from)
@@ -121,8 +121,8 @@ pub spec fn is_right(
   if choice is none
       and offered.fields.get(from) is some(original)
       and (former is none or rule.sharing is :shareable) {
-    if converted(name, entries, original) is some(value) and rule.accepts(value) {
-      has_table = entries.fields.get(name) is some(entry) and entry.values is not none
+    if converted(name, mapping, original) is some(value) and rule.accepts(value) {
+      has_table = mapping.fields.get(name) is some(entry) and entry.values is not none
       imported = Imported { from, value }
       return outcome == if has_table { :translated(imported) } else { :carried(imported) }
     }
@@ -154,12 +154,12 @@ pub fn decide(
   name: FieldName,
   rule: FieldRule,
   offered: Export,
-  entries: Mapping,
+  mapping: Mapping,
   former: Map<FieldName, Value>?,
   choice: Choice?,
   made_for: Value?? = none,
 ) -> Outcome {
-  claim is_right(result, name, rule, offered, entries, former, choice, made_for)
+  claim is_right(result, name, rule, offered, mapping, former, choice, made_for)
   claim if result.value() is some(value) { rule.accepts(value) }
   claim if rule.required and result.value() is none { result.blocks() }
 
@@ -167,11 +167,11 @@ pub fn decide(
   claim if choice is some(:supply(given))
       and rule.accepts(given.value)
       and (made_for is none
-        or made_for == some(offer_for(name, rule, offered, entries, former)?.value)) {
+        or made_for == some(offer_for(name, rule, offered, mapping, former)?.value)) {
     result == :supplied(given)
   }
 
-  offer = offer_for(name, rule, offered, entries, former)
+  offer = offer_for(name, rule, offered, mapping, former)
   if choice is not none
       and made_for is some(then)
       and then != offer?.value
@@ -190,7 +190,7 @@ pub fn decide(
     none => {}
   }
 
-  if offer is some(original) { return from_source(name, rule, original, entries) }
+  if offer is some(original) { return from_source(name, rule, original, mapping) }
 
   value = former?.get(name) else return nothing
   if rule.accepts(value) {

@@ -5,7 +5,7 @@ import ./samples { german_details, german_rules, german_to_french }
 fn decided(
   name: FieldName,
   rule: FieldRule = FieldRule { sharing: :shareable },
-  entries: Str = german_to_french,
+  mapping: Str = german_to_french,
   former: Str? = none,
   choice: Choice? = none,
   made_for: Value?? = none,
@@ -14,7 +14,7 @@ fn decided(
     border.export_of(json.decode<Rulebook>(german_rules), json.decode<Details>(german_details))
   var former_fields: Map<FieldName, Value>? = none
   if former is some(fields) { former_fields = json.decode<Map<FieldName, Value>>(fields) }
-  decide(name, rule, offered, json.decode<Mapping>(entries), former_fields, choice, made_for)
+  decide(name, rule, offered, json.decode<Mapping>(mapping), former_fields, choice, made_for)
 }
 
 const email = Imported { from: "email", value: "ada@example.com" }
@@ -25,12 +25,12 @@ const digits = FieldRule { sharing: :shareable, formats: ["###"] }
 
 test "a shareable field is carried by its name, or by a mapping" {
   expect decided("email") == :carried(email)
-  expect decided("courriel", entries: `{"fields":{"courriel":{"from":"email"}}}`) == :carried(email)
+  expect decided("courriel", mapping: `{"fields":{"courriel":{"from":"email"}}}`) == :carried(email)
 }
 
 test "a value is translated by the mapping's table, or else waits for someone to" {
   expect decided("situation") == :translated(Imported { ..married, value: "marié" })
-  expect decided("situation", entries: german_to_french.replace("verheiratet", "ledig"))
+  expect decided("situation", mapping: german_to_french.replace("verheiratet", "ledig"))
     == :needs_translating(married)
   expect decided("situation", digits) == :needs_translating(married)
   expect decided("email", digits) == :needs_translating(email)

@@ -181,9 +181,9 @@ fn add_worker(me: Coordinator, edit tx: Tx, new: Hire) -> Created<File> {
   Created(show_file(me, edit tx, new.worker))
 }
 
-data Replacement is Json { name: Label, local_number: Text?, details: Details }
+data FileUpdate is Json { name: Label, local_number: Text?, details: Details }
 
-fn replace_file(me: Coordinator, edit tx: Tx, worker: WorkerId, new: Replacement) -> File {
+fn replace_file(me: Coordinator, edit tx: Tx, worker: WorkerId, new: FileUpdate) -> File {
   // A coordinator only corrects a number in their own country, and to the one that they sent.
   claim before save(_, payroll, _, saved, _, number) {
     number is none

@@ -21,10 +21,10 @@ pub spec fn Lookups.has_read_since(self, earlier: Lookups) -> Bool {
   (every country, rules in @rulebooks {
     identical(earlier.rulebooks.get(country), some(rules)) or setup.was_read(country, rules)
   })
-    and every key, entries in @mappings {
-      identical(earlier.mappings.get(key), some(entries))
+    and every key, mapping in @mappings {
+      identical(earlier.mappings.get(key), some(mapping))
         or any setup.mapping_of(_, author, source) returned found {
-          author.id == key.0 and source == key.1 and identical(found, entries.value)
+          author.id == key.0 and source == key.1 and identical(found, mapping.value)
         }
     }
 }
@@ -52,7 +52,7 @@ pub fn Lookups.mapping_of(
 
   key = (copy destination.id, copy source)
   if @mappings.get(key) is some(kept) { return kept }
-  entries = Frozen.of(setup.mapping_of(edit tx, destination, source))
-  @mappings[key] = entries
-  entries
+  mapping = Frozen.of(setup.mapping_of(edit tx, destination, source))
+  @mappings[key] = mapping
+  mapping
 }

@@ -102,9 +102,14 @@ test "a further arrival costs about the same, whichever numbers are taken" {
   free: List<Int> =
     each([], [9999], [9998], [1, 9998], [5001, 5002, 9990], List.filled_by(49, n => 9950 + n))
   all_free = List.filled_by(9999, n => n + 1)
-  (few, more) = (costs(4, free), costs(8, free))
-  (usual_few, usual_more) = (costs(4, all_free), costs(8, all_free))
+  (arrivals, further) = (4, 4)
+  (few, more) = (costs(arrivals, free), costs(arrivals + further, free))
+  (usual_few, usual_more) = (costs(arrivals, all_free), costs(arrivals + further, all_free))
+
+  // If the next number and the last are taken, `numbers.have_run_out` also asks about a sample, and
+  // then about the batch where its search left off.
+  extra_requests_each = 2
   for at in 0..few.size {
-    expect more[at] - few[at] <= usual_more[at] - usual_few[at] + 4 * 2
+    expect more[at] - few[at] <= usual_more[at] - usual_few[at] + further * extra_requests_each
   }
 }

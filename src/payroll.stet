@@ -65,7 +65,7 @@ fn coming_stay(me: Coordinator, edit tx: Tx, edit lookups: Lookups, worker: Str)
   )
 
   start = try transfer.start_date
-  if not schedule.is_scheduled(edit tx, edit lookups, transfer) { return none }
+  if not schedule.look_up_if_scheduled(edit tx, edit lookups, transfer) { return none }
   Stay { country: transfer.destination, since: start.day_number() }
 }
 

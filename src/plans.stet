@@ -23,7 +23,7 @@ pub Choices is Json
 pub data Facts {
   offered: Export,
   rules: Frozen<Rulebook>,
-  entries: Frozen<Mapping>,
+  mapping: Frozen<Mapping>,
   former: Map<FieldName, Value>?,  // It's none unless the worker is returning.
   choices: Choices,
   out_of_numbers: Bool = false,  // The worker needs a new local number, and there's none left.
@@ -56,8 +56,8 @@ pub spec fn Plan.is_same_but_for_empty_fields(self, other: Plan) -> Bool {
 pub spec fn Facts.may_give(self, name: FieldName, value: Value) -> Bool {
   (@choices.fields.get(name) is some(:supply(given)) and given.value == value)
     or (@former is some(fields) and fields.get(name) == value)
-    or (@offered.fields.get(field_plan.source_name(name, @entries)) is some(original)
-      and field_plan.converted(name, @entries, original) == value)
+    or (@offered.fields.get(field_plan.source_name(name, @mapping)) is some(original)
+      and field_plan.converted(name, @mapping, original) == value)
 }
 
 pub spec fn Facts.calls_for(self, name: FieldName, outcome: field_plan.Outcome) -> Bool {
@@ -67,7 +67,7 @@ pub spec fn Facts.calls_for(self, name: FieldName, outcome: field_plan.Outcome) 
       name,
       rule,
       @offered,
-      @entries,
+      @mapping,
       @former,
       @choices.fields.get(name),
       @choices.made_for.get(name),
@@ -78,7 +78,7 @@ pub spec fn Facts.calls_for(self, name: FieldName, outcome: field_plan.Outcome) 
 // is offered none.
 pub spec fn Facts.offers(self, name: FieldName) -> Value? {
   if @is_offered_nothing(name) { return none }
-  @offered.fields.get(field_plan.source_name(name, @entries))
+  @offered.fields.get(field_plan.source_name(name, @mapping))
 }
 
 pub spec fn Facts.is_offered_nothing(self, name: FieldName) -> Bool {
@@ -113,7 +113,7 @@ pub fn build(facts: Facts) -> Plan {
     every code, amount in facts.offered.allowances {
       result.allowances.get(code) is some(outcome)
         and allowance_plan.is_authorized(
-          outcome, code, amount, facts.entries, facts.choices.allowances,
+          outcome, code, amount, facts.mapping, facts.choices.allowances,
         )
     }
   }
@@ -127,7 +127,7 @@ pub fn build(facts: Facts) -> Plan {
     if outcome.blocks() {
       facts.offered.allowances.get(code) is some(amount)
         and allowance_plan.has_to_block(
-          outcome, code, amount, facts.rules, facts.entries, facts.choices.allowances,
+          outcome, code, amount, facts.rules, facts.mapping, facts.choices.allowances,
           result.new_file.allowances,
         )
     }
@@ -164,7 +164,7 @@ pub fn build(facts: Facts) -> Plan {
       name,
       rule,
       facts.offered,
-      facts.entries,
+      facts.mapping,
       facts.former,
       facts.choices.fields.get(name),
       facts.choices.made_for.get(name),
@@ -174,7 +174,7 @@ pub fn build(facts: Facts) -> Plan {
   }
 
   held = facts.offered.allowances
-  conversion = allowance_plan.convert(held, facts.rules, facts.entries, facts.choices.allowances)
+  conversion = allowance_plan.convert(held, facts.rules, facts.mapping, facts.choices.allowances)
   Plan {
     fields,
     source_amounts: held,

@@ -70,7 +70,7 @@ pub fn facts_for_france(choices: Str = `{}`, details: Str = german_details) -> F
   Facts {
     offered: border.export_of(json.decode<Rulebook>(german_rules), json.decode<Details>(details)),
     rules: Frozen.of(json.decode<Rulebook>(french_rules)),
-    entries: Frozen.of(json.decode<Mapping>(german_to_french)),
+    mapping: Frozen.of(json.decode<Mapping>(german_to_french)),
     former: none,
     choices: json.decode<Choices>(choices),
   }

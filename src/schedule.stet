@@ -6,8 +6,8 @@ import ./approvals
 import ./lookups { Lookups }
 import ./transfers { Transfer }
 
-// Whether it would complete, if its date began now.
-pub fn is_scheduled(edit tx: Tx, edit lookups: Lookups, transfer: Transfer) -> Bool {
+// Reads what `Transfer.is_scheduled` needs from the database, and returns its answer.
+pub fn look_up_if_scheduled(edit tx: Tx, edit lookups: Lookups, transfer: Transfer) -> Bool {
   // Most transfers need no plan to tell.
   given = transfer.sign_offs.value
   if not transfer.awaits_start or given.source is none or given.destination is none { return false }

@@ -78,8 +78,8 @@ pub fn mapping_of(edit tx: Tx, destination: Payroll, source: Str) -> Mapping {
 }
 
 // This catches slips of spelling. A rulebook can change later, so a plan doesn't rely on it.
-fn check_names(entries: Mapping, theirs: Catalog, ours: Rulebook) {
-  for name, entry in entries.fields {
+fn check_names(mapping: Mapping, theirs: Catalog, ours: Rulebook) {
+  for name, entry in mapping.fields {
     if not ours.fields.has(name) {
       fail names.bad_field("fields.{name}", "isn't in the rulebook")
     }
@@ -89,7 +89,7 @@ fn check_names(entries: Mapping, theirs: Catalog, ours: Rulebook) {
     }
   }
 
-  for code, entry in entries.allowances {
+  for code, entry in mapping.allowances {
     if not theirs.allowances.has(code) {
       fail names.bad_field("allowances.{code}", "isn't in that country's catalog")
     }
@@ -100,16 +100,16 @@ fn check_names(entries: Mapping, theirs: Catalog, ours: Rulebook) {
   }
 }
 
-fn set_mapping(me: Coordinator, edit tx: Tx, source: CountryCode, entries: Mapping) -> Mapping {
+fn set_mapping(me: Coordinator, edit tx: Tx, source: CountryCode, mapping: Mapping) -> Mapping {
   _ = calendar.hold_today(edit tx)
   error.check(source != me.payroll.id, "a mapping is from another country")
-  check_names(entries, error.found(find_catalog(edit tx, source)), rulebook_of(edit tx, me.payroll))
+  check_names(mapping, error.found(find_catalog(edit tx, source)), rulebook_of(edit tx, me.payroll))
   tx.execute("""
     insert into {access.mappings(me.payroll)} (source, entries)
-    values ({source}, {json.AsText(entries)})
+    values ({source}, {json.AsText(mapping)})
     on conflict (country, source) do update set entries = excluded.entries
     """)
-  entries
+  mapping
 }
 
 fn show_mapping(me: Coordinator, edit tx: Tx, source: CountryCode) -> Mapping {

@@ -18,6 +18,9 @@ pub type Passage = carried | translated | needs_translating
 pub data Departure { from: FieldName, to: FieldName, status: Passage }
 
 pub type Status = mapped | replaced | dropped | unmapped | decision_outdated
+
+// The source was once told that an amount was `too_large` (see `fate_of`). saved/ records that
+// case, so it has to be listed as removed. No row has it, since it blocked the transfer.
 pub Status is Json { removed = ["too_large"] }
 
 pub data Fate { status: Status, to: AllowanceCode? = none, by: Text? = none }

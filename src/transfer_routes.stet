@@ -72,7 +72,7 @@ fn entry_for(me: Coordinator, edit tx: Tx, edit lookups: Lookups, summary: Summa
   var entry = Entry { summary: format.Flat(summary), scheduled: none }
   if summary.state is :open {
     entry.scheduled = summary.start_date is not none
-      and schedule.is_scheduled(edit tx, edit lookups, find(me, edit tx, summary.id))
+      and schedule.look_up_if_scheduled(edit tx, edit lookups, find(me, edit tx, summary.id))
   }
 
   entry
@@ -257,7 +257,7 @@ fn choose_field(me: Coordinator, edit tx: Tx, id: Uuid, name: FieldName, choice:
     }
   }
 
-  offer = field_plan.offer_for(name, rule, facts.offered, facts.entries, facts.former)
+  offer = field_plan.offer_for(name, rule, facts.offered, facts.mapping, facts.former)
   var choices = copy transfer.choices.value
   is_repeat = choices.fields.get(name) == choice
     and plans.build(facts).fields[name] is not :choice_outdated(_)

@@ -54,9 +54,9 @@ test "the source can't tell what a former file has in a local field, or whether 
   var rule = FieldRule { sharing: :local, required: each(false, true) }
   if each(false, true) { rule.formats = ["@@"] }
 
-  var entries = Mapping {}, choices = Choices {}
+  var mapping = Mapping {}, choices = Choices {}
   if each(false, true) {
-    entries.fields[field] = FieldMapping { from: field, values: Map.of_pairs([("AA", "BB")]) }
+    mapping.fields[field] = FieldMapping { from: field, values: Map.of_pairs([("AA", "BB")]) }
   }
 
   choice: Choice? = each(none, :leave_empty, :supply(Domestic { value: "CC" }))
@@ -73,7 +73,7 @@ test "the source can't tell what a former file has in a local field, or whether 
       fields: Map.of_pairs([(field, rule)]),
       allowances: Map(),
     }),
-    entries: Frozen.of(entries),
+    mapping: Frozen.of(mapping),
     former: any_fields(),
     choices,
   }
@@ -89,12 +89,12 @@ const codes: List<AllowanceCode> = ["AUTO", "ESSEN"]
 
 // The worker has both allowances, and each that's granted ends up under the same code.
 fn facts_with_amounts(routes: [Route], rate: Rate, amount: Amount) -> Facts {
-  var entries = Mapping {}, choices = Choices {}, held = Map<AllowanceCode, Amount>()
+  var mapping = Mapping {}, choices = Choices {}, held = Map<AllowanceCode, Amount>()
   for at, code in codes {
     held[code] = 1
     match routes[at] {
       :unmapped => {}
-      :mapped => entries.allowances[code] = AllowanceMapping { to: "REPAS", rate }
+      :mapped => mapping.allowances[code] = AllowanceMapping { to: "REPAS", rate }
       :replaced => choices.allowances[code] =
         :replace(DecidedReplacement { to: "REPAS", amount, by: "fred", made_for: 1 })
       :dropped => choices.allowances[code] = :drop(DecidedRemoval { by: "fred", made_for: 1 })
@@ -104,7 +104,7 @@ fn facts_with_amounts(routes: [Route], rate: Rate, amount: Amount) -> Facts {
   Facts {
     offered: export_of(Details { fields: Map(), allowances: held }),
     rules: Frozen.of(json.decode<Rulebook>(french_rules)),
-    entries: Frozen.of(entries),
+    mapping: Frozen.of(mapping),
     former: none,
     choices,
   }

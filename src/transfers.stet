@@ -50,6 +50,7 @@ pub fn Transfer.side_of(self, country: Str) -> Side {
   if country == @source { :source } else { :destination }
 }
 
+// Whether it would complete, if its date began now.
 pub fn Transfer.is_scheduled(self, proposal: Proposal) -> Bool {
   claim result
     == (@awaits_start and proposal.plan.is_ready() and @sign_offs.value.are_both_on(proposal))
@@ -99,10 +100,10 @@ pub fn facts_of(edit tx: Tx, edit lookups: Lookups, transfer: Transfer) -> Facts
   }
 
   claim if succeeds {
-    any Lookups.mapping_of(_, _, author, source) returned entries {
+    any Lookups.mapping_of(_, _, author, source) returned mapping {
       author.id == transfer.destination
         and source == transfer.source
-        and identical(result.entries, entries)
+        and identical(result.mapping, mapping)
     }
   }
 
@@ -134,7 +135,7 @@ pub fn facts_of(edit tx: Tx, edit lookups: Lookups, transfer: Transfer) -> Facts
   Facts {
     offered: border.export_of(source_rules, source_file(edit tx, transfer)),
     rules,
-    entries: lookups.mapping_of(edit tx, destination, transfer.source),
+    mapping: lookups.mapping_of(edit tx, destination, transfer.source),
     former,
     choices: transfer.choices.value,
     out_of_numbers: former is none
