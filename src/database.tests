@@ -3,9 +3,9 @@ import server/db { Db }
 import server/scenarios
 import server/test_db
 import ./helpers {
-  add_country, add_headquarters, correct, drop_allowance, edit_file, empty_file, go_to, hire, paid,
-  path_of, ready_sample_transfer, refusal, request_transfer, set_start, sign, supply,
-  with_new_token, with_server, with_upgraded_server,
+  add_country, add_headquarters, correct, details_with, drop_allowance, edit_file, empty_file,
+  go_to, hire, paid, path_of, ready_sample_transfer, refusal, request_transfer, set_start, sign,
+  supply, with_new_token, with_server, with_upgraded_server,
 }
 import ./samples { german_details }
 
@@ -174,6 +174,7 @@ test "the database doesn't let a move be early or backdated" {
 const through_transfer_is_kept = 18
 const through_count_by_series = 19
 const through_drop_number_never_changes = 31
+const through_add_always_listed = 32
 
 const early_rows: Sql = embed "early_rows.sql"
 
@@ -271,5 +272,29 @@ test "a choice from before an upgrade counts for any offer, until it's made agai
 
     _ = edit_file(de, "EVA", married)
     expect fr.get(eva).json_at("blockers.unfit_fields") == `["situation"]`
+  })
+}
+
+const chosen_rows: Sql = embed "chosen_rows.sql"
+const kai: Str = "/transfers/0d0ffb91-5bd7-4c29-892c-9322837aea4b"
+
+test "a stored choice keeps what it was made for, and is written back in the same form" {
+  with_upgraded_server(through_add_always_listed, chosen_rows, () => {
+    go_to("01-09")
+    (de, fr) = (with_new_token("de"), with_new_token("fr"))
+    expect fr.get(kai).json_at("scheduled") == "true"
+    for (fields, outdated) in [
+      (`{"town":"Bonn"}`, `["town"]`),
+      (`{"town":"Köln","phone":"123"}`, `["phone"]`),
+      (`{"town":"Köln"}`, "[]"),
+    ] {
+      _ = edit_file(de, "KAI", details_with(fields, `{"AUTO":400}`))
+      expect fr.get(kai).json_at("blockers.unfit_fields") == outdated
+    }
+
+    stored = test_db.rows("select choices::text from transfer")
+    _ = (supply(fr, kai, "town", "Bonn"), supply(fr, kai, "town", "Cologne"))
+    expect test_db.rows("select choices::text from transfer") == stored
+    expect fr.get(kai).json_at("scheduled") == "true"
   })
 }
