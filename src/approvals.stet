@@ -5,9 +5,10 @@ import json { Json }
 import sha256
 import time { Date }
 import ./border { Export }
+import ./facts { Facts }
 import ./field_plan
 import ./names { AllowanceCode, FieldName }
-import ./plans { Facts, Plan }
+import ./plans { Plan }
 import ./rulebook { Amount, Rulebook, Value }
 import ./source_view { Departure, Fate }
 

@@ -1,6 +1,7 @@
 // Decides what goes in each field of a transferring worker's new file.
 import json { Json }
-import ./border { Export }
+import ./choices { Choice, MadeFor }
+import ./facts { Facts }
 import ./mapping { Mapping }
 import ./names { FieldName }
 import ./rulebook { FieldRule, Value }
@@ -12,7 +13,7 @@ pub type Outcome =
   | supplied(Domestic)
   | restored(Domestic)      // from a returning worker's former file
   | wrong_format(Domestic)  // The format has changed since the value was written.
-  | choice_outdated(Offer)
+  | choice_outdated(ShownOffer)
   | missing
   | empty
 
@@ -22,11 +23,7 @@ pub data Imported { from: FieldName, value: Value }
 pub data Domestic { value: Value }
 
 // What the source offers now, untranslated. Both are none if that's nothing.
-pub data Offer { from: FieldName?, value: Value? }
-
-// What the destination's coordinator has said about a field.
-pub type Choice = supply(Domestic) | leave_empty
-pub Choice is Json { tag = :member("action") }
+pub data ShownOffer { from: FieldName?, value: Value? }
 
 // What goes in the new file.
 pub fn Outcome.value(self) -> Value? {
@@ -41,24 +38,38 @@ pub fn Outcome.blocks(self) -> Bool {
   self is :needs_translating(_) | :wrong_format(_) | :choice_outdated(_) | :missing
 }
 
-// What comes from abroad is newer than a former file, but it mustn't replace a local identifier.
-// Nor may it fill a local gap, since the source is told which of its fields are taken.
-fn keeps_former(rule: FieldRule, former: Map<FieldName, Value>?) -> Bool {
-  rule.sharing is :local and former is not none
+// What the source has for one of the destination's fields, untranslated. It's `barred` if the field
+// may take nothing from the source, whatever that has.
+pub type Offer = value(Imported) | nothing | barred
+
+// A field that has no mapping is offered the one of the same name.
+pub fn offer_for(facts: Facts, name: FieldName, rule: FieldRule) -> Offer {
+  // What comes from abroad is newer than a former file, but it mustn't replace a local identifier.
+  // Nor may it fill a local gap, since the source is told which of its fields are taken.
+  if rule.sharing is :local and facts.former is not none { return :barred }
+
+  from = facts.mapping.fields.get(name)?.from else name
+  value = facts.offered.fields.get(from) else return :nothing
+  :value(Imported { from, value })
 }
 
-// What the source offers for this field, untranslated. One that has no mapping is offered the field
-// of the same name.
-pub fn offer_for(
-  name: FieldName,
-  rule: FieldRule,
-  offered: Export,
-  mapping: Mapping,
-  former: Map<FieldName, Value>?,
-) -> Imported? {
-  if keeps_former(rule, former) { return none }
-  from = mapping.fields.get(name)?.from else name
-  Imported { from, value: try offered.fields.get(from) }
+// What a choice records, if it's made now.
+pub fn Offer.as_recorded(self) -> MadeFor {
+  match self {
+    :value(imported) => :value(imported.value)
+    :nothing | :barred => :nothing
+  }
+}
+
+pub fn Offer.outdates(self, choice: Choice) -> Bool {
+  self is not :barred and choice.made_for is not :unrecorded and choice.made_for != @as_recorded()
+}
+
+fn Offer.shown(self) -> ShownOffer {
+  match self {
+    :value(imported) => ShownOffer { from: imported.from, value: imported.value }
+    :nothing | :barred => ShownOffer { from: none, value: none }
+  }
 }
 
 fn from_source(name: FieldName, rule: FieldRule, original: Imported, mapping: Mapping) -> Outcome {
@@ -93,36 +104,29 @@ pub spec fn converted(name: FieldName, mapping: Mapping, value: Value) -> Value?
 // Whether an outcome has its value from the right place: the destination's choice, or else the
 // source, or else the former file. A returning worker's local field never takes the source's. In
 // any other, a choice that was made for another offer is outdated.
-pub spec fn is_right(
-  outcome: Outcome,
-  name: FieldName,
-  rule: FieldRule,
-  offered: Export,
-  mapping: Mapping,
-  former: Map<FieldName, Value>?,
-  choice: Choice?,
-  made_for: Value??,
-) -> Bool {
-  from = source_name(name, mapping)
-  if choice is not none
-      and made_for is some(then)
-      and then != offered.fields.get(from)
-      and (former is none or rule.sharing is :shareable) {
+pub spec fn is_right(outcome: Outcome, facts: Facts, name: FieldName, rule: FieldRule) -> Bool {
+  from = source_name(name, facts.mapping)
+  offered = facts.offered.fields.get(from)
+  may_import = facts.former is none or rule.sharing is :shareable
+  choice = facts.choices.fields.get(name)
+  if choice is some(made)
+      and made.made_for is not :unrecorded
+      and not made.made_for.records(offered)
+      and may_import {
     return outcome is :choice_outdated(shown)
-      and shown.value == offered.fields.get(from)
-      and shown.from == if offered.fields.has(from) { some(from) } else { none }
+      and shown.value == offered
+      and shown.from == if offered is none { none } else { some(from) }
   }
 
-  if choice is some(:supply(given)) {
+  if choice is some(made) and made.action is :supply(supply) {
+    given = Domestic { value: supply.value }
     return outcome
       == if rule.accepts(given.value) { :supplied(given) } else { :wrong_format(given) }
   }
 
-  if choice is none
-      and offered.fields.get(from) is some(original)
-      and (former is none or rule.sharing is :shareable) {
-    if converted(name, mapping, original) is some(value) and rule.accepts(value) {
-      has_table = mapping.fields.get(name) is some(entry) and entry.values is not none
+  if choice is none and offered is some(original) and may_import {
+    if converted(name, facts.mapping, original) is some(value) and rule.accepts(value) {
+      has_table = facts.mapping.fields.get(name) is some(entry) and entry.values is not none
       imported = Imported { from, value }
       return outcome == if has_table { :translated(imported) } else { :carried(imported) }
     }
@@ -130,7 +134,7 @@ pub spec fn is_right(
     return outcome == :needs_translating(Imported { from, value: original })
   }
 
-  if choice is none and former is some(fields) and fields.get(name) is some(value) {
+  if choice is none and facts.former is some(fields) and fields.get(name) is some(value) {
     kept = Domestic { value }
     return outcome == if rule.accepts(value) { :restored(kept) } else { :wrong_format(kept) }
   }
@@ -149,53 +153,31 @@ pub spec fn Outcome.is_settled_as(self, stored: Value?) -> Bool {
   }
 }
 
-// `made_for` is what was offered when the choice was made, if that's known.
-pub fn decide(
-  name: FieldName,
-  rule: FieldRule,
-  offered: Export,
-  mapping: Mapping,
-  former: Map<FieldName, Value>?,
-  choice: Choice?,
-  made_for: Value?? = none,
-) -> Outcome {
-  claim is_right(result, name, rule, offered, mapping, former, choice, made_for)
+pub fn decide(facts: Facts, name: FieldName, rule: FieldRule) -> Outcome {
+  claim is_right(result, facts, name, rule)
   claim if result.value() is some(value) { rule.accepts(value) }
   claim if rule.required and result.value() is none { result.blocks() }
 
   // The destination can always unblock a field, by choosing for what's offered now.
-  claim if choice is some(:supply(given))
-      and rule.accepts(given.value)
-      and (made_for is none
-        or made_for == some(offer_for(name, rule, offered, mapping, former)?.value)) {
-    result == :supplied(given)
+  claim if facts.choices.fields.get(name) is some(choice)
+      and choice.action is :supply(supply)
+      and rule.accepts(supply.value)
+      and (choice.made_for is :unrecorded
+        or choice.made_for == offer_for(facts, name, rule).as_recorded()) {
+    result == :supplied(Domestic { value: supply.value })
   }
 
-  offer = offer_for(name, rule, offered, mapping, former)
-  if choice is not none
-      and made_for is some(then)
-      and then != offer?.value
-      and not keeps_former(rule, former) {
-    return :choice_outdated(Offer { from: offer?.from, value: offer?.value })
-  }
-
+  offer = offer_for(facts, name, rule)
   nothing: Outcome = if rule.required { :missing } else { :empty }
-  match choice {
-    some(:supply(given)) => return if rule.accepts(given.value) {
-      :supplied(given)
-    } else {
-      :wrong_format(given)
-    }
-    some(:leave_empty) => return nothing
-    none => {}
+  if facts.choices.fields.get(name) is some(choice) {
+    if offer.outdates(choice) { return :choice_outdated(offer.shown()) }
+    :supply(supply) = choice.action else return nothing
+    given = Domestic { value: supply.value }
+    return if rule.accepts(given.value) { :supplied(given) } else { :wrong_format(given) }
   }
 
-  if offer is some(original) { return from_source(name, rule, original, mapping) }
+  if offer is :value(original) { return from_source(name, rule, original, facts.mapping) }
 
-  value = former?.get(name) else return nothing
-  if rule.accepts(value) {
-    :restored(Domestic { value })
-  } else {
-    :wrong_format(Domestic { value })
-  }
+  kept = Domestic { value: facts.former?.get(name) else return nothing }
+  if rule.accepts(kept.value) { :restored(kept) } else { :wrong_format(kept) }
 }

@@ -1,5 +1,5 @@
-import ./rulebook { Details, Rulebook }
-import ./samples { german_details, german_rules, german_to_french }
+import ./choices { Action, Supply }
+import ./samples { facts_for_france, german_to_french }
 
 // Decides one field for the sample German worker.
 fn decided(
@@ -8,13 +8,11 @@ fn decided(
   mapping: Str = german_to_french,
   former: Str? = none,
   choice: Choice? = none,
-  made_for: Value?? = none,
 ) -> Outcome {
-  offered =
-    border.export_of(json.decode<Rulebook>(german_rules), json.decode<Details>(german_details))
-  var former_fields: Map<FieldName, Value>? = none
-  if former is some(fields) { former_fields = json.decode<Map<FieldName, Value>>(fields) }
-  decide(name, rule, offered, json.decode<Mapping>(mapping), former_fields, choice, made_for)
+  var facts = Facts { ..facts_for_france(), mapping: Frozen.of(json.decode<Mapping>(mapping)) }
+  if former is some(fields) { facts.former = json.decode<Map<FieldName, Value>>(fields) }
+  if choice is some(made) { facts.choices.fields[name] = made }
+  decide(facts, name, rule)
 }
 
 const email = Imported { from: "email", value: "ada@example.com" }
@@ -57,25 +55,30 @@ test "a local field takes the source's value on a first arrival, and not on a re
 }
 
 test "the destination's choice comes first" {
+  made_for: MadeFor = each(:unrecorded, :value(email.value))
+  supply = Choice { action: :supply(Supply { value: "new" }), made_for }
+  leave_empty = Choice { action: :leave_empty, made_for }
   given = Domestic { value: "new" }
-  expect decided("email", former: old_file, choice: :supply(given)) == :supplied(given)
-  expect decided("email", digits, choice: :supply(given)) == :wrong_format(given)
-  expect decided("email", former: old_file, choice: :leave_empty) == :empty
-  expect decided("email", required, choice: :leave_empty) == :missing
+  expect decided("email", former: old_file, choice: supply) == :supplied(given)
+  expect decided("email", digits, choice: supply) == :wrong_format(given)
+  expect decided("email", former: old_file, choice: leave_empty) == :empty
+  expect decided("email", required, choice: leave_empty) == :missing
 }
 
 test "a choice is outdated by any other offer, except in a returning worker's local field" {
-  choice: Choice = each(:leave_empty, :supply(Domestic { value: "unfit" }))
+  action: Action = each(:leave_empty, :supply(Supply { value: "unfit" }))
   rule = each(required, digits)
-  now: Outcome = :choice_outdated(Offer { from: married.from, value: married.value })
-  for then in [none, some("ledig"), some("marié")] {
-    expect decided("situation", rule, choice: choice, made_for: some(then)) == now
+  now: Outcome = :choice_outdated(ShownOffer { from: married.from, value: married.value })
+  others: List<MadeFor> = [:nothing, :value("ledig"), :value("marié")]
+  for made_for in others {
+    expect decided("situation", rule, choice: Choice { action, made_for }) == now
   }
 
-  (was_single, local) = (some(some("ledig")), FieldRule { ..rule, sharing: :local })
-  expect decided("nir", rule, choice: choice, made_for: was_single)
-    == :choice_outdated(Offer { from: none, value: none })
-  expect decided("situation", local, choice: choice, made_for: was_single) == now
-  expect decided("situation", local, former: `{}`, choice: choice, made_for: was_single)
-    == decided("situation", local, former: `{}`, choice: choice)
+  for_single = Choice { action, made_for: :value("ledig") }
+  local = FieldRule { ..rule, sharing: :local }
+  expect decided("nir", rule, choice: for_single)
+    == :choice_outdated(ShownOffer { from: none, value: none })
+  expect decided("situation", local, choice: for_single) == now
+  expect decided("situation", local, former: `{}`, choice: for_single)
+    == decided("situation", local, former: `{}`, choice: Choice { action, made_for: :unrecorded })
 }

@@ -1,33 +1,10 @@
 // Builds a transferring worker's new file, and lists what stands in its way.
 import json { Json }
-import ./allowance_plan { Decision }
-import ./border { Export }
-import ./field_plan { Choice }
-import ./mapping { Mapping }
+import ./allowance_plan
+import ./facts { Facts }
+import ./field_plan
 import ./names { AllowanceCode, FieldName }
-import ./rulebook { Amount, Details, Rulebook, Value }
-
-// What the coordinators have entered for one transfer.
-pub data Choices {
-  fields: Map<FieldName, Choice> = Map(),            // by the destination's name
-  allowances: Map<AllowanceCode, Decision> = Map(),  // by the source's code
-
-  // The untranslated value that the source offered for each of `fields` when it was chosen, if any.
-  // A choice that an earlier build stored has no entry, and counts for any offer.
-  made_for: Map<FieldName, Value?> = Map(),
-}
-
-pub Choices is Json
-
-// All that a plan is made from. Only `offered` comes from the source's file.
-pub data Facts {
-  offered: Export,
-  rules: Frozen<Rulebook>,
-  mapping: Frozen<Mapping>,
-  former: Map<FieldName, Value>?,  // It's none unless the worker is returning.
-  choices: Choices,
-  out_of_numbers: Bool = false,  // The worker needs a new local number, and there's none left.
-}
+import ./rulebook { Amount, Details, Value }
 
 pub data Plan {
   fields: Map<FieldName, field_plan.Outcome>,
@@ -53,36 +30,26 @@ pub spec fn Plan.is_same_but_for_empty_fields(self, other: Plan) -> Bool {
 }
 
 // The only places that a value of the new file may come from.
-pub spec fn Facts.may_give(self, name: FieldName, value: Value) -> Bool {
-  (@choices.fields.get(name) is some(:supply(given)) and given.value == value)
-    or (@former is some(fields) and fields.get(name) == value)
-    or (@offered.fields.get(field_plan.source_name(name, @mapping)) is some(original)
-      and field_plan.converted(name, @mapping, original) == value)
+pub spec fn may_give(facts: Facts, name: FieldName, value: Value) -> Bool {
+  (facts.choices.fields.get(name)?.action is some(:supply(given)) and given.value == value)
+    or (facts.former is some(fields) and fields.get(name) == value)
+    or (facts.offered.fields.get(field_plan.source_name(name, facts.mapping)) is some(original)
+      and field_plan.converted(name, facts.mapping, original) == value)
 }
 
-pub spec fn Facts.calls_for(self, name: FieldName, outcome: field_plan.Outcome) -> Bool {
-  @rules.fields.get(name) is some(rule)
-    and field_plan.is_right(
-      outcome,
-      name,
-      rule,
-      @offered,
-      @mapping,
-      @former,
-      @choices.fields.get(name),
-      @choices.made_for.get(name),
-    )
+pub spec fn calls_for(facts: Facts, name: FieldName, outcome: field_plan.Outcome) -> Bool {
+  facts.rules.fields.get(name) is some(rule) and field_plan.is_right(outcome, facts, name, rule)
 }
 
 // The source's own value that a choice about this field is for. A returning worker's local field
 // is offered none.
-pub spec fn Facts.offers(self, name: FieldName) -> Value? {
-  if @is_offered_nothing(name) { return none }
-  @offered.fields.get(field_plan.source_name(name, @mapping))
+pub spec fn offered_for(facts: Facts, name: FieldName) -> Value? {
+  if is_offered_nothing(facts, name) { return none }
+  facts.offered.fields.get(field_plan.source_name(name, facts.mapping))
 }
 
-pub spec fn Facts.is_offered_nothing(self, name: FieldName) -> Bool {
-  @former is not none and @rules.fields.get(name) is some(rule) and rule.sharing is :local
+pub spec fn is_offered_nothing(facts: Facts, name: FieldName) -> Bool {
+  facts.former is not none and facts.rules.fields.get(name) is some(rule) and rule.sharing is :local
 }
 
 pub fn build(facts: Facts) -> Plan {
@@ -91,8 +58,8 @@ pub fn build(facts: Facts) -> Plan {
 
   // Each of the destination's fields is decided by the rules, and no value is made up.
   claim every name, _ in facts.rules.fields { result.fields.has(name) }
-  claim every name, outcome in result.fields { facts.calls_for(name, outcome) }
-  claim every name, value in result.new_file.fields { facts.may_give(name, value) }
+  claim every name, outcome in result.fields { calls_for(facts, name, outcome) }
+  claim every name, value in result.new_file.fields { may_give(facts, name, value) }
 
   // A field blocks the transfer exactly if it isn't settled, so no value is lost silently.
   claim every name, outcome in result.fields {
@@ -102,8 +69,8 @@ pub fn build(facts: Facts) -> Plan {
   // Nobody moves on a choice that was made for another value than the source now offers.
   claim if result.is_ready() {
     every name, _ in facts.rules.fields {
-      if facts.choices.fields.has(name) and facts.choices.made_for.get(name) is some(then) {
-        then == facts.offers(name) or facts.is_offered_nothing(name)
+      if facts.choices.fields.get(name) is some(choice) and choice.made_for is not :unrecorded {
+        choice.made_for.records(offered_for(facts, name)) or is_offered_nothing(facts, name)
       }
     }
   }
@@ -148,8 +115,8 @@ pub fn build(facts: Facts) -> Plan {
 
   var fields = Map<FieldName, field_plan.Outcome>(), values = Map<FieldName, Value>()
   for name, rule in facts.rules.fields {
-    invariant every done, decided in fields { facts.calls_for(done, decided) }
-    invariant every done, value in values { facts.may_give(done, value) }
+    invariant every done, decided in fields { calls_for(facts, done, decided) }
+    invariant every done, value in values { may_give(facts, done, value) }
     invariant every done, value in values {
       facts.rules.fields.get(done) is some(its) and its.accepts(value)
     }
@@ -160,15 +127,7 @@ pub fn build(facts: Facts) -> Plan {
       }
     }
 
-    outcome = field_plan.decide(
-      name,
-      rule,
-      facts.offered,
-      facts.mapping,
-      facts.former,
-      facts.choices.fields.get(name),
-      facts.choices.made_for.get(name),
-    )
+    outcome = field_plan.decide(facts, name, rule)
     if outcome.value() is some(value) { values[name] = value }
     fields[name] = outcome
   }

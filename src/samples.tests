@@ -2,8 +2,9 @@
 import json
 import ./approvals { Move }
 import ./border
+import ./choices { Choices }
+import ./facts { Facts }
 import ./mapping { Mapping }
-import ./plans { Choices, Facts }
 import ./rulebook { Details, Rulebook }
 
 pub const german_rules: Str = `

@@ -13,11 +13,12 @@ import ./access { Coordinator }
 import ./allowance_plan { DecidedRemoval, DecidedReplacement, Decision, Grant }
 import ./approvals { SignOff, SignOffs }
 import ./calendar
-import ./field_plan { Choice }
+import ./choices { Action, Choice, Choices }
+import ./field_plan
 import ./files
 import ./lookups { Lookups }
 import ./names { AllowanceCode, CountryCode, FieldName, WorkerId }
-import ./plans { Choices }
+import ./plans
 import ./schedule
 import ./setup
 import ./transfer_view { View }
@@ -227,19 +228,20 @@ fn check_is_destination(me: Coordinator, transfer: Transfer) {
   }
 }
 
-fn choose_field(me: Coordinator, edit tx: Tx, id: Uuid, name: FieldName, choice: Choice) -> View {
+fn choose_field(me: Coordinator, edit tx: Tx, id: Uuid, name: FieldName, action: Action) -> View {
   // The choice is for what the source offers now, and it renews no other.
   claim before save_choices(_, _, transfer, choices, _) {
     any transfers.facts_of(_, _, planned) returned facts {
       identical(planned, transfer)
-        and choices.fields.get(name) == choice
-        and choices.made_for.get(name) == some(facts.offers(name))
+        and choices.fields.get(name) is some(choice)
+        and choice.action == action
+        and choice.made_for.records(plans.offered_for(facts, name))
     }
   }
 
   claim before save_choices(_, _, transfer, choices, _) {
     every other: FieldName {
-      other == name or choices.made_for.get(other) == transfer.choices.value.made_for.get(other)
+      other == name or choices.fields.get(other) == transfer.choices.value.fields.get(other)
     }
   }
 
@@ -248,7 +250,7 @@ fn choose_field(me: Coordinator, edit tx: Tx, id: Uuid, name: FieldName, choice:
   var lookups = Lookups()
   facts = transfers.facts_of(edit tx, edit lookups, transfer)
   rule = facts.rules.fields.get(name) else fail error.not_found("that field isn't in the rulebook")
-  match choice {
+  match action {
     :supply(given) => if not rule.accepts(given.value) {
       fail names.bad_field("value", "doesn't fit its format")
     }
@@ -257,12 +259,12 @@ fn choose_field(me: Coordinator, edit tx: Tx, id: Uuid, name: FieldName, choice:
     }
   }
 
-  offer = field_plan.offer_for(name, rule, facts.offered, facts.mapping, facts.former)
+  offer = field_plan.offer_for(facts, name, rule)
   var choices = copy transfer.choices.value
-  is_repeat = choices.fields.get(name) == choice
-    and plans.build(facts).fields[name] is not :choice_outdated(_)
-  choices.fields[name] = choice
-  choices.made_for[name] = offer?.value
+  is_repeat = choices.fields.get(name) is some(earlier)
+    and earlier.action == action
+    and not offer.outdates(earlier)
+  choices.fields[name] = Choice { action, made_for: offer.as_recorded() }
   save_choices(me, edit tx, transfer, choices, is_repeat)
 }
 
@@ -270,7 +272,7 @@ fn undo_field(me: Coordinator, edit tx: Tx, id: Uuid, name: FieldName) -> View {
   transfer = find_open(me, edit tx, id)
   check_is_destination(me, transfer)
   var choices = copy transfer.choices.value
-  _ = (choices.fields.swap_remove(name), choices.made_for.swap_remove(name))
+  _ = choices.fields.swap_remove(name)
   save_choices(me, edit tx, transfer, choices)
 }
 

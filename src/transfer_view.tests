@@ -3,10 +3,10 @@
 import ./allowance_plan { DecidedRemoval, DecidedReplacement }
 import ./approvals { SignOff }
 import ./border
-import ./field_plan { Choice, Domestic }
+import ./choices { Action, Choice, Choices, Supply }
+import ./facts { Facts }
 import ./mapping { AllowanceMapping, FieldMapping, Mapping, Rate }
 import ./names { AllowanceCode }
-import ./plans { Choices, Facts }
 import ./rulebook { Amount, Details, FieldRule, Rulebook, Value }
 import ./samples { french_rules, german_rules, to_france }
 
@@ -59,11 +59,9 @@ test "the source can't tell what a former file has in a local field, or whether 
     mapping.fields[field] = FieldMapping { from: field, values: Map.of_pairs([("AA", "BB")]) }
   }
 
-  choice: Choice? = each(none, :leave_empty, :supply(Domestic { value: "CC" }))
-  if choice is some(made) {
-    choices.fields[field] = made
-    made_for: Value?? = each(none, some(none), some("AA"))
-    if made_for is some(offer) { choices.made_for[field] = offer }
+  chosen: Action? = each(none, :leave_empty, :supply(Supply { value: "CC" }))
+  if chosen is some(action) {
+    choices.fields[field] = Choice { action, made_for: each(:unrecorded, :nothing, :value("AA")) }
   }
 
   one = Facts {

@@ -7,11 +7,13 @@ import server/db { Tx }
 import ./access { Coordinator }
 import ./approvals { Approval, Move, Proposal, SignOffs }
 import ./border
+import ./choices { Choices }
+import ./facts { Facts }
 import ./files
 import ./lookups { Lookups }
 import ./names { FieldName }
 import ./numbers
-import ./plans { Blockers, Choices, Facts, Plan }
+import ./plans { Blockers, Plan }
 import ./rulebook { Details }
 import ./setup
 import ./source_view { SourceView }
