@@ -11,5 +11,6 @@ limits src/main.stet
   only src/schedule may use src/access.transfers_awaiting_start
   only src/setup may use src/access.rulebook_for_catalog
   only src/transfers may use src/access.payroll_in_transfer
+  only src/transfers may use src/access.transfers_to, src/access.transfers_to_write
   only src/transfers may use src/files.details_of
   nobody may use db.unchecked

@@ -199,17 +199,20 @@ Transfers is tables.Shared {
   fixed = ["worker", "source", "destination"]
 }
 
-pub fn transfers_of(me: Coordinator) -> sql.Writable<Transfers, sql.Everyone> {
-  Transfers.rows().where_any(["source = {me.payroll.id}", "destination = {me.payroll.id}"])
-}
+pub fn transfers_of(me: Coordinator) -> sql.Rows<Transfers> { transfers_to_write(me).read_only() }
 
 pub fn open_transfers(_: Headquarters) -> sql.Rows<Transfers> {
   Transfers.rows().where("state = 'open'").read_only()
 }
 
 // Those of every country. package.stet lets only schedule.stet call this.
-pub fn transfers_awaiting_start() -> sql.Writable<Transfers, sql.Everyone> {
-  Transfers.rows().where("awaits_start")
+pub fn transfers_awaiting_start() -> sql.Rows<Transfers> {
+  Transfers.rows().where("awaits_start").read_only()
+}
+
+// package.stet lets only transfers.stet call these two.
+pub fn transfers_to_write(me: Coordinator) -> sql.Writable<Transfers, sql.Everyone> {
+  Transfers.rows().where_any(["source = {me.payroll.id}", "destination = {me.payroll.id}"])
 }
 
 pub fn transfers_to(destination: Payroll) -> sql.Writable<Transfers, sql.Everyone> {

@@ -39,7 +39,7 @@ pub fn start_next(edit tx: Tx, edit lookups: Lookups, today: Date) -> Bool {
   if approvals.approve(proposal, transfer.sign_offs.value) is some(approval) {
     transfers.complete(edit tx, transfer, approval, start)
   } else {
-    tx.must_change("update {waiting} set awaits_start = false where id = {transfer.id}")
+    transfers.miss_start(edit tx, transfer)
   }
 
   true

@@ -11,9 +11,10 @@ import server/owned
 import server/verbs { Verbs }
 import ./access { Coordinator }
 import ./allowance_plan { DecidedRemoval, DecidedReplacement, Decision, Grant }
+import ./amendments { Amendment }
 import ./approvals { SignOff, SignOffs }
 import ./calendar
-import ./choices { Action, Choice, Choices }
+import ./choices { Action }
 import ./field_plan
 import ./files
 import ./lookups { Lookups }
@@ -22,7 +23,7 @@ import ./plans
 import ./schedule
 import ./setup
 import ./transfer_view { View }
-import ./transfers { State, Transfer }
+import ./transfers { Held, State, Transfer }
 
 pub fn add_routes(edit router: http.Router<Text>) {
   router.change("POST /transfers", open_transfer)
@@ -39,22 +40,6 @@ pub fn add_routes(edit router: http.Router<Text>) {
 }
 
 // ## Looking
-
-// Another country's transfer gets 404, as if it didn't exist.
-fn find(me: Coordinator, edit tx: Tx, id: Uuid) -> Transfer {
-  error.found(tx.find<Transfer>(access.transfers_of(me), id))
-}
-
-// Every change to a transfer goes through this, so none is made to one that's due to complete.
-fn find_open(me: Coordinator, edit tx: Tx, id: Uuid) -> Transfer {
-  _ = calendar.hold_today(edit tx)
-  transfer = find(me, edit tx, id)
-  if transfer.state is not :open {
-    fail error.conflict("that transfer is {transfer.state}", code: "not_open")
-  }
-
-  transfer
-}
 
 data Summary is Json, Row {
   id: Uuid,
@@ -73,7 +58,11 @@ fn entry_for(me: Coordinator, edit tx: Tx, edit lookups: Lookups, summary: Summa
   var entry = Entry { summary: format.Flat(summary), scheduled: none }
   if summary.state is :open {
     entry.scheduled = summary.start_date is not none
-      and schedule.look_up_if_scheduled(edit tx, edit lookups, find(me, edit tx, summary.id))
+      and schedule.look_up_if_scheduled(
+        edit tx,
+        edit lookups,
+        transfers.find(me, edit tx, summary.id),
+      )
   }
 
   entry
@@ -102,7 +91,7 @@ fn show_transfer(me: Coordinator, edit tx: Tx, id: Uuid) -> View {
     result.is_only_for(if me.payroll.id == result.source { :source } else { :destination })
   }
 
-  transfer = find(me, edit tx, id)
+  transfer = transfers.find(me, edit tx, id)
   side = transfer.side_of(me.payroll.id)
   if transfer.state is not :open {
     return transfer_view.of_closed(transfer, side, files.name_of(edit tx, transfer.worker))
@@ -125,102 +114,42 @@ fn open_transfer(me: Coordinator, edit tx: Tx, new: NewTransfer) -> Created<View
   }
 
   if new.start_date is some(start) { check_is_not_past(start, today) }
-  id = tx.execute_one<Uuid>("""
-    insert into {access.transfers_of(me)}
-      (id, worker, source, destination, start_date, awaits_start, choices)
-    values ({uuid.v4(Random.bytes(16))}, {new.worker}, {me.payroll.id}, {new.destination},
-      {new.start_date}, {is_ahead(new.start_date, today)}, {json.AsText(Choices {})})
-    on conflict do nothing returning id
-    """)
-    else fail error.conflict("that worker has an open transfer", code: "transfer_open")
-
+  id = transfers.open(me, edit tx, new.worker, new.destination, new.start_date, today)
   Created(show_transfer(me, edit tx, id))
 }
 
 // Either side may cancel.
 fn cancel(me: Coordinator, edit tx: Tx, id: Uuid) -> View {
-  _ = find_open(me, edit tx, id)
-  tx.must_change(
-    "update {access.transfers_of(me)} set state = 'canceled', awaits_start = false, acted_at = now() where id = {id}"
-  )
+  held = transfers.hold_open(me, edit tx, id)
+  transfers.cancel(me, edit tx, held)
   show_transfer(me, edit tx, id)
 }
 
-// ## Withdrawing a sign-off
-
-// A country that changes the start date or a decision has gone back on what it signed. If its
-// sign-off only lapsed, the other could bring it back by undoing the change.
-fn withdraw_sign_off(me: Coordinator, edit tx: Tx, transfer: Transfer) {
-  given = transfer.sign_offs.value
-  left = match transfer.side_of(me.payroll.id) {
-    :source => SignOffs { ..given, source: none }
-    :destination => SignOffs { ..given, destination: none }
-  }
-
-  tx.must_change(
-    "update {access.transfers_of(me)} set sign_offs = {json.AsText(left)} where id = {transfer.id}"
-  )
+fn amend_and_show(me: Coordinator, edit tx: Tx, held: Held, amendment: Amendment) -> View {
+  transfers.amend(me, edit tx, held, amendment)
+  show_transfer(me, edit tx, held.transfer.id)
 }
 
 // ## The start date
-
-fn is_ahead(start_date: Date?, today: Date) -> Bool { start_date is some(start) and start > today }
 
 fn check_is_not_past(start: Date, today: Date) {
   if start < today { fail names.bad_field("start_date", "can't be before today") }
 }
 
-fn save_start_date(me: Coordinator, edit tx: Tx, id: Uuid, start_date: Date?) -> View {
-  today = calendar.hold_today(edit tx)
-  transfer = find_open(me, edit tx, id)
-  if start_date is some(start) { check_is_not_past(start, today) }
-  if start_date != transfer.start_date {
-    withdraw_sign_off(me, edit tx, transfer)
-    tx.must_change("""
-      update {access.transfers_of(me)}
-      set start_date = {start_date}, awaits_start = {is_ahead(start_date, today)}, acted_at = now()
-      where id = {id}
-      """)
-  }
-
-  show_transfer(me, edit tx, id)
-}
-
 data NewStart is Json { start_date: Date }
 
 fn set_start_date(me: Coordinator, edit tx: Tx, id: Uuid, new: NewStart) -> View {
-  save_start_date(me, edit tx, id, new.start_date)
+  held = transfers.hold_open(me, edit tx, id)
+  check_is_not_past(new.start_date, held.today)
+  amend_and_show(me, edit tx, held, :set_start_date(new.start_date))
 }
 
 fn remove_start_date(me: Coordinator, edit tx: Tx, id: Uuid) -> View {
-  save_start_date(me, edit tx, id, none)
+  held = transfers.hold_open(me, edit tx, id)
+  amend_and_show(me, edit tx, held, :set_start_date(none))
 }
 
 // ## Clearing what blocks it
-
-// Repeating a choice doesn't make a stalled transfer look active, even if it has to be saved
-// because an earlier build didn't record what it was for.
-fn save_choices(
-  me: Coordinator,
-  edit tx: Tx,
-  transfer: Transfer,
-  choices: Choices,
-  is_repeat: Bool = false,
-) -> View {
-  if choices.allowances != transfer.choices.value.allowances {
-    withdraw_sign_off(me, edit tx, transfer)
-  }
-
-  if choices != transfer.choices.value {
-    tx.must_change("""
-      update {access.transfers_of(me)} set choices = {json.AsText(choices)},
-        acted_at = case when {is_repeat} then acted_at else now() end
-      where id = {transfer.id}
-      """)
-  }
-
-  show_transfer(me, edit tx, transfer.id)
-}
 
 fn check_is_destination(me: Coordinator, transfer: Transfer) {
   if transfer.side_of(me.payroll.id) is not :destination {
@@ -229,26 +158,21 @@ fn check_is_destination(me: Coordinator, transfer: Transfer) {
 }
 
 fn choose_field(me: Coordinator, edit tx: Tx, id: Uuid, name: FieldName, action: Action) -> View {
-  // The choice is for what the source offers now, and it renews no other.
-  claim before save_choices(_, _, transfer, choices, _) {
+  // The choice is for what the source offers now.
+  claim before transfers.amend(_, _, amended, amendment) {
     any transfers.facts_of(_, _, planned) returned facts {
-      identical(planned, transfer)
-        and choices.fields.get(name) is some(choice)
-        and choice.action == action
-        and choice.made_for.records(plans.offered_for(facts, name))
+      identical(planned, amended.transfer)
+        and amendment is :choose(chosen, sent, offer)
+        and chosen == name
+        and sent == action
+        and offer.as_recorded().records(plans.offered_for(facts, name))
     }
   }
 
-  claim before save_choices(_, _, transfer, choices, _) {
-    every other: FieldName {
-      other == name or choices.fields.get(other) == transfer.choices.value.fields.get(other)
-    }
-  }
-
-  transfer = find_open(me, edit tx, id)
-  check_is_destination(me, transfer)
+  held = transfers.hold_open(me, edit tx, id)
+  check_is_destination(me, held.transfer)
   var lookups = Lookups()
-  facts = transfers.facts_of(edit tx, edit lookups, transfer)
+  facts = transfers.facts_of(edit tx, edit lookups, held.transfer)
   rule = facts.rules.fields.get(name) else fail error.not_found("that field isn't in the rulebook")
   match action {
     :supply(given) => if not rule.accepts(given.value) {
@@ -259,21 +183,13 @@ fn choose_field(me: Coordinator, edit tx: Tx, id: Uuid, name: FieldName, action:
     }
   }
 
-  offer = field_plan.offer_for(facts, name, rule)
-  var choices = copy transfer.choices.value
-  is_repeat = choices.fields.get(name) is some(earlier)
-    and earlier.action == action
-    and not offer.outdates(earlier)
-  choices.fields[name] = Choice { action, made_for: offer.as_recorded() }
-  save_choices(me, edit tx, transfer, choices, is_repeat)
+  amend_and_show(me, edit tx, held, :choose(name, action, field_plan.offer_for(facts, name, rule)))
 }
 
 fn undo_field(me: Coordinator, edit tx: Tx, id: Uuid, name: FieldName) -> View {
-  transfer = find_open(me, edit tx, id)
-  check_is_destination(me, transfer)
-  var choices = copy transfer.choices.value
-  _ = choices.fields.swap_remove(name)
-  save_choices(me, edit tx, transfer, choices)
+  held = transfers.hold_open(me, edit tx, id)
+  check_is_destination(me, held.transfer)
+  amend_and_show(me, edit tx, held, :undo_choice(name))
 }
 
 type NewDecision = replace(Grant) | drop
@@ -286,31 +202,26 @@ fn decide_allowance(
   code: AllowanceCode,
   new: NewDecision,
 ) -> View {
-  // The decision is for the amount that the worker has now, and it renews no other.
-  claim before save_choices(_, _, transfer, choices, _) {
+  // The decision is for the amount that the worker has now.
+  claim before transfers.amend(_, _, amended, amendment) {
     any transfers.facts_of(_, _, planned) returned facts {
-      identical(planned, transfer)
-        and choices.allowances.get(code) is some(decision)
+      identical(planned, amended.transfer)
+        and amendment is :decide(decided, decision)
+        and decided == code
         and decision.made_for() == facts.offered.allowances.get(code)
     }
   }
 
-  claim before save_choices(_, _, transfer, choices, _) {
-    every other: AllowanceCode {
-      other == code or choices.allowances.get(other) == transfer.choices.value.allowances.get(other)
-    }
-  }
-
-  transfer = find_open(me, edit tx, id)
+  held = transfers.hold_open(me, edit tx, id)
   var lookups = Lookups()
-  facts = transfers.facts_of(edit tx, edit lookups, transfer)
+  facts = transfers.facts_of(edit tx, edit lookups, held.transfer)
   made_for = facts.offered.allowances.get(code)
     else fail error.not_found("the worker doesn't have that allowance")
 
   decision: Decision = match new {
     :drop => :drop(DecidedRemoval { by: me.name, made_for })
     :replace(grant) => {
-      check_is_destination(me, transfer)
+      check_is_destination(me, held.transfer)
       if not facts.rules.allowances.has(grant.to) {
         fail names.bad_field("to", "isn't in the rulebook")
       }
@@ -319,16 +230,12 @@ fn decide_allowance(
     }
   }
 
-  var choices = copy transfer.choices.value
-  if not decision.repeats(choices.allowances.get(code)) { choices.allowances[code] = decision }
-  save_choices(me, edit tx, transfer, choices)
+  amend_and_show(me, edit tx, held, :decide(code, decision))
 }
 
 fn undo_allowance(me: Coordinator, edit tx: Tx, id: Uuid, code: AllowanceCode) -> View {
-  transfer = find_open(me, edit tx, id)
-  var choices = copy transfer.choices.value
-  _ = choices.allowances.swap_remove(code)
-  save_choices(me, edit tx, transfer, choices)
+  held = transfers.hold_open(me, edit tx, id)
+  amend_and_show(me, edit tx, held, :undo_decision(code))
 }
 
 // ## Signing off
@@ -336,24 +243,23 @@ fn undo_allowance(me: Coordinator, edit tx: Tx, id: Uuid, code: AllowanceCode) -
 data Seen is Json { version: Text }
 
 fn sign_off(me: Coordinator, edit tx: Tx, id: Uuid, seen: Seen) -> View {
-  claim before add_sign_off(signer, _, _, sent, day) {
+  claim before add_sign_off(signer, _, signed, sent) {
     signer.payroll.id == me.payroll.id
       and sent == seen
-      and any calendar.hold_today(_) returned held { held == day }
+      and any calendar.hold_today(_) returned day { day == signed.today }
   }
 
-  today = calendar.hold_today(edit tx)
-  transfer = find_open(me, edit tx, id)
-  add_sign_off(me, edit tx, transfer, seen, today)
+  held = transfers.hold_open(me, edit tx, id)
+  add_sign_off(me, edit tx, held, seen)
   show_transfer(me, edit tx, id)
 }
 
 // The second sign-off moves the worker, in the same transaction, unless the start date is ahead.
-fn add_sign_off(me: Coordinator, edit tx: Tx, transfer: Transfer, seen: Seen, today: Date) {
+fn add_sign_off(me: Coordinator, edit tx: Tx, held: Held, seen: Seen) {
   // The caller is only held to the version that they sent.
   claim before transfers.complete(_, _, approval, _) {
     seen.version
-      == if me.payroll.id == transfer.source {
+      == if me.payroll.id == held.transfer.source {
         approval.proposal.source_version
       } else {
         approval.proposal.destination_version
@@ -362,10 +268,10 @@ fn add_sign_off(me: Coordinator, edit tx: Tx, transfer: Transfer, seen: Seen, to
 
   // The other side's sign-off was stored before this request.
   claim before transfers.complete(_, _, approval, _) {
-    if me.payroll.id == transfer.source {
-      approval.sign_offs.destination == transfer.sign_offs.value.destination
+    if me.payroll.id == held.transfer.source {
+      approval.sign_offs.destination == held.transfer.sign_offs.value.destination
     } else {
-      approval.sign_offs.source == transfer.sign_offs.value.source
+      approval.sign_offs.source == held.transfer.sign_offs.value.source
     }
   }
 
@@ -374,9 +280,10 @@ fn add_sign_off(me: Coordinator, edit tx: Tx, transfer: Transfer, seen: Seen, to
 
   // Nothing is backdated.
   claim before transfers.complete(_, completed, _, day) {
-    identical(completed, transfer) and day == today
+    identical(completed, held.transfer) and day == held.today
   }
 
+  Held { transfer, today } = held
   var lookups = Lookups()
   proposal = transfers.propose(edit tx, edit lookups, transfer)
   side = transfer.side_of(me.payroll.id)
@@ -396,13 +303,10 @@ fn add_sign_off(me: Coordinator, edit tx: Tx, transfer: Transfer, seen: Seen, to
     :destination => SignOffs { ..standing, destination: standing.destination else mine }
   }
 
-  if not is_ahead(transfer.start_date, today)
+  if not transfers.is_ahead(transfer.start_date, today)
       and approvals.approve(proposal, sign_offs) is some(approval) {
     transfers.complete(edit tx, transfer, approval, today)
   } else if sign_offs != standing {
-    tx.must_change("""
-      update {access.transfers_of(me)} set sign_offs = {json.AsText(sign_offs)}, acted_at = now()
-      where id = {transfer.id}
-      """)
+    transfers.save_sign_offs(me, edit tx, held, sign_offs)
   }
 }

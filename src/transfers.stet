@@ -1,12 +1,16 @@
-// Stored transfers. This is the one module that reaches into both countries' payrolls.
+// Stored transfers. This is the one module that writes them, and the one that reaches into both
+// countries' payrolls.
+import error
 import json { Json }
 import sql { Row }
 import time { Date }
 import uuid { Uuid }
 import server/db { Tx }
 import ./access { Coordinator }
+import ./amendments { Amendment }
 import ./approvals { Approval, Move, Proposal, SignOffs }
 import ./border
+import ./calendar
 import ./choices { Choices }
 import ./facts { Facts }
 import ./files
@@ -71,6 +75,8 @@ pub fn Side.blockers(self, proposal: Proposal) -> Blockers {
     :destination => proposal.plan.blockers()
   }
 }
+
+// ## Planning
 
 fn source_file(edit tx: Tx, transfer: Transfer) -> Details {
   files.details_of(edit tx, access.payroll_in_transfer(transfer.source), transfer.worker)
@@ -174,6 +180,111 @@ pub fn propose(edit tx: Tx, edit lookups: Lookups, transfer: Transfer) -> Propos
 // It names the local fields too, so it's only for the source to see.
 pub fn source_fields(edit tx: Tx, transfer: Transfer) -> List<FieldName> {
   source_file(edit tx, transfer).fields.keys()
+}
+
+// ## Finding
+
+// Another country's transfer gets 404, as if it didn't exist.
+pub fn find(me: Coordinator, edit tx: Tx, id: Uuid) -> Transfer {
+  error.found(tx.find<Transfer>(access.transfers_of(me), id))
+}
+
+// An open transfer, in a transaction that holds the day. A coordinator's change takes one of these,
+// so none is made to a transfer that's due to complete.
+pub type Held { pub readonly transfer: Transfer, pub readonly today: Date }
+
+pub fn hold_open(me: Coordinator, edit tx: Tx, id: Uuid) -> Held {
+  today = calendar.hold_today(edit tx)
+  transfer = find(me, edit tx, id)
+  if transfer.state is not :open {
+    fail error.conflict("that transfer is {transfer.state}", code: "not_open")
+  }
+
+  Held { transfer, today }
+}
+
+// ## Writing
+
+pub fn is_ahead(start_date: Date?, today: Date) -> Bool {
+  start_date is some(start) and start > today
+}
+
+// Opens one out of the caller's country, and returns its id.
+pub fn open(
+  me: Coordinator,
+  edit tx: Tx,
+  worker: Str,
+  destination: Str,
+  start_date: Date?,
+  today: Date,
+) -> Uuid {
+  tx.execute_one<Uuid>("""
+    insert into {access.transfers_to_write(me)}
+      (id, worker, source, destination, start_date, awaits_start, choices)
+    values ({uuid.v4(Random.bytes(16))}, {worker}, {me.payroll.id}, {destination},
+      {start_date}, {is_ahead(start_date, today)}, {json.AsText(Choices {})})
+    on conflict do nothing returning id
+    """)
+    else fail error.conflict("that worker has an open transfer", code: "transfer_open")
+}
+
+pub fn cancel(me: Coordinator, edit tx: Tx, held: Held) {
+  tx.must_change("""
+    update {access.transfers_to_write(me)}
+    set state = 'canceled', awaits_start = false, acted_at = now()
+    where id = {held.transfer.id}
+    """)
+}
+
+fn Side.withdraw(self, given: SignOffs) -> SignOffs {
+  match self {
+    :source => SignOffs { ..given, source: none }
+    :destination => SignOffs { ..given, destination: none }
+  }
+}
+
+pub fn amend(me: Coordinator, edit tx: Tx, held: Held, amendment: Amendment) {
+  transfer = held.transfer
+  rows = access.transfers_to_write(me)
+  choices = json.AsText(amendment.choices_after(transfer))
+  if amendment.repeats(transfer) {
+    // All that can be new is the record of what a choice is for.
+    if choices != transfer.choices {
+      tx.must_change("update {rows} set choices = {choices} where id = {transfer.id}")
+    }
+
+    return
+  }
+
+  given = transfer.sign_offs.value
+  side = transfer.side_of(me.payroll.id)
+  sign_offs = json.AsText(if amendment.withdraws_sign_off() { side.withdraw(given) } else { given })
+  if amendment is :set_start_date(date) {
+    tx.must_change("""
+      update {rows} set start_date = {date}, awaits_start = {is_ahead(date, held.today)},
+        sign_offs = {sign_offs}, acted_at = now()
+      where id = {transfer.id}
+      """)
+  } else {
+    tx.must_change("""
+      update {rows} set choices = {choices}, sign_offs = {sign_offs}, acted_at = now()
+      where id = {transfer.id}
+      """)
+  }
+}
+
+// For a sign-off that doesn't complete the transfer.
+pub fn save_sign_offs(me: Coordinator, edit tx: Tx, held: Held, sign_offs: SignOffs) {
+  tx.must_change("""
+    update {access.transfers_to_write(me)} set sign_offs = {json.AsText(sign_offs)}, acted_at = now()
+    where id = {held.transfer.id}
+    """)
+}
+
+// For one that wasn't approved as its start date began. It stays open.
+pub fn miss_start(edit tx: Tx, transfer: Transfer) {
+  rows = access.transfers_to(access.payroll_in_transfer(transfer.destination))
+  tx.must_change("update {rows} set awaits_start = false where id = {transfer.id}")
 }
 
 pub fn complete(edit tx: Tx, transfer: Transfer, approval: Approval, day: Date) {
