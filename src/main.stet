@@ -10,6 +10,7 @@ import server/db { Db }
 import server/http
 import ./access { Role }
 import ./accounts
+import ./amendment_routes
 import ./border
 import ./countries
 import ./database
@@ -18,6 +19,7 @@ import ./lookups { Lookups }
 import ./oversight
 import ./payroll
 import ./setup
+import ./sign_off_routes
 import ./transfer_routes
 import ./transfers
 
@@ -60,6 +62,8 @@ fn add_routes(edit router: http.Router<Text>) {
     setup.add_routes(edit group)
     files.add_routes(edit group)
     transfer_routes.add_routes(edit group)
+    amendment_routes.add_routes(edit group)
+    sign_off_routes.add_routes(edit group)
     payroll.add_routes(edit group)
     oversight.add_routes(edit group)
   })
