@@ -209,13 +209,6 @@ pub fn convert(
   claim add_up_to(result.outcomes, result.totals)
   claim every code, _ in result.totals { rules.allowances.has(code) }
 
-  // The worker never gets less than an outcome promises.
-  claim every _, outcome in result.outcomes {
-    if outcome.grant() is some(grant) {
-      result.totals.get(grant.to) is some(total) and total >= grant.amount
-    }
-  }
-
   var outcomes = Map<AllowanceCode, Outcome>(), totals = Map<AllowanceCode, Amount>()
   for code, amount in held {
     invariant every done: AllowanceCode {

@@ -35,6 +35,7 @@ pub fn catch_up() {
 // may have passed since the request arrived, so it catches up too.
 pub fn hold_today(edit tx: Tx) -> Date {
   // Catching up enters no number, and checks each new file against its country's present rulebook.
+  // main.stet's rule on `was_read` is proved from this, and so are files.stet's on entered numbers.
   claim before files.save(_, keeper, rules, _, _, number) {
     setup.was_read(keeper.id, rules) and number is none
   }
@@ -57,7 +58,8 @@ const time_per_step = 1s
 
 // Takes one step toward a settled day.
 fn advance(edit tx: Tx) {
-  // The step's moves share their lookups, but none is from before the step.
+  // The step's moves share their lookups, but none is from before the step. This carries
+  // `hold_today`'s claim through the loop below.
   claim before files.save(_, keeper, rules, _, _, number) {
     setup.was_read(keeper.id, rules) and number is none
   }

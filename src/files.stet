@@ -163,6 +163,7 @@ fn add_worker(me: Coordinator, edit tx: Tx, new: Hire) -> Created<File> {
       or (payroll.id == me.payroll.id and worker == new.worker and number == new.local_number)
   }
 
+  // A step in the proof of the same rule in main.stet.
   claim before save(_, payroll, rules, _, _, _) { setup.was_read(payroll.id, rules) }
 
   today = calendar.hold_today(edit tx)
@@ -190,6 +191,7 @@ fn replace_file(me: Coordinator, edit tx: Tx, worker: WorkerId, new: FileUpdate)
       or (payroll.id == me.payroll.id and saved == worker and number == new.local_number)
   }
 
+  // A step in the proof of the same rule in main.stet.
   claim before save(_, payroll, rules, _, _, _) { setup.was_read(payroll.id, rules) }
 
   _ = calendar.hold_today(edit tx)

@@ -42,6 +42,10 @@ claim before transfers.complete(_, transfer, approval, _) inside db.change {
 
 // `save` only takes a file that meets the rulebook passed with it. That's the country's own, as it
 // was read in the same transaction.
+//
+// The prover can't follow this through the loops that catch up on a start date. So four functions
+// restate it for their own calls, as steps of its proof: `calendar.advance`, `calendar.hold_today`,
+// `files.add_worker` and `files.replace_file`. Without any one of them, it isn't proved.
 claim before files.save(_, keeper, rules, _, _, _) inside db.change {
   setup.was_read(keeper.id, rules)
 }

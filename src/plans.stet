@@ -56,9 +56,12 @@ pub fn build(facts: Facts) -> Plan {
   claim if result.is_ready() { facts.rules.is_met_by(result.new_file) }
   claim result.out_of_numbers == facts.out_of_numbers
 
-  // Each of the destination's fields is decided by the rules, and no value is made up.
+  // Each of the destination's fields is decided by the rules.
   claim every name, _ in facts.rules.fields { result.fields.has(name) }
   claim every name, outcome in result.fields { calls_for(facts, name, outcome) }
+
+  // No value is made up. `calls_for` implies this, but it follows the rules step by step, as the
+  // code does, and could share a mistake with it.
   claim every name, value in result.new_file.fields { may_give(facts, name, value) }
 
   // A field blocks the transfer exactly if it isn't settled, so no value is lost silently.
@@ -107,6 +110,8 @@ pub fn build(facts: Facts) -> Plan {
       == if result.fields.get(name) is some(outcome) { outcome.value() } else { none }
   }
 
+  // The worker never gets less than an outcome promises. `add_up_to` implies this, but it stays to
+  // rule out the harm itself, even if that sum were stated wrongly.
   claim every _, outcome in result.allowances {
     if outcome.grant() is some(grant) {
       result.new_file.allowances.get(grant.to) is some(total) and total >= grant.amount

@@ -8,9 +8,7 @@ import server/verbs { Verbs }
 import ./access { Coordinator }
 import ./approvals { SignOff, SignOffs }
 import ./calendar
-import ./files
 import ./lookups { Lookups }
-import ./setup
 import ./transfer_routes { show_transfer }
 import ./transfer_view { View }
 import ./transfers { Held }
@@ -53,9 +51,6 @@ fn add_sign_off(me: Coordinator, edit tx: Tx, held: Held, seen: Seen) {
       approval.sign_offs.source == held.transfer.sign_offs.value.source
     }
   }
-
-  // The new file is checked against the destination's present rulebook.
-  claim before files.save(_, keeper, rules, _, _, _) { setup.was_read(keeper.id, rules) }
 
   // Nothing is backdated.
   claim before transfers.complete(_, completed, _, day) {
