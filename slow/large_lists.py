@@ -9,9 +9,10 @@ import time
 from concurrent.futures import ThreadPoolExecutor
 
 sys.path.insert(0, os.path.join(os.path.dirname(__file__), "..", "test"))
-from load import ADMIN, add_country, begin_day, call, hire, open_transfer, payroll, run, sign
-
-EMPTY = {"fields": {}, "allowances": {}}
+from harness import (
+    EMPTY_FILE, add_country, add_headquarters, begin_day, call, hire, open_transfer, payroll, run,
+    schedule,
+)
 
 
 def timed(token, path):
@@ -41,16 +42,6 @@ def workers_in(page):
     return [item["worker"] for item in page["items"]]
 
 
-def add_headquarters(name):
-    return call(ADMIN, "POST", "/accounts", {"name": name, "role": "headquarters"})["token"]
-
-
-def schedule(source, destination, code, worker, details, date):
-    path = open_transfer(source, worker, details, code, start_date=date)
-    sign(source, path)
-    assert sign(destination, path)["scheduled"]
-
-
 def times_under_mappings(entries, tag, year, count, mappings):
     """`count` workers are scheduled to go to that many destinations, each in turn."""
     names = [f"f{n}" for n in range(20)]
@@ -60,7 +51,7 @@ def times_under_mappings(entries, tag, year, count, mappings):
     codes = [tag + letter for letter in "ABCDEFGH"[:mappings]]
     destinations = [add_country(code, rules) for code in codes]
     hq = add_headquarters(f"hq-{year}")
-    hire(third, f"{tag}-THIRD", EMPTY)
+    hire(third, f"{tag}-THIRD", EMPTY_FILE)
 
     def set_tables(size):
         table = {f"{n:08}": f"J{n:07}" for n in range(1, size + 1)}
@@ -117,7 +108,7 @@ def nearly_full_format():
 
     def enter(serials):
         with ThreadPoolExecutor(4) as pool:
-            list(pool.map(lambda n: hire(destination, f"F{n}", EMPTY, n % 2, f"F{n:05}"), serials))
+            list(pool.map(lambda n: hire(destination, f"F{n}", EMPTY_FILE, n % 2, f"F{n:05}"), serials))
 
     def check_lists(workers, month, is_scheduled):
         unscheduled = ["X"] if is_scheduled else workers + ["X"]
@@ -133,8 +124,8 @@ def nearly_full_format():
     enter(range(1, 99_501))
     workers = [f"W{n:03}" for n in range(150)]
     for worker in workers:
-        schedule(source, destination, "FR", worker, EMPTY, "9004-06-01")
-    unsigned = open_transfer(source, "X", EMPTY, "FR")
+        schedule(source, destination, "FR", worker, EMPTY_FILE, "9004-06-01")
+    unsigned = open_transfer(source, "X", EMPTY_FILE, "FR")
     enter([99_999])
     check_lists(workers, "9004-06", is_scheduled=True)
 
@@ -147,7 +138,7 @@ def nearly_full_format():
     call(destination, "PUT", "/rulebook", {**rules, "number_format": "F####9"})
     workers = [f"V{n:03}" for n in range(150)]
     for worker in workers:
-        schedule(source, destination, "FR", worker, EMPTY, "9004-07-01")
+        schedule(source, destination, "FR", worker, EMPTY_FILE, "9004-07-01")
     enter(range(99_659, 99_999, 10))
     check_lists(workers, "9004-07", is_scheduled=False)
 

@@ -1,70 +1,11 @@
 #!/usr/bin/env python3
 """Runs two copies of the built server on one database, with the largest inputs and with races."""
-import json
-import os
-import secrets
-import subprocess
-import time
-import urllib.error
-import urllib.request
 from concurrent.futures import ThreadPoolExecutor
 
-PORT = int(os.environ["PORT"])
-ADMIN = secrets.token_hex(16)
-opener = urllib.request.build_opener(urllib.request.ProxyHandler({}))
-
-
-def call(token, method, path, body=None, copy=0):
-    request = urllib.request.Request(
-        f"http://127.0.0.1:{PORT + copy}{path}",
-        data=None if body is None else json.dumps(body, separators=(",", ":")).encode(),
-        headers={"Authorization": f"Bearer {token}", "Content-Type": "application/json"},
-        method=method,
-    )
-    try:
-        with opener.open(request, timeout=60) as reply:
-            return json.load(reply)
-    except urllib.error.HTTPError as refusal:
-        raise AssertionError(f"{method} {path}: {refusal.code} {refusal.read()[:300]}") from None
-
-
-def wait_until_up(copy):
-    for _ in range(600):
-        try:
-            return call(ADMIN, "GET", "/countries", copy=copy)
-        except OSError:
-            time.sleep(0.1)
-    raise AssertionError("the server didn't start")
-
-
-def add_country(code, rules):
-    call(ADMIN, "POST", "/countries", {"code": code, "name": code})
-    account = {"name": code.lower(), "role": "coordinator", "country": code}
-    token = call(ADMIN, "POST", "/accounts", account)["token"]
-    call(token, "PUT", "/rulebook", rules)
-    return token
-
-
-def hire(token, worker, details, copy=0, number=None):
-    new = {"worker": worker, "name": "Ada", "local_number": number, "details": details}
-    return call(token, "POST", "/files", new, copy)["local_number"]
-
-
-def correct(token, worker, details, copy, number):
-    new = {"name": "Ada", "local_number": number, "details": details}
-    return call(token, "PUT", f"/files/{worker}", new, copy)["local_number"]
-
-
-def open_transfer(token, worker, details, destination, copy=0, start_date=None):
-    hire(token, worker, details, copy)
-    new = {"worker": worker, "destination": destination, "start_date": start_date}
-    opened = call(token, "POST", "/transfers", new, copy)
-    return f"/transfers/{opened['id']}"
-
-
-def sign(token, path, copy=0):
-    version = call(token, "GET", path, copy=copy)["version"]
-    return call(token, "POST", f"{path}/sign-off", {"version": version}, copy)
+from harness import (
+    EMPTY_FILE, add_country, add_headquarters, begin_day, call, correct, edit_file, hire,
+    open_transfer, payroll, run, schedule, sign,
+)
 
 
 def largest_inputs():
@@ -96,19 +37,18 @@ def largest_inputs():
     moved = call(destination, "GET", "/files/BIG0")["details"]
     assert moved == {**details, "fields": {name: "b" * 1000 for name in names}}
     assert hire(destination, "ENTERED", details, number="8" * 64) == "8" * 64
-    assert correct(destination, "ENTERED", details, 0, "9" * 64) == "9" * 64
+    assert correct(destination, "ENTERED", details, "9" * 64) == "9" * 64
 
     for name in names:
         call(destination, "PUT", f"{paths[1]}/fields/{name}", {"action": "supply", "value": "e" * 1000})
     call(source, "PUT", f"{paths[1]}/allowances/{codes[0]}", {"action": "drop"})
-    correct(source, "BIG1", {**details, "fields": {name: "c" * 1000 for name in names}}, 0, None)
+    edit_file(source, "BIG1", {**details, "fields": {name: "c" * 1000 for name in names}})
     assert call(destination, "GET", paths[1])["blockers"]["unfit_fields"] == names
 
     for token in source, destination:
         call(token, "PUT", "/rulebook", rules({"sharing": "shareable", "formats": formats}))
     assert len(call(source, "GET", "/countries/BB/catalog")["fields"]) == 200
-    hq = call(ADMIN, "POST", "/accounts", {"name": "hq", "role": "headquarters"})["token"]
-    page = call(hq, "GET", "/stalled-transfers?days=0")
+    page = call(add_headquarters("hq"), "GET", "/stalled-transfers?days=0")
     assert [item["blockers"]["unfit_fields"] for item in page["items"]] == [200] * 25
     assert not any(item["blockers"]["out_of_numbers"] for item in page["items"])
 
@@ -116,9 +56,8 @@ def largest_inputs():
 def races():
     rules = {"number_format": "###", "fields": {}, "allowances": {}}
     source, destination = add_country("DE", rules), add_country("FR", rules)
-    details = {"fields": {}, "allowances": {}}
     with ThreadPoolExecutor(8) as pool:
-        paths = pool.map(lambda n: open_transfer(source, f"W{n}", details, "FR", n % 2), range(100))
+        paths = pool.map(lambda n: open_transfer(source, f"W{n}", EMPTY_FILE, "FR", n % 2), range(100))
         sides = list(enumerate([source, destination]))
         sign_offs = [(token, path, copy) for path in paths for copy, token in sides]
         list(pool.map(lambda arguments: sign(*arguments), sign_offs))
@@ -129,23 +68,22 @@ def races():
 
     # Both copies start a new series at once, whose first 100 numbers are taken.
     call(source, "PUT", "/rulebook", {**rules, "number_format": "X####"})
-    assert [hire(source, f"X{n}", details) for n in range(100)][-1] == "X0100"
+    assert [hire(source, f"X{n}", EMPTY_FILE) for n in range(100)][-1] == "X0100"
     call(source, "PUT", "/rulebook", {**rules, "number_format": "X0###"})
     with ThreadPoolExecutor(8) as pool:
-        numbers = pool.map(lambda n: hire(source, f"Y{n}", details, n % 2), range(8))
+        numbers = pool.map(lambda n: hire(source, f"Y{n}", EMPTY_FILE, n % 2), range(8))
     assert sorted(numbers) == [f"X0{n}" for n in range(101, 109)]
 
 
 def contested_numbers():
     token = add_country("IT", {"number_format": "###", "fields": {}, "allowances": {}})
-    details = {"fields": {}, "allowances": {}}
     for n in range(4):
-        hire(token, f"C{n}", details)
+        hire(token, f"C{n}", EMPTY_FILE)
 
     def gets(number, n):
         save, worker = (correct, f"C{n}") if n < 4 else (hire, f"C{n}-{number}")
         try:
-            return save(token, worker, details, n % 2, number) == number
+            return save(token, worker, EMPTY_FILE, number=number, copy=n % 2) == number
         except AssertionError as refusal:
             assert "number_taken" in str(refusal), refusal
             return False
@@ -154,32 +92,14 @@ def contested_numbers():
     with ThreadPoolExecutor(8) as pool:
         for serial in range(500, 550):
             assert sum(pool.map(lambda n: gets(str(serial), n), range(8))) == 1
-    assert hire(token, "C4", details) == "005"
-
-
-def payroll(token, period):
-    items, after = [], ""
-    while after is not None:
-        page = call(token, "GET", f"/payroll?{period}&after={after}")
-        items += page["items"]
-        after = page.get("next")
-    return items
-
-
-def begin_day(date):
-    """Postgres's clock can't be set, so this turns the calendar as a day's first request would."""
-    turn = f"update calendar set today = '{date}', is_settled = false"
-    subprocess.run(["psql", "-Xq", os.environ["DATABASE_URL"], "-c", turn], check=True)
+    assert hire(token, "C4", EMPTY_FILE) == "005"
 
 
 def busy_start_date(count=500):
     rules = {"number_format": "#####", "fields": {}, "allowances": {}}
     source, destination = add_country("ES", rules), add_country("PT", rules)
-    details = {"fields": {}, "allowances": {}}
     for n in range(count):
-        path = open_transfer(source, f"S{n:05}", details, "PT", start_date="9000-02-15")
-        sign(source, path)
-        assert sign(destination, path)["scheduled"]
+        schedule(source, destination, "PT", f"S{n:05}", EMPTY_FILE, "9000-02-15")
 
     february = "from=9000-02-01&to=9000-02-28"
     for token in source, destination:
@@ -196,23 +116,4 @@ def busy_start_date(count=500):
     assert numbers == [f"{n + 1:05}" for n in range(count)]
 
 
-def run(*parts):
-    servers = []
-    try:
-        for copy in range(2):
-            settings = {**os.environ, "PORT": str(PORT + copy), "ADMIN_TOKEN": ADMIN}
-            servers.append(subprocess.Popen([os.environ["PROGRAM"]], env=settings))
-            wait_until_up(copy)
-        for part in parts:
-            began = time.monotonic()
-            part()
-            print(f"{part.__name__}: {time.monotonic() - began:.1f} s")
-    finally:
-        for server in servers:
-            server.terminate()
-        for server in servers:
-            server.wait()
-
-
-if __name__ == "__main__":
-    run(largest_inputs, races, contested_numbers, busy_start_date)
+run(largest_inputs, races, contested_numbers, busy_start_date)
