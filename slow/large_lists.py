@@ -6,13 +6,18 @@ It takes some minutes, so the gate leaves it out. README.md says how to run it.
 import os
 import sys
 import time
+from collections import defaultdict
 from concurrent.futures import ThreadPoolExecutor
+from itertools import cycle, islice
 
 sys.path.insert(0, os.path.join(os.path.dirname(__file__), "..", "test"))
 from harness import (
     EMPTY_FILE, add_country, add_headquarters, begin_day, call, hire, open_transfer, payroll, run,
     schedule,
 )
+
+SMALL, LARGE = 2, 35_000  # entries in a mapping's table
+LIST_ROUNDS = 9
 
 
 def timed(token, path):
@@ -38,67 +43,96 @@ def time_to_settle(token, path):
     return seconds
 
 
+def june(year):
+    return f"from={year}-06-01&to={year}-06-30"
+
+
 def workers_in(page):
     return [item["worker"] for item in page["items"]]
 
 
-def times_under_mappings(entries, tag, year, count, mappings):
-    """`count` workers are scheduled to go to that many destinations, each in turn."""
-    names = [f"f{n}" for n in range(20)]
-    fields = {name: {"sharing": "shareable"} for name in names}
-    rules = {"number_format": "#####", "fields": fields, "allowances": {}}
-    source, third = add_country(f"{tag}S", rules), add_country(f"{tag}T", rules)
-    codes = [tag + letter for letter in "ABCDEFGH"[:mappings]]
-    destinations = [add_country(code, rules) for code in codes]
-    hq = add_headquarters(f"hq-{year}")
-    hire(third, f"{tag}-THIRD", EMPTY_FILE)
+class Company:
+    """A source, and destinations whose mappings each have one table of values."""
 
-    def set_tables(size):
+    def __init__(self, tag, mappings):
+        names = [f"f{n}" for n in range(20)]
+        fields = {name: {"sharing": "shareable"} for name in names}
+        rules = {"number_format": "#####", "fields": fields, "allowances": {}}
+        self.tag = tag
+        self.details = {"fields": {name: "00000001" for name in names}, "allowances": {}}
+        self.source, self.third = add_country(f"{tag}S", rules), add_country(f"{tag}T", rules)
+        self.destinations = {tag + to: add_country(tag + to, rules) for to in "ABCDEFGH"[:mappings]}
+        self.hq = add_headquarters(f"hq-{tag.lower()}")
+        self.workers = []
+        hire(self.third, f"{tag}-THIRD", EMPTY_FILE)
+
+    def set_tables(self, size):
         table = {f"{n:08}": f"J{n:07}" for n in range(1, size + 1)}
-        for token in destinations:
-            call(token, "PUT", f"/mappings/{tag}S", {"fields": {"f0": {"from": "f0", "values": table}}})
+        mapping = {"fields": {"f0": {"from": "f0", "values": table}}}
+        for token in self.destinations.values():
+            call(token, "PUT", f"/mappings/{self.tag}S", mapping)
 
-    # The other entries make no difference to a version, and signing is quicker without them.
-    set_tables(2)
-    details = {"fields": {name: "00000001" for name in names}, "allowances": {}}
-    workers = [f"{tag}-W{n:05}" for n in range(count)]
-    for n, worker in enumerate(workers):
-        to = n % mappings
-        schedule(source, destinations[to], codes[to], worker, details, f"{year}-06-01")
-    unsigned = open_transfer(source, f"{tag}-X", details, codes[0])
-    set_tables(entries)
+    def schedule_workers(self, count, year):
+        """They go to each destination in turn, on 1 June."""
+        # The other entries make no difference to a version, and signing is quicker without them.
+        self.set_tables(SMALL)
+        for code, destination in islice(cycle(self.destinations.items()), count):
+            worker = f"{self.tag}-W{len(self.workers):05}"
+            schedule(self.source, destination, code, worker, self.details, f"{year}-06-01")
+            self.workers.append(worker)
 
-    june = f"from={year}-06-01&to={year}-06-30"
-    times = []
-    for token, path in (hq, "/stalled-transfers?days=0"), (source, f"/payroll?{june}&limit=1"):
-        page, seconds = timed(token, path)
-        assert workers_in(page) == [f"{tag}-X"]
-        times.append(seconds)
+    def time_lists(self, year, times):
+        """Each list has to get past all the scheduled workers, to find the one who stays."""
+        unsigned = open_transfer(self.source, f"{self.tag}-X", self.details, f"{self.tag}A")
+        lists = [
+            ("the stalled list", self.hq, "/stalled-transfers?days=0"),
+            ("the payroll list", self.source, f"/payroll?{june(year)}&limit=1"),
+        ]
+        for size in [SMALL, LARGE] * LIST_ROUNDS:
+            self.set_tables(size)
+            for job, token, path in lists:
+                page, seconds = timed(token, path)
+                assert workers_in(page) == [f"{self.tag}-X"]
+                times[job][size].append(seconds)
+        call(self.source, "POST", f"{unsigned}/cancel")
 
-    begin_day(f"{year}-06-01")
-    times.append(time_to_settle(third, f"/files/{tag}-THIRD"))
-    paid = [item for token in destinations for item in payroll(token, june)]
-    assert sorted(item["worker"] for item in paid if "local_number" in item) == workers
-    call(source, "POST", f"{unsigned}/cancel")
-    return times
+    def time_start_date(self, year, size):
+        self.set_tables(size)
+        begin_day(f"{year}-06-01")
+        seconds = time_to_settle(self.third, f"/files/{self.tag}-THIRD")
+        paid = [item for token in self.destinations.values() for item in payroll(token, june(year))]
+        assert sorted(item["worker"] for item in paid if "local_number" in item) == self.workers
+        return seconds
 
 
-def check_ratio(small, large):
-    assert all(slow <= 2 * quick for quick, slow in zip(small, large)), (small, large)
+def compare_tables(tag, first_year, count, mappings, start_date_rounds):
+    """No job may take more than twice as long under the large tables as under the small ones.
+
+    The machine's other work only ever adds to a timing, and can double it. So each job is timed
+    under both sizes in turn, and its best times are compared. The lists are timed on the same rows,
+    but a start date can only come once, so each timing of that needs new transfers.
+    """
+    company = Company(tag, mappings)
+    times = defaultdict(lambda: {SMALL: [], LARGE: []})
+    for year, size in enumerate([SMALL, LARGE] * start_date_rounds, first_year):
+        company.schedule_workers(count, year)
+        if year == first_year:
+            company.time_lists(year, times)
+        times["the start date"][size].append(company.time_start_date(year, size))
+
+    best = {job: (min(by_size[SMALL]), min(by_size[LARGE])) for job, by_size in times.items()}
+    for job, (quick, slow) in best.items():
+        print(f"  {job}, at best: {quick:.2f} s and {slow:.2f} s, or {slow / quick:.2f} times")
+    assert all(slow <= 2 * quick for quick, slow in best.values()), best
 
 
 def large_mapping():
-    check_ratio(
-        times_under_mappings(2, "A", 9000, count=5000, mappings=1),
-        times_under_mappings(35_000, "B", 9001, count=5000, mappings=1),
-    )
+    compare_tables("A", 9000, count=5000, mappings=1, start_date_rounds=1)
 
 
 def several_large_mappings():
-    check_ratio(
-        times_under_mappings(2, "P", 9002, count=1000, mappings=8),
-        times_under_mappings(35_000, "Q", 9003, count=1000, mappings=8),
-    )
+    # With fewer transfers, a start date is short enough for one pause to matter.
+    compare_tables("P", 9010, count=1000, mappings=8, start_date_rounds=3)
 
 
 def nearly_full_format():
@@ -124,12 +158,12 @@ def nearly_full_format():
     enter(range(1, 99_501))
     workers = [f"W{n:03}" for n in range(150)]
     for worker in workers:
-        schedule(source, destination, "FR", worker, EMPTY_FILE, "9004-06-01")
+        schedule(source, destination, "FR", worker, EMPTY_FILE, "9020-06-01")
     unsigned = open_transfer(source, "X", EMPTY_FILE, "FR")
     enter([99_999])
-    check_lists(workers, "9004-06", is_scheduled=True)
+    check_lists(workers, "9020-06", is_scheduled=True)
 
-    begin_day("9004-06-01")
+    begin_day("9020-06-01")
     for worker, number in ("W000", "F99501"), ("W149", "F99650"):
         assert timed(destination, f"/files/{worker}")[0]["local_number"] == number
 
@@ -138,9 +172,9 @@ def nearly_full_format():
     call(destination, "PUT", "/rulebook", {**rules, "number_format": "F####9"})
     workers = [f"V{n:03}" for n in range(150)]
     for worker in workers:
-        schedule(source, destination, "FR", worker, EMPTY_FILE, "9004-07-01")
+        schedule(source, destination, "FR", worker, EMPTY_FILE, "9020-07-01")
     enter(range(99_659, 99_999, 10))
-    check_lists(workers, "9004-07", is_scheduled=False)
+    check_lists(workers, "9020-07", is_scheduled=False)
 
 
 run(large_mapping, several_large_mappings, nearly_full_format)

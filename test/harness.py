@@ -3,7 +3,9 @@ import json
 import os
 import secrets
 import subprocess
+import sys
 import time
+import traceback
 import urllib.error
 import urllib.request
 
@@ -96,7 +98,8 @@ def begin_day(date):
 
 
 def run(*parts):
-    servers = []
+    """Runs every part, even if an earlier one fails."""
+    servers, failed = [], []
     try:
         for copy in range(2):
             settings = {**os.environ, "PORT": str(PORT + copy), "ADMIN_TOKEN": ADMIN}
@@ -104,10 +107,16 @@ def run(*parts):
             wait_until_up(copy)
         for part in parts:
             began = time.monotonic()
-            part()
+            try:
+                part()
+            except AssertionError:
+                traceback.print_exc()
+                failed.append(part.__name__)
             print(f"{part.__name__}: {time.monotonic() - began:.1f} s")
     finally:
         for server in servers:
             server.terminate()
         for server in servers:
             server.wait()
+    if failed:
+        sys.exit(f"failed: {', '.join(failed)}")
