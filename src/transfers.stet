@@ -243,19 +243,25 @@ fn Side.withdraw(self, given: SignOffs) -> SignOffs {
   }
 }
 
+// A repeated choice is saved if what it's for is new, as it is for one that an earlier build
+// stored.
+fn record_offer(me: Coordinator, edit tx: Tx, transfer: Transfer, repeat: Amendment) {
+  choices = json.AsText(repeat.choices_after(transfer))
+  if choices != transfer.choices {
+    tx.must_change(
+      "update {access.transfers_to_write(me)} set choices = {choices} where id = {transfer.id}"
+    )
+  }
+}
+
 pub fn amend(me: Coordinator, edit tx: Tx, held: Held, amendment: Amendment) {
   transfer = held.transfer
-  rows = access.transfers_to_write(me)
-  choices = json.AsText(amendment.choices_after(transfer))
   if amendment.repeats(transfer) {
-    // All that can be new is the record of what a choice is for.
-    if choices != transfer.choices {
-      tx.must_change("update {rows} set choices = {choices} where id = {transfer.id}")
-    }
-
+    if amendment is :choose(_, _, _) { record_offer(me, edit tx, transfer, amendment) }
     return
   }
 
+  rows = access.transfers_to_write(me)
   given = transfer.sign_offs.value
   side = transfer.side_of(me.payroll.id)
   sign_offs = json.AsText(if amendment.withdraws_sign_off() { side.withdraw(given) } else { given })
@@ -266,6 +272,7 @@ pub fn amend(me: Coordinator, edit tx: Tx, held: Held, amendment: Amendment) {
       where id = {transfer.id}
       """)
   } else {
+    choices = json.AsText(amendment.choices_after(transfer))
     tx.must_change("""
       update {rows} set choices = {choices}, sign_offs = {sign_offs}, acted_at = now()
       where id = {transfer.id}
