@@ -29,6 +29,10 @@ def timed(token, path):
     return reply, seconds
 
 
+def best_timed(token, path):
+    return min((timed(token, path) for _ in range(3)), key=lambda timing: timing[1])
+
+
 def time_to_settle(token, path):
     """A request that runs out of time leaves the rest of the day's moves for the next."""
     began = time.monotonic()
@@ -63,7 +67,7 @@ class Company:
         self.source, self.third = add_country(f"{tag}S", rules), add_country(f"{tag}T", rules)
         self.destinations = {tag + to: add_country(tag + to, rules) for to in "ABCDEFGH"[:mappings]}
         self.hq = add_headquarters(f"hq-{tag.lower()}")
-        self.workers = []
+        self.years = {}  # in which each worker moves
         hire(self.third, f"{tag}-THIRD", EMPTY_FILE)
 
     def set_tables(self, size):
@@ -77,9 +81,9 @@ class Company:
         # The other entries make no difference to a version, and signing is quicker without them.
         self.set_tables(SMALL)
         for code, destination in islice(cycle(self.destinations.items()), count):
-            worker = f"{self.tag}-W{len(self.workers):05}"
+            worker = f"{self.tag}-W{len(self.years):05}"
             schedule(self.source, destination, code, worker, self.details, f"{year}-06-01")
-            self.workers.append(worker)
+            self.years[worker] = year
 
     def time_lists(self, year, times):
         """Each list has to get past all the scheduled workers, to find the one who stays."""
@@ -101,23 +105,26 @@ class Company:
         begin_day(f"{year}-06-01")
         seconds = time_to_settle(self.third, f"/files/{self.tag}-THIRD")
         paid = [item for token in self.destinations.values() for item in payroll(token, june(year))]
-        assert sorted(item["worker"] for item in paid if "local_number" in item) == self.workers
+        moved = [worker for worker, starts_in in self.years.items() if starts_in <= year]
+        assert sorted(item["worker"] for item in paid if "local_number" in item) == moved
         return seconds
 
 
 def compare_tables(tag, first_year, count, mappings, start_date_rounds):
     """No job may take more than twice as long under the large tables as under the small ones.
 
-    The machine's other work only ever adds to a timing, and can double it. So each job is timed
-    under both sizes in turn, and its best times are compared. The lists are timed on the same rows,
-    but a start date can only come once, so each timing of that needs new transfers.
+    A shared machine's speed can change by two or three times in a few minutes. So each job is timed
+    under both sizes in turn, with no set-up in between, and its best times are compared. The lists
+    are timed on the same rows, but a start date only comes once, so each has its own transfers.
     """
     company = Company(tag, mappings)
     times = defaultdict(lambda: {SMALL: [], LARGE: []})
-    for year, size in enumerate([SMALL, LARGE] * start_date_rounds, first_year):
+    sizes = dict(enumerate([SMALL, LARGE] * start_date_rounds, first_year))
+    for year in sizes:
         company.schedule_workers(count, year)
         if year == first_year:
             company.time_lists(year, times)
+    for year, size in sizes.items():
         times["the start date"][size].append(company.time_start_date(year, size))
 
     best = {job: (min(by_size[SMALL]), min(by_size[LARGE])) for job, by_size in times.items()}
@@ -146,11 +153,11 @@ def nearly_full_format():
 
     def check_lists(workers, month, is_scheduled):
         unscheduled = ["X"] if is_scheduled else workers + ["X"]
-        stalled, first = timed(hq, "/stalled-transfers?days=0&limit=1")
+        stalled, first = best_timed(hq, "/stalled-transfers?days=0&limit=1")
         assert workers_in(stalled) == unscheduled[:1]
-        paid, second = timed(source, f"/payroll?from={month}-01&to={month}-30")
+        paid, second = best_timed(source, f"/payroll?from={month}-01&to={month}-30")
         assert workers_in(paid) == unscheduled[:100]
-        listed, third = timed(source, "/transfers?state=open")
+        listed, third = best_timed(source, "/transfers?state=open")
         assert workers_in(listed) == workers[:100]
         assert all(item["scheduled"] == is_scheduled for item in listed["items"])
         assert max(first, second, third) < 5
